@@ -1,0 +1,65 @@
+import time
+
+const sign_in = SystemId("sign-in")
+const dispensing = SystemId("dispensing")
+const pharmacy = DepartmentId("pharmacy")
+const promised = Promise { department: pharmacy, system: dispensing, back_within: 120 }
+const drill = Rehearsal { date: time.Date { year: 2026, month: 3, day: 9 }, took: 300 }
+
+fn small_hospital() -> Register {
+  var register = Register()
+  register.put_system(sign_in, "Sign-in", [], 300, :unknown)
+  register.put_system(dispensing, "Dispensing", [sign_in], 30, :interval(60))
+  register.put_department(pharmacy, "Pharmacy")
+  register.put_promise(PromiseId("first"), promised)
+  register
+}
+
+test "a name can't be used twice, however it's capitalized" {
+  var register = small_hospital()
+  expect register.put_system(SystemId("x"), "SIGN-IN", [], 1, :unknown) fails Refusal.name_taken
+  expect register.put_department(DepartmentId("x"), "pharmacy") fails Refusal.name_taken
+  register.put_department(pharmacy, "PHARMACY")
+  expect register.departments.values() == ["PHARMACY"]
+}
+
+test "a department has one promise about a system" {
+  var register = small_hospital()
+  expect register.put_promise(PromiseId("second"), promised) fails Refusal.already_promised
+  register.put_promise(PromiseId("first"), Promise { ..promised, back_within: 60 })
+  expect register.promises.values().map(it => it.back_within) == [60]
+}
+
+test "changing a system keeps its rehearsals" {
+  var register = small_hospital()
+  register.add_rehearsal(sign_in, drill)
+  register.put_system(sign_in, "Single sign-on", [dispensing], 10, :unknown)
+  expect register.systems.get(sign_in)?.rehearsals == some([drill])
+}
+
+test "a rehearsal is removed only if it's still where it was seen" {
+  var register = small_hospital()
+  register.add_rehearsal(sign_in, drill)
+  expect register.remove_rehearsal(sign_in, Rehearsal { ..drill, took: 1 }, 0) fails Refusal.missing
+  register.remove_rehearsal(sign_in, drill, 0)
+  expect register == small_hospital()
+}
+
+test "a removal takes with it just what referred to it" {
+  var register = small_hospital()
+  register.remove_system(sign_in)
+  expect register.systems.values().map(it => it.requires.size) == [0]
+  expect register.promises.size == 1
+  register.remove_system(dispensing)
+  expect register.promises.is_empty()
+
+  register = small_hospital()
+  register.remove_department(pharmacy)
+  expect register.promises.is_empty() and register.systems.size == 2
+}
+
+test "a register reads back from JSON, unless it refers to something that isn't there" {
+  text = json.encode(small_hospital())
+  expect json.try_decode<Register>(text) == small_hospital()
+  expect json.try_decode<Register>(text.replace(`["sign-in"]`, `["gone"]`)) is none
+}

@@ -1,0 +1,62 @@
+// What's recorded about one system, and how long its own restore is taken to last.
+import json { Json }
+import time
+import ./minutes { Minutes }
+
+pub type SystemId = distinct Text
+pub type Name = Text where not it.is_blank(), "must not be blank"
+
+// A rehearsal times the system's own restore, from when all that it requires is up.
+pub data Rehearsal { date: time.Date, took: Minutes, note: Text = "" }
+
+pub type Backup =
+  | unknown            // It keeps data, and nobody has said how often that's copied.
+  | interval(Minutes)  // An interval of 0 is a continuous copy.
+  | not_backed_up
+  | keeps_no_data
+
+pub data System {
+  name: Name,
+  requires: List<SystemId> = [],
+  estimate: Minutes? = none,
+  backup: Backup = :unknown,
+  // These are in the order that they were recorded, which needn't be that of their dates.
+  rehearsals: List<Rehearsal> = [],
+}
+
+pub SystemId is Json
+pub System is Json
+
+// Whether the rehearsal at this position is the latest. Of two on one day, that's the one that was
+// recorded second.
+pub spec fn System.is_latest(self, at: Int) -> Bool {
+  0 <= at < @rehearsals.size and every other in 0..@rehearsals.size {
+    @rehearsals[other].date < @rehearsals[at].date
+      or (@rehearsals[other].date == @rehearsals[at].date and other <= at)
+  }
+}
+
+// Returns the position of the latest rehearsal.
+pub fn System.latest_rehearsal(self) -> Size? {
+  claim (result is none) == @rehearsals.is_empty()
+  claim if result is some(at) { @is_latest(at) }
+
+  if @rehearsals.is_empty() { return none }
+  var latest: Size = 0
+  for at, rehearsal in @rehearsals {
+    if rehearsal.date >= @rehearsals[latest].date { latest = at }
+  }
+
+  latest
+}
+
+// How long the system's own restore takes, or none if that's unknown.
+pub fn System.restore_time(self) -> Minutes? {
+  claim if @rehearsals.is_empty() { result == @estimate } else { result is not none }
+  claim every at, rehearsal in @rehearsals {
+    if @is_latest(at) { result == rehearsal.took }
+  }
+
+  at = @latest_rehearsal() else return @estimate
+  @rehearsals[at].took
+}
