@@ -1,0 +1,121 @@
+// When each system is back, counted from the disaster. A restore starts the moment that all it
+// requires is up, and any number of restores run side by side.
+import ./figure { Figure }
+import ./system { System, SystemId }
+
+// Unless a slot `is_known`, its times count each unknown restore as 0, so they're only a floor.
+// `depth` is the number of steps in the longest chain beneath the system.
+pub data Slot { start: Int, finish: Int, is_known: Bool, depth: Int }
+
+// Each system's slot. One that's in a circle, or that waits on one, has none.
+pub type Slots = Map<SystemId, Slot>
+
+// Whether this is the right slot for a system, given those of the systems that it requires.
+pub spec fn fits(it: System, slot: Slot, slots: Slots) -> Bool {
+  waits_for_all = every id in it.requires {
+    slots.get(id) is some(beneath) and beneath.finish <= slot.start and beneath.depth < slot.depth
+  }
+
+  waits_no_longer = slot.start == 0 or any id in it.requires { slots.get(id)?.finish == slot.start }
+  is_all_known = every id in it.requires { slots.get(id)?.is_known == true }
+
+  waits_for_all
+    and waits_no_longer
+    and slot.start >= 0
+    and slot.depth >= 0
+    and slot.finish == slot.start + (it.restore_time() else 0)
+    and slot.is_known == (it.restore_time() is not none and is_all_known)
+}
+
+spec fn all_fit(systems: Map<SystemId, System>, slots: Slots) -> Bool {
+  every id, slot in slots { systems.get(id) is some(it) and fits(it, slot, slots) }
+}
+
+spec fn is_held_up(it: System, slots: Slots) -> Bool {
+  any id in it.requires { not slots.has(id) }
+}
+
+// Whether every slot is right, and a system goes without one only if something it requires does.
+pub spec fn is_schedule(systems: Map<SystemId, System>, slots: Slots) -> Bool {
+  all_fit(systems, slots) and every id, it in systems { slots.has(id) or is_held_up(it, slots) }
+}
+
+pub fn schedule(systems: Map<SystemId, System>) -> Slots {
+  claim is_schedule(systems, result)
+
+  var slots = Slots()
+  loop {
+    invariant all_fit(systems, slots)
+
+    var has_placed = false
+    for id, it in systems {
+      invariant all_fit(systems, slots)
+      invariant has_placed or every seen, waiting in systems {
+        _rest.has(seen) or slots.has(seen) or is_held_up(waiting, slots)
+      }
+
+      if slots.has(id) { continue }
+      slots[id] = slot_for(it, slots) else continue
+      has_placed = true
+    }
+
+    if not has_placed { return slots }
+  }
+}
+
+// Returns none while something that the system requires has no slot.
+fn slot_for(it: System, slots: Slots) -> Slot? {
+  claim if result is some(slot) { fits(it, slot, slots) }
+  claim (result is none) == is_held_up(it, slots)
+
+  own = it.restore_time()
+  var start = 0, depth = 0, is_known = own is not none
+  for id in it.requires {
+    beneath = try slots.get(id)
+    start = max(start, beneath.finish)
+    depth = max(depth, beneath.depth + 1)
+    is_known = is_known and beneath.is_known
+  }
+
+  Slot { start, finish: start + (own else 0), is_known, depth }
+}
+
+// The earliest that a system can be back.
+pub fn earliest_return(slots: Slots, id: SystemId) -> Figure {
+  slot = slots.get(id) else return :endless
+  if slot.is_known { :exactly(slot.finish) } else { :unknown(slot.finish) }
+}
+
+// Whether each system in the list requires the one after it.
+pub spec fn is_chain(systems: Map<SystemId, System>, chain: [SystemId]) -> Bool {
+  every at in 1..chain.size {
+    systems.get(chain[at - 1]) is some(it) and it.requires.has(chain[at])
+  }
+}
+
+// A system is never ready before anything that it requires, however indirectly. If one of those has
+// no time, or an unknown one, it gets no time either.
+pub proof fn never_ready_too_soon(systems: Map<SystemId, System>, slots: Slots, chain: [SystemId]) {
+  require is_schedule(systems, slots) and chain.size >= 2 and is_chain(systems, chain)
+
+  spec top = chain[0]
+  spec bottom = chain[chain.size - 1]
+  claim if earliest_return(slots, top) is :exactly(ready) {
+    earliest_return(slots, bottom) is :exactly(earlier) and earlier <= ready
+  }
+
+  claim if slots.get(top) is some(upper) {
+    slots.get(bottom) is some(lower) and lower.finish <= upper.start and lower.depth < upper.depth
+  }
+
+  if chain.size > 2 { never_ready_too_soon(systems, slots, chain[1..]) }
+}
+
+// A system that requires itself, however indirectly, gets no time.
+pub proof fn circles_get_no_time(systems: Map<SystemId, System>, slots: Slots, chain: [SystemId]) {
+  require is_schedule(systems, slots) and chain.size >= 2 and is_chain(systems, chain)
+  require chain[0] == chain[chain.size - 1]
+  claim earliest_return(slots, chain[0]) is :endless
+
+  never_ready_too_soon(systems, slots, chain)
+}

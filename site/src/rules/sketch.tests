@@ -1,0 +1,51 @@
+// Small made-up hospitals for the tests of the rules, and a slow, plain model to compare them with.
+import ./minutes { Minutes }
+import ./system { Backup, System, SystemId }
+
+pub type Systems = Map<SystemId, System>
+
+// Each row is a system's name, its estimate and the names that it requires, with spaces between.
+pub fn systems_of(rows: [(Str, Minutes?, Str)]) -> Systems {
+  Map.of(rows, ((name, estimate, requires)) => {
+    required = requires.words().list().map(word => SystemId(word))
+    (SystemId(name), System { name, estimate, requires: required })
+  })
+}
+
+// With so few systems and such short times, circles, diamonds and ties are all common.
+pub type Small = Int where 0 <= it <= 5
+pub data Sketch { estimate: Small?, backup: Backup, requires: (Small?, Small?, Small?) }
+
+// A tidy hospital has no circles and no unknown restores, so that its chains get long.
+pub fn sketched(sketches: [Sketch; 6], is_tidy: Bool) -> Systems {
+  var systems = Systems()
+  for at, sketch in sketches {
+    (a, b, c) = sketch.requires
+    numbers = [a, b, c].filter_map(number => {
+      if not is_tidy { number } else if at > 0 { some((number else 0) % at) } else { none }
+    })
+
+    systems[SystemId("{at}")] = System {
+      name: "{at}",
+      estimate: if is_tidy { sketch.estimate else 1 } else { sketch.estimate },
+      backup: sketch.backup,
+      requires: numbers.map(number => SystemId("{number}")),
+    }
+  }
+
+  systems
+}
+
+// Every way down from a system, which stops at one that requires nothing or that it has met before.
+pub fn every_path(systems: Systems, so_far: List<SystemId>) -> List<List<SystemId>> {
+  last = so_far[so_far.size - 1]
+  requires = systems[last].requires
+  if requires.is_empty() or so_far.count(id => id == last) > 1 { return [so_far] }
+  requires.flat_map(id => every_path(systems, so_far + [id]))
+}
+
+pub fn has_repeat(path: [SystemId]) -> Bool { Set.of(path).size < path.size }
+
+pub fn length_of(systems: Systems, path: [SystemId]) -> Int {
+  path.sum(id => systems[id].estimate else 0)
+}
