@@ -1,0 +1,46 @@
+// What rests on what, and which dependencies run in a circle.
+import graph
+import ./system { System, SystemId }
+
+// A system and all that it requires, however indirectly, with the nearest first.
+pub fn with_supports(systems: Map<SystemId, System>, id: SystemId) -> Set<SystemId> {
+  claim result.has(id)
+  claim every member in result {
+    every required in requirements(systems, member) { result.has(required) }
+  }
+
+  graph.reachable([id], member => requirements(systems, member))
+}
+
+pub fn requirements(systems: Map<SystemId, System>, id: SystemId) -> List<SystemId> {
+  systems.get(id)?.requires else []
+}
+
+// The systems that require this one directly.
+pub fn dependents(systems: Map<SystemId, System>, id: SystemId) -> List<SystemId> {
+  systems.keys().filter(other => systems[other].requires.has(id))
+}
+
+// A system and all that wait for it, however indirectly.
+pub fn with_dependents(systems: Map<SystemId, System>, id: SystemId) -> Set<SystemId> {
+  graph.reachable([id], member => dependents(systems, member))
+}
+
+// Systems that all wait for each other. Each of `members` lies on some circle among them, so with
+// several circles entwined, there may be no single one that visits them all.
+pub data Circle {
+  members: List<SystemId>,
+  // Each pair is a member and another that it requires.
+  links: List<(SystemId, SystemId)>,
+}
+
+pub fn circles(systems: Map<SystemId, System>) -> List<Circle> {
+  links = systems.keys().flat_map(id => systems[id].requires.map(required => (id, required)))
+  graph.strongly_connected_components(systems.keys(), links).filter_map(members => {
+    inside = members.flat_map(id => {
+      systems[id].requires.filter(required => members.has(required)).map(required => (id, required))
+    })
+
+    if inside.is_empty() { none } else { Circle { members, links: inside } }
+  })
+}
