@@ -1,0 +1,39 @@
+import ./example
+
+fn names(outlook: Outlook, ids: [SystemId]) -> List<Text> {
+  ids.map(id => outlook.register.systems[id].name)
+}
+
+test "the example's promises stand as worked out by hand, with the worst first" {
+  findings = Outlook(example.hospital()).findings()
+  expect findings.map(it => (Text(it.id), it.on_return, it.on_loss)) == [
+    ("pharmacy-dispensing", :broken(:exactly(240)), some(:kept(0))),
+    ("emergency-records", :broken(:exactly(180)), some(:kept(0))),
+    ("laboratory-lab", :kept(100), some(:broken(:exactly(180)))),
+    ("finance-payroll", :broken(:endless), some(:kept(0))),
+    ("radiology-viewer", :undecided, some(:kept(0))),
+    ("emergency-phones", :kept(5), none),
+    ("intensive care-monitors", :kept(15), some(:kept(5))),
+    ("surgery-blood", :kept(10), none),
+    ("outpatients-records", :kept(60), some(:kept(180))),
+  ]
+}
+
+test "to trim sign-in alone wouldn't keep the pharmacy's promise" {
+  outlook = Outlook(example.hospital())
+  promise = outlook.register.promises[PromiseId("pharmacy-dispensing")]
+  expect names(outlook, outlook.slowest_chain(promise.system))
+    == ["Drug dispensing", "Staff sign-in", "Core network", "Server room power"]
+  expect outlook.other_late_chains(promise, 9).map(chain => names(outlook, chain)[1..3].join(", "))
+    == ["Clinical database, Storage array", "Clinical database, Core network"]
+  expect outlook.other_late_chains(promise, 1).size == 1
+}
+
+test "what's to blame is found beneath the system that was promised" {
+  outlook = Outlook(example.hospital())
+  expect names(outlook, outlook.untimed(SystemId("viewer"))) == ["Image archive"]
+  expect names(outlook, outlook.weak_backups(SystemId("blood"), 30)) == ["Lab results"]
+  expect outlook.circles_beneath(SystemId("payroll")).map(it => names(outlook, it.members).sorted())
+    == [["Backup console", "Password vault"]]
+  expect outlook.circles_beneath(SystemId("blood")).is_empty()
+}
