@@ -1,0 +1,36 @@
+// Small pieces that every screen uses.
+import icons { Icon }
+import ../rules/system { SystemId }
+import ../rules/verdict { Standing }
+import ../store
+import ../words
+
+pub view SystemLink(id: SystemId) {
+  <a class="system-link" href="?system={Text(id)}">{store.system_name(id)}</a>
+}
+
+// The links are joined as in a sentence: "A, B and C".
+pub view SystemLinks(ids: [SystemId]) {
+  for at, id in ids key at {
+    if at > 0 {
+      if at == ids.size - 1 { " and " } else { ", " }
+    }
+    <SystemLink id={id}/>
+  }
+}
+
+// Each standing has a shape of its own, so that color isn't the only sign.
+pub view StandingIcon(standing: Standing) {
+  match standing {
+    :broken => <Icon name={icons.octagon_x}/>
+    :undecided => <Icon name={icons.circle_question_mark}/>
+    :kept => <Icon name={icons.circle_check}/>
+  }
+}
+
+pub view StandingBadge(standing: Standing) {
+  <span class="badge {words.tone(standing)}">
+    <StandingIcon standing={standing}/>
+    {standing.label}
+  </span>
+}

@@ -1,0 +1,32 @@
+// The first screen: every promise, with the worst first.
+import ../parts/promise_card { PromiseCard }
+import ../rules/verdict { Standing }
+import ../store
+import ../words
+
+pub view Board() {
+  var only: Standing? = none
+  live standings = store.findings.map(it => it.standing)
+  live shown = store.findings.filter(it => @only is none or @only == it.standing)
+
+  <header>
+    <hgroup>
+      <h1>{words.headline(@standings)}</h1>
+      <p>"What each department was promised after a disaster, beside what its systems allow."</p>
+    </hgroup>
+  </header>
+  <div class="stack">
+    <div class="segmented" role="group" aria-label="Show">
+      <button aria-pressed={@only is none} on.click={@only = none}>"All {@standings.size}"</button>
+      for standing in Standing.all {
+        <button aria-pressed={@only == standing} on.click={@only = standing}>
+          "{standing.label} {@standings.count(it => it == standing)}"
+        </button>
+      }
+    </div>
+    if @shown.is_empty() { <p class="empty">"There are no promises of this kind."</p> }
+    <ul class="cards">
+      for finding in @shown { <PromiseCard finding={finding}/> }
+    </ul>
+  </div>
+}

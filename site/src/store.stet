@@ -1,0 +1,17 @@
+// The register that's saved in this browser, and what follows from it.
+import storage
+import ./rules/example
+import ./rules/outlook { Outlook }
+import ./rules/register { DepartmentId }
+import ./rules/system { SystemId }
+
+live saved = storage.slot("register", example.hospital())
+
+pub live register = @saved.value
+pub live outlook = Outlook(@register)
+pub live findings = @outlook.findings()
+
+// A view can outlast its row for a moment, so a name that has gone is blank.
+pub fn system_name(id: SystemId) -> Text { @register.systems.get(id)?.name else "" }
+
+pub fn department_name(id: DepartmentId) -> Text { @register.departments.get(id) else "" }

@@ -1,0 +1,65 @@
+// How the page puts figures and verdicts into words.
+import ./rules/figure { Figure }
+import ./rules/minutes { show }
+import ./rules/system { Backup }
+import ./rules/verdict { Standing, Verdict }
+
+pub fn ready(figure: Figure) -> Text {
+  match figure {
+    :exactly(length) => show(length)
+    :unknown(_) => "Unknown"
+    :endless => "No time"
+  }
+}
+
+pub fn loss(figure: Figure) -> Text {
+  match figure {
+    :exactly(0) => "Nothing"
+    :exactly(length) => show(length)
+    :unknown(_) => "Unknown"
+    :endless => "Everything"
+  }
+}
+
+pub fn backup(it: Backup) -> Text {
+  match it {
+    :interval(0) => "copied continuously"
+    :interval(length) => "backed up every {show(length)}"
+    :not_backed_up => "not backed up"
+    :keeps_no_data => "keeps no data"
+    :unknown => "backup interval unknown"
+  }
+}
+
+// The gap between a promise and what's possible, as a label and a figure.
+pub fn margin(verdict: Verdict) -> (Text, Text) {
+  match verdict {
+    :kept(spare) => ("To spare", show(spare))
+    :undecided => ("To spare", "Unknown")
+    :broken(:exactly(over)) => ("Must be trimmed", show(over))
+    :broken(:unknown(over)) => ("Must be trimmed", "At least {show(over)}")
+    :broken(:endless) => ("Must be trimmed", "No trim will do")
+  }
+}
+
+// The look's class for the color of a standing.
+pub table tone(standing: Standing) -> Literal {
+  :broken    => "danger"
+  :undecided => "warning"
+  :kept      => "success"
+}
+
+pub fn headline(standings: [Standing]) -> Text {
+  (broken, undecided) =
+    (standings.count(it => it == :broken), standings.count(it => it == :undecided))
+  promises = standings.size.with_noun("promise", "promises")
+  if standings.is_empty() {
+    "No promises yet"
+  } else if broken > 0 {
+    "{broken} of {promises} {if broken == 1 { "is" } else { "are" }} broken"
+  } else if undecided > 0 {
+    "{undecided} of {promises} can’t be judged yet"
+  } else {
+    "Every promise is kept"
+  }
+}
