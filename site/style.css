@@ -23,3 +23,15 @@ h2 .system-link { text-decoration: none; }
 .figures { display: grid; grid-auto-flow: column; grid-auto-columns: 1fr; gap: 0.75rem; margin: 0; }
 .figures dt { color: var(--muted-foreground); font-size: 0.8rem; font-weight: 400; }
 .figures dd { margin: 0; font-size: clamp(1.05rem, 2.4vw, 1.45rem); font-weight: 600; line-height: 1.25; }
+
+/* A restore that's drawn to scale is solid if it was rehearsed, and pale if it's only an estimate. */
+.restore {
+  --fill: light-dark(#17707d, #3f9fae);
+  border-radius: 4px;
+  background: var(--fill);
+  box-shadow: inset 0 0 0 1px var(--card);
+  color: light-dark(#fff, #06181b);
+  print-color-adjust: exact;
+}
+
+.restore[data-basis="estimated"] { --fill: light-dark(#a9d3d9, #27555d); color: var(--foreground); }

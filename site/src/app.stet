@@ -1,5 +1,6 @@
 // The Recovery Promise Register: the page's frame.
 import icons { Icon }
+import widgets/tooltips
 import ./screens/board { Board }
 
 view Page() {
@@ -8,5 +9,6 @@ view Page() {
       <a class="brand" href="?"><Icon name={icons.heart_pulse}/>"Recovery Promise Register"</a>
     </header>
     <main class="flow"><Board/></main>
+    <tooltips.Tooltips/>
   </div>
 }

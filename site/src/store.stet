@@ -1,9 +1,10 @@
 // The register that's saved in this browser, and what follows from it.
 import storage
 import ./rules/example
+import ./rules/minutes { Minutes }
 import ./rules/outlook { Outlook }
 import ./rules/register { DepartmentId }
-import ./rules/system { SystemId }
+import ./rules/system { Basis, SystemId }
 
 live saved = storage.slot("register", example.hospital())
 
@@ -15,3 +16,7 @@ pub live findings = @outlook.findings()
 pub fn system_name(id: SystemId) -> Text { @register.systems.get(id)?.name else "" }
 
 pub fn department_name(id: DepartmentId) -> Text { @register.departments.get(id) else "" }
+
+pub fn restore_time(id: SystemId) -> Minutes? { @outlook.register.systems.get(id)?.restore_time() }
+
+pub fn basis(id: SystemId) -> Basis { @register.systems.get(id)?.basis() else :untimed }

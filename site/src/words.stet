@@ -8,7 +8,7 @@ pub fn ready(figure: Figure) -> Text {
   match figure {
     :exactly(length) => show(length)
     :unknown(_) => "Unknown"
-    :endless => "No time"
+    :endless => "Blocked"
   }
 }
 
@@ -20,6 +20,17 @@ pub fn loss(figure: Figure) -> Text {
     :endless => "Everything"
   }
 }
+
+pub fn could_lose(figure: Figure) -> Text {
+  match figure {
+    :exactly(0) => "Loses no data."
+    :exactly(length) => "Could lose {show(length)} of data."
+    :unknown(_) => "How much data it could lose is unknown."
+    :endless => "Could lose everything that isn’t backed up."
+  }
+}
+
+pub fn restore(length: Int?) -> Text { length.map(it => show(it)) else "Unknown" }
 
 pub fn backup(it: Backup) -> Text {
   match it {

@@ -19,6 +19,14 @@ pub view SystemLinks(ids: [SystemId]) {
   }
 }
 
+// Systems in the order that they come back.
+pub view Trail(ids: [SystemId]) {
+  for at, id in ids key at {
+    if at > 0 { " → " }
+    <SystemLink id={id}/>
+  }
+}
+
 // Each standing has a shape of its own, so that color isn't the only sign.
 pub view StandingIcon(standing: Standing) {
   match standing {

@@ -1,13 +1,19 @@
 // One promise: what was promised, what's possible, and the gap between them.
-import ../rules/outlook { Finding }
+import icons { Icon }
+import ../rules/chains
 import ../rules/minutes { show }
+import ../rules/outlook { Finding }
+import ../rules/register { Promise }
+import ../rules/verdict { Verdict }
 import ../store
 import ../words
-import ./labels { StandingBadge, SystemLink }
+import ./labels { StandingBadge, SystemLink, Trail }
+import ./reasons { ReturnReasons, WeakBackups }
+
+const most_other_chains = 3
 
 pub view PromiseCard(finding: Finding) {
   promise = finding.promise
-  (margin_label, margin) = words.margin(finding.on_return)
 
   <li class="promise" data-standing={finding.standing.name}>
     <header>
@@ -18,13 +24,73 @@ pub view PromiseCard(finding: Finding) {
       </h2>
       <StandingBadge standing={finding.standing}/>
     </header>
-    <dl class="figures">
-      <div><dt>"Promised back in"</dt><dd>{show(promise.back_within)}</dd></div>
-      <div><dt>"Earliest return"</dt><dd>{words.ready(finding.ready)}</dd></div>
-      <div>
-        <dt>{margin_label}</dt>
-        <dd class={words.tone(finding.on_return.standing())}>{margin}</dd>
-      </div>
-    </dl>
+    <Comparison
+      promised={("Promised back in", show(promise.back_within))}
+      possible={("Earliest return", words.ready(finding.ready))}
+      verdict={finding.on_return}
+    />
+    <ReturnReasons id={promise.system} due={promise.back_within}/>
+    if finding.on_return is :broken(_) { <OtherLateChains promise={promise}/> }
+    <DataLoss finding={finding}/>
   </li>
+}
+
+view OtherLateChains(promise: Promise) {
+  // One more than is shown is asked for, to learn whether there are others.
+  live late = store.outlook.other_late_chains(promise, most_other_chains + 1)
+
+  if not @late.is_empty() {
+    <div class="also-late">
+      <p>"Too slow as well:"</p>
+      <ul>
+        for at, chain in @late[..min(@late.size, most_other_chains)] key at {
+          over = chains.length(store.outlook.register.systems, chain) - promise.back_within
+          floor = if chain.any(id => store.restore_time(id) is none) { "at least " } else { "" }
+          <li>
+            <span><Trail ids={chain.reversed()}/></span> " " <b>"trim {floor}{show(over)}"</b>
+          </li>
+        }
+      </ul>
+      if @late.size > most_other_chains {
+        <p>"There are more, which show once these are trimmed."</p>
+      }
+    </div>
+  }
+}
+
+// Data gets figures of its own only when it's a problem. Otherwise a line is enough.
+view DataLoss(finding: Finding) {
+  limit = finding.promise.loss_limit
+
+  <div class="loss">
+    if limit is some(most) and finding.on_loss is some(verdict) and verdict is not :kept(_) {
+      <Comparison
+        promised={("Promised to lose at most", show(most))}
+        possible={("Data it could lose", words.loss(finding.loss))}
+        verdict={verdict}
+      />
+      <WeakBackups id={finding.promise.system} limit={most}/>
+    } else {
+      <p>
+        <Icon name={icons.database}/>
+        "{words.could_lose(finding.loss)} "
+        if limit is some(most) {
+          "That’s within the {show(most)} promised."
+        } else {
+          "No limit was promised."
+        }
+      </p>
+    }
+  </div>
+}
+
+// `promised` and `possible` are each a label and a figure.
+view Comparison(promised: (Text, Text), possible: (Text, Text), verdict: Verdict) {
+  margin = words.margin(verdict)
+
+  <dl class="figures">
+    <div><dt>{promised.0}</dt><dd>{promised.1}</dd></div>
+    <div><dt>{possible.0}</dt><dd>{possible.1}</dd></div>
+    <div><dt>{margin.0}</dt><dd class={words.tone(verdict.standing())}>{margin.1}</dd></div>
+  </dl>
 }

@@ -44,3 +44,16 @@ pub fn circles(systems: Map<SystemId, System>) -> List<Circle> {
     if inside.is_empty() { none } else { Circle { members, links: inside } }
   })
 }
+
+// A shortest chain from one system down to another, or none if the first doesn't rely on the
+// second.
+pub fn path(systems: Map<SystemId, System>, from: SystemId, to: SystemId) -> List<SystemId>? {
+  nearest_first = with_supports(systems, from).keys()
+  var upward: List<SystemId> = [to]
+  while upward[upward.size - 1] != from {
+    last = copy upward[upward.size - 1]
+    upward.push(try nearest_first.first_where(id => requirements(systems, id).has(last)))
+  }
+
+  upward.reversed()
+}

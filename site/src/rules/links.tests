@@ -29,3 +29,15 @@ test "supports and dependents are what the paths pass through" (sketches: [Sketc
     }
   }
 }
+
+test "a path is the shortest way down, if there's any" (sketches: [Sketch; 6]) {
+  systems = sketched(sketches, false)
+  for from, _ in systems {
+    for to, _ in systems {
+      ways = every_path(systems, [from]).filter_map(way => way.find(to).map(at => copy way[..=at]))
+      found = path(systems, from, to)
+      expect found?.size == ways.map(way => way.size).min()
+      if found is some(way) { expect ways.has(way) }
+    }
+  }
+}

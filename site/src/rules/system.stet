@@ -60,3 +60,16 @@ pub fn System.restore_time(self) -> Minutes? {
   at = @latest_rehearsal() else return @estimate
   @rehearsals[at].took
 }
+
+// Where a restore time comes from.
+pub type Basis = rehearsed | estimated | untimed
+
+pub fn System.basis(self) -> Basis {
+  if not @rehearsals.is_empty() {
+    :rehearsed
+  } else if @estimate is none {
+    :untimed
+  } else {
+    :estimated
+  }
+}

@@ -1,0 +1,37 @@
+// What the page tests share.
+import json
+import test_tabs { BrowserTab, open_blank_tab }
+import ./rules/minutes { Minutes }
+import ./rules/register { DepartmentId, Promise, PromiseId, Register }
+import ./rules/system { Backup, SystemId }
+
+// A register in which a ward has been promised the first system. Each row is a system's name, its
+// estimate, its backup and the names that it requires, with spaces between.
+pub fn ward(
+  rows: [(Str, Minutes?, Backup, Str)],
+  back_within: Minutes,
+  loss_limit: Minutes?,
+) -> Register {
+  var register = Register()
+  for (name, _, _, _) in rows {
+    register.put_system(SystemId(name), name, [], none, :unknown)
+  }
+
+  for (name, estimate, backup, requires) in rows {
+    required = requires.words().list().map(word => SystemId(word))
+    register.put_system(SystemId(name), name, required, estimate, backup)
+  }
+
+  department = DepartmentId("ward")
+  register.put_department(department, "Ward")
+  promise = Promise { department, system: SystemId(rows[0].0), back_within, loss_limit }
+  register.put_promise(PromiseId("only"), promise)
+  register
+}
+
+pub fn open_with(register: Register, address: Str = "/") -> BrowserTab {
+  tab = open_blank_tab()
+  tab.store(:local, "register", json.encode(register))
+  tab.visit(address)
+  tab
+}

@@ -1,0 +1,93 @@
+import test_tabs { css, open_tab }
+import ../hospital { open_with, ward }
+
+with test_tabs
+
+test "a broken promise shows its chain, and the others that are too slow" {
+  tab = open_tab("/")
+  expect tab.texts(css(".promise:first-child .chain-steps li")) == [
+    "Server room power 10 min",
+    "Core network 20 min",
+    "Staff sign-in 5 h",
+    "Drug dispensing 30 min",
+  ]
+  expect tab.texts(css(".also-late li")) == [
+    "Server room power → Storage array → Clinical database → Drug dispensing trim 30 min",
+    "Server room power → Core network → Clinical database → Drug dispensing trim 15 min",
+  ]
+  expect tab.texts(css(".promise:nth-child(8) .loss"))
+    == ["Could lose 4 h of data. No limit was promised."]
+  expect tab.texts(css(".promise:nth-child(9) .loss"))
+    == ["Could lose 1 h of data. That’s within the 4 h promised."]
+  expect tab.texts(css(".promise:nth-child(2) .chain-steps li:last-child"))
+    == ["Patient records 1 h 30 min estimate"]
+}
+
+test "the bar is drawn to scale, and is marked from the promised time on" {
+  tab = open_with(
+    ward([("App", 30, :keeps_no_data, "Base"), ("Base", 90, :keeps_no_data, "")], 60, none)
+  )
+  bar = tab.bounding_box(css(".chain-bar"))
+  spans = tab.bounding_boxes(css(".chain-bar .restore, .overrun")).map(box => {
+    (((box.x - bar.x) * 100.0 / bar.width).round(), (box.width * 100.0 / bar.width).round())
+  })
+
+  expect spans == [(0.0, 75.0), (75.0, 25.0), (50.0, 50.0)]
+}
+
+test "a circle is named, with the way to it, and no bar is drawn" {
+  tab = open_with(
+    ward(
+      [
+        ("App", 1, :unknown, "Via"), ("Via", 1, :unknown, "A"), ("A", 1, :unknown, "B"),
+        ("B", 1, :unknown, "A"),
+      ],
+      60,
+      none,
+    )
+  )
+  expect tab.texts(css(".reason"))
+    == ["It waits on a circle, by way of Via: A requires B, and B requires A."]
+  expect tab.count(css(".chain-bar")) == 0
+}
+
+test "an unknown time stays unknown, even when its known steps break the promise" {
+  tab = open_with(
+    ward(
+      [
+        ("App", 30, :unknown, "Slow Vague"), ("Slow", 90, :unknown, ""),
+        ("Vague", none, :unknown, ""),
+      ],
+      100,
+      none,
+    )
+  )
+  expect tab.texts(css(".promise .figures dd")) == ["1 h 40 min", "Unknown", "At least 20 min"]
+  expect tab.texts(css(".reason"))
+    == ["No restore time is known for Vague. The steps that are known are too slow already:"]
+  expect tab.texts(css(".chain-steps li")) == ["Slow 1 h 30 min estimate", "App 30 min estimate"]
+  expect tab.count(css(".chain-bar")) == 0
+}
+
+test "a broken promise about data shows each backup that's to blame" {
+  tab = open_with(
+    ward(
+      [
+        ("App", 1, :interval(90), "Store"), ("Store", 1, :interval(60), "Disk"),
+        ("Disk", 1, :interval(240), ""),
+      ],
+      60,
+      60,
+    )
+  )
+  expect tab.texts(css("h1")) == ["1 of 1 promise is broken"]
+  expect tab.texts(css(".loss dd")) == ["1 h", "4 h", "3 h"]
+  expect tab.texts(css(".weak-backups li"))
+    == ["App (backed up every 1 h 30 min)", "Disk (backed up every 4 h) → Store → App"]
+}
+
+test "an unknown backup leaves a promise about data undecided" {
+  tab = open_with(ward([("App", 1, :unknown, "")], 60, 60))
+  expect tab.texts(css("h1")) == ["1 of 1 promise can’t be judged yet"]
+  expect tab.texts(css(".weak-backups li")) == ["App (backup interval unknown)"]
+}

@@ -1,0 +1,15 @@
+.reason {
+  display: flex;
+  gap: 0.6rem;
+  max-width: none;
+  margin: 0;
+  padding: 0.7rem 0.9rem;
+  border-radius: var(--radius);
+}
+
+.reason > :global(svg) { flex: none; margin-top: 0.2em; }
+.reason > span { color: var(--foreground); }
+.reason.warning { background: var(--warning-soft); }
+.reason.danger { background: var(--destructive-soft); }
+
+.weak-backups { margin: 0.6rem 0 0; padding: 0; font-size: 0.87rem; list-style: none; }
