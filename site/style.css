@@ -35,3 +35,19 @@ h2 .system-link { text-decoration: none; }
 }
 
 .restore[data-basis="estimated"] { --fill: light-dark(#a9d3d9, #27555d); color: var(--foreground); }
+
+.figures dd.detail { margin-top: 0.2rem; color: var(--muted-foreground); font-size: 0.8rem; font-weight: 400; }
+
+.panel { padding: 1.25rem 1.5rem; border: 1px solid var(--border); border-radius: 0.75rem; background: var(--card); }
+.panel h2 { margin: 0 0 0.5rem; font-size: 1.2rem; }
+.panel > p { margin: 0; }
+
+.with-aside { display: grid; grid-template-columns: minmax(0, 1fr) 22rem; align-items: start; gap: 1.25rem; }
+
+@media (width < 62rem) {
+  .with-aside { grid-template-columns: minmax(0, 1fr); }
+}
+
+@media (width < 40rem) {
+  .panel { padding: 1rem; }
+}

@@ -1,14 +1,46 @@
-// The Recovery Promise Register: the page's frame.
+// The Recovery Promise Register: the page's frame, and which screen it shows.
 import icons { Icon }
 import widgets/tooltips
+import ./rules/system { SystemId }
 import ./screens/board { Board }
+import ./screens/system_page { SystemPage }
+import ./screens/systems { Systems }
+import ./store
 
-view Page() {
+table Screen | title: Str | icon: icons.Drawing {
+  promises   | "Promises" | icons.clipboard_check
+  systems    | "Systems"  | icons.server
+}
+
+// The screen is in the query and not the path, so that any host of plain files can serve the page.
+view Page(screen: Screen = :promises, system: Text? = none) at "/" {
+  live current = if system is none { screen } else { Screen.systems }
+
+  <title>
+    "{system.map(id => store.system_name(SystemId(id))) else screen.title} · Recovery Promise Register"
+  </title>
   <div class="shell">
     <header>
-      <a class="brand" href="?"><Icon name={icons.heart_pulse}/>"Recovery Promise Register"</a>
+      <a class="brand" href="/"><Icon name={icons.heart_pulse}/>"Recovery Promise Register"</a>
+      <nav>
+        for it in Screen.all {
+          <a href="?screen={it.name}" aria-current={if it == @current { "page" }}>
+            <Icon name={it.icon}/>
+            {it.title}
+          </a>
+        }
+      </nav>
     </header>
-    <main class="flow"><Board/></main>
+    <main class="flow">
+      if system is some(id) {
+        <SystemPage key={id} id={SystemId(id)}/>
+      } else {
+        match screen {
+          :promises => <Board/>
+          :systems => <Systems/>
+        }
+      }
+    </main>
     <tooltips.Tooltips/>
   </div>
 }

@@ -5,6 +5,7 @@ import ./rules/minutes { Minutes }
 import ./rules/outlook { Outlook }
 import ./rules/register { DepartmentId }
 import ./rules/system { Basis, SystemId }
+import ./rules/verdict { Standing }
 
 live saved = storage.slot("register", example.hospital())
 
@@ -20,3 +21,8 @@ pub fn department_name(id: DepartmentId) -> Text { @register.departments.get(id)
 pub fn restore_time(id: SystemId) -> Minutes? { @outlook.register.systems.get(id)?.restore_time() }
 
 pub fn basis(id: SystemId) -> Basis { @register.systems.get(id)?.basis() else :untimed }
+
+// How the worst of the promises about a system stands, if there are any.
+pub fn standing_of(id: SystemId) -> Standing? {
+  @findings.first_where(it => it.promise.system == id)?.standing
+}

@@ -1,7 +1,8 @@
 // How the page puts figures and verdicts into words.
+import locale
 import ./rules/figure { Figure }
 import ./rules/minutes { show }
-import ./rules/system { Backup }
+import ./rules/system { Backup, System }
 import ./rules/verdict { Standing, Verdict }
 
 pub fn ready(figure: Figure) -> Text {
@@ -9,6 +10,31 @@ pub fn ready(figure: Figure) -> Text {
     :exactly(length) => show(length)
     :unknown(_) => "Unknown"
     :endless => "Blocked"
+  }
+}
+
+pub fn back_after(figure: Figure) -> Text {
+  match figure {
+    :exactly(length) => "back after {show(length)}"
+    :unknown(_) => "return unknown"
+    :endless => "blocked by a circle"
+  }
+}
+
+pub fn basis(it: System) -> Text {
+  at = it.latest_rehearsal() else {
+    return if it.estimate is none {
+      "no estimate or rehearsal"
+    } else {
+      "an estimate, never rehearsed"
+    }
+  }
+
+  rehearsed = "rehearsed {locale.date(it.rehearsals[at].date)}"
+  if it.estimate is some(estimate) {
+    "{rehearsed}; the estimate was {show(estimate)}"
+  } else {
+    rehearsed
   }
 }
 

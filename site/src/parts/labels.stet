@@ -1,6 +1,6 @@
 // Small pieces that every screen uses.
 import icons { Icon }
-import ../rules/system { SystemId }
+import ../rules/system { Basis, SystemId }
 import ../rules/verdict { Standing }
 import ../store
 import ../words
@@ -41,4 +41,12 @@ pub view StandingBadge(standing: Standing) {
     <StandingIcon standing={standing}/>
     {standing.label}
   </span>
+}
+
+pub view BasisBadge(basis: Basis) {
+  match basis {
+    :rehearsed => <span class="badge primary">"Rehearsed"</span>
+    :estimated => <span class="badge">"Estimated"</span>
+    :untimed => <span class="badge warning">"Untimed"</span>
+  }
 }

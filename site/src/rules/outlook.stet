@@ -108,6 +108,15 @@ pub fn Outlook.weak_backups(self, id: SystemId, limit: Int) -> List<SystemId> {
   })
 }
 
+// The nearest system whose own backup sets how much this one could lose.
+pub fn Outlook.worst_backup(self, id: SystemId) -> SystemId? {
+  lost = @loss(id)
+  @supports(id).first_where(it => {
+    own = loss.own_loss(@register.systems[it].backup)
+    if lost is :unknown(_) { own is :unknown(_) } else { own == lost }
+  })
+}
+
 // The circles that a system is in, or waits on.
 pub fn Outlook.circles_beneath(self, id: SystemId) -> List<Circle> {
   supports = @supports(id)

@@ -1,0 +1,97 @@
+// One system: its figures and their reasons, its links, and what's been promised about it.
+import ../parts/labels { SystemLink }
+import ../parts/promise_card { PromiseCard }
+import ../parts/reasons { ReturnReasons }
+import ../rules/links
+import ../rules/loss { own_loss }
+import ../rules/system { System, SystemId }
+import ../store
+import ../words
+
+pub view SystemPage(id: SystemId) {
+  if store.register.systems.get(id) is some(it) {
+    <header>
+      <hgroup><h1>{it.name}</h1><p>"A system in the register"</p></hgroup>
+    </header>
+    <div class="with-aside">
+      <div class="stack">
+        <Figures id={id} it={it}/>
+        <Promises id={id}/>
+      </div>
+      <aside class="stack">
+        <Neighbors
+          title="Requires"
+          ids={it.requires}
+          otherwise="Nothing, so it can start at once."
+        />
+        <Neighbors
+          title="Required by"
+          ids={links.dependents(store.register.systems, id)}
+          otherwise="No other system."
+        />
+      </aside>
+    </div>
+  } else {
+    <div class="empty">
+      <h1>"This system isn’t in the register"</h1>
+      <a href="?screen=systems">"See all systems"</a>
+    </div>
+  }
+}
+
+view Figures(id: SystemId, it: System) {
+  live loss = store.outlook.loss(id)
+
+  <div class="panel stack" id="figures">
+    <dl class="figures">
+      <div>
+        <dt>"Own restore"</dt>
+        <dd>{words.restore(store.restore_time(id))}</dd>
+        <dd class="detail">{words.basis(it)}</dd>
+      </div>
+      <div>
+        <dt>"Earliest return"</dt>
+        <dd>{words.ready(store.outlook.ready(id))}</dd>
+        <dd class="detail">"counted from the disaster"</dd>
+      </div>
+      <div>
+        <dt>"Data it could lose"</dt>
+        <dd>{words.loss(@loss)}</dd>
+        <dd class="detail">
+          if @loss != own_loss(it.backup) and store.outlook.worst_backup(id) is some(worst) {
+            "because of " <SystemLink id={worst}/> "; this one: "
+          }
+          {words.backup(it.backup)}
+        </dd>
+      </div>
+    </dl>
+    <ReturnReasons id={id}/>
+  </div>
+}
+
+view Promises(id: SystemId) {
+  live findings = store.findings.filter(it => it.promise.system == id)
+
+  if @findings.is_empty() {
+    <p class="muted">"Nothing has been promised about this system."</p>
+  }
+  <ul class="cards">
+    for finding in @findings { <PromiseCard finding={finding}/> }
+  </ul>
+}
+
+view Neighbors(title: Str, ids: [SystemId], otherwise: Str) {
+  <div class="panel neighbors">
+    <h2>{title}</h2>
+    if ids.is_empty() { <p class="muted">{otherwise}</p> }
+    <ul class="list">
+      for at, id in ids key at {
+        <li>
+          <div><SystemLink id={id}/></div>
+          " "
+          <span class="muted">{words.back_after(store.outlook.ready(id))}</span>
+        </li>
+      }
+    </ul>
+  </div>
+}

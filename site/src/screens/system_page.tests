@@ -1,0 +1,37 @@
+import test_tabs { css, open_tab }
+
+with test_tabs
+
+test "a system's page says where each figure comes from" {
+  tab = open_tab("/?system=dispensing")
+  expect tab.texts(css("#figures dd")) == [
+    "30 min",
+    "rehearsed Sep 23, 2026; the estimate was 30 min",
+    "6 h",
+    "counted from the disaster",
+    "1 h",
+    "because of Staff sign-in; this one: backed up every 15 min",
+  ]
+  expect tab.texts(css(".promise h2")) == ["Pharmacy Drug dispensing"]
+}
+
+test "it lists what the system requires and what requires it" {
+  tab = open_tab("/?system=storage")
+  expect tab.texts(css(".neighbors h2, .neighbors li")) == [
+    "Requires", "Server room power back after 10 min",
+    "Required by", "Clinical database back after 2 h", "Image archive return unknown",
+  ]
+}
+
+test "a member of a circle says so" {
+  tab = open_tab("/?system=vault")
+  expect tab.texts(css(".reason")) == [
+    "It’s part of a circle: Password vault requires Backup console, and Backup console requires Password vault.",
+  ]
+}
+
+test "a link to a system that has gone leads back to the table" {
+  tab = open_tab("/?system=gone")
+  tab.click("See all systems")
+  expect tab.texts(css("h1")) == ["Systems"]
+}

@@ -1,0 +1,71 @@
+// Every system in one table.
+import fields
+import extra/data_table { column }
+import ../parts/labels { BasisBadge, StandingBadge }
+import ../rules/system { Basis, SystemId }
+import ../rules/verdict { Standing }
+import ../store
+import ../words
+
+// The table sorts by these fields, and puts whatever has no figure last.
+pub data Row {
+  id: Text,
+  name: Text,
+  restore: Int?,
+  basis: Basis,
+  ready: Int?,
+  loss: Int?,
+  requires: Text,
+  standing: Standing?,
+}
+
+pub Row is fields.Fields
+
+fn row_of(id: SystemId, requires: [SystemId]) -> Row {
+  Row {
+    id: Text(id),
+    name: store.system_name(id),
+    restore: store.restore_time(id),
+    basis: store.basis(id),
+    ready: store.outlook.ready(id).known(),
+    loss: store.outlook.loss(id).known(),
+    requires: requires.map(required => store.system_name(required)).join(", "),
+    standing: store.standing_of(id),
+  }
+}
+
+pub view Systems() {
+  live columns = [
+    column("name", "System"),
+    column("requires", "Requires", cell_class: "wrap"),
+    column("restore", "Own restore", searchable: false),
+    column("basis", "Based on", filter: true),
+    column("ready", "Earliest return", searchable: false),
+    column("loss", "Data it could lose", searchable: false),
+    column("standing", "Promises", searchable: false),
+  ]
+  live rows = store.register.systems.map((id, it) => row_of(id, it.requires))
+  live table = data_table.table(@rows, row => row.id, @columns, default_sort: "name")
+
+  <header>
+    <hgroup>
+      <h1>"Systems"</h1>
+      <p>"Open one to see what it rests on, or to record a rehearsal."</p>
+    </hgroup>
+  </header>
+  <div class="panel">
+    <data_table.DataTable table={@table} label="Systems" empty="No systems are recorded yet.">
+      view cell(row, field) {
+        match field {
+          "name" => <a class="row-link" href="?system={row.id}">{row.name}</a>
+          "restore" => "{words.restore(row.restore)}"
+          "basis" => <BasisBadge basis={row.basis}/>
+          "ready" => "{words.ready(store.outlook.ready(SystemId(row.id)))}"
+          "loss" => "{words.loss(store.outlook.loss(SystemId(row.id)))}"
+          "standing" => if row.standing is some(standing) { <StandingBadge standing={standing}/> }
+          else => "{row.requires}"
+        }
+      }
+    </data_table.DataTable>
+  </div>
+}

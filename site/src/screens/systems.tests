@@ -1,0 +1,36 @@
+import test_tabs { BrowserTab, css, open_tab }
+
+with test_tabs
+
+fn rows(tab: BrowserTab) -> List<Text> {
+  tab.texts(css("tbody td, tbody th")).chunks(7).map(cells => cells.join(" | "))
+}
+
+test "the table gives each system's figures" {
+  all = rows(open_tab("/?screen=systems"))
+  expect all.size == 16
+  for row in [
+    "Staff sign-in | Core network | 5 h | Rehearsed | 5 h 30 min | 1 h | ",
+    "Patient records | Staff sign-in, Clinical database | 1 h 30 min | Estimated | 7 h | 1 h | Broken",
+    "Image archive | Storage array | Unknown | Untimed | Unknown | 24 h | ",
+    "Payroll | Backup console | 4 h | Estimated | Blocked | 24 h | Broken",
+    "Bedside monitors | Core network | 15 min | Rehearsed | 45 min | Nothing | Kept",
+  ] {
+    expect all.has(row)
+  }
+}
+
+test "returns sort by their length, with those that have none last" {
+  tab = open_tab("/?screen=systems")
+  tab.click(css("th button", text: "Earliest return"))
+  expect tab.texts(css(".row-link"))[..2] == ["Server room power", "Core network"]
+  expect tab.texts(css(".row-link"))[9..11] == ["Drug dispensing", "Patient records"]
+}
+
+test "a system opens from the table, and Back returns to it" {
+  tab = open_tab("/?screen=systems")
+  tab.click("Blood bank")
+  expect tab.texts(css("h1")) == ["Blood bank"]
+  tab.back()
+  expect tab.texts(css("h1")) == ["Systems"]
+}
