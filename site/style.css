@@ -51,3 +51,6 @@ h2 .system-link { text-decoration: none; }
 @media (width < 40rem) {
   .panel { padding: 1rem; }
 }
+
+.form-dialog { width: 30rem; }
+.field { display: grid; gap: 0.35rem; }

@@ -1,6 +1,8 @@
 // The Recovery Promise Register: the page's frame, and which screen it shows.
 import icons { Icon }
+import widgets/dialog
 import widgets/tooltips
+import ./parts/tools { Tools }
 import ./rules/system { SystemId }
 import ./screens/board { Board }
 import ./screens/system_page { SystemPage }
@@ -30,6 +32,7 @@ view Page(screen: Screen = :promises, system: Text? = none) at "/" {
           </a>
         }
       </nav>
+      <Tools/>
     </header>
     <main class="flow">
       if system is some(id) {
@@ -42,5 +45,6 @@ view Page(screen: Screen = :promises, system: Text? = none) at "/" {
       }
     </main>
     <tooltips.Tooltips/>
+    <dialog.ConfirmDialog/>
   </div>
 }

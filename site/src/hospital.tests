@@ -1,6 +1,6 @@
 // What the page tests share.
 import json
-import test_tabs { BrowserTab, open_blank_tab }
+import test_tabs { BrowserTab, css, open_blank_tab }
 import ./rules/minutes { Minutes }
 import ./rules/register { DepartmentId, Promise, PromiseId, Register }
 import ./rules/system { Backup, SystemId }
@@ -35,3 +35,8 @@ pub fn open_with(register: Register, address: Str = "/") -> BrowserTab {
   tab.visit(address)
   tab
 }
+
+// On a system's page: its own restore, its earliest return and the data that it could lose.
+pub fn figures(tab: BrowserTab) -> List<Text> { tab.texts(css("#figures dd:not(.detail)")) }
+
+pub fn problem(tab: BrowserTab) -> Text { tab.texts(css("dialog .alert")).join(" ") }

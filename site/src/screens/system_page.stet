@@ -1,4 +1,8 @@
 // One system: its figures and their reasons, its links, and what's been promised about it.
+import icons { Icon }
+import router
+import widgets/dialog
+import ../forms/system_form { SystemForm }
 import ../parts/labels { SystemLink }
 import ../parts/promise_card { PromiseCard }
 import ../parts/reasons { ReturnReasons }
@@ -12,6 +16,7 @@ pub view SystemPage(id: SystemId) {
   if store.register.systems.get(id) is some(it) {
     <header>
       <hgroup><h1>{it.name}</h1><p>"A system in the register"</p></hgroup>
+      <Buttons id={id} it={it}/>
     </header>
     <div class="with-aside">
       <div class="stack">
@@ -36,6 +41,45 @@ pub view SystemPage(id: SystemId) {
       <h1>"This system isn’t in the register"</h1>
       <a href="?screen=systems">"See all systems"</a>
     </div>
+  }
+}
+
+view Buttons(id: SystemId, it: System) {
+  var is_editing = false
+
+  <div class="row">
+    <button on.click={@is_editing = true}><Icon name={icons.pencil}/>"Edit"</button>
+    <button class="ghost" on.click={remove(id)}><Icon name={icons.trash_2}/>"Remove"</button>
+  </div>
+  if @is_editing {
+    <SystemForm editing={(id, it)} on.saved={@is_editing = false} on.close={@is_editing = false}/>
+  }
+}
+
+// It asks first, since without this system, those that wait for it may look sooner than they are.
+action remove(id: SystemId) {
+  skip if running
+
+  waiting = links.dependents(store.register.systems, id).count(other => other != id)
+  promised = store.register.promises.count((_, promise) => promise.system == id)
+  var detail = ""
+  if waiting > 0 {
+    detail += "{waiting.with_noun("system", "systems")} will no longer wait for it. "
+  }
+
+  if promised > 0 {
+    detail += "{promised.with_noun("promise", "promises")} will go with it."
+  }
+
+  question = "Remove {store.system_name(id)}?"
+  if await dialog.confirm(
+    question,
+    detail: detail.trim(),
+    accept: "Remove it",
+    is_destructive: true,
+  ) {
+    store.change(it => it.remove_system(id))
+    router.replace("/?screen=systems")
   }
 }
 

@@ -1,6 +1,9 @@
 // Every system in one table.
 import fields
+import icons { Icon }
+import router
 import extra/data_table { column }
+import ../forms/system_form { SystemForm }
 import ../parts/labels { BasisBadge, StandingBadge }
 import ../rules/system { Basis, SystemId }
 import ../rules/verdict { Standing }
@@ -52,6 +55,7 @@ pub view Systems() {
       <h1>"Systems"</h1>
       <p>"Open one to see what it rests on, or to record a rehearsal."</p>
     </hgroup>
+    <AddSystem/>
   </header>
   <div class="panel">
     <data_table.DataTable table={@table} label="Systems" empty="No systems are recorded yet.">
@@ -68,4 +72,15 @@ pub view Systems() {
       }
     </data_table.DataTable>
   </div>
+}
+
+pub view AddSystem() {
+  var is_adding = false
+
+  <button class="primary" on.click={@is_adding = true}>
+    <Icon name={icons.plus}/>"Add a system"
+  </button>
+  if @is_adding {
+    <SystemForm on.saved={router.push("/?system={Text(value)}")} on.close={@is_adding = false}/>
+  }
 }

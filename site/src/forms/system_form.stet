@@ -1,0 +1,122 @@
+// Adds a system, or changes one.
+import page
+import text_search
+import widgets/combobox { Option }
+import ../rules/links
+import ../rules/system { Backup, System, SystemId }
+import ../store
+import ./form { FormDialog, Problem, TimeField }
+
+table BackupKind | label: Str {
+  unknown        | "Not known yet"
+  interval       | "Backed up at an interval"
+  not_backed_up  | "Not backed up"
+  keeps_no_data  | "Keeps no data of its own"
+}
+
+table kind_of(backup: Backup) -> BackupKind {
+  :unknown       => :unknown
+  :interval(_)   => :interval
+  :not_backed_up => :not_backed_up
+  :keeps_no_data => :keeps_no_data
+}
+
+fn read_backup(kind: BackupKind, interval: Str) -> Backup {
+  match kind {
+    :unknown => :unknown
+    :interval => :interval(form.read_time("Backup interval", interval))
+    :not_backed_up => :not_backed_up
+    :keeps_no_data => :keeps_no_data
+  }
+}
+
+// Without `editing`, it adds a system.
+pub view SystemForm(editing: (SystemId, System)? = none, on.saved: SystemId, on.close) {
+  var id = editing?.0 else SystemId(page.uuid())
+  var name: Text = editing?.1.name else ""
+  var estimate = form.time_text(editing?.1.estimate)
+  var requires: List<SystemId> = editing?.1.requires else []
+  var backup_kind = kind_of(editing?.1.backup else :unknown)
+  var interval = if editing?.1.backup is some(:interval(length)) {
+    form.time_text(length)
+  } else {
+    ""
+  }
+
+  var problem: Text? = none
+
+  live is_rehearsed = editing?.1.basis() == :rehearsed
+
+  fn save() {
+    (saved_id, required) = (copy @id, copy @requires)
+    valid_name = form.read_name(@name)
+    length = form.read_optional_time("Estimated restore time", @estimate)
+    backup = read_backup(@backup_kind, @interval)
+    form.save(it => it.put_system(saved_id, valid_name, required, length, backup))
+    on.saved(saved_id)
+  }
+
+  <FormDialog
+    title={if editing is none { "Add a system" } else { "Edit the system" }}
+    problem={@problem}
+    on.save={save() catch Problem(it) { @problem = it.message }}
+    on.close={on.close()}
+  >
+    <label>"Name" <input autocomplete="off" value={edit @name}/></label>
+    <Requirements id={@id} chosen={edit @requires}/>
+    <TimeField
+      label="Estimated restore time"
+      hint={
+        if @is_rehearsed {
+          "This system has been rehearsed, and its latest rehearsal overrides any estimate."
+        } else {
+          "Count from when all that it requires is up. Leave it blank if nobody knows."
+        }
+      }
+      text={edit @estimate}
+    />
+    <label>
+      "Backup"
+      <select value={edit @backup_kind}>
+        for kind in BackupKind.all { <option value={kind.name}>{kind.label}</option> }
+      </select>
+    </label>
+    if @backup_kind is :interval {
+      <TimeField
+        label="Backup interval"
+        hint="Enter 0 for a continuous copy."
+        text={edit @interval}
+      />
+    }
+  </FormDialog>
+}
+
+view Requirements(id: SystemId, edit chosen: List<SystemId>) {
+  var search = ""
+
+  live offered = store.systems_by_name.filter(other => {
+    other != id and text_search.contains(store.system_name(other), @search)
+  })
+
+  live circular =
+    @chosen.filter(other => links.with_supports(store.register.systems, other).has(id))
+
+  <div class="field">
+    <label for="requires">"Requires"</label>
+    <combobox.MultiSelect
+      id="requires"
+      placeholder="Find a system"
+      chosen={@chosen.map(option_for)}
+      options={@offered.map(option_for)}
+      on.search={@search = value}
+      on.change={@chosen = value.map(option => SystemId(option.value))}
+    />
+    for other in @circular key Text(other) {
+      <small class="danger" role="status">
+        "{store.system_name(other)} relies on this system, so that makes a circle."
+      </small>
+    }
+  </div>
+}
+
+fn option_for(id: SystemId) -> Option { Option { value: Text(id), label: store.system_name(id) } }

@@ -1,0 +1,96 @@
+import test_tabs { BrowserTab, css, open_tab, role }
+import ../hospital { figures, problem }
+
+with test_tabs
+
+fn add_requirement(tab: BrowserTab, name: Str) {
+  tab.type("Requires", name)
+  tab.click(role(:option, name))
+}
+
+test "a new system waits for what it requires, and is still there after a reload" {
+  tab = open_tab("/?screen=systems")
+  tab.click("Add a system")
+  tab.type("Name", " Theater lists ")
+  add_requirement(tab, "Clinical database")
+  add_requirement(tab, "Phones and paging")
+  tab.type("Estimated restore time", "1h10m")
+  tab.type("Backup", "Backed up at an interval")
+  tab.type("Backup interval", "2 h")
+  tab.click("Save")
+  tab.reload()
+  expect tab.texts(css("h1")) == ["Theater lists"]
+  expect figures(tab) == ["1 h 10 min", "3 h 10 min", "2 h"]
+}
+
+test "a mistake is explained, and what was typed stays" {
+  tab = open_tab("/?screen=systems")
+  tab.click("Add a system")
+  tab.click("Save")
+  expect problem(tab) == "Give it a name."
+  tab.type("Name", "payroll")
+  tab.type("Estimated restore time", "2")
+  tab.click("Save")
+  expect problem(tab) == "Estimated restore time: Add a unit, as in 45 min, 2 h or 1 h 30 min."
+  tab.type("Estimated restore time", "")
+  tab.click("Save")
+  expect problem(tab) == "That name is already in the register."
+  expect tab.value("Name") == "payroll" and tab.is_disabled("Undo")
+}
+
+test "an edit that changes nothing, or is canceled, leaves nothing to undo" {
+  tab = open_tab("/?system=records")
+  tab.click("Edit")
+  tab.click("Save")
+  tab.click("Edit")
+  tab.type("Estimated restore time", "1 min")
+  tab.click("Cancel")
+  tab.click("Edit")
+  expect tab.value("Estimated restore time") == "1 h 30 min" and tab.is_disabled("Undo")
+}
+
+test "clearing an estimate makes the return unknown, and that can be undone and redone" {
+  tab = open_tab("/?system=records")
+  tab.click("Edit")
+  tab.type("Estimated restore time", "")
+  tab.type("Backup", "Not backed up")
+  tab.click("Save")
+  expect figures(tab) == ["Unknown", "Unknown", "Everything"]
+  tab.click("Undo")
+  expect figures(tab) == ["1 h 30 min", "7 h", "1 h"]
+  tab.click("Redo")
+  expect figures(tab) == ["Unknown", "Unknown", "Everything"]
+}
+
+test "the form warns of a circle, which is then recorded and gets no time" {
+  tab = open_tab("/?system=network")
+  tab.click("Edit")
+  add_requirement(tab, "Patient records")
+  expect tab.is_visible("Patient records relies on this system, so that makes a circle.")
+  tab.click("Save")
+  expect figures(tab)[1] == "Blocked"
+}
+
+test "a removal says what goes with it, and waits for a yes" {
+  tab = open_tab("/?system=lab")
+  tab.click("Remove")
+  expect tab.is_visible("1 system will no longer wait for it. 1 promise will go with it.")
+  tab.click("Cancel")
+  expect tab.is_disabled("Undo")
+  tab.click("Remove")
+  tab.click("Remove it")
+  tab.click("Blood bank")
+  expect figures(tab) == ["30 min", "30 min", "30 min"]
+}
+
+test "two tabs keep each other's changes, and neither can undo over the other" {
+  (first, second) = (open_tab("/?system=records"), open_tab("/?system=storage"))
+  first.click("Edit")
+  first.type("Estimated restore time", "1 h")
+  second.click("Edit")
+  second.type("Backup", "Not backed up")
+  second.click("Save")
+  first.click("Save")
+  expect figures(first) == ["1 h", "6 h 30 min", "Everything"]
+  expect second.is_disabled("Undo") and first.is_enabled("Undo")
+}
