@@ -6,6 +6,7 @@ import ../forms/system_form { SystemForm }
 import ../parts/labels { SystemLink }
 import ../parts/promise_card { PromiseCard }
 import ../parts/reasons { ReturnReasons }
+import ../parts/rehearsals { Rehearsals }
 import ../rules/links
 import ../rules/loss { own_loss }
 import ../rules/system { System, SystemId }
@@ -21,6 +22,7 @@ pub view SystemPage(id: SystemId) {
     <div class="with-aside">
       <div class="stack">
         <Figures id={id} it={it}/>
+        <Rehearsals id={id} it={it}/>
         <Promises id={id}/>
       </div>
       <aside class="stack">

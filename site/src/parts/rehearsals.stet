@@ -1,0 +1,56 @@
+// A system's rehearsals, with the latest first.
+import icons { Icon }
+import locale
+import ../forms/rehearsal_form { RehearsalForm }
+import ../rules/minutes { show }
+import ../rules/system { Rehearsal, System, SystemId }
+import ../store
+
+pub view Rehearsals(id: SystemId, it: System) {
+  var is_adding = false
+
+  live latest_first = List
+    .filled_by(it.rehearsals.size, at => (at, copy it.rehearsals[at]))
+    .sorted_by(entry => entry.1.date)
+    .reversed()
+
+  <div class="panel" id="rehearsals">
+    <div class="row">
+      <h2>"Rehearsals"</h2>
+      <button class="end" on.click={@is_adding = true}>
+        <Icon name={icons.timer}/>"Record a rehearsal"
+      </button>
+    </div>
+    if it.rehearsals.is_empty() {
+      <p class="muted">
+        "It has never been rehearsed. The latest rehearsal will override any estimate."
+      </p>
+    }
+    <ul class="list" tabindex="-1">
+      for (at, rehearsal) in @latest_first key at {
+        held_on = locale.date(rehearsal.date)
+        <li>
+          <div>
+            <b>{show(rehearsal.took)}</b>
+            " on {held_on} "
+            if at == it.latest_rehearsal() { <span class="badge primary">"Counts"</span> " " }
+            <small>{rehearsal.note}</small>
+          </div>
+          <button
+            class="ghost icon"
+            aria-label="Remove the rehearsal of {show(rehearsal.took)} on {held_on}"
+            on.click={remove(id, at, rehearsal)}
+          >
+            <Icon name={icons.trash_2}/>
+          </button>
+        </li>
+      }
+    </ul>
+  </div>
+  if @is_adding { <RehearsalForm id={id} on.close={@is_adding = false}/> }
+}
+
+fn remove(id: SystemId, at: Size, rehearsal: Rehearsal) {
+  // It's refused only if another tab has changed the list, which is about to be redrawn.
+  store.change(register => register.remove_rehearsal(id, rehearsal, at)) catch _ {}
+}
