@@ -54,3 +54,4 @@ h2 .system-link { text-decoration: none; }
 
 .form-dialog { width: 30rem; }
 .field { display: grid; gap: 0.35rem; }
+.row > h2 { margin: 0; font-size: 1.2rem; }

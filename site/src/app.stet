@@ -1,17 +1,20 @@
 // The Recovery Promise Register: the page's frame, and which screen it shows.
 import icons { Icon }
 import widgets/dialog
+import widgets/toasts
 import widgets/tooltips
 import ./parts/tools { Tools }
 import ./rules/system { SystemId }
 import ./screens/board { Board }
+import ./screens/departments { Departments }
 import ./screens/system_page { SystemPage }
 import ./screens/systems { Systems }
 import ./store
 
-table Screen | title: Str | icon: icons.Drawing {
-  promises   | "Promises" | icons.clipboard_check
-  systems    | "Systems"  | icons.server
+table Screen  | title: Str    | icon: icons.Drawing {
+  promises    | "Promises"    | icons.clipboard_check
+  systems     | "Systems"     | icons.server
+  departments | "Departments" | icons.users
 }
 
 // The screen is in the query and not the path, so that any host of plain files can serve the page.
@@ -41,10 +44,12 @@ view Page(screen: Screen = :promises, system: Text? = none) at "/" {
         match screen {
           :promises => <Board/>
           :systems => <Systems/>
+          :departments => <Departments/>
         }
       }
     </main>
     <tooltips.Tooltips/>
+    <toasts.ToastList/>
     <dialog.ConfirmDialog/>
   </div>
 }

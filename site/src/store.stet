@@ -26,6 +26,12 @@ pub live systems_by_name = {
   ids
 }
 
+pub live departments_by_name = {
+  var ids = @register.departments.keys()
+  locale.sort_by(edit ids, id => department_name(id))
+  ids
+}
+
 // Makes a change as one step that can be undone. If it fails, nothing is changed.
 pub fn change<E>(make_change: pure fn(edit Register) fails E) fails E {
   before = @saved.change(it => {

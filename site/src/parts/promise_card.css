@@ -9,7 +9,8 @@
   break-inside: avoid;
 }
 
-header { display: flex; align-items: start; gap: 0.5rem; }
+.promise > header { display: flex; align-items: center; gap: 0.5rem; }
+.buttons { display: flex; color: var(--muted-foreground); }
 h2 { flex: 1; min-width: 0; margin: 0; font-size: 1.2rem; overflow-wrap: anywhere; }
 
 .department {

@@ -1,9 +1,11 @@
 // One promise: what was promised, what's possible, and the gap between them.
 import icons { Icon }
+import widgets/dialog
+import ../forms/promise_form { PromiseForm }
 import ../rules/chains
 import ../rules/minutes { show }
 import ../rules/outlook { Finding }
-import ../rules/register { Promise }
+import ../rules/register { Promise, PromiseId }
 import ../rules/verdict { Verdict }
 import ../store
 import ../words
@@ -23,6 +25,7 @@ pub view PromiseCard(finding: Finding) {
         <SystemLink id={promise.system}/>
       </h2>
       <StandingBadge standing={finding.standing}/>
+      <Buttons id={finding.id} promise={promise}/>
     </header>
     <Comparison
       promised={("Promised back in", show(promise.back_within))}
@@ -33,6 +36,33 @@ pub view PromiseCard(finding: Finding) {
     if finding.on_return is :broken(_) { <OtherLateChains promise={promise}/> }
     <DataLoss finding={finding}/>
   </li>
+}
+
+view Buttons(id: PromiseId, promise: Promise) {
+  var is_editing = false
+  live department = store.department_name(promise.department)
+  live title = "{@department}’s promise about {store.system_name(promise.system)}"
+
+  <div class="buttons">
+    <button class="ghost icon small" aria-label="Edit {@title}" on.click={@is_editing = true}>
+      <Icon name={icons.pencil}/>
+    </button>
+    <button class="ghost icon small" aria-label="Remove {@title}" on.click={remove(id, @title)}>
+      <Icon name={icons.trash_2}/>
+    </button>
+  </div>
+  if @is_editing {
+    <PromiseForm editing={(id, promise)} on.close={@is_editing = false}/>
+  }
+}
+
+// It asks first, since the next card moves up under the pointer, where a second click would land.
+action remove(id: PromiseId, title: Text) {
+  skip if running
+
+  if await dialog.confirm("Remove {title}?", accept: "Remove it", is_destructive: true) {
+    store.change(it => it.remove_promise(id))
+  }
 }
 
 view OtherLateChains(promise: Promise) {

@@ -38,7 +38,7 @@ pub table Refusal  | advice: Str {
 
 pub fn Register.new() -> Register { Register {} }
 
-pub fn is_same_name(a: Str, b: Str) -> Bool { unicode.name_key(a) == unicode.name_key(b) }
+fn is_same_name(a: Str, b: Str) -> Bool { unicode.name_key(a) == unicode.name_key(b) }
 
 // Adds a system, or changes one and keeps its rehearsals. A circular dependency is accepted, since
 // hospitals have them, and the page's job is to name them.
@@ -98,6 +98,10 @@ pub fn Register.remove_rehearsal(edit self, id: SystemId, rehearsal: Rehearsal, 
   // Another tab may have changed the list, so the position alone isn't enough.
   if it.rehearsals.get(at) != rehearsal { fail Refusal.missing }
   _ = it.rehearsals.remove(at)
+}
+
+pub fn Register.department_named(self, name: Str) -> DepartmentId? {
+  @departments.keys().first_where(id => is_same_name(@departments[id], name))
 }
 
 pub fn Register.put_department(edit self, id: DepartmentId, name: Name) {

@@ -1,4 +1,5 @@
 // The first screen: every promise, with the worst first.
+import ../forms/promise_form { AddPromise }
 import ../parts/promise_card { PromiseCard }
 import ../rules/verdict { Standing }
 import ../store
@@ -14,6 +15,7 @@ pub view Board() {
       <h1>{words.headline(@standings)}</h1>
       <p>"What each department was promised after a disaster, beside what its systems allow."</p>
     </hgroup>
+    <AddPromise class="primary"/>
   </header>
   <div class="stack">
     <div class="segmented" role="group" aria-label="Show">

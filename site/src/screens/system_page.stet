@@ -2,6 +2,7 @@
 import icons { Icon }
 import router
 import widgets/dialog
+import ../forms/promise_form { AddPromise }
 import ../forms/system_form { SystemForm }
 import ../parts/labels { SystemLink }
 import ../parts/promise_card { PromiseCard }
@@ -118,9 +119,12 @@ view Figures(id: SystemId, it: System) {
 view Promises(id: SystemId) {
   live findings = store.findings.filter(it => it.promise.system == id)
 
-  if @findings.is_empty() {
-    <p class="muted">"Nothing has been promised about this system."</p>
-  }
+  <div class="row">
+    <h2>
+      if @findings.is_empty() { "No promises about it yet" } else { "Promises about it" }
+    </h2>
+    <AddPromise class="end" system={id}/>
+  </div>
   <ul class="cards">
     for finding in @findings { <PromiseCard finding={finding}/> }
   </ul>

@@ -1,0 +1,60 @@
+import test_tabs { BrowserTab, css, open_tab, role }
+import ../hospital { problem }
+
+with test_tabs
+
+fn promise(tab: BrowserTab, department: Str, system: Str, back_within: Str) {
+  tab.click("Add a promise")
+  tab.type("Department", department)
+  tab.type("System", system)
+  tab.type("Back within", back_within)
+  tab.click("Save")
+}
+
+test "a promise to a new department adds both, as one step to undo" {
+  tab = open_tab("/")
+  promise(tab, "Maternity", "Phones and paging", "50 min")
+  expect tab.texts(css(".promise:first-child h2")) == ["Maternity Phones and paging"]
+  expect tab.texts(css(".promise:first-child dd")) == ["50 min", "55 min", "5 min"]
+  tab.click("Departments")
+  expect tab.is_visible("Maternity")
+  tab.click("Undo")
+  expect not tab.is_visible("Maternity") and tab.is_disabled("Undo")
+}
+
+test "on a system's page the system is chosen already, and a department can be picked" {
+  tab = open_tab("/?system=storage")
+  tab.click("Add a promise")
+  tab.type("Department", "sur")
+  tab.click(role(:option, "Surgery"))
+  tab.type("Back within", "1 h")
+  tab.click("Save")
+  expect tab.texts(css(".promise h2")) == ["Surgery Storage array"]
+}
+
+test "a promise needs a department and a system, and can't repeat another" {
+  tab = open_tab("/")
+  for (department, system, message) in [
+    (" ", "Payroll", "Name the department."),
+    ("Finance", "Choose a system", "Choose a system."),
+    ("FINANCE", "Payroll", "That department already has a promise about that system."),
+  ] {
+    promise(tab, department, system, "1 h")
+    expect problem(tab) == message
+    tab.click("Cancel")
+  }
+
+  expect tab.is_disabled("Undo")
+}
+
+test "a promise can be renegotiated, and removed" {
+  tab = open_tab("/")
+  tab.click("Edit Pharmacy’s promise about Drug dispensing")
+  expect tab.value("Loses at most") == "1 h"
+  tab.type("Back within", "6 h")
+  tab.click("Save")
+  expect tab.texts(css("h1")) == ["3 of 9 promises are broken"]
+  tab.click("Remove Finance’s promise about Payroll")
+  tab.click("Remove it")
+  expect tab.texts(css("h1")) == ["2 of 8 promises are broken"]
+}
