@@ -4,6 +4,7 @@ import widgets/dialog
 import widgets/toasts
 import widgets/tooltips
 import ./parts/tools { Tools }
+import ./parts/what_if { WhatIfBanner }
 import ./rules/system { SystemId }
 import ./screens/board { Board }
 import ./screens/departments { Departments }
@@ -38,6 +39,7 @@ view Page(screen: Screen = :promises, system: Text? = none) at "/" {
       <Tools/>
     </header>
     <main class="flow">
+      <WhatIfBanner/>
       if system is some(id) {
         <SystemPage key={id} id={SystemId(id)}/>
       } else {

@@ -11,12 +11,20 @@ import ./rules/verdict { Standing }
 
 var history = undo.History<Register>.new(max_steps: 200)
 
-// After another tab's change, an undo here would erase that tab's work.
-live saved = storage.slot("register", example.hospital(), on.outside_change: @history.clear())
+// The restore times that are being tried in a what-if. Any change to the register ends it, so that
+// it can't hide a new rehearsal.
+pub var trial = Map<SystemId, Minutes>()
+
+live saved = storage.slot("register", example.hospital(), on.outside_change: take_outside_change())
 
 pub live register = @saved.value
-pub live outlook = Outlook(@register)
-pub live findings = @outlook.findings()
+pub live recorded = Outlook(@register)
+pub live recorded_findings = @recorded.findings()
+
+// These include the what-if. The findings keep their order, so that none jumps out of sight.
+pub live outlook = Outlook(@register.supposing(@trial))
+pub live findings = @recorded_findings.map(it => @outlook.finding(it.id, it.promise))
+
 pub live can_undo = @history.can_undo()
 pub live can_redo = @history.can_redo()
 
@@ -41,17 +49,36 @@ pub fn change<E>(make_change: pure fn(edit Register) fails E) fails E {
   })
 
   if before != @register { @history.record(before) }
+  end_trial()
 }
 
 pub fn undo_change() {
   var shown = copy @register
   if @history.undo(edit shown) { @saved.set(shown) }
+  end_trial()
 }
 
 pub fn redo_change() {
   var shown = copy @register
   if @history.redo(edit shown) { @saved.set(shown) }
+  end_trial()
 }
+
+// After another tab's change, an undo here would erase that tab's work.
+fn take_outside_change() {
+  @history.clear()
+  end_trial()
+}
+
+pub fn try_restore_time(id: SystemId, length: Minutes) {
+  if @register.systems.get(id)?.restore_time() == length {
+    _ = @trial.swap_remove(id)
+  } else {
+    @trial[id] = length
+  }
+}
+
+pub fn end_trial() { @trial.clear() }
 
 // A view can outlast its row for a moment, so a name that has gone is blank.
 pub fn system_name(id: SystemId) -> Text { @register.systems.get(id)?.name else "" }
@@ -60,9 +87,11 @@ pub fn department_name(id: DepartmentId) -> Text { @register.departments.get(id)
 
 pub fn restore_time(id: SystemId) -> Minutes? { @outlook.register.systems.get(id)?.restore_time() }
 
-pub fn basis(id: SystemId) -> Basis { @register.systems.get(id)?.basis() else :untimed }
+pub fn basis(id: SystemId) -> Basis {
+  if @trial.has(id) { :supposed } else { @register.systems.get(id)?.basis() else :untimed }
+}
 
 // How the worst of the promises about a system stands, if there are any.
 pub fn standing_of(id: SystemId) -> Standing? {
-  @findings.first_where(it => it.promise.system == id)?.standing
+  @findings.filter(it => it.promise.system == id).min_by(it => Int(it.standing))?.standing
 }

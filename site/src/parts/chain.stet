@@ -49,6 +49,7 @@ pub view ChainSteps(chain: [SystemId]) {
         " "
         <b>{words.restore(store.restore_time(id))}</b>
         if store.basis(id) is :estimated { " " <small>"estimate"</small> }
+        if store.basis(id) is :supposed { " " <small class="supposed">"what-if"</small> }
       </li>
     }
   </ol>

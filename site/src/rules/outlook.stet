@@ -32,7 +32,7 @@ pub data Finding {
   standing: Standing,
 }
 
-fn Outlook.finding(self, id: PromiseId, promise: Promise) -> Finding {
+pub fn Outlook.finding(self, id: PromiseId, promise: Promise) -> Finding {
   claim result.id == id and result.promise == promise
 
   // Nobody is told that a promise is kept while its system, or anything that it requires, could

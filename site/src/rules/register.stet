@@ -136,3 +136,14 @@ pub fn Register.put_promise(edit self, id: PromiseId, promise: Promise) {
 pub fn Register.remove_promise(edit self, id: PromiseId) {
   @promises.retain((other, _) => other != id)
 }
+
+// The register as it would be if these systems took these times to restore.
+pub fn Register.supposing(self, restore_times: Map<SystemId, Minutes>) -> Register {
+  var supposed = self
+  for id, length in restore_times {
+    edit it = supposed.systems.get(id) else continue
+    (it.estimate, it.rehearsals) = (length, [])
+  }
+
+  supposed
+}

@@ -61,8 +61,8 @@ pub fn System.restore_time(self) -> Minutes? {
   @rehearsals[at].took
 }
 
-// Where a restore time comes from.
-pub type Basis = rehearsed | estimated | untimed
+// Where a restore time comes from. Only a what-if gives `supposed`.
+pub type Basis = rehearsed | estimated | untimed | supposed
 
 pub fn System.basis(self) -> Basis {
   if not @rehearsals.is_empty() {

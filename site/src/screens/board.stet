@@ -1,22 +1,31 @@
 // The first screen: every promise, with the worst first.
 import ../forms/promise_form { AddPromise }
+import ../parts/gaps { Gaps }
 import ../parts/promise_card { PromiseCard }
+import ../parts/what_if { WhatIf }
 import ../rules/verdict { Standing }
 import ../store
 import ../words
 
 pub view Board() {
-  var only: Standing? = none
-  live standings = store.findings.map(it => it.standing)
-  live shown = store.findings.filter(it => @only is none or @only == it.standing)
-
   <header>
     <hgroup>
-      <h1>{words.headline(@standings)}</h1>
+      <h1>{words.headline(store.findings.map(it => it.standing))}</h1>
       <p>"What each department was promised after a disaster, beside what its systems allow."</p>
     </hgroup>
     <AddPromise class="primary"/>
   </header>
+  <div class="with-aside">
+    <Promises/>
+    <aside class="stack"><WhatIf/><Gaps/></aside>
+  </div>
+}
+
+view Promises() {
+  var only: Standing? = none
+  live standings = store.findings.map(it => it.standing)
+  live shown = store.findings.filter(it => @only is none or @only == it.standing)
+
   <div class="stack">
     <div class="segmented" role="group" aria-label="Show">
       <button aria-pressed={@only is none} on.click={@only = none}>"All {@standings.size}"</button>

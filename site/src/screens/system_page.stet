@@ -94,7 +94,13 @@ view Figures(id: SystemId, it: System) {
       <div>
         <dt>"Own restore"</dt>
         <dd>{words.restore(store.restore_time(id))}</dd>
-        <dd class="detail">{words.basis(it)}</dd>
+        <dd class="detail">
+          if store.basis(id) is :supposed {
+            "a what-if; the record says {words.restore(it.restore_time())}"
+          } else {
+            "{words.basis(it)}"
+          }
+        </dd>
       </div>
       <div>
         <dt>"Earliest return"</dt>

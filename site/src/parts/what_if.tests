@@ -1,0 +1,63 @@
+import test_tabs { BrowserTab, css, open_tab }
+import ../hospital { figures, open_with, ward }
+
+with test_tabs
+
+fn slide(tab: BrowserTab, name: Str, length: Str) {
+  tab.type("Try a restore time for {name}", length)
+}
+
+fn first_promise(tab: BrowserTab) -> List<Text> { tab.texts(css(".promise:first-child dd")) }
+
+test "trimming one chain by all that's asked for uncovers the next" {
+  tab = open_tab("/")
+  slide(tab, "Staff sign-in", "60")
+  expect first_promise(tab) == ["2 h", "2 h 30 min", "30 min"]
+  expect tab.texts(css(".what-if label"))[2] == "Core network delays 1 promise 20 min"
+  slide(tab, "Clinical database", "45")
+  expect first_promise(tab) == ["2 h", "2 h", "0 min"]
+  expect tab.texts(css(".banner span"))
+    == ["What-if, not recorded. With 2 faster restores, broken promises go from 4 to 2."]
+  tab.click("Back to the record")
+  expect first_promise(tab) == ["2 h", "6 h", "4 h"] and not tab.is_visible(css(".banner"))
+}
+
+test "a trial is marked wherever it shows, and is never saved" {
+  tab = open_tab("/")
+  slide(tab, "Staff sign-in", "60")
+  tab.click("Systems")
+  tab.click("Staff sign-in")
+  expect tab.texts(css("#figures dd"))[..2] == ["1 h", "a what-if; the record says 5 h"]
+  expect tab.is_visible(css(".banner")) and tab.is_disabled("Undo")
+  tab.reload()
+  expect figures(tab)[0] == "5 h"
+}
+
+test "a trial ends when its slider goes back, or when the record changes in any tab" {
+  tab = open_tab("/")
+  slide(tab, "Staff sign-in", "60")
+  slide(tab, "Staff sign-in", "300")
+  expect not tab.is_visible(css(".banner"))
+
+  slide(tab, "Staff sign-in", "60")
+  other = open_tab("/?system=sign-in")
+  other.click("Remove the rehearsal of 5 h on Sep 22, 2026")
+  expect first_promise(tab)[1] == "4 h 30 min"
+
+  slide(tab, "Staff sign-in", "60")
+  tab.click("Remove Finance’s promise about Payroll")
+  tab.click("Remove it")
+  expect first_promise(tab)[1] == "4 h 30 min"
+}
+
+test "gaps are listed even if no promise depends on them" {
+  tab = open_with(
+    ward([("App", 1, :keeps_no_data, ""), ("Loop", none, :unknown, "Loop")], 60, none)
+  )
+  expect tab.texts(css("h1")) == ["Every promise is kept"]
+  expect tab.texts(css(".gaps p")) == [
+    "A circle. Loop requires itself.",
+    "No restore time. Estimate or rehearse Loop.",
+    "No backup interval. Ask about Loop.",
+  ]
+}
