@@ -10,10 +10,12 @@ import ./screens/board { Board }
 import ./screens/departments { Departments }
 import ./screens/system_page { SystemPage }
 import ./screens/systems { Systems }
+import ./screens/timeline { Timeline }
 import ./store
 
 table Screen  | title: Str    | icon: icons.Drawing {
   promises    | "Promises"    | icons.clipboard_check
+  timeline    | "Timeline"    | icons.chart_gantt
   systems     | "Systems"     | icons.server
   departments | "Departments" | icons.users
 }
@@ -45,6 +47,7 @@ view Page(screen: Screen = :promises, system: Text? = none) at "/" {
       } else {
         match screen {
           :promises => <Board/>
+          :timeline => <Timeline/>
           :systems => <Systems/>
           :departments => <Departments/>
         }

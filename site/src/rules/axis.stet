@@ -1,0 +1,24 @@
+// The scale of the timeline.
+import ./minutes { day, hour }
+import ./outlook { Outlook }
+
+const steps: List<Int> = [5, 10, 15, 30, hour, 2 * hour, 3 * hour, 6 * hour, 12 * hour, day]
+const most_steps = 8
+
+// It runs from 0 to `span`, with a tick at each `step`.
+pub data Axis { span: Int, step: Int }
+
+// It reaches the last known return. It stretches for a promise too, but not so far that the
+// restores would be squashed.
+pub fn axis_for(outlook: Outlook) -> Axis {
+  last = outlook.register.systems.keys().filter_map(id => outlook.ready(id).known()).max() else 0
+  near = outlook.register.promises.values()
+    .map(it => Int(it.back_within))
+    .filter(due => due <= last * 3 / 2)
+  reach = max(near.max() else 0, max(last, 1))
+  step =
+    steps.first_where(it => it * most_steps >= reach) else (reach.ceil_div(most_steps * day) * day)
+  Axis { span: reach.ceil_div(step) * step, step }
+}
+
+pub fn Axis.ticks(self) -> List<Int> { List.filled_by(@span / @step + 1, at => at * @step) }

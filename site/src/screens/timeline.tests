@@ -1,0 +1,64 @@
+import test_tabs { BrowserTab, css, open_tab, wait }
+import ../hospital { open_with, ward }
+
+with test_tabs
+
+fn situation(tab: BrowserTab) -> List<Text> { tab.texts(css(".situation > *")) }
+
+test "systems are listed as they come back, and those with no time get no bar" {
+  tab = open_tab("/?screen=timeline")
+  rows = tab.texts(css(".chart li"))
+  expect rows[..2] == ["Server room power 10 min", "Core network 30 min"]
+  expect rows[10..14] == [
+    "Patient records 7 h",
+    "Image archive No restore time for Image archive Unknown",
+    "X-ray viewer No restore time for Image archive Unknown",
+    "Password vault Held up by a circle Blocked",
+  ]
+  expect tab.count(css(".chart .restore")) == 11
+  expect tab.texts(css(".tick")) == ["0", "1 h", "2 h", "3 h", "4 h", "5 h", "6 h", "7 h", "8 h"]
+}
+
+test "the clock says what's back, and who is overdue" {
+  tab = open_tab("/?screen=timeline")
+  tab.type("Time since the disaster", "119")
+  expect situation(tab) == ["1 h 59 min in", "5 back 2 restoring 4 waiting 2 unknown 3 blocked"]
+  tab.type("Time since the disaster", "120")
+  expect situation(tab)
+    == ["2 h in", "6 back 2 restoring 3 waiting 2 unknown 3 blocked", "Overdue: Pharmacy"]
+  tab.type("Time since the disaster", "360")
+  expect situation(tab)[2] == "Overdue: Emergency"
+}
+
+test "playing starts from the disaster, pauses, and stops at the end" {
+  tab = open_tab("/?screen=timeline")
+  tab.set_frame_rate(10)
+  tab.click("Play the recovery")
+  wait(3500ms)
+  tab.click("Pause")
+  paused = situation(tab)
+  expect paused[1] == "6 back 2 restoring 3 waiting 2 unknown 3 blocked"
+  wait(2s)
+  expect situation(tab) == paused
+  tab.click("Play the recovery")
+  wait(10s)
+  expect situation(tab)[0] == "8 h in" and tab.is_visible("Play the recovery")
+}
+
+test "bars and deadlines are drawn where their times fall" {
+  register = ward([("App", 20, :unknown, "Base"), ("Base", 60, :unknown, "")], 40, none)
+  tab = open_with(register, address: "/?screen=timeline")
+  track = tab.bounding_box(css(".backdrop .track"))
+  drawn = tab.bounding_boxes(css(".chart .restore, .late")).map(box => {
+    [box.x, box.x + box.width].map(x => ((x - track.x) / track.width * 80.0).round())
+  })
+
+  expect drawn == [[0.0, 60.0], [60.0, 80.0], [40.0, 80.0]]
+}
+
+test "pointing at a system dims all that it doesn't rest on" {
+  tab = open_tab("/?screen=timeline")
+  tab.hover("Staff sign-in")
+  expect tab.texts(css(".chart li:not(.dimmed) .name"))
+    == ["Server room power", "Core network", "Staff sign-in"]
+}
