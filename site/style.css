@@ -61,3 +61,6 @@ h2 .system-link { text-decoration: none; }
 
 .gaps p + p { margin-top: 0.6rem; }
 .gaps p { font-size: 0.87rem; }
+
+.legend { display: flex; flex-wrap: wrap; gap: 0.25rem 1.25rem; max-width: none; padding-top: 0.5rem; color: var(--muted-foreground); font-size: 0.8rem; }
+.legend span { display: inline-flex; align-items: center; gap: 0.4rem; }

@@ -8,6 +8,7 @@ import ./parts/what_if { WhatIfBanner }
 import ./rules/system { SystemId }
 import ./screens/board { Board }
 import ./screens/departments { Departments }
+import ./screens/dependency_map { DependencyMap }
 import ./screens/system_page { SystemPage }
 import ./screens/systems { Systems }
 import ./screens/timeline { Timeline }
@@ -16,6 +17,7 @@ import ./store
 table Screen  | title: Str    | icon: icons.Drawing {
   promises    | "Promises"    | icons.clipboard_check
   timeline    | "Timeline"    | icons.chart_gantt
+  map         | "Map"         | icons.workflow
   systems     | "Systems"     | icons.server
   departments | "Departments" | icons.users
 }
@@ -48,6 +50,7 @@ view Page(screen: Screen = :promises, system: Text? = none) at "/" {
         match screen {
           :promises => <Board/>
           :timeline => <Timeline/>
+          :map => <DependencyMap/>
           :systems => <Systems/>
           :departments => <Departments/>
         }

@@ -55,8 +55,6 @@
 .deadline.is-later { clip-path: polygon(20% 0, 100% 50%, 20% 100%); }
 .track > .deadline { top: 50%; translate: -50% -50%; }
 
-.legend { display: flex; flex-wrap: wrap; gap: 0.25rem 1.25rem; max-width: none; padding-top: 0.5rem; color: var(--muted-foreground); font-size: 0.8rem; }
-.legend span { display: inline-flex; align-items: center; gap: 0.4rem; }
 .legend .restore { width: 1.5rem; height: 0.9rem; }
 
 /* On a phone, each track gets the full width, under its name. */

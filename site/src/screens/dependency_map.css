@@ -1,0 +1,40 @@
+.map { position: relative; max-width: 100%; margin: 1rem auto 2.5rem; container-type: inline-size; }
+.map > svg { display: block; width: 100%; }
+.box, .arrow { transition: opacity 0.15s; }
+.dimmed { opacity: 0.2; }
+
+[data-kind] { --line: var(--input); --weight: 1.25px; }
+[data-kind="late"] { --line: var(--destructive-fill); --weight: 2.5px; }
+[data-kind="circular"] { --line: var(--destructive-fill); --weight: 2px; stroke-dasharray: 4 3; }
+
+.arrow { fill: none; stroke: var(--line); stroke-width: var(--weight); marker-end: url(#arrowhead); }
+marker path { fill: var(--input); fill: context-stroke; }
+
+.box {
+  position: absolute;
+  display: grid;
+  grid-template-columns: minmax(0, 1fr) auto;
+  align-content: center;
+  padding-inline: 0.75em 0.5em;
+  overflow: hidden;
+  border: 1px solid var(--edge, var(--input));
+  border-radius: 0.55em;
+  background: var(--muted);
+  color: var(--foreground);
+  line-height: 1.35;
+  text-decoration: none;
+}
+
+.box[data-standing="broken"] { --edge: var(--destructive); background: var(--destructive-soft); }
+.box[data-standing="undecided"] { --edge: var(--warning); background: var(--warning-soft); }
+.box[data-standing="kept"] { --edge: var(--success); background: var(--success-soft); }
+.name, .ready { overflow: hidden; text-overflow: ellipsis; white-space: nowrap; }
+.name { grid-column: 1 / -1; font-weight: 600; }
+.ready { color: var(--muted-foreground); font-size: 0.9em; }
+.sign :global(svg) { display: block; width: 1.15em; height: 1.15em; }
+
+.legend i { width: 1.75rem; border-top: var(--weight) solid var(--line); }
+.legend i[data-kind="circular"] { border-top-style: dashed; }
+
+/* On a phone the whole map is short, so the frame keeps some room to zoom into. */
+.panel :global(.zoomable-frame) { min-height: 22rem; }
