@@ -1,6 +1,7 @@
 // The buttons at the end of the top bar.
 import icons { Icon }
 import ../store
+import ./files { FileMenu }
 
 pub view Tools() {
   <div class="row tools">
@@ -22,5 +23,6 @@ pub view Tools() {
     >
       <Icon name={icons.redo_2}/>
     </button>
+    <FileMenu/>
   </div>
 }

@@ -55,7 +55,11 @@ view Buttons(id: SystemId, it: System) {
     <button class="ghost" on.click={remove(id)}><Icon name={icons.trash_2}/>"Remove"</button>
   </div>
   if @is_editing {
-    <SystemForm editing={(id, it)} on.saved={@is_editing = false} on.close={@is_editing = false}/>
+    <SystemForm
+      editing={(id, copy it)}
+      on.saved={@is_editing = false}
+      on.close={@is_editing = false}
+    />
   }
 }
 

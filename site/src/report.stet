@@ -1,0 +1,52 @@
+// The promises as a spreadsheet.
+import csv
+import ./rules/minutes { show }
+import ./rules/outlook { Finding, Outlook }
+import ./rules/system { SystemId }
+import ./rules/verdict { Verdict }
+import ./words
+
+const headings: List<Text> = [
+  "Department", "System", "Standing", "Promised back in", "Earliest return", "Time to trim",
+  "Slowest chain", "Promised to lose at most", "Data it could lose", "Loss to trim",
+]
+
+pub fn spreadsheet(outlook: Outlook) -> Text {
+  var writer = csv.Writer.for_people(',')
+  writer.write_row(headings)
+  for finding in outlook.findings() { writer.write_row(row(outlook, finding)) }
+  writer.take_text()
+}
+
+fn row(outlook: Outlook, finding: Finding) -> List<Text> {
+  promise = finding.promise
+  [
+    outlook.register.departments[promise.department],
+    outlook.register.systems[promise.system].name,
+    finding.standing.label,
+    show(promise.back_within),
+    words.ready(finding.ready),
+    trim(finding.on_return),
+    reason(outlook, promise.system),
+    promise.loss_limit.map(limit => show(limit)) else "",
+    words.loss(finding.loss),
+    finding.on_loss.map(trim) else "",
+  ]
+}
+
+fn trim(verdict: Verdict) -> Text {
+  if verdict is :broken(_) { words.margin(verdict).1 } else { "" }
+}
+
+fn reason(outlook: Outlook, id: SystemId) -> Text {
+  match outlook.ready(id) {
+    :exactly(_) => names(outlook, outlook.slowest_chain(id).reversed(), " > ")
+    :unknown(_) => "No restore time: {names(outlook, outlook.untimed(id), ", ")}"
+    :endless =>
+      "Circle: {names(outlook, outlook.circles_beneath(id).flat_map(it => it.members), ", ")}"
+  }
+}
+
+fn names(outlook: Outlook, ids: [SystemId], separator: Str) -> Text {
+  ids.map(id => outlook.register.systems[id].name).join(separator)
+}

@@ -1,0 +1,34 @@
+// A register as a file, to keep somewhere safer than a browser or to pass to a colleague.
+import json { Json }
+import time
+import ./register { Register }
+
+// Without this mark, any JSON object would read as an empty register.
+type Format = recovery_promise_register
+data Contents { format: Format, register: Register }
+
+Contents is Json { is_saved = true }
+
+pub data Unusable { reason: Text }
+
+pub fn write(register: Register) -> Text {
+  json.pretty(json.encode(Contents { format: :recovery_promise_register, register }))
+}
+
+// It's strict, since a misspelled "requires" that was skipped would make systems look sooner.
+pub fn read(text: Str, today: time.Date) -> Register {
+  contents = json.decode_strict<Contents>(text) catch error {
+    fail Unusable { reason: "That isn’t a register that this page can read ({error})." }
+  }
+
+  // It may come from a time zone where it's already tomorrow.
+  latest = today.plus_days(1) else today
+  for id, it in contents.register.systems {
+    if Text(id).is_empty() { fail Unusable { reason: "{it.name} has no id." } }
+    if it.rehearsals.any(rehearsal => rehearsal.date > latest) {
+      fail Unusable { reason: "{it.name} has a rehearsal that’s dated in the future." }
+    }
+  }
+
+  contents.register
+}
