@@ -11,6 +11,7 @@
 
 body { background: var(--sidebar); }
 main.flow { max-width: 80rem; }
+h1, .system-link, dialog { overflow-wrap: anywhere; }
 h1 { font-size: clamp(1.7rem, 4vw, 2.4rem); }
 
 .segmented { align-self: start; justify-self: start; }

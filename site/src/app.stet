@@ -12,6 +12,7 @@ import ./screens/dependency_map { DependencyMap }
 import ./screens/system_page { SystemPage }
 import ./screens/systems { Systems }
 import ./screens/timeline { Timeline }
+import ./screens/welcome { ExampleNotice, Welcome }
 import ./store
 
 table Screen  | title: Str    | icon: icons.Drawing {
@@ -44,8 +45,11 @@ view Page(screen: Screen = :promises, system: Text? = none) at "/" {
     </header>
     <main class="flow">
       <WhatIfBanner/>
+      <ExampleNotice/>
       if system is some(id) {
         <SystemPage key={id} id={SystemId(id)}/>
+      } else if store.register.systems.is_empty() and screen != :departments {
+        <Welcome/>
       } else {
         match screen {
           :promises => <Board/>

@@ -1,6 +1,79 @@
-import test_tabs { css, open_tab }
+import test_tabs { css, open_blank_tab, open_tab, role }
+import ./hospital { open_with, ward }
 
-test "the first visit shows the example hospital" with test_tabs {
+with test_tabs
+
+const addresses: List<Text> = [
+  "/", "/?screen=timeline", "/?screen=map", "/?screen=systems", "/?screen=departments",
+  "/?system=sign-in",
+]
+
+test "the first visit shows the example hospital, and says that it's made up" {
   tab = open_tab("/")
   expect tab.texts(css("h1")) == ["4 of 9 promises are broken"]
+  expect tab.has_text(css(".example"), "This is a made-up hospital")
+}
+
+test "the brief's pharmacy can be recorded from nothing" {
+  tab = open_tab("/")
+  tab.click("start your own register")
+  expect not tab.is_visible(css(".example"))
+  tab.click("Add a system")
+  tab.type("Name", "Sign-in")
+  tab.type("Estimated restore time", "5 hours")
+  tab.click("Save")
+  expect tab.texts(css("h1")) == ["Sign-in"]
+
+  tab.click("Systems")
+  tab.click("Add a system")
+  tab.type("Name", "Pharmacy software")
+  tab.type("Requires", "sign")
+  tab.click(role(:option, "Sign-in"))
+  tab.type("Estimated restore time", "20 min")
+  tab.click("Save")
+
+  tab.click("Promises")
+  expect tab.is_visible("Add a promise to see whether the systems can keep it.")
+  tab.click("Add a promise")
+  tab.type("Department", "Pharmacy")
+  tab.type("System", "Pharmacy software")
+  tab.type("Back within", "2 h")
+  tab.click("Save")
+  expect tab.texts(css(".promise dd")) == ["2 h", "5 h 20 min", "3 h 20 min"]
+}
+
+test "a saved register that's damaged is reported, and isn't thrown away" {
+  tab = open_blank_tab()
+  tab.store(:local, "register", "\{\"systems\": 7}")
+  tab.visit("/")
+  expect tab.has_text(role(:alert), "couldn’t be read")
+  tab.click("File")
+  tab.click("Start an empty register")
+  expect tab.stored(:local, "register.unread") == "\{\"systems\": 7}"
+}
+
+test "a change that can't be saved is reported" {
+  tab = open_tab("/?system=sign-in")
+  tab.set_storage_full(true)
+  expect not tab.screen().contains("saved")
+  tab.click("Remove the rehearsal of 5 h on Sep 22, 2026")
+  expect tab.screen().contains("saved")
+}
+
+test "every screen fits a phone, even with a very long name" {
+  set_time_limit(120s)
+  name = "W".repeat(80)
+  long = ward([(name, 90, :unknown, "sign-in"), ("sign-in", 60, :not_backed_up, "")], 60, 5)
+  for tab in [open_tab("/", browser: "first"), open_with(long)] {
+    tab.resize(360, 740)
+    for address in addresses + ["/?system={name}"] {
+      tab.visit(address)
+      expect not tab.overflows_horizontally(css("html"))
+    }
+  }
+}
+
+test "random use never breaks the page" {
+  set_time_limit(120s)
+  open_tab(each(addresses)).run_random_steps(40)
 }

@@ -25,6 +25,7 @@ pub live recorded_findings = @recorded.findings()
 pub live outlook = Outlook(@register.supposing(@trial))
 pub live findings = @recorded_findings.map(it => @outlook.finding(it.id, it.promise))
 
+pub live is_unreadable = @saved.is_unreadable
 pub live is_example = @register == example.hospital()
 pub live has_own_work = not @is_example and @register != Register()
 pub live can_undo = @history.can_undo()

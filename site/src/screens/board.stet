@@ -35,7 +35,15 @@ view Promises() {
         </button>
       }
     </div>
-    if @shown.is_empty() { <p class="empty">"There are no promises of this kind."</p> }
+    if @shown.is_empty() {
+      <p class="empty">
+        if @standings.is_empty() {
+          "Add a promise to see whether the systems can keep it."
+        } else {
+          "There are no promises of this kind."
+        }
+      </p>
+    }
     <ul class="cards">
       for finding in @shown { <PromiseCard finding={finding}/> }
     </ul>

@@ -17,7 +17,7 @@ import ../words
 pub view SystemPage(id: SystemId) {
   if store.register.systems.get(id) is some(it) {
     <header>
-      <hgroup><h1>{it.name}</h1><p>"A system in the register"</p></hgroup>
+      <hgroup><h1>{it.name}</h1><p>{what_rests_on(id)}</p></hgroup>
       <Buttons id={id} it={it}/>
     </header>
     <div class="with-aside">
@@ -45,6 +45,13 @@ pub view SystemPage(id: SystemId) {
       <a href="?screen=systems">"See all systems"</a>
     </div>
   }
+}
+
+fn what_rests_on(id: SystemId) -> Text {
+  waiting = links.with_dependents(store.register.systems, id)
+  others = (waiting.size - 1).with_noun("other system", "other systems")
+  promised = store.findings.count(it => waiting.has(it.promise.system))
+  "Resting on it: {others} and {promised.with_noun("promise", "promises")}."
 }
 
 view Buttons(id: SystemId, it: System) {

@@ -17,6 +17,7 @@ test "a system's page says where each figure comes from" {
 
 test "it lists what the system requires and what requires it" {
   tab = open_tab("/?system=storage")
+  expect tab.texts(css("hgroup p")) == ["Resting on it: 7 other systems and 6 promises."]
   expect tab.texts(css(".neighbors h2, .neighbors li")) == [
     "Requires", "Server room power back after 10 min",
     "Required by", "Clinical database back after 2 h", "Image archive return unknown",

@@ -58,7 +58,7 @@ pub view Systems() {
     <AddSystem/>
   </header>
   <div class="panel">
-    <data_table.DataTable table={@table} label="Systems" empty="No systems are recorded yet.">
+    <data_table.DataTable table={@table} label="Systems">
       view cell(row, field) {
         match field {
           "name" => <a class="row-link" href="?system={row.id}">{row.name}</a>

@@ -1,0 +1,47 @@
+// What a newcomer sees: a word about the example, or how to begin an empty register.
+import ../parts/files
+import ../rules/example
+import ../rules/register { Register }
+import ../store
+import ./systems { AddSystem }
+
+pub view Welcome() {
+  <div class="panel welcome">
+    <h1>"Can you keep your recovery promises?"</h1>
+    <ol>
+      <li>
+        <b>"Add your systems,"</b>
+        " starting with those that others rest on, such as power and the network."
+      </li>
+      <li>
+        <b>"Record what each department was promised:"</b> " how soon, and with how much data lost."
+      </li>
+      <li>
+        <b>"See which promises hold,"</b> " and replace estimates with timed rehearsals as you go."
+      </li>
+    </ol>
+    <div class="row">
+      <AddSystem/>
+      <button class="ghost" on.click={files.start_over(example.hospital())}>
+        "See an example"
+      </button>
+    </div>
+  </div>
+}
+
+// Says when the register that's showing isn't the planner's own.
+pub view ExampleNotice() {
+  if store.is_unreadable {
+    <p class="alert danger" role="alert">
+      "The register that’s saved in this browser couldn’t be read, so this is the example. If you have a copy, open it from the File menu."
+    </p>
+  } else if store.is_example {
+    <p class="example">
+      "This is a made-up hospital, so change whatever you like, or "
+      <button class="link" on.click={files.start_over(Register())}>
+        "start your own register"
+      </button>
+      ". It stays in this browser."
+    </p>
+  }
+}
