@@ -10,7 +10,7 @@
 }
 
 body { background: var(--sidebar); }
-main.flow { max-width: 80rem; }
+main.flow { padding-bottom: 6rem; }
 h1, .system-link, dialog { overflow-wrap: anywhere; }
 h1 { font-size: clamp(1.7rem, 4vw, 2.4rem); }
 
@@ -65,3 +65,8 @@ h2 .system-link { text-decoration: none; }
 
 .legend { display: flex; flex-wrap: wrap; gap: 0.25rem 1.25rem; max-width: none; padding-top: 0.5rem; color: var(--muted-foreground); font-size: 0.8rem; }
 .legend span { display: inline-flex; align-items: center; gap: 0.4rem; }
+
+@media print {
+  body { background: none; }
+  main button, .segmented { display: none; }
+}

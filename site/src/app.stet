@@ -45,11 +45,11 @@ view Page(screen: Screen = :promises, system: Text? = none) at "/" {
     </header>
     <main class="flow">
       <WhatIfBanner/>
-      <ExampleNotice/>
-      if system is some(id) {
-        <SystemPage key={id} id={SystemId(id)}/>
-      } else if store.register.systems.is_empty() and screen != :departments {
+      <ExampleNotice is_first_screen={@current is :promises}/>
+      if store.register.systems.is_empty() and @current != :departments {
         <Welcome/>
+      } else if system is some(id) {
+        <SystemPage key={id} id={SystemId(id)}/>
       } else {
         match screen {
           :promises => <Board/>

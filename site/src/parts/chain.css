@@ -15,7 +15,7 @@
 /* This turns whatever lies past the promised time red. */
 .overrun {
   right: 0;
-  background: #e02424;
+  background: #d2503f;
   mix-blend-mode: color;
   pointer-events: none;
   print-color-adjust: exact;

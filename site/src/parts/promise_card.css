@@ -22,6 +22,7 @@ h2 { flex: 1; min-width: 0; margin: 0; font-size: 1.2rem; overflow-wrap: anywher
 
 @media (width < 40rem) {
   .promise { padding: 1rem; }
+  .also-late li { margin-top: 0.5rem; }
 }
 
 .also-late, .loss p { color: var(--muted-foreground); font-size: 0.87rem; }

@@ -4,9 +4,9 @@
 
 label { display: grid; grid-template-columns: minmax(0, 1fr) auto; gap: 0 0.5rem; margin: 0; font-size: 0.9rem; }
 label input { grid-column: 1 / -1; width: 100%; height: 1.4rem; min-height: 0; }
-label b { font-variant-numeric: tabular-nums; }
-.name { overflow-wrap: anywhere; }
-.name small { color: var(--muted-foreground); font-weight: 400; white-space: nowrap; }
+label b { grid-column: 2; font-variant-numeric: tabular-nums; }
+.name { grid-column: 1; overflow-wrap: anywhere; }
+.name small { font-size: 0.78rem; color: var(--muted-foreground); font-weight: 400; white-space: nowrap; }
 .is-tried b { color: var(--trial); }
 
 .banner {

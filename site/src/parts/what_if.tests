@@ -61,3 +61,10 @@ test "gaps are listed even if no promise depends on them" {
     "No backup interval. Ask about Loop.",
   ]
 }
+
+test "a slider stays where it is while it's dragged" {
+  tab = open_tab("/")
+  before = tab.bounding_box("Try a restore time for Staff sign-in")
+  slide(tab, "Staff sign-in", "85")
+  expect tab.bounding_box("Try a restore time for Staff sign-in") == before
+}

@@ -49,9 +49,15 @@ pub view SystemPage(id: SystemId) {
 
 fn what_rests_on(id: SystemId) -> Text {
   waiting = links.with_dependents(store.register.systems, id)
-  others = (waiting.size - 1).with_noun("other system", "other systems")
+  others = waiting.size - 1
   promised = store.findings.count(it => waiting.has(it.promise.system))
-  "Resting on it: {others} and {promised.with_noun("promise", "promises")}."
+  var parts = List<Text>()
+  if others > 0 {
+    parts.push(others.with_noun("other system", "other systems"))
+  }
+
+  if promised > 0 { parts.push(promised.with_noun("promise", "promises")) }
+  if parts.is_empty() { "Nothing rests on it." } else { "Resting on it: {parts.join(" and ")}." }
 }
 
 view Buttons(id: SystemId, it: System) {
@@ -122,10 +128,11 @@ view Figures(id: SystemId, it: System) {
         <dt>"Data it could lose"</dt>
         <dd>{words.loss(@loss)}</dd>
         <dd class="detail">
-          if @loss != own_loss(it.backup) and store.outlook.worst_backup(id) is some(worst) {
-            "because of " <SystemLink id={worst}/> "; this one: "
-          }
           {words.backup(it.backup)}
+          if @loss != own_loss(it.backup) and store.outlook.worst_backup(id) is some(worst) {
+            ", but relies on "
+            <SystemLink id={worst}/>
+          }
         </dd>
       </div>
     </dl>

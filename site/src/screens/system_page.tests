@@ -10,7 +10,7 @@ test "a system's page says where each figure comes from" {
     "6 h",
     "counted from the disaster",
     "1 h",
-    "because of Staff sign-in; this one: backed up every 15 min",
+    "backed up every 15 min, but relies on Staff sign-in",
   ]
   expect tab.texts(css(".promise h2")) == ["Pharmacy Drug dispensing"]
 }

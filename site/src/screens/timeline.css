@@ -64,5 +64,7 @@
   li > .track { grid-row: 2; height: 1.5rem; }
   .situation { display: grid; grid-template-rows: auto auto 1.5rem; }
   .overdue { text-align: start; }
+  .name, .ready { position: relative; z-index: 2; justify-self: start; max-width: 100%; margin-inline: -3px; padding-inline: 3px; background: var(--card); }
+  .ready { max-width: none; }
   .tick:nth-child(even) > span { display: none; }
 }

@@ -4,6 +4,7 @@
 
 .example {
   max-width: none;
+  margin-block: -0.75rem 1.25rem;
   padding: 0.55rem 1rem;
   border-radius: var(--radius);
   background: var(--selected);

@@ -29,13 +29,13 @@ pub view Welcome() {
   </div>
 }
 
-// Says when the register that's showing isn't the planner's own.
-pub view ExampleNotice() {
+// Says when the register isn't the planner's own. Unless theirs is damaged, once is enough.
+pub view ExampleNotice(is_first_screen: Bool) {
   if store.is_unreadable {
     <p class="alert danger" role="alert">
       "The register that’s saved in this browser couldn’t be read, so this is the example. If you have a copy, open it from the File menu."
     </p>
-  } else if store.is_example {
+  } else if store.is_example and is_first_screen {
     <p class="example">
       "This is a made-up hospital, so change whatever you like, or "
       <button class="link" on.click={files.start_over(Register())}>
