@@ -1,5 +1,7 @@
 import test_tabs { css, open_blank_tab, open_tab, role }
 import ./hospital { open_with, ward }
+import ./rules/register { DepartmentId, Promise, PromiseId, Register }
+import ./rules/system { SystemId }
 
 with test_tabs
 
@@ -76,4 +78,42 @@ test "every screen fits a phone, even with a very long name" {
 test "random use never breaks the page" {
   set_time_limit(120s)
   open_tab(each(addresses)).run_random_steps(40)
+}
+
+// Each system requires up to three earlier ones, and every other one has been promised.
+fn large_hospital(size: Int) -> Register {
+  var register = Register()
+  department = DepartmentId("ward")
+  register.put_department(department, "Ward")
+  for number in 0..size {
+    id = SystemId("{number}")
+    earlier = Set.of([number / 2, number / 3, number * 7 % 11].filter(it => it < number))
+    requires = earlier.keys().map(it => SystemId("{it}"))
+    register.put_system(id, "System {number}", requires, 30, :interval(60))
+    if number % 2 == 1 {
+      register.put_promise(PromiseId("{number}"), Promise {
+        department,
+        system: id,
+        back_within: 240,
+      })
+    }
+  }
+
+  register
+}
+
+test "a hospital of 300 systems can be worked with" {
+  set_time_limit(120s)
+  tab = open_with(large_hospital(300))
+  expect tab.count(css(".promise")) == 150
+  for length in ["25", "20", "15", "10", "5"] {
+    tab.type("Try a restore time for System 1", length)
+  }
+
+  tab.click("Timeline")
+  expect tab.count(css(".chart li")) == 300
+  tab.click("Map")
+  expect tab.count(css(".box")) == 300
+  tab.click("Systems")
+  expect tab.count(css(".row-link")) == 25
 }
