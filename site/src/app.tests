@@ -59,6 +59,7 @@ test "a change that can't be saved is reported" {
   tab.set_storage_full(true)
   expect not tab.screen().contains("saved")
   tab.click("Remove the rehearsal of 5 h on Sep 22, 2026")
+  tab.click("Remove it")
   expect tab.screen().contains("saved")
 }
 

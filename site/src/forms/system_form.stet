@@ -43,6 +43,7 @@ pub view SystemForm(editing: (SystemId, System)? = none, on.saved: SystemId, on.
     ""
   }
 
+  var search = ""
   var problem: Text? = none
 
   live is_rehearsed = editing?.1.basis() == :rehearsed
@@ -50,6 +51,12 @@ pub view SystemForm(editing: (SystemId, System)? = none, on.saved: SystemId, on.
   fn save() {
     (saved_id, required) = (copy @id, copy @requires)
     valid_name = form.read_name(@name)
+
+    // To drop a name that was typed and never picked would make the system look sooner than it is.
+    if not @search.is_blank() {
+      fail Problem { message: "Requires: Pick “{@search.trim()}” from the list, or clear it." }
+    }
+
     length = form.read_optional_time("Estimated restore time", @estimate)
     backup = read_backup(@backup_kind, @interval)
     form.save(it => it.put_system(saved_id, valid_name, required, length, backup))
@@ -63,7 +70,7 @@ pub view SystemForm(editing: (SystemId, System)? = none, on.saved: SystemId, on.
     on.close={on.close()}
   >
     <label>"Name" <input autocomplete="off" value={edit @name}/></label>
-    <Requirements id={@id} chosen={edit @requires}/>
+    <Requirements id={@id} chosen={edit @requires} search={edit @search}/>
     <TimeField
       label="Estimated restore time"
       hint={
@@ -91,9 +98,7 @@ pub view SystemForm(editing: (SystemId, System)? = none, on.saved: SystemId, on.
   </FormDialog>
 }
 
-view Requirements(id: SystemId, edit chosen: List<SystemId>) {
-  var search = ""
-
+view Requirements(id: SystemId, edit chosen: List<SystemId>, edit search: Text) {
   live offered = store.systems_by_name.filter(other => {
     other != id and text_search.contains(store.system_name(other), @search)
   })

@@ -94,3 +94,14 @@ test "two tabs keep each other's changes, and neither can undo over the other" {
   expect figures(first) == ["1 h", "6 h 30 min", "Everything"]
   expect second.is_disabled("Undo") and first.is_enabled("Undo")
 }
+
+test "a requirement that was typed and never picked isn't silently dropped" {
+  tab = open_tab("/?system=lab")
+  tab.click("Edit")
+  tab.type("Requires", "Staff sign-in")
+  tab.press_in("Name", "enter")
+  expect problem(tab) == "Requires: Pick “Staff sign-in” from the list, or clear it."
+  add_requirement(tab, "Staff sign-in")
+  tab.click("Save")
+  expect figures(tab)[1] == "6 h 50 min"
+}

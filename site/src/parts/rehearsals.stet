@@ -1,6 +1,8 @@
 // A system's rehearsals, with the latest first.
 import icons { Icon }
 import locale
+import widgets/dialog
+import widgets/toasts
 import ../forms/rehearsal_form { RehearsalForm }
 import ../rules/minutes { show }
 import ../rules/system { Rehearsal, System, SystemId }
@@ -50,7 +52,13 @@ pub view Rehearsals(id: SystemId, it: System) {
   if @is_adding { <RehearsalForm id={id} on.close={@is_adding = false}/> }
 }
 
-fn remove(id: SystemId, at: Size, rehearsal: Rehearsal) {
-  // It's refused only if another tab has changed the list, which is about to be redrawn.
-  store.change(register => register.remove_rehearsal(id, rehearsal, at)) catch _ {}
+// It asks first, since the next row moves up under the pointer, where a second click would land.
+action remove(id: SystemId, at: Size, rehearsal: Rehearsal) {
+  skip if running
+
+  question = "Remove the rehearsal on {locale.date(rehearsal.date)}?"
+  if not await dialog.confirm(question, accept: "Remove it", is_destructive: true) { return }
+  store.change(register => register.remove_rehearsal(id, rehearsal, at)) catch refusal {
+    toasts.show(refusal.advice, kind: :error)
+  }
 }

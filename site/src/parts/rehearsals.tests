@@ -29,8 +29,10 @@ test "a newer rehearsal counts, and an older one is only listed" {
 test "removing rehearsals falls back to the one before, and then to the estimate" {
   tab = open_tab("/?system=sign-in")
   tab.click("Remove the rehearsal of 5 h on Sep 22, 2026")
+  tab.click("Remove it")
   expect figures(tab)[0] == "3 h 30 min"
   tab.click("Remove the rehearsal of 3 h 30 min on Oct 14, 2025")
+  tab.click("Remove it")
   expect figures(tab)[0] == "45 min"
 }
 

@@ -42,6 +42,7 @@ test "a trial ends when its slider goes back, or when the record changes in any 
   slide(tab, "Staff sign-in", "60")
   other = open_tab("/?system=sign-in")
   other.click("Remove the rehearsal of 5 h on Sep 22, 2026")
+  other.click("Remove it")
   expect first_promise(tab)[1] == "4 h 30 min"
 
   slide(tab, "Staff sign-in", "60")
