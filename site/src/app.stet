@@ -1,6 +1,7 @@
 // The Recovery Promise Register: the page's frame, and which screen it shows.
 import icons { Icon }
 import widgets/dialog
+import widgets/shortcuts
 import widgets/toasts
 import widgets/tooltips
 import ./parts/tools { Tools }
@@ -23,14 +24,29 @@ table Screen  | title: Str    | icon: icons.Drawing {
   departments | "Departments" | icons.users
 }
 
+type Command = undo | redo
+
+const commands = [
+  shortcuts.Command { id: Command.undo, label: "Undo", keys: "mod+z" },
+  shortcuts.Command { id: Command.redo, label: "Redo", keys: "mod+shift+z" },
+]
+
+fn run(command: Command) {
+  match command {
+    :undo => store.undo_change()
+    :redo => store.redo_change()
+  }
+}
+
 // The screen is in the query and not the path, so that any host of plain files can serve the page.
 view Page(screen: Screen = :promises, system: Text? = none) at "/" {
   live current = if system is none { screen } else { Screen.systems }
+  var listener = shortcuts.Listener()
 
   <title>
     "{system.map(id => store.system_name(SystemId(id))) else screen.title} · Recovery Promise Register"
   </title>
-  <div class="shell">
+  <div class="shell" on.keydown={if @listener.press(event, commands) is some(it) { run(it) }}>
     <header>
       <a class="brand" href="/"><Icon name={icons.heart_pulse}/>"Recovery Promise Register"</a>
       <nav>

@@ -63,6 +63,20 @@ test "a change that can't be saved is reported" {
   expect tab.screen().contains("saved")
 }
 
+test "the keys undo and redo, but not behind an open form" {
+  tab = open_tab("/")
+  tab.click("Remove Finance’s promise about Payroll")
+  tab.click("Remove it")
+  tab.click("Add a promise")
+  tab.press_in("Cancel", "ctrl+z")
+  tab.click("Cancel")
+  expect tab.count(css(".promise")) == 8
+  tab.press("ctrl+z")
+  expect tab.count(css(".promise")) == 9
+  tab.press("ctrl+shift+z")
+  expect tab.count(css(".promise")) == 8
+}
+
 test "every screen fits a phone, even with a very long name" {
   set_time_limit(120s)
   name = "W".repeat(80)
