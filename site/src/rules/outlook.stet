@@ -48,6 +48,12 @@ pub fn Outlook.finding(self, id: PromiseId, promise: Promise) -> Finding {
     @loss(promise.system) is :exactly(lost) and lost <= limit
   }
 
+  // What must be trimmed is just the gap between the return and the promise.
+  claim result.ready == @ready(promise.system)
+  claim if result.ready is :exactly(ready) and ready > promise.back_within {
+    result.on_return is :broken(:exactly(over)) and ready - over == promise.back_within
+  }
+
   // And there are no false alarms.
   claim if @is_back_by(promise.system, promise.back_within) and promise.loss_limit is none {
     result.standing is :kept
@@ -73,6 +79,8 @@ spec fn Outlook.is_back_by(self, id: SystemId, due: Int) -> Bool {
 
 // A finding for every promise. The broken ones come first, and then those that are due soonest.
 pub fn Outlook.findings(self) -> List<Finding> {
+  claim result.size == @register.promises.size
+
   @register.promises
     .map((id, promise) => @finding(id, promise))
     .sorted_by(it => (Int(it.standing), it.promise.back_within))

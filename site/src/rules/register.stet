@@ -139,6 +139,8 @@ pub fn Register.remove_promise(edit self, id: PromiseId) {
 
 // The register as it would be if these systems took these times to restore.
 pub fn Register.supposing(self, restore_times: Map<SystemId, Minutes>) -> Register {
+  claim every id, it in @systems { restore_times.has(id) or result.systems.get(id) == it }
+
   var supposed = self
   for id, length in restore_times {
     edit it = supposed.systems.get(id) else continue

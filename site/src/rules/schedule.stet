@@ -43,6 +43,8 @@ pub spec fn is_schedule(systems: Map<SystemId, System>, slots: Slots) -> Bool {
 pub fn schedule(systems: Map<SystemId, System>) -> Slots {
   claim is_schedule(systems, result)
 
+  // Each pass places every system whose requirements are placed. What's left when a pass places
+  // nothing is in a circle, or waits on one.
   var slots = Slots()
   loop {
     invariant all_fit(systems, slots)
