@@ -47,8 +47,6 @@ pub fn schedule(systems: Map<SystemId, System>) -> Slots {
   // nothing is in a circle, or waits on one.
   var slots = Slots()
   loop {
-    invariant all_fit(systems, slots)
-
     var has_placed = false
     for id, it in systems {
       invariant all_fit(systems, slots)
