@@ -50,6 +50,11 @@ h2 .system-link { text-decoration: none; }
   .with-aside { grid-template-columns: minmax(0, 1fr); }
 }
 
+/* On a tablet the top bar has no room for both the name and the screens. */
+@media screen and (48rem <= width < 66rem) {
+  .brand > span, .shell nav svg { display: none; }
+}
+
 @media (width < 40rem) {
   .panel { padding: 1rem; }
 }
@@ -68,5 +73,5 @@ h2 .system-link { text-decoration: none; }
 
 @media print {
   body { background: none; }
-  main button, .segmented { display: none; }
+  main button:not(.link), .segmented { display: none; }
 }

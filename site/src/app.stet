@@ -48,7 +48,9 @@ view Page(screen: Screen = :promises, system: Text? = none) at "/" {
   </title>
   <div class="shell" on.keydown={if @listener.press(event, commands) is some(it) { run(it) }}>
     <header>
-      <a class="brand" href="/"><Icon name={icons.heart_pulse}/>"Recovery Promise Register"</a>
+      <a class="brand" href="/" aria-label="Recovery Promise Register">
+        <Icon name={icons.heart_pulse}/><span>"Recovery Promise Register"</span>
+      </a>
       <nav>
         for it in Screen.all {
           <a href="?screen={it.name}" aria-current={if it == @current { "page" }}>

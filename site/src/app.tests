@@ -77,12 +77,13 @@ test "the keys undo and redo, but not behind an open form" {
   expect tab.count(css(".promise")) == 8
 }
 
-test "every screen fits a phone, even with a very long name" {
+test "every screen fits a phone and a tablet, even with a very long name" {
   set_time_limit(120s)
+  width = each(360, 780)
   name = "W".repeat(80)
   long = ward([(name, 90, :unknown, "sign-in"), ("sign-in", 60, :not_backed_up, "")], 60, 5)
   for tab in [open_tab("/", browser: "first"), open_with(long)] {
-    tab.resize(360, 740)
+    tab.resize(width, 740)
     for address in addresses + ["/?system={name}"] {
       tab.visit(address)
       expect not tab.overflows_horizontally(css("html"))

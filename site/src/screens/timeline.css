@@ -4,11 +4,12 @@
 .line > input { width: calc(100% + 1rem); max-width: none; margin-inline: -0.5rem; }
 .panel.stack { --gap: 0.5rem; }
 
-.situation { display: flex; flex-wrap: wrap; align-items: baseline; gap: 0.25rem 1rem; }
-.situation h2 { width: 11.5rem; margin: 0; font-size: 1.45rem; font-variant-numeric: tabular-nums; }
+/* The line for who is overdue is always there, so that the slider below it never moves. */
+.situation { display: grid; grid-template: auto 1.5rem / 11.5rem minmax(0, 1fr); align-items: baseline; gap: 0 1rem; }
+.situation h2 { margin: 0; font-size: 1.45rem; font-variant-numeric: tabular-nums; }
 .situation p { margin: 0; }
 .counts { display: flex; flex-wrap: wrap; gap: 0 1.1rem; font-variant-numeric: tabular-nums; }
-.overdue { flex: 1 1 0; min-width: 0; overflow: hidden; font-weight: 600; text-align: end; text-overflow: ellipsis; white-space: nowrap; }
+.overdue { grid-column: -2; overflow: hidden; font-weight: 600; text-overflow: ellipsis; white-space: nowrap; }
 
 [data-stage]::before {
   content: "";
@@ -62,8 +63,7 @@
   .line { grid-template-columns: minmax(0, 1fr) auto; }
   .line > .track, .line > input { grid-column: 1 / -1; }
   li > .track { grid-row: 2; height: 1.5rem; }
-  .situation { display: grid; grid-template-rows: auto auto 1.5rem; }
-  .overdue { text-align: start; }
+  .situation { grid-template: auto auto 1.5rem / minmax(0, 1fr); row-gap: 0.25rem; }
   .name, .ready { position: relative; z-index: 2; justify-self: start; max-width: 100%; margin-inline: -3px; padding-inline: 3px; background: var(--card); }
   .ready { max-width: none; }
   .tick:nth-child(even) > span { display: none; }
