@@ -58,3 +58,13 @@ test "a promise can be renegotiated, and removed" {
   tab.click("Remove it")
   expect tab.texts(css("h1")) == ["2 of 8 promises are broken"]
 }
+
+test "a limit on data loss can be added to a promise, and taken off" {
+  tab = open_tab("/?system=blood")
+  for (limit, standing) in [("3 h", "Broken"), ("", "Kept")] {
+    tab.click("Edit Surgery’s promise about Blood bank")
+    tab.type("Loses at most", limit)
+    tab.click("Save")
+    expect tab.texts(css(".promise header .badge")) == [standing]
+  }
+}

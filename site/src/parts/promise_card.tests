@@ -28,11 +28,11 @@ test "the bar is drawn to scale, and is marked from the promised time on" {
     ward([("App", 30, :keeps_no_data, "Base"), ("Base", 90, :keeps_no_data, "")], 60, none)
   )
   bar = tab.bounding_box(css(".chain-bar"))
-  spans = tab.bounding_boxes(css(".chain-bar .restore, .overrun")).map(box => {
+  spans = tab.bounding_boxes(css(".chain-bar .restore, .overrun, .due")).map(box => {
     (((box.x - bar.x) * 100.0 / bar.width).round(), (box.width * 100.0 / bar.width).round())
   })
 
-  expect spans == [(0.0, 75.0), (75.0, 25.0), (50.0, 50.0)]
+  expect spans == [(0.0, 75.0), (75.0, 25.0), (50.0, 50.0), (50.0, 0.0)]
 }
 
 test "a circle is named, with the way to it, and no bar is drawn" {
@@ -90,4 +90,22 @@ test "an unknown backup leaves a promise about data undecided" {
   tab = open_with(ward([("App", 1, :unknown, "")], 60, 60))
   expect tab.texts(css("h1")) == ["1 of 1 promise can’t be judged yet"]
   expect tab.texts(css(".weak-backups li")) == ["App (backup interval unknown)"]
+}
+
+test "three other late chains are shown, and it says so if there are more" {
+  register = ward(
+    [
+      ("App", 0, :unknown, "A B C D E"), ("A", 90, :unknown, ""), ("B", 50, :unknown, ""),
+      ("C", 80, :unknown, ""), ("D", 60, :unknown, ""), ("E", 70, :unknown, ""),
+    ],
+    40,
+    none,
+  )
+  tab = open_with(register)
+  more = "There are more, which show once these are trimmed."
+  expect tab.texts(css(".also-late li"))
+    == ["C → App trim 40 min", "E → App trim 30 min", "D → App trim 20 min"]
+  expect tab.is_visible(more)
+  tab.type("Try a restore time for B", "40")
+  expect tab.count(css(".also-late li")) == 3 and not tab.is_visible(more)
 }

@@ -1,4 +1,4 @@
-import test_tabs { BrowserTab, css, open_tab, wait }
+import test_tabs { BrowserTab, css, open_tab, role, wait }
 import ../hospital { open_with, ward }
 
 with test_tabs
@@ -54,6 +54,8 @@ test "bars and deadlines are drawn where their times fall" {
   })
 
   expect drawn == [[0.0, 60.0], [60.0, 80.0], [40.0, 80.0]]
+  marker = tab.bounding_box(css(".chart .deadline"))
+  expect ((marker.x + marker.width / 2.0 - track.x) / track.width * 80.0).round() == 40.0
 }
 
 test "pointing at a system dims all that it doesn't rest on" {
@@ -61,4 +63,16 @@ test "pointing at a system dims all that it doesn't rest on" {
   tab.hover("Staff sign-in")
   expect tab.texts(css(".chart li:not(.dimmed) .name"))
     == ["Server room power", "Core network", "Staff sign-in"]
+}
+
+test "a deadline is marked by whether the system is back in time, whatever its backups" {
+  tab = open_tab("/?screen=timeline")
+  for (promised, classes) in [
+    ("Pharmacy in 2 h", "deadline danger"),
+    ("Laboratory in 5 h", "deadline success"),
+    ("Radiology in 6 h", "deadline warning"),
+    ("Finance in 3 d", "deadline danger is-later"),
+  ] {
+    expect tab.attribute(role(:img, "Promised to {promised}"), "class") == classes
+  }
 }
