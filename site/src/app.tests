@@ -1,5 +1,5 @@
 import test_tabs { css, open_blank_tab, open_tab, role }
-import ./hospital { open_with, ward }
+import ./hospital { open_with, ward, with_repeats }
 import ./rules/register { DepartmentId, Promise, PromiseId, Register }
 import ./rules/system { SystemId }
 
@@ -52,6 +52,15 @@ test "a saved register that's damaged is reported, and isn't thrown away" {
   tab.click("File")
   tab.click("Start an empty register")
   expect tab.stored(:local, "register.unread") == "\{\"systems\": 7}"
+}
+
+test "a register that was saved with repeats is mended, and its broken promise stays broken" {
+  tab = open_blank_tab()
+  tab.store(:local, "register", with_repeats)
+  tab.visit("/")
+  expect tab.texts(css(".promise dd")) == ["30 min", "45 min", "15 min"]
+  tab.click("Systems")
+  expect tab.texts(css(".row-link")) == ["A", "A (2)"]
 }
 
 test "a change that can't be saved is reported" {

@@ -31,7 +31,7 @@ pub fn ward(
 
 pub fn open_with(register: Register, address: Str = "/") -> BrowserTab {
   tab = open_blank_tab()
-  tab.store(:local, "register", json.encode(register))
+  tab.store(:local, "register", json.encode(register.records()))
   tab.visit(address)
   tab
 }
@@ -40,3 +40,15 @@ pub fn open_with(register: Register, address: Str = "/") -> BrowserTab {
 pub fn figures(tab: BrowserTab) -> List<Text> { tab.texts(css("#figures dd:not(.detail)")) }
 
 pub fn problem(tab: BrowserTab) -> Text { tab.texts(css("dialog .alert")).join(" ") }
+
+// Earlier versions of the page opened this register, and then saved it in the browser.
+pub const with_repeats = `
+  {
+    "systems": {"a": {"name": "A", "estimate": 45}, "b": {"name": "A"}},
+    "departments": {"w": "Ward"},
+    "promises": {
+      "p": {"department": "w", "system": "a", "back_within": 60},
+      "q": {"department": "w", "system": "a", "back_within": 30}
+    }
+  }
+  `

@@ -6,6 +6,7 @@ import ./rules/example
 import ./rules/minutes { Minutes }
 import ./rules/outlook { Outlook }
 import ./rules/register { DepartmentId, Register }
+import ./rules/stored
 import ./rules/system { Basis, SystemId }
 import ./rules/verdict { Standing }
 
@@ -15,9 +16,10 @@ var history = undo.History<Register>.new(max_steps: 200)
 // it can't hide a new rehearsal.
 pub var trial = Map<SystemId, Minutes>()
 
-live saved = storage.slot("register", example.hospital(), on.outside_change: take_outside_change())
+live saved =
+  storage.slot("register", example.hospital().records(), on.outside_change: take_outside_change())
 
-pub live register = @saved.value
+pub live register = stored.register_from(@saved.value)
 pub live recorded = Outlook(@register)
 pub live recorded_findings = @recorded.findings()
 
@@ -46,9 +48,11 @@ pub live departments_by_name = {
 // Makes a change as one step that can be undone. If it fails, nothing is changed.
 pub fn change<E>(make_change: pure fn(edit Register) fails E) fails E {
   before = @saved.change(it => {
-    var changed = copy it
+    newest = stored.register_from(it)
+    var changed = copy newest
     make_change(edit changed)
-    replace(edit it, changed)
+    it = changed.records()
+    newest
   })
 
   if before != @register { @history.record(before) }
@@ -57,13 +61,13 @@ pub fn change<E>(make_change: pure fn(edit Register) fails E) fails E {
 
 pub fn undo_change() {
   var shown = copy @register
-  if @history.undo(edit shown) { @saved.set(shown) }
+  if @history.undo(edit shown) { @saved.set(shown.records()) }
   end_trial()
 }
 
 pub fn redo_change() {
   var shown = copy @register
-  if @history.redo(edit shown) { @saved.set(shown) }
+  if @history.redo(edit shown) { @saved.set(shown.records()) }
   end_trial()
 }
 

@@ -1,5 +1,5 @@
 import test_tabs { BrowserTab, css, open_tab }
-import ../hospital { open_with, problem, ward }
+import ../hospital { open_with, problem, ward, with_repeats }
 
 with test_tabs
 
@@ -57,4 +57,12 @@ test "starting over asks first if there's work to lose" {
   expect tab.count(css(".promise")) == 9
   choose(tab, "Start an empty register")
   expect tab.count(css(".promise")) == 0
+}
+
+test "a file with two systems of one name, and two promises that are alike, isn't opened" {
+  tab = open_tab("/")
+  choose(tab, "Open a copy…")
+  open_file(tab, `{"format": "recovery_promise_register", "register": ` + with_repeats + `}`)
+  expect problem(tab) == "It has two systems named A."
+  expect tab.is_disabled("Undo")
 }

@@ -15,20 +15,119 @@ pub data Promise {
   loss_limit: Minutes? = none,
 }
 
+type Systems = Map<SystemId, System>
+type Departments = Map<DepartmentId, Name>
+type Promises = Map<PromiseId, Promise>
+
 pub type Register {
-  pub readonly systems: Map<SystemId, System> = Map(),
-  pub readonly departments: Map<DepartmentId, Name> = Map(),
-  pub readonly promises: Map<PromiseId, Promise> = Map(),
+  pub readonly systems: Systems = Map(),
+  pub readonly departments: Departments = Map(),
+  pub readonly promises: Promises = Map(),
 }
   // Nothing refers to a system or a department that isn't in the register.
   claim every _, it in @systems {
     every required in it.requires { @systems.has(required) }
   }
   claim every _, it in @promises { @systems.has(it.system) and @departments.has(it.department) }
+  claim has_no_repeats(@systems, @departments, @promises)
+
+// No two systems share a name, and no two departments do. A department has at most one promise
+// about a system.
+spec fn has_no_repeats(systems: Systems, departments: Departments, promises: Promises) -> Bool {
+  systems_differ = every id, it in systems {
+    every other, rival in systems {
+      id == other or unicode.name_key(it.name) != unicode.name_key(rival.name)
+    }
+  }
+
+  departments_differ = every id, name in departments {
+    every other, rival in departments {
+      id == other or unicode.name_key(name) != unicode.name_key(rival)
+    }
+  }
+
+  promises_differ = every id, it in promises {
+    every other, rival in promises { id == other or not is_same_subject(it, rival) }
+  }
+
+  systems_differ and departments_differ and promises_differ
+}
+
+// A register as it's kept in a file or in the browser, where it may have repeats.
+pub data Records {
+  systems: Systems = Map(),
+  departments: Departments = Map(),
+  promises: Promises = Map(),
+}
+  where systems.all((_, it) => it.requires.all(required => systems.has(required)))
+      and promises.all((_, it) => systems.has(it.system) and departments.has(it.department)),
+    "must not refer to a system or a department that isn’t there"
 
 pub DepartmentId is Json
 pub PromiseId is Json
-pub Register is Json
+pub Records is Json
+
+pub fn Register.records(self) -> Records {
+  claim identical(result.systems, @systems)
+    and identical(result.departments, @departments)
+    and identical(result.promises, @promises)
+
+  Records { systems: @systems, departments: @departments, promises: @promises }
+}
+
+pub type Repeat = system(Name) | department(Name) | promise(Promise)
+
+pub fn Register.from_records(records: Records) -> Register {
+  claim if has_no_repeats(records.systems, records.departments, records.promises) { succeeds }
+  claim if succeeds { identical(result.records(), records) }
+
+  Records { systems, departments, promises } = records
+  if first_repeat(systems, it => unicode.name_key(it.name)) is some((_, id)) {
+    fail Repeat.system(systems[id].name)
+  }
+
+  if first_repeat(departments, name => unicode.name_key(name)) is some((_, id)) {
+    fail Repeat.department(departments[id])
+  }
+
+  if first_repeat(promises, it => (it.department, it.system)) is some((_, id)) {
+    fail Repeat.promise(promises[id])
+  }
+
+  Register { systems, departments, promises }
+}
+
+// The first two entries that have the same key. It takes one pass, since it runs at every change.
+fn first_repeat<Id: Key + Copy + Owned, V, K: Key + Copy + Owned>(
+  entries: Map<Id, V>,
+  key_of: pure fn(V) -> K,
+) -> (Id, Id)? {
+  claim if result is some((first, second)) {
+    first != second
+      and entries.has(first)
+      and entries.has(second)
+      and key_of(entries[first]) == key_of(entries[second])
+  } else {
+    every id, it in entries {
+      every other, rival in entries { id == other or key_of(it) != key_of(rival) }
+    }
+  }
+
+  var holders = Map<K, Id>()
+  for id, it in entries {
+    invariant every key, holder in holders {
+      not _rest.has(holder) and entries.get(holder) is some(held) and key_of(held) == key
+    }
+
+    invariant every done, held in entries { _rest.has(done) or holders.get(key_of(held)) == done }
+
+    key = key_of(it)
+    if holders.get(key) is some(earlier) { return (earlier, id) }
+    holders[key] = id
+  }
+
+  none
+}
 
 pub table Refusal  | advice: Str {
   name_taken       | "That name is already in the register."
@@ -39,6 +138,10 @@ pub table Refusal  | advice: Str {
 pub fn Register.new() -> Register { Register {} }
 
 fn is_same_name(a: Str, b: Str) -> Bool { unicode.name_key(a) == unicode.name_key(b) }
+
+fn is_same_subject(a: Promise, b: Promise) -> Bool {
+  a.department == b.department and a.system == b.system
+}
 
 // Adds a system, or changes one and keeps its rehearsals. A circular dependency is accepted, since
 // hospitals have them, and the page's job is to name them.

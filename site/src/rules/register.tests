@@ -59,7 +59,7 @@ test "a removal takes with it just what referred to it" {
 }
 
 test "a register reads back from JSON, unless it refers to something that isn't there" {
-  text = json.encode(small_hospital())
-  expect json.try_decode<Register>(text) == small_hospital()
-  expect json.try_decode<Register>(text.replace(`["sign-in"]`, `["gone"]`)) is none
+  text = json.encode(small_hospital().records())
+  expect json.try_decode<Records>(text) == small_hospital().records()
+  expect json.try_decode<Records>(text.replace(`["sign-in"]`, `["gone"]`)) is none
 }

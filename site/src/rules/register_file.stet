@@ -1,18 +1,21 @@
 // A register as a file, to keep somewhere safer than a browser or to pass to a colleague.
 import json { Json }
 import time
-import ./register { Register }
+import ./register { Records, Register, Repeat }
 
 // Without this mark, any JSON object would read as an empty register.
 type Format = recovery_promise_register
-data Contents { format: Format, register: Register }
+data Contents { format: Format, register: Records }
 
 Contents is Json { is_saved = true }
 
 pub data Unusable { reason: Text }
 
 pub fn write(register: Register) -> Text {
-  json.pretty(json.encode(Contents { format: :recovery_promise_register, register }))
+  json.pretty(json.encode(Contents {
+    format: :recovery_promise_register,
+    register: register.records(),
+  }))
 }
 
 // It's strict, since a misspelled "requires" that was skipped would make systems look sooner.
@@ -21,14 +24,29 @@ pub fn read(text: Str, today: time.Date) -> Register {
     fail Unusable { reason: "That isn’t a register that this page can read ({error})." }
   }
 
+  opened = Register.from_records(contents.register) catch repeat {
+    fail Unusable { reason: explain(repeat, contents.register) }
+  }
+
   // It may come from a time zone where it's already tomorrow.
   latest = today.plus_days(1) else today
-  for id, it in contents.register.systems {
+  for id, it in opened.systems {
     if Text(id).is_empty() { fail Unusable { reason: "{it.name} has no id." } }
     if it.rehearsals.any(rehearsal => rehearsal.date > latest) {
       fail Unusable { reason: "{it.name} has a rehearsal that’s dated in the future." }
     }
   }
 
-  contents.register
+  opened
+}
+
+fn explain(repeat: Repeat, records: Records) -> Text {
+  match repeat {
+    :system(name) => "It has two systems named {name}."
+    :department(name) => "It has two departments named {name}."
+    :promise(it) => {
+      (to, about) = (records.departments[it.department], records.systems[it.system].name)
+      "It has two promises to {to} about {about}."
+    }
+  }
 }

@@ -22,3 +22,18 @@ test "a file that's damaged, or is something else, is refused" {
     expect read(damaged, today) fails Unusable { .. }
   }
 }
+
+test "a file with a repeat is refused, and the repeat is named" {
+  text = write(example.hospital())
+  for (from, to, reason) in [
+    (`"Payroll"`, `" lab RESULTS"`, "It has two systems named  lab RESULTS."),
+    (`"Surgery"`, `"pharmacy"`, "It has two departments named pharmacy."),
+    (
+      `"system": "phones"`,
+      `"system": "records"`,
+      "It has two promises to Emergency about Patient records.",
+    ),
+  ] {
+    expect read(text.replace(from, to), today) fails Unusable { reason }
+  }
+}
