@@ -139,8 +139,17 @@ pub fn Register.new() -> Register { Register {} }
 
 fn is_same_name(a: Str, b: Str) -> Bool { unicode.name_key(a) == unicode.name_key(b) }
 
-fn is_same_subject(a: Promise, b: Promise) -> Bool {
+spec fn is_same_subject(a: Promise, b: Promise) -> Bool {
   a.department == b.department and a.system == b.system
+}
+
+// Whether every other system, and every department and promise, is as it was.
+spec fn changes_only_system(before: Register, after: Register, id: SystemId) -> Bool {
+  identical(after.departments, before.departments)
+    and identical(after.promises, before.promises)
+    and every other: SystemId {
+      other == id or after.systems.get(other) == before.systems.get(other)
+    }
 }
 
 // Adds a system, or changes one and keeps its rehearsals. A circular dependency is accepted, since
@@ -153,7 +162,23 @@ pub fn Register.put_system(
   estimate: Minutes?,
   backup: Backup,
 ) {
+  spec is_name_free = every other, it in old @systems {
+    other == id or not is_same_name(it.name, name)
+  }
+
+  claim succeeds == (is_name_free and every required in requires { (old @systems).has(required) })
   claim if fails { identical(self, old self) }
+  claim if succeeds {
+    @systems.get(id) is some(it)
+      and (it.name, it.requires, it.estimate, it.backup) == (name, requires, estimate, backup)
+      and if (old @systems).get(id) is some(before) {
+        it.rehearsals == before.rehearsals
+      } else {
+        it.rehearsals.is_empty()
+      }
+  }
+
+  claim changes_only_system(old self, self, id)
 
   if @systems.any((other, it) => other != id and is_same_name(it.name, name)) {
     fail Refusal.name_taken
@@ -166,10 +191,20 @@ pub fn Register.put_system(
 
 // The promises about the system go with it, and nothing requires it any more.
 pub fn Register.remove_system(edit self, id: SystemId) {
-  claim not @systems.has(id)
+  claim every other: SystemId {
+    @systems.has(other) == (other != id and (old @systems).has(other))
+  }
+
   claim every other, before in old @systems {
     other == id or @systems.get(other) == without_requirement(before, id)
   }
+
+  claim every other: PromiseId {
+    @promises.get(other)
+      == if (old @promises).get(other)?.system == id { none } else { (old @promises).get(other) }
+  }
+
+  claim identical(@departments, old @departments)
 
   @promises.retain((_, promise) => promise.system != id)
   var kept = Map<SystemId, System>()
@@ -187,15 +222,41 @@ pub fn Register.remove_system(edit self, id: SystemId) {
 }
 
 fn without_requirement(it: System, id: SystemId) -> System {
+  claim result == System { ..it, requires: result.requires }
+  claim every other: SystemId {
+    result.requires.has(other) == (other != id and it.requires.has(other))
+  }
+
   System { ..it, requires: it.requires.filter(required => required != id) }
 }
 
 pub fn Register.add_rehearsal(edit self, id: SystemId, rehearsal: Rehearsal) {
+  claim succeeds == (old @systems).has(id)
+  claim if fails { identical(self, old self) }
+  claim if (old @systems).get(id) is some(before) {
+    @systems.get(id) is some(after)
+      and after == System { ..before, rehearsals: after.rehearsals }
+      and after.rehearsals == before.rehearsals + [rehearsal]
+  }
+
+  claim changes_only_system(old self, self, id)
+
   edit it = @systems.get(id) else fail Refusal.missing
   it.rehearsals.push(rehearsal)
 }
 
 pub fn Register.remove_rehearsal(edit self, id: SystemId, rehearsal: Rehearsal, at: Size) {
+  claim succeeds
+    == ((old @systems).get(id) is some(before) and before.rehearsals.get(at) == rehearsal)
+  claim if fails { identical(self, old self) }
+  claim if succeeds and (old @systems).get(id) is some(before) {
+    @systems.get(id) is some(after)
+      and after == System { ..before, rehearsals: after.rehearsals }
+      and after.rehearsals == before.rehearsals[..at] + before.rehearsals[at + 1..]
+  }
+
+  claim changes_only_system(old self, self, id)
+
   edit it = @systems.get(id) else fail Refusal.missing
 
   // Another tab may have changed the list, so the position alone isn't enough.
@@ -204,10 +265,25 @@ pub fn Register.remove_rehearsal(edit self, id: SystemId, rehearsal: Rehearsal, 
 }
 
 pub fn Register.department_named(self, name: Str) -> DepartmentId? {
+  claim if result is some(id) {
+    @departments.get(id) is some(it) and is_same_name(it, name)
+  } else {
+    every _, it in @departments { not is_same_name(it, name) }
+  }
+
   @departments.keys().first_where(id => is_same_name(@departments[id], name))
 }
 
 pub fn Register.put_department(edit self, id: DepartmentId, name: Name) {
+  claim succeeds
+    == every other, it in old @departments { other == id or not is_same_name(it, name) }
+  claim if fails { identical(self, old self) } else { @departments.get(id) == name }
+  claim every other: DepartmentId {
+    other == id or @departments.get(other) == (old @departments).get(other)
+  }
+
+  claim identical(@systems, old @systems) and identical(@promises, old @promises)
+
   if @departments.any((other, it) => other != id and is_same_name(it, name)) {
     fail Refusal.name_taken
   }
@@ -217,12 +293,40 @@ pub fn Register.put_department(edit self, id: DepartmentId, name: Name) {
 
 // The department's promises go with it.
 pub fn Register.remove_department(edit self, id: DepartmentId) {
+  claim every other: DepartmentId {
+    @departments.get(other) == if other == id { none } else { (old @departments).get(other) }
+  }
+
+  claim every other: PromiseId {
+    @promises.get(other)
+      == if (old @promises).get(other)?.department == id {
+        none
+      } else {
+        (old @promises).get(other)
+      }
+  }
+
+  claim identical(@systems, old @systems)
+
   @promises.retain((_, promise) => promise.department != id)
   @departments.retain((other, _) => other != id)
 }
 
+// Whether every other promise, and every system and department, is as it was.
+spec fn changes_only_promise(before: Register, after: Register, id: PromiseId) -> Bool {
+  identical(after.systems, before.systems)
+    and identical(after.departments, before.departments)
+    and every other: PromiseId {
+      other == id or after.promises.get(other) == before.promises.get(other)
+    }
+}
+
 pub fn Register.put_promise(edit self, id: PromiseId, promise: Promise) {
+  spec is_new = every other, it in old @promises { other == id or not is_same_subject(it, promise) }
+  claim succeeds
+    == (is_new and @systems.has(promise.system) and @departments.has(promise.department))
   claim if fails { identical(self, old self) } else { @promises.get(id) == promise }
+  claim changes_only_promise(old self, self, id)
 
   if not @systems.has(promise.system) or not @departments.has(promise.department) {
     fail Refusal.missing
@@ -237,15 +341,38 @@ pub fn Register.put_promise(edit self, id: PromiseId, promise: Promise) {
 }
 
 pub fn Register.remove_promise(edit self, id: PromiseId) {
+  claim not @promises.has(id) and changes_only_promise(old self, self, id)
+
   @promises.retain((other, _) => other != id)
 }
 
 // The register as it would be if these systems took these times to restore.
 pub fn Register.supposing(self, restore_times: Map<SystemId, Minutes>) -> Register {
+  claim every id: SystemId { result.systems.has(id) == @systems.has(id) }
   claim every id, it in @systems { restore_times.has(id) or result.systems.get(id) == it }
+
+  // A system that's tried takes just that long, and keeps its name, requirements and backup.
+  claim every id, it in @systems {
+    if restore_times.get(id) is some(length) {
+      result.systems.get(id) is some(tried)
+        and tried.restore_time() == length
+        and (tried.name, tried.requires, tried.backup) == (it.name, it.requires, it.backup)
+    }
+  }
+
+  claim identical(result.departments, @departments) and identical(result.promises, @promises)
 
   var supposed = self
   for id, length in restore_times {
+    invariant every other, before in @systems {
+      supposed.systems.get(other)
+        == if restore_times.has(other) and not _rest.has(other) {
+          System { ..before, estimate: restore_times[other], rehearsals: [] }
+        } else {
+          before
+        }
+    }
+
     edit it = supposed.systems.get(id) else continue
     (it.estimate, it.rehearsals) = (length, [])
   }

@@ -63,3 +63,22 @@ test "a register reads back from JSON, unless it refers to something that isn't 
   expect json.try_decode<Records>(text) == small_hospital().records()
   expect json.try_decode<Records>(text.replace(`["sign-in"]`, `["gone"]`)) is none
 }
+
+test "a what-if overrides a rehearsal, and keeps what the system requires and its backup" {
+  var register = small_hospital()
+  register.add_rehearsal(dispensing, drill)
+  tried = register.supposing(Map.of([dispensing, SystemId("gone")], id => (id, Minutes(5))))
+  it = tried.systems[dispensing]
+  expect it.restore_time() == 5 and it.requires == [sign_in] and it.backup == :interval(60)
+  expect tried.systems.size == 2
+}
+
+test "names are the same if they differ only in case, padding or how an accent was typed" {
+  var register = Register()
+  register.put_system(sign_in, "Résumé", [], none, :unknown)
+  for name in ["RÉSUMÉ", " résumé ", "Re\u{301}sume\u{301}"] {
+    expect register.put_system(dispensing, Name(name), [], none, :unknown) fails Refusal.name_taken
+  }
+
+  expect register.put_system(dispensing, "Resume", [], none, :unknown) succeeds
+}
