@@ -1,15 +1,23 @@
 // What rests on what, and which dependencies run in a circle.
 import graph
+import ./reliance { passes_down, relies_on, search_is_sound }
 import ./system { System, SystemId }
 
 // A system and all that it requires, however indirectly, with the nearest first.
 pub fn with_supports(systems: Map<SystemId, System>, id: SystemId) -> Set<SystemId> {
+  claim every other: SystemId { result.has(other) == relies_on(systems, id, other) }
   claim result.has(id)
   claim every member in result {
     every required in requirements(systems, member) { result.has(required) }
   }
 
-  graph.reachable([id], member => requirements(systems, member))
+  found = graph.reachable([id], member => requirements(systems, member))
+  proof {
+    search_is_sound(systems, id, found.keys(), found.size)
+    passes_down(systems, id, other => found.has(other))
+  }
+
+  found
 }
 
 pub fn requirements(systems: Map<SystemId, System>, id: SystemId) -> List<SystemId> {

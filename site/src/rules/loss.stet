@@ -2,27 +2,51 @@
 // it's only as safe as the worst backup among itself and all of those.
 import ./figure { Figure }
 import ./links
+import ./reliance { relies_on }
 import ./system { Backup, System, SystemId }
 
+// Whether this is how much a system could lose. Nothing counts but the backups that it relies on.
+pub spec fn is_loss(systems: Map<SystemId, System>, id: SystemId, loss: Figure) -> Bool {
+  has_no_backup = any other, it in systems {
+    relies_on(systems, id, other) and it.backup is :not_backed_up
+  }
+
+  has_unknown = any other, it in systems { relies_on(systems, id, other) and it.backup is :unknown }
+  match loss {
+    :endless => has_no_backup
+    :unknown(longest) =>
+      not has_no_backup and has_unknown and is_longest_interval(systems, id, longest)
+    :exactly(longest) =>
+      not has_no_backup and not has_unknown and is_longest_interval(systems, id, longest)
+  }
+}
+
+spec fn is_longest_interval(systems: Map<SystemId, System>, id: SystemId, longest: Int) -> Bool {
+  none_is_longer = every other, it in systems {
+    if relies_on(systems, id, other) and it.backup is :interval(length) { length <= longest }
+  }
+
+  one_is_as_long = any other, it in systems {
+    relies_on(systems, id, other) and it.backup is :interval(length) and length == longest
+  }
+
+  none_is_longer and (longest == 0 or one_is_as_long)
+}
+
+// Whether every backup that a system relies on is known to lose no more than this.
+pub spec fn loses_at_most(systems: Map<SystemId, System>, id: SystemId, limit: Int) -> Bool {
+  every other, it in systems {
+    if relies_on(systems, id, other) { meets(it.backup, limit) }
+  }
+}
+
+pub spec fn meets(backup: Backup, limit: Int) -> Bool {
+  backup is :keeps_no_data or (backup is :interval(length) and length <= limit)
+}
+
 pub fn data_loss(systems: Map<SystemId, System>, id: SystemId) -> Figure {
-  spec relied_on = links.with_supports(systems, id)
-  claim (result is :endless)
-    == any other, it in systems { relied_on.has(other) and it.backup is :not_backed_up }
-  claim if result is :exactly(loss) {
-    every other, it in systems {
-      if relied_on.has(other) { loses_at_most(it.backup, loss) }
-    }
-  }
-
-  claim if result.least() is some(loss) and loss != 0 {
-    any other, it in systems {
-      relied_on.has(other) and it.backup is :interval(length) and length == loss
-    }
-  }
-
-  claim if result is :unknown(_) {
-    any other, it in systems { relied_on.has(other) and it.backup is :unknown }
-  }
+  claim is_loss(systems, id, result)
+  claim if result is :exactly(loss) { loses_at_most(systems, id, loss) }
 
   supports = links.with_supports(systems, id)
   var longest = 0, is_known = true
@@ -37,10 +61,6 @@ pub fn data_loss(systems: Map<SystemId, System>, id: SystemId) -> Figure {
   }
 
   if is_known { :exactly(longest) } else { :unknown(longest) }
-}
-
-spec fn loses_at_most(backup: Backup, limit: Int) -> Bool {
-  backup is :keeps_no_data or (backup is :interval(length) and length <= limit)
 }
 
 // What one system's own backup could lose, leaving aside those that it requires.

@@ -1,0 +1,109 @@
+// What it means for one system to rely on another. This is only for the claims, and shares no code
+// with the searches that they check.
+import ./schedule { is_chain }
+import ./system { System, SystemId }
+
+type Systems = Map<SystemId, System>
+
+// Whether this is a chain of requirements from one system down to another.
+pub spec fn leads(systems: Systems, chain: [SystemId], from: SystemId, to: SystemId) -> Bool {
+  chain.size > 0 and chain[0] == from and chain[chain.size - 1] == to and is_chain(systems, chain)
+}
+
+// Unlike a list in code, this can be of any length.
+pub spec data Chain { ids: List<SystemId> }
+
+// Whether one system is the other, or requires it, however indirectly.
+pub spec fn relies_on(systems: Systems, from: SystemId, to: SystemId) -> Bool {
+  opaque
+  any chain: Chain { leads(systems, chain.ids, from, to) }
+}
+
+pub spec fn requires_directly(systems: Systems, from: SystemId, to: SystemId) -> Bool {
+  systems.get(from) is some(it) and it.requires.has(to)
+}
+
+pub proof fn chain_shows_reliance(systems: Systems, chain: Chain, from: SystemId, to: SystemId) {
+  require leads(systems, chain.ids, from, to)
+  claim relies_on(systems, from, to)
+
+  unfold relies_on(systems, from, to)
+}
+
+pub proof fn relies_on_itself(systems: Systems, id: SystemId) {
+  claim relies_on(systems, id, id)
+
+  chain_shows_reliance(systems, Chain { ids: [id] }, id, id)
+}
+
+pub proof fn relies_on_next(systems: Systems, from: SystemId, via: SystemId, to: SystemId) {
+  require relies_on(systems, from, via) and requires_directly(systems, via, to)
+  claim relies_on(systems, from, to)
+
+  unfold relies_on(systems, from, via)
+  prove every chain: Chain {
+    if leads(systems, chain.ids, from, via) { relies_on(systems, from, to) }
+  } by {
+    chain_shows_reliance(systems, Chain { ids: chain.ids + [to] }, from, to)
+  }
+}
+
+// What's true of a system, and passes from any system to those that it requires, is true of all
+// that it relies on.
+pub proof fn passes_down(systems: Systems, from: SystemId, holds: fn(SystemId) -> Bool) {
+  require holds(from)
+  require every id, it in systems {
+    if holds(id) {
+      every required in it.requires { holds(required) }
+    }
+  }
+
+  claim every to: SystemId {
+    if relies_on(systems, from, to) { holds(to) }
+  }
+
+  prove every to: SystemId {
+    if relies_on(systems, from, to) { holds(to) }
+  } by {
+    unfold relies_on(systems, from, to)
+    prove every chain: Chain {
+      if leads(systems, chain.ids, from, to) { holds(to) }
+    } by {
+      passes_along(systems, chain.ids, holds)
+    }
+  }
+}
+
+proof fn passes_along(systems: Systems, chain: [SystemId], holds: fn(SystemId) -> Bool) {
+  require chain.size > 0 and is_chain(systems, chain) and holds(chain[0])
+  require every id, it in systems {
+    if holds(id) {
+      every required in it.requires { holds(required) }
+    }
+  }
+
+  claim holds(chain[chain.size - 1])
+
+  if chain.size > 1 { passes_along(systems, chain[1..], holds) }
+}
+
+// A search from one system finds only what that relies on.
+pub proof fn search_is_sound(systems: Systems, from: SystemId, found: [SystemId], count: Int) {
+  require 0 <= count <= found.size
+  require every at, id in found {
+    id == from or any earlier in 0..at { requires_directly(systems, found[earlier], id) }
+  }
+
+  claim every at in 0..count { relies_on(systems, from, found[at]) }
+
+  if count == 0 { return }
+  search_is_sound(systems, from, found, count - 1)
+  relies_on_itself(systems, from)
+  prove every earlier in 0..count - 1 {
+    if requires_directly(systems, found[earlier], found[count - 1]) {
+      relies_on(systems, from, found[count - 1])
+    }
+  } by {
+    relies_on_next(systems, from, found[earlier], found[count - 1])
+  }
+}
