@@ -2,11 +2,12 @@
 import ./chains
 import ./figure { Figure }
 import ./links { Circle }
-import ./loss
+import ./loss { is_loss, loses_at_most }
+import ./reliance { leads, relies_on, supports_come_first }
 import ./register { Promise, PromiseId, Register }
 import ./schedule { Slots, earliest_return, is_schedule, schedule }
 import ./system { SystemId }
-import ./verdict { Standing, Verdict, judge, overall }
+import ./verdict { Standing, Verdict, is_verdict, judge, overall }
 
 pub type Outlook { pub readonly register: Register, pub readonly slots: Slots }
   claim is_schedule(@register.systems, @slots)
@@ -32,33 +33,49 @@ pub data Finding {
   standing: Standing,
 }
 
-pub fn Outlook.finding(self, id: PromiseId, promise: Promise) -> Finding {
-  claim result.id == id and result.promise == promise
+// Whether each figure and verdict in a finding is the right one for its promise.
+spec fn Outlook.is_right(self, it: Finding) -> Bool {
+  loss_is_judged = match it.promise.loss_limit {
+    some(limit) => it.on_loss is some(verdict) and is_verdict(verdict, it.loss, limit)
+    none => it.on_loss is none
+  }
 
-  // Nobody is told that a promise is kept while its system, or anything that it requires, could
+  it.ready == earliest_return(@slots, it.promise.system)
+    and is_loss(@register.systems, it.promise.system, it.loss)
+    and is_verdict(it.on_return, it.ready, it.promise.back_within)
+    and loss_is_judged
+    and (it.standing is :broken) == (it.on_return is :broken(_) or it.on_loss is some(:broken(_)))
+    and (it.standing is :kept) == (it.on_return is :kept(_) and it.on_loss is none | some(:kept(_)))
+}
+
+pub fn Outlook.finding(self, id: PromiseId, promise: Promise) -> Finding {
+  spec systems = @register.systems
+  spec is_data_safe = if promise.loss_limit is some(limit) {
+    loses_at_most(systems, promise.system, limit)
+  }
+
+  claim result.id == id and result.promise == promise
+  claim @is_right(result)
+
+  // Nobody is told that a promise is kept while its system, or anything that it relies on, could
   // still be down when it's due, or could lose more data than was agreed.
   claim if result.standing is :kept {
-    @is_back_by(promise.system, promise.back_within)
-      and every required in @register.systems[promise.system].requires {
-        @is_back_by(required, promise.back_within)
-      }
+    is_data_safe and @is_back_by(promise.system, promise.back_within) and every other: SystemId {
+      if relies_on(systems, promise.system, other) { @is_back_by(other, promise.back_within) }
+    }
   }
 
-  claim if result.standing is :kept and promise.loss_limit is some(limit) {
-    @loss(promise.system) is :exactly(lost) and lost <= limit
-  }
-
-  // What must be trimmed is just the gap between the return and the promise.
-  claim result.ready == @ready(promise.system)
-  claim if result.ready is :exactly(ready) and ready > promise.back_within {
-    result.on_return is :broken(:exactly(over)) and ready - over == promise.back_within
+  // A promise about a system that never comes back is broken, and no trim is offered.
+  claim if not @slots.has(promise.system) {
+    result.standing is :broken and result.on_return is :broken(:endless)
   }
 
   // And there are no false alarms.
-  claim if @is_back_by(promise.system, promise.back_within) and promise.loss_limit is none {
+  claim if @is_back_by(promise.system, promise.back_within) and is_data_safe {
     result.standing is :kept
   }
 
+  proof if @slots.has(promise.system) { supports_come_first(systems, @slots, promise.system) }
   (ready, lost) = (@ready(promise.system), @loss(promise.system))
   on_return = judge(ready, promise.back_within)
   on_loss = promise.loss_limit.map(limit => judge(lost, limit))
@@ -80,10 +97,30 @@ spec fn Outlook.is_back_by(self, id: SystemId, due: Int) -> Bool {
 // A finding for every promise. The broken ones come first, and then those that are due soonest.
 pub fn Outlook.findings(self) -> List<Finding> {
   claim result.size == @register.promises.size
+  claim every id, _ in @register.promises {
+    any it in result { it.id == id }
+  }
+
+  claim result.all_distinct(it => it.id)
+  claim every it in result {
+    @register.promises.get(it.id) == it.promise and @is_right(it)
+  }
+
+  claim every later in 0..result.size {
+    every earlier in 0..later { may_precede(result[earlier], result[later]) }
+  }
 
   @register.promises
     .map((id, promise) => @finding(id, promise))
     .sorted_by(it => (Int(it.standing), it.promise.back_within))
+}
+
+spec fn may_precede(first: Finding, second: Finding) -> Bool {
+  if first.standing == second.standing {
+    first.promise.back_within <= second.promise.back_within
+  } else {
+    first.standing is :broken or second.standing is :kept
+  }
 }
 
 // The chain that sets a system's time. It's empty if the system has no time.

@@ -1,6 +1,6 @@
 // What it means for one system to rely on another. This is only for the claims, and shares no code
 // with the searches that they check.
-import ./schedule { is_chain }
+import ./schedule { Slots, is_chain, is_schedule }
 import ./system { System, SystemId }
 
 type Systems = Map<SystemId, System>
@@ -106,4 +106,22 @@ pub proof fn search_is_sound(systems: Systems, from: SystemId, found: [SystemId]
   } by {
     relies_on_next(systems, from, found[earlier], found[count - 1])
   }
+}
+
+// If a system has a time, so does all that it relies on, and none of those is later or less known.
+pub proof fn supports_come_first(systems: Systems, slots: Slots, id: SystemId) {
+  require is_schedule(systems, slots) and slots.has(id)
+  claim every other: SystemId {
+    if relies_on(systems, id, other) {
+      slots.get(other) is some(slot)
+        and slot.finish <= slots[id].finish
+        and (slot.is_known or not slots[id].is_known)
+    }
+  }
+
+  passes_down(systems, id, other => {
+    slots.get(other) is some(slot)
+      and slot.finish <= slots[id].finish
+      and (slot.is_known or not slots[id].is_known)
+  })
 }

@@ -82,6 +82,11 @@ fn slot_for(it: System, slots: Slots) -> Slot? {
 
 // The earliest that a system can be back.
 pub fn earliest_return(slots: Slots, id: SystemId) -> Figure {
+  claim (result is :endless) == not slots.has(id)
+  claim if slots.get(id) is some(slot) {
+    result.least() == slot.finish and (result is :exactly(_)) == slot.is_known
+  }
+
   slot = slots.get(id) else return :endless
   if slot.is_known { :exactly(slot.finish) } else { :unknown(slot.finish) }
 }

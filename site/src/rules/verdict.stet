@@ -11,22 +11,20 @@ pub table Standing | label: Str {
   kept             | "Kept"
 }
 
-// An unknown time can't keep a promise. It can break one, if its known parts are too much already.
+// Whether this is the right verdict. An unknown time can't keep a promise. It can break one, if its
+// known parts are too much already. To trim just what's asked for leaves nothing to spare.
+pub spec fn is_verdict(verdict: Verdict, figure: Figure, promised: Int) -> Bool {
+  match verdict {
+    :kept(spare) => spare >= 0 and figure is :exactly(length) and length + spare == promised
+    :undecided => figure is :unknown(floor) and floor <= promised
+    :broken(:exactly(over)) => over > 0 and figure is :exactly(length) and length - over == promised
+    :broken(:unknown(over)) => over > 0 and figure is :unknown(floor) and floor - over == promised
+    :broken(:endless) => figure is :endless
+  }
+}
+
 pub fn judge(figure: Figure, promised: Minutes) -> Verdict {
-  claim (result is :kept(_)) == (figure is :exactly(length) and length <= promised)
-  claim (result is :undecided) == (figure is :unknown(floor) and floor <= promised)
-  claim if result is :kept(spare) { figure is :exactly(length) and length + spare == promised }
-
-  // To trim just what's asked for keeps the promise, with nothing to spare.
-  claim if result is :broken(:exactly(over)) {
-    figure is :exactly(length) and length - over == promised
-  }
-
-  claim if result is :broken(:unknown(over)) {
-    figure is :unknown(floor) and floor - over == promised
-  }
-
-  claim (result is :broken(:endless)) == (figure is :endless)
+  claim is_verdict(result, figure, promised)
 
   match figure {
     :exactly(length) if length <= promised => :kept(promised - length)
