@@ -12,17 +12,36 @@ pub fn length(systems: Map<SystemId, System>, chain: [SystemId]) -> Int {
 }
 
 // The same sum for the proofs, where it can't overflow.
-spec fn total(systems: Map<SystemId, System>, chain: [SystemId]) -> Int {
+pub spec fn total(systems: Map<SystemId, System>, chain: [SystemId]) -> Int {
   chain.sum(id => systems.get(id)?.restore_time() else 0)
+}
+
+// Whether this chain runs from a system all the way down to one that requires nothing.
+pub spec fn is_whole_chain(
+  systems: Map<SystemId, System>,
+  id: SystemId,
+  chain: [SystemId],
+) -> Bool {
+  chain.first() == id
+    and is_chain(systems, chain)
+    and systems.get(chain[chain.size - 1]) is some(lowest)
+    and lowest.requires.is_empty()
+}
+
+// No chain takes longer than the time that its first system is given.
+pub proof fn no_chain_is_longer(systems: Map<SystemId, System>, slots: Slots, chain: [SystemId]) {
+  require is_schedule(systems, slots) and is_chain(systems, chain)
+  require chain.size > 0 and slots.has(chain[0])
+  claim total(systems, chain) <= slots[chain[0]].finish
+
+  if chain.size > 1 { no_chain_is_longer(systems, slots, chain[1..]) }
 }
 
 // The chain that sets a system's time. It accounts for every minute of that.
 pub fn slowest(systems: Map<SystemId, System>, slots: Slots, id: SystemId) -> List<SystemId> {
   require slots.has(id)
   claim if is_schedule(systems, slots) {
-    result.first() == id
-      and is_chain(systems, result)
-      and total(systems, result) == slots[id].finish
+    is_whole_chain(systems, id, result) and total(systems, result) == slots[id].finish
   }
 
   var chain: List<SystemId> = [id]
@@ -54,10 +73,24 @@ pub fn longer_than(
   most: Size,
 ) -> List<List<SystemId>> {
   require slots.has(id)
+  claim result.size <= most
+  claim if is_schedule(systems, slots) {
+    every chain in result {
+      is_whole_chain(systems, id, chain) and total(systems, chain) > limit
+    }
+  }
 
   var found = List<List<SystemId>>()
   var unfinished: List<List<SystemId>> = [[id]]
   while found.size < most {
+    invariant if is_schedule(systems, slots) {
+      every chain in found {
+        is_whole_chain(systems, id, chain) and total(systems, chain) > limit
+      }
+    }
+
+    invariant every chain in unfinished { chain.first() == id and is_chain(systems, chain) }
+
     chain = unfinished.pop() else break
     last = chain[chain.size - 1]
 
@@ -65,7 +98,7 @@ pub fn longer_than(
     if length(systems, chain) + slots[last].start <= limit { continue }
     next = direct_requirements(systems, last).sorted_by(it => slots[it].finish)
     for required in next { unfinished.push(chain + [required]) }
-    if next.is_empty() { found.push(chain) }
+    if systems[last].requires.is_empty() { found.push(chain) }
   }
 
   found.sorted_by(chain => -length(systems, chain))
@@ -73,6 +106,8 @@ pub fn longer_than(
 
 // What a system requires, less whatever it also requires by way of something else.
 fn direct_requirements(systems: Map<SystemId, System>, id: SystemId) -> List<SystemId> {
+  claim every required in result { systems[id].requires.has(required) }
+
   var direct = Set.of(systems[id].requires)
   for required in systems[id].requires {
     for deeper in links.with_supports(systems, required) {

@@ -1,11 +1,11 @@
 // All that follows from a register. The page takes every time and every verdict from here.
-import ./chains
+import ./chains { is_whole_chain, no_chain_is_longer, total }
 import ./figure { Figure }
 import ./links { Circle }
 import ./loss { is_loss, loses_at_most }
-import ./reliance { leads, relies_on, supports_come_first }
+import ./reliance { relies_on, supports_come_first }
 import ./register { Promise, PromiseId, Register }
-import ./schedule { Slots, earliest_return, is_schedule, schedule }
+import ./schedule { Slots, earliest_return, is_chain, is_schedule, schedule }
 import ./system { SystemId }
 import ./verdict { Standing, Verdict, is_verdict, judge, overall }
 
@@ -125,11 +125,32 @@ spec fn may_precede(first: Finding, second: Finding) -> Bool {
 
 // The chain that sets a system's time. It's empty if the system has no time.
 pub fn Outlook.slowest_chain(self, id: SystemId) -> List<SystemId> {
+  spec systems = @register.systems
+  claim result.is_empty() == not @slots.has(id)
+  claim if @slots.get(id) is some(slot) {
+    is_whole_chain(systems, id, result) and total(systems, result) == slot.finish
+  }
+
+  // Nobody is sent to trim this chain while another one is slower.
+  claim every other: List<SystemId> {
+    if @slots.has(id) and other.first() == id and is_chain(systems, other) {
+      total(systems, other) <= total(systems, result)
+    }
+  } by {
+    no_chain_is_longer(systems, @slots, other)
+  }
+
   if @slots.has(id) { chains.slowest(@register.systems, @slots, id) } else { [] }
 }
 
 // Up to `most` chains, besides the slowest, that would each break a promise by themselves.
 pub fn Outlook.other_late_chains(self, promise: Promise, most: Size) -> List<List<SystemId>> {
+  claim result.size <= most
+  claim every chain in result {
+    is_whole_chain(@register.systems, promise.system, chain)
+      and total(@register.systems, chain) > promise.back_within
+  }
+
   if not @slots.has(promise.system) { return [] }
   slowest = @slowest_chain(promise.system)
   var late =

@@ -1,6 +1,6 @@
 // What it means for one system to rely on another. This is only for the claims, and shares no code
 // with the searches that they check.
-import ./schedule { Slots, is_chain, is_schedule }
+import ./schedule { Slot, Slots, is_chain, is_schedule }
 import ./system { System, SystemId }
 
 type Systems = Map<SystemId, System>
@@ -112,16 +112,16 @@ pub proof fn search_is_sound(systems: Systems, from: SystemId, found: [SystemId]
 pub proof fn supports_come_first(systems: Systems, slots: Slots, id: SystemId) {
   require is_schedule(systems, slots) and slots.has(id)
   claim every other: SystemId {
-    if relies_on(systems, id, other) {
-      slots.get(other) is some(slot)
-        and slot.finish <= slots[id].finish
-        and (slot.is_known or not slots[id].is_known)
-    }
+    if relies_on(systems, id, other) { other == id or comes_first(slots, other, slots[id]) }
   }
 
-  passes_down(systems, id, other => {
-    slots.get(other) is some(slot)
-      and slot.finish <= slots[id].finish
-      and (slot.is_known or not slots[id].is_known)
-  })
+  spec top = slots[id]
+  passes_down(systems, id, other => other == id or comes_first(slots, other, top))
+}
+
+pub spec fn comes_first(slots: Slots, id: SystemId, above: Slot) -> Bool {
+  slots.get(id) is some(slot)
+    and slot.finish <= above.start
+    and slot.depth < above.depth
+    and (slot.is_known or not above.is_known)
 }
