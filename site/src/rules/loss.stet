@@ -63,10 +63,11 @@ pub fn data_loss(systems: Map<SystemId, System>, id: SystemId) -> Figure {
   if is_known { :exactly(longest) } else { :unknown(longest) }
 }
 
-// What one system's own backup could lose, leaving aside those that it requires.
-pub table own_loss(backup: Backup) -> Figure {
-  :unknown          => :unknown(0)
-  :interval(length) => :exactly(length)
-  :not_backed_up    => :endless
-  :keeps_no_data    => :exactly(0)
+// Whether this backup by itself is the reason for a loss.
+pub table accounts_for(backup: Backup, loss: Figure) -> Bool {
+  :unknown          | :unknown(_)    => true
+  :interval(length) | :exactly(lost) => length == lost
+  :not_backed_up    | :endless       => true
+  :keeps_no_data    | :exactly(lost) => lost == 0
+  _                 | _              => false
 }

@@ -2,8 +2,8 @@
 import ./chains { is_whole_chain, no_chain_is_longer, total }
 import ./figure { Figure }
 import ./links { Circle }
-import ./loss { is_loss, loses_at_most }
-import ./reliance { relies_on, supports_come_first }
+import ./loss { accounts_for, is_loss, loses_at_most, meets }
+import ./reliance { known_if_all_timed, relies_on, relies_on_itself, supports_come_first }
 import ./register { Promise, PromiseId, Register }
 import ./schedule { Slots, earliest_return, is_chain, is_schedule, schedule }
 import ./system { SystemId }
@@ -162,11 +162,32 @@ pub fn Outlook.other_late_chains(self, promise: Promise, most: Size) -> List<Lis
 
 // Among a system and all that it requires, those whose restore time is unknown.
 pub fn Outlook.untimed(self, id: SystemId) -> List<SystemId> {
+  spec systems = @register.systems
+  claim every other, it in systems {
+    result.has(other) == (relies_on(systems, id, other) and it.restore_time() is none)
+  }
+
+  // A return that's unknown always has one of these to name, and one that's known has none.
+  claim if @slots.get(id) is some(slot) { result.is_empty() == slot.is_known }
+
+  proof if @slots.has(id) {
+    relies_on_itself(systems, id)
+    supports_come_first(systems, @slots, id)
+    known_if_all_timed(systems, @slots, id, id)
+  }
+
   @supports(id).filter(it => @register.systems[it].restore_time() is none)
 }
 
 // Among a system and all that it requires, those whose backups can't be shown to meet a limit.
 pub fn Outlook.weak_backups(self, id: SystemId, limit: Int) -> List<SystemId> {
+  spec systems = @register.systems
+  claim every other, it in systems {
+    result.has(other) == (relies_on(systems, id, other) and not meets(it.backup, limit))
+  }
+
+  claim result.is_empty() == loses_at_most(systems, id, limit)
+
   @supports(id).filter(it => match @register.systems[it].backup {
     :interval(length) => length > limit
     :unknown | :not_backed_up => true
@@ -174,13 +195,17 @@ pub fn Outlook.weak_backups(self, id: SystemId, limit: Int) -> List<SystemId> {
   })
 }
 
-// The nearest system whose own backup sets how much this one could lose.
+// The nearest other system whose backup sets how much this one could lose, unless its own does.
 pub fn Outlook.worst_backup(self, id: SystemId) -> SystemId? {
+  spec systems = @register.systems
+  claim (result is none) == accounts_for(systems[id].backup, @loss(id))
+  claim if result is some(worst) {
+    worst != id and relies_on(systems, id, worst) and accounts_for(systems[worst].backup, @loss(id))
+  }
+
   lost = @loss(id)
-  @supports(id).first_where(it => {
-    own = loss.own_loss(@register.systems[it].backup)
-    if lost is :unknown(_) { own is :unknown(_) } else { own == lost }
-  })
+  if accounts_for(@register.systems[id].backup, lost) { return none }
+  @supports(id).first_where(it => accounts_for(@register.systems[it].backup, lost))
 }
 
 // The circles that a system is in, or waits on.
@@ -190,5 +215,7 @@ pub fn Outlook.circles_beneath(self, id: SystemId) -> List<Circle> {
 }
 
 fn Outlook.supports(self, id: SystemId) -> List<SystemId> {
+  claim every other: SystemId { result.has(other) == relies_on(@register.systems, id, other) }
+
   links.with_supports(@register.systems, id).keys()
 }

@@ -1,4 +1,6 @@
+import ../hospital { ward }
 import ./example
+import ./system { Backup }
 
 fn names(outlook: Outlook, ids: [SystemId]) -> List<Text> {
   ids.map(id => outlook.register.systems[id].name)
@@ -36,4 +38,21 @@ test "what's to blame is found beneath the system that was promised" {
   expect outlook.circles_beneath(SystemId("payroll")).map(it => names(outlook, it.members).sorted())
     == [["Backup console", "Password vault"]]
   expect outlook.circles_beneath(SystemId("blood")).is_empty()
+}
+
+const cases: List<(Backup, Backup, Backup, Text?)> = [
+  (:interval(15), :interval(60), :interval(60), "Store"),
+  (:interval(60), :interval(60), :interval(15), none),
+  (:keeps_no_data, :interval(0), :keeps_no_data, none),
+  (:keeps_no_data, :interval(60), :unknown, "Disk"),
+  (:unknown, :interval(60), :unknown, none),
+  (:unknown, :unknown, :not_backed_up, "Disk"),
+]
+
+test "the backup to blame for a loss is the nearest, and is never the system's own" {
+  for (app, store, disk, blamed) in cases {
+    register =
+      ward([("App", 1, app, "Store"), ("Store", 1, store, "Disk"), ("Disk", 1, disk, "")], 60, none)
+    expect Outlook(register).worst_backup(SystemId("App")).map(id => Text(id)) == blamed
+  }
 }

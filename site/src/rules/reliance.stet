@@ -125,3 +125,16 @@ pub spec fn comes_first(slots: Slots, id: SystemId, above: Slot) -> Bool {
     and slot.depth < above.depth
     and (slot.is_known or not above.is_known)
 }
+
+// A return is unknown only if something that the system relies on has no restore time.
+pub proof fn known_if_all_timed(systems: Systems, slots: Slots, top: SystemId, id: SystemId) {
+  require is_schedule(systems, slots) and slots.has(id) and relies_on(systems, top, id)
+  decreases slots[id].depth
+  claim slots[id].is_known
+    or any other, it in systems { relies_on(systems, top, other) and it.restore_time() is none }
+
+  if systems[id].requires.first_where(required => not slots[required].is_known) is some(unknown) {
+    relies_on_next(systems, top, id, unknown)
+    known_if_all_timed(systems, slots, top, unknown)
+  }
+}

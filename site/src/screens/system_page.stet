@@ -9,7 +9,6 @@ import ../parts/promise_card { PromiseCard }
 import ../parts/reasons { ReturnReasons }
 import ../parts/rehearsals { Rehearsals }
 import ../rules/links
-import ../rules/loss { own_loss }
 import ../rules/system { System, SystemId }
 import ../store
 import ../words
@@ -129,7 +128,7 @@ view Figures(id: SystemId, it: System) {
         <dd>{words.loss(@loss)}</dd>
         <dd class="detail">
           {words.backup(it.backup)}
-          if @loss != own_loss(it.backup) and store.outlook.worst_backup(id) is some(worst) {
+          if store.outlook.worst_backup(id) is some(worst) {
             ", but relies on "
             <SystemLink id={worst}/>
           }

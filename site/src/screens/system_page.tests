@@ -1,4 +1,5 @@
 import test_tabs { css, open_tab }
+import ../hospital { open_with, ward }
 
 with test_tabs
 
@@ -35,4 +36,12 @@ test "a link to a system that has gone leads back to the table" {
   tab = open_tab("/?system=gone")
   tab.click("See all systems")
   expect tab.texts(css("h1")) == ["Systems"]
+}
+
+test "a system whose own backup is unknown isn't said to rely on itself" {
+  tab = open_with(
+    ward([("App", 1, :unknown, "Store"), ("Store", 1, :interval(60), "")], 60, none),
+    address: "/?system=App",
+  )
+  expect tab.texts(css("#figures dd"))[4..] == ["Unknown", "backup interval unknown"]
 }
