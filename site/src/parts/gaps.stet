@@ -1,11 +1,10 @@
 // What stops systems from having a time, whether or not anything was promised about them.
-import ../rules/links
 import ../store
 import ./labels { SystemLinks }
 import ./reasons { CircleLinks }
 
 pub view Gaps() {
-  live circles = links.circles(store.register.systems)
+  live circles = store.recorded.circles
   live untimed = store.systems_by_name.filter(id => store.restore_time(id) is none)
   live unknown_backups =
     store.systems_by_name.filter(id => store.register.systems.get(id)?.backup == :unknown)

@@ -1,6 +1,7 @@
 // Why a system's figures are what they are.
 import icons { Icon }
-import ../rules/links { Circle }
+import ../rules/circles { Circle }
+import ../rules/links
 import ../rules/system { SystemId }
 import ../store
 import ../words

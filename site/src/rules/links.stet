@@ -1,4 +1,4 @@
-// What rests on what, and which dependencies run in a circle.
+// What rests on what.
 import graph
 import ./reliance { passes_down, relies_on, search_is_sound }
 import ./system { System, SystemId }
@@ -32,25 +32,6 @@ pub fn dependents(systems: Map<SystemId, System>, id: SystemId) -> List<SystemId
 // A system and all that wait for it, however indirectly.
 pub fn with_dependents(systems: Map<SystemId, System>, id: SystemId) -> Set<SystemId> {
   graph.reachable([id], member => dependents(systems, member))
-}
-
-// Systems that all wait for each other. Each of `members` lies on some circle among them, so with
-// several circles entwined, there may be no single one that visits them all.
-pub data Circle {
-  members: List<SystemId>,
-  // Each pair is a member and another that it requires.
-  links: List<(SystemId, SystemId)>,
-}
-
-pub fn circles(systems: Map<SystemId, System>) -> List<Circle> {
-  links = systems.keys().flat_map(id => systems[id].requires.map(required => (id, required)))
-  graph.strongly_connected_components(systems.keys(), links).filter_map(members => {
-    inside = members.flat_map(id => {
-      systems[id].requires.filter(required => members.has(required)).map(required => (id, required))
-    })
-
-    if inside.is_empty() { none } else { Circle { members, links: inside } }
-  })
 }
 
 // A shortest chain from one system down to another, or none if the first doesn't rely on the

@@ -1,23 +1,4 @@
-import ./sketch { Sketch, every_path, sketched, systems_of }
-
-test "a circle names its members, and not what only waits on it or lies between two" {
-  systems = systems_of([
-    ("a", 1, "b"), ("b", 1, "a between"), ("between", 1, "c"), ("c", 1, "c"), ("above", 1, "a"),
-  ])
-  named = circles(systems).map(circle => circle.members.map(id => systems[id].name).sorted())
-  expect named.map(names => names.join(" ")).sorted() == ["a b", "c"]
-}
-
-test "a link is in a circle just when it leads back to its start" (sketches: [Sketch; 6]) {
-  systems = sketched(sketches, false)
-  found = circles(systems)
-  for id, it in systems {
-    for required in it.requires {
-      leads_back = every_path(systems, [required]).any(path => path.has(id))
-      expect found.any(circle => circle.links.has((id, required))) == leads_back
-    }
-  }
-}
+import ./sketch { Sketch, every_path, sketched }
 
 test "supports and dependents are what the paths pass through" (sketches: [Sketch; 6]) {
   systems = sketched(sketches, false)

@@ -1,21 +1,30 @@
 // All that follows from a register. The page takes every time and every verdict from here.
 import ./chains { is_whole_chain, no_chain_is_longer, total }
+import ./circles { Circle, are_all_circles, circles, is_circle, members_have_no_slot }
 import ./figure { Figure }
-import ./links { Circle }
+import ./links
 import ./loss { accounts_for, is_loss, loses_at_most, meets }
-import ./reliance { known_if_all_timed, relies_on, relies_on_itself, supports_come_first }
+import ./reliance {
+  blocked_rests_on_circle, known_if_all_timed, relies_on, relies_on_itself, supports_come_first,
+}
 import ./register { Promise, PromiseId, Register }
 import ./schedule { Slots, earliest_return, is_chain, is_schedule, schedule }
 import ./system { SystemId }
 import ./verdict { Standing, Verdict, is_verdict, judge, overall }
 
-pub type Outlook { pub readonly register: Register, pub readonly slots: Slots }
+pub type Outlook {
+  pub readonly register: Register,
+  pub readonly slots: Slots,
+  pub readonly circles: List<Circle>,
+}
   claim is_schedule(@register.systems, @slots)
+  claim are_all_circles(@register.systems, @circles)
 
 pub fn Outlook.new(register: Register) -> Outlook {
   claim identical(result.register, register)
 
-  Outlook { register, slots: schedule(register.systems) }
+  slots = schedule(register.systems)
+  Outlook { register, slots, circles: circles(register.systems, slots) }
 }
 
 pub fn Outlook.ready(self, id: SystemId) -> Figure { earliest_return(@slots, id) }
@@ -210,8 +219,31 @@ pub fn Outlook.worst_backup(self, id: SystemId) -> SystemId? {
 
 // The circles that a system is in, or waits on.
 pub fn Outlook.circles_beneath(self, id: SystemId) -> List<Circle> {
-  supports = @supports(id)
-  links.circles(@register.systems).filter(circle => circle.members.any(it => supports.has(it)))
+  spec systems = @register.systems
+  claim every circle in result {
+    is_circle(systems, circle) and any member in circle.members { relies_on(systems, id, member) }
+  }
+
+  claim every circle in @circles {
+    if (any member in circle.members { relies_on(systems, id, member) }) { result.has(circle) }
+  }
+
+  // A system that's blocked always has one of these to name, and one that has a time has none.
+  claim if systems.has(id) { result.is_empty() == @slots.has(id) }
+
+  proof if @slots.has(id) {
+    supports_come_first(systems, @slots, id)
+    prove every circle in @circles {
+      every member in circle.members { not @slots.has(member) }
+    } by {
+      members_have_no_slot(systems, @slots, circle)
+    }
+  } else {
+    if systems.has(id) { blocked_rests_on_circle(systems, @slots, id, systems.keys()) }
+  }
+
+  supports = links.with_supports(@register.systems, id)
+  @circles.filter(circle => circle.members.any(it => supports.has(it)))
 }
 
 fn Outlook.supports(self, id: SystemId) -> List<SystemId> {

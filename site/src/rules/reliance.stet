@@ -87,6 +87,23 @@ proof fn passes_along(systems: Systems, chain: [SystemId], holds: fn(SystemId) -
   if chain.size > 1 { passes_along(systems, chain[1..], holds) }
 }
 
+pub proof fn relies_on_all_beneath(systems: Systems, top: SystemId, via: SystemId) {
+  require relies_on(systems, top, via)
+  claim every other: SystemId {
+    if relies_on(systems, via, other) { relies_on(systems, top, other) }
+  }
+
+  prove every id, it in systems {
+    every required in it.requires {
+      if relies_on(systems, top, id) { relies_on(systems, top, required) }
+    }
+  } by {
+    relies_on_next(systems, top, id, required)
+  }
+
+  passes_down(systems, via, other => relies_on(systems, top, other))
+}
+
 // A search from one system finds only what that relies on.
 pub proof fn search_is_sound(systems: Systems, from: SystemId, found: [SystemId], count: Int) {
   require 0 <= count <= found.size
@@ -136,5 +153,68 @@ pub proof fn known_if_all_timed(systems: Systems, slots: Slots, top: SystemId, i
   if systems[id].requires.first_where(required => not slots[required].is_known) is some(unknown) {
     relies_on_next(systems, top, id, unknown)
     known_if_all_timed(systems, slots, top, unknown)
+  }
+}
+
+// Whether one system requires another, which relies on it in turn.
+pub spec fn is_circular(systems: Systems, id: SystemId, required: SystemId) -> Bool {
+  requires_directly(systems, id, required) and relies_on(systems, required, id)
+}
+
+pub spec fn is_on_circle(systems: Systems, id: SystemId) -> Bool {
+  any required: SystemId { is_circular(systems, id, required) }
+}
+
+pub proof fn on_circle_has_no_slot(systems: Systems, slots: Slots, id: SystemId) {
+  require is_schedule(systems, slots) and is_on_circle(systems, id)
+  claim not slots.has(id)
+
+  prove every required: SystemId {
+    if is_circular(systems, id, required) { not slots.has(id) }
+  } by {
+    if slots.has(id) { supports_come_first(systems, slots, required) }
+  }
+}
+
+pub proof fn waiting_is_blocked(systems: Systems, slots: Slots, id: SystemId, blocked: SystemId) {
+  require is_schedule(systems, slots) and relies_on(systems, id, blocked)
+  require systems.has(blocked) and not slots.has(blocked)
+  claim systems.has(id) and not slots.has(id)
+
+  if slots.has(id) { supports_come_first(systems, slots, id) }
+  if not systems.has(id) { passes_down(systems, id, other => other == id) }
+}
+
+// A blocked system requires another that's blocked. Either that leads back to it, or it relies on
+// fewer of the systems that are `left`, which can't go on for ever.
+pub proof fn blocked_rests_on_circle(
+  systems: Systems,
+  slots: Slots,
+  id: SystemId,
+  left: [SystemId],
+) {
+  require is_schedule(systems, slots) and systems.has(id) and not slots.has(id)
+  require every _, it in systems {
+    every required in it.requires { systems.has(required) }
+  }
+
+  require every other, _ in systems {
+    if relies_on(systems, id, other) { left.has(other) }
+  }
+
+  decreases left.size
+  claim any member, _ in systems {
+    relies_on(systems, id, member) and is_on_circle(systems, member)
+  }
+
+  relies_on_itself(systems, id)
+  if systems[id].requires.first_where(required => not slots.has(required)) is some(blocked) {
+    relies_on_next(systems, id, id, blocked)
+    relies_on_all_beneath(systems, id, blocked)
+    if relies_on(systems, blocked, id) {
+      prove is_circular(systems, id, blocked)
+    } else {
+      blocked_rests_on_circle(systems, slots, blocked, left.filter(other => other != id))
+    }
   }
 }

@@ -48,7 +48,7 @@ fn link_kinds() -> Map<Link, LinkKind> {
     for required in it.requires { kinds[(required, id)] = :plain }
   }
 
-  for circle in links.circles(store.register.systems) {
+  for circle in store.recorded.circles {
     for (id, required) in circle.links { kinds[(required, id)] = :circular }
   }
 
