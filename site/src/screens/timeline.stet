@@ -6,7 +6,7 @@ import ../rules/axis { Axis, axis_for }
 import ../rules/links
 import ../rules/minutes { show }
 import ../rules/outlook { Finding }
-import ../rules/stage { Stage, in_order, stage_at }
+import ../rules/stage { Stage, in_order, is_overdue, stage_at }
 import ../rules/system { SystemId }
 import ../store
 import ../words
@@ -73,10 +73,7 @@ pub view Timeline() {
 
 view Situation(now: Int) {
   live stages = store.systems_by_name.map(id => stage_at(store.outlook, id, now))
-  live overdue = store.findings.filter(it => {
-    is_down = stage_at(store.outlook, it.promise.system, now) is :restoring | :waiting | :blocked
-    is_down and it.promise.back_within <= now
-  })
+  live overdue = store.findings.filter(it => is_overdue(store.outlook, it.promise, now))
 
   <div class="situation">
     <h2>"{show(now)} in"</h2>

@@ -76,3 +76,12 @@ test "a deadline is marked by whether the system is back in time, whatever its b
     expect tab.attribute(role(:img, "Promised to {promised}"), "class") == classes
   }
 }
+
+test "a promise with an unknown return is overdue while its known steps are still going" {
+  register = ward([("App", none, :unknown, "Base"), ("Base", 60, :unknown, "")], 40, none)
+  tab = open_with(register, address: "/?screen=timeline")
+  for (now, is_overdue) in [("39", false), ("40", true), ("59", true), ("60", false)] {
+    tab.type("Time since the disaster", now)
+    expect tab.is_visible("Overdue: Ward") == is_overdue
+  }
+}
