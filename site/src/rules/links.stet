@@ -1,6 +1,6 @@
 // What rests on what.
 import graph
-import ./reliance { passes_down, relies_on, search_is_sound }
+import ./reliance { leads, passes_down, relies_on, search_is_sound }
 import ./system { System, SystemId }
 
 // A system and all that it requires, however indirectly, with the nearest first.
@@ -37,9 +37,14 @@ pub fn with_dependents(systems: Map<SystemId, System>, id: SystemId) -> Set<Syst
 // A shortest chain from one system down to another, or none if the first doesn't rely on the
 // second.
 pub fn path(systems: Map<SystemId, System>, from: SystemId, to: SystemId) -> List<SystemId>? {
+  claim if result is some(chain) { leads(systems, chain, from, to) }
+
   nearest_first = with_supports(systems, from).keys()
   var upward: List<SystemId> = [to]
   while upward[upward.size - 1] != from {
+    invariant upward.first() == to
+      and every at in 1..upward.size { requirements(systems, upward[at]).has(upward[at - 1]) }
+
     last = copy upward[upward.size - 1]
     upward.push(try nearest_first.first_where(id => requirements(systems, id).has(last)))
   }

@@ -20,6 +20,13 @@ pub fn write(register: Register) -> Text {
 
 // It's strict, since a misspelled "requires" that was skipped would make systems look sooner.
 pub fn read(text: Str, today: time.Date) -> Register {
+  // A rehearsal with a mistyped year would override every real one until then.
+  claim if succeeds and today.plus_days(1) is some(tomorrow) {
+    every _, it in result.systems {
+      every rehearsal in it.rehearsals { rehearsal.date <= tomorrow }
+    }
+  }
+
   contents = json.decode_strict<Contents>(text) catch error {
     fail Unusable { reason: "That isn’t a register that this page can read ({error})." }
   }

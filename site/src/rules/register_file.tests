@@ -1,4 +1,5 @@
 import ./example
+import ./system { Rehearsal, System, SystemId }
 
 const today = time.Date { year: 2027, month: 1, day: 9 }
 
@@ -36,4 +37,43 @@ test "a file with a repeat is refused, and the repeat is named" {
   ] {
     expect read(text.replace(from, to), today) fails Unusable { reason }
   }
+}
+
+test "a rehearsal may be dated tomorrow, and no later" {
+  text = write(example.hospital())
+  expect read(text.replace("2026-09-23", "2027-01-10"), today) succeeds
+  expect read(text.replace("2026-09-23", "2027-01-11"), today) fails Unusable {
+    reason: "Drug dispensing has a rehearsal that’s dated in the future.",
+  }
+}
+
+const first_version = `
+  {"format": "recovery_promise_register", "register": {
+    "systems": {
+      "base": {"name": "Base", "requires": [], "backup": "keeps_no_data", "rehearsals": []},
+      "app": {
+        "name": "App", "requires": ["base"], "estimate": 30, "backup": {"interval": 15},
+        "rehearsals": [{"date": "2026-03-09", "took": 45, "note": "Drill"}]
+      }
+    },
+    "departments": {"ward": "Ward"},
+    "promises": {
+      "only": {"department": "ward", "system": "app", "back_within": 120, "loss_limit": 60}
+    }
+  }}
+  `
+
+test "a file that the first version saved still opens" {
+  opened = read(first_version, today)
+  expect opened.systems[SystemId("app")] == System {
+    name: "App",
+    requires: [SystemId("base")],
+    estimate: 30,
+    backup: :interval(15),
+    rehearsals: [
+      Rehearsal { date: time.Date { year: 2026, month: 3, day: 9 }, took: 45, note: "Drill" },
+    ],
+  }
+
+  expect opened.promises.values().map(it => (it.back_within, it.loss_limit)) == [(120, some(60))]
 }

@@ -42,14 +42,19 @@ pub spec fn is_schedule(systems: Map<SystemId, System>, slots: Slots) -> Bool {
 
 pub fn schedule(systems: Map<SystemId, System>) -> Slots {
   claim is_schedule(systems, result)
+  claim terminates
 
   // Each pass places every system whose requirements are placed. What's left when a pass places
   // nothing is in a circle, or waits on one.
   var slots = Slots()
   loop {
+    decreases systems.size - slots.size
+
+    spec placed_before = slots.size
     var has_placed = false
     for id, it in systems {
       invariant all_fit(systems, slots)
+      invariant slots.size >= placed_before + if has_placed { 1 } else { 0 }
       invariant has_placed or every seen, waiting in systems {
         _rest.has(seen) or slots.has(seen) or is_held_up(waiting, slots)
       }
@@ -59,6 +64,7 @@ pub fn schedule(systems: Map<SystemId, System>) -> Slots {
       has_placed = true
     }
 
+    proof pigeonhole(slots.keys(), id => id, systems.keys())
     if not has_placed { return slots }
   }
 }

@@ -32,7 +32,9 @@ pub fn stage_at(outlook: Outlook, id: SystemId, now: Int) -> Stage {
 // Whether a promise has come due while its system is certain to be down. One with an unknown
 // return is, until its known steps are over.
 pub fn is_overdue(outlook: Outlook, promise: Promise, now: Int) -> Bool {
-  claim result == (promise.back_within <= now and if outlook.slots.get(promise.system) is some(slot) { now < slot.finish })
+  claim result
+    == (promise.back_within <= now
+      and if outlook.slots.get(promise.system) is some(slot) { now < slot.finish })
 
   promise.back_within <= now and outlook.ready(promise.system).least().map(it => now < it) != false
 }
@@ -45,7 +47,9 @@ pub fn in_order(outlook: Outlook) -> List<SystemId> {
   // A system that has a time is never listed above one that it requires, even if they tie.
   claim every later in 0..result.size {
     every earlier in 0..later {
-      if outlook.slots.has(result[earlier]) { not systems[result[earlier]].requires.has(result[later]) }
+      if outlook.slots.has(result[earlier]) {
+        not systems[result[earlier]].requires.has(result[later])
+      }
     }
   }
 
