@@ -86,6 +86,19 @@ test "the keys undo and redo, but not behind an open form" {
   expect tab.count(css(".promise")) == 8
 }
 
+test "undo takes back the last 200 changes" {
+  set_time_limit(120s)
+  tab = open_with(ward([("App", 1, :unknown, "")], 60, none), address: "/?screen=departments")
+  for number in 1..=201 {
+    tab.click(css("article header button:first-of-type"))
+    tab.type("Name", "Ward {number}")
+    tab.click("Save")
+  }
+
+  for _ in 0..200 { tab.click("Undo") }
+  expect tab.texts(css("article h2")) == ["Ward 1"] and tab.is_disabled("Undo")
+}
+
 test "every screen fits a phone and a tablet, even with a very long name" {
   set_time_limit(120s)
   width = each(360, 780)

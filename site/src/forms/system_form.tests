@@ -105,3 +105,23 @@ test "a requirement that was typed and never picked isn't silently dropped" {
   tab.click("Save")
   expect figures(tab)[1] == "6 h 50 min"
 }
+
+test "of two tabs that add the same name at once, only the first succeeds" {
+  tabs = [open_tab("/?screen=systems"), open_tab("/?screen=systems")]
+  for tab in tabs {
+    tab.click("Add a system")
+    tab.type("Name", "Lifts")
+  }
+
+  for tab in tabs { tab.click("Save") }
+  expect tabs.map(tab => problem(tab)) == ["", "That name is already in the register."]
+}
+
+test "a requirement that another tab has just removed is refused" {
+  (first, second) = (open_tab("/?system=blood"), open_tab("/?system=lab"))
+  first.click("Edit")
+  second.click("Remove")
+  second.click("Remove it")
+  first.click("Save")
+  expect problem(first) == "Something that this refers to is no longer in the register."
+}

@@ -66,3 +66,11 @@ test "a file with two systems of one name, and two promises that are alike, isn'
   expect problem(tab) == "It has two systems named A."
   expect tab.is_disabled("Undo")
 }
+
+test "a copy has what's recorded, even during a what-if" {
+  tab = open_tab("/")
+  tab.type("Try a restore time for Staff sign-in", "60")
+  choose(tab, "Save a copy")
+  expect tab.is_visible(css(".banner"))
+  expect tab.downloads()[0].text() == register_file.write(example.hospital())
+}

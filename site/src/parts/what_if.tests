@@ -69,3 +69,24 @@ test "a slider stays where it is while it's dragged" {
   slide(tab, "Staff sign-in", "85")
   expect tab.bounding_box("Try a restore time for Staff sign-in") == before
 }
+
+test "a change that's made during a trial doesn't save the trial with it" {
+  tab = open_tab("/")
+  slide(tab, "Staff sign-in", "60")
+  tab.click("Remove Finance’s promise about Payroll")
+  tab.click("Remove it")
+  slide(tab, "Staff sign-in", "60")
+  tab.click("Undo")
+  expect not tab.is_visible(css(".banner"))
+  tab.reload()
+  expect first_promise(tab) == ["2 h", "6 h", "4 h"]
+}
+
+test "a trial is marked on every screen" {
+  tab = open_tab("/")
+  slide(tab, "Staff sign-in", "60")
+  for screen in ["Timeline", "Map", "Systems", "Departments", "Promises"] {
+    tab.click(screen)
+    expect tab.has_text(css(".banner"), "What-if, not recorded.")
+  }
+}

@@ -1,4 +1,9 @@
 import test_tabs { css, open_tab }
+import ../hospital { open_with }
+import ../rules/minutes { show }
+import ../rules/register { DepartmentId, Promise, PromiseId, Records, Register }
+import ../rules/sketch { Sketch, Small, Systems, every_path, has_repeat, length_of, sketched }
+import ../rules/system { SystemId }
 
 with test_tabs
 
@@ -26,4 +31,77 @@ test "the list can be narrowed to one standing" {
   expect tab.texts(css(".promise header .badge")) == ["Kept", "Kept", "Kept", "Kept"]
   tab.click("All 9")
   expect tab.count(css(".promise")) == 9
+}
+
+// A figure by the slow model: the least that it could be, unless it has no end, and if it's known.
+data Modeled { least: Int?, is_known: Bool }
+
+fn modeled_return(systems: Systems, paths: [List<SystemId>]) -> Modeled {
+  if paths.any(path => has_repeat(path)) { return Modeled { least: none, is_known: false } }
+  Modeled {
+    least: paths.map(path => length_of(systems, path)).max(),
+    is_known: paths.all(path => path.all(id => systems[id].estimate is not none)),
+  }
+}
+
+fn modeled_loss(systems: Systems, paths: [List<SystemId>]) -> Modeled {
+  backups = paths.flat_map(path => path.map(id => systems[id].backup))
+  if backups.has(:not_backed_up) { return Modeled { least: none, is_known: false } }
+  Modeled {
+    least: backups.map(it => if it is :interval(length) { Int(length) } else { 0 }).max(),
+    is_known: not backups.has(:unknown),
+  }
+}
+
+// The standing, and the label and figure of the gap, that a card should show.
+fn modeled_gap(figure: Modeled, promised: Int) -> (Text, Text) {
+  least = figure.least else return ("Broken", "Must be trimmed: No trim will do")
+  match (least > promised, figure.is_known) {
+    (true, true) => ("Broken", "Must be trimmed: {show(least - promised)}")
+    (true, false) => ("Broken", "Must be trimmed: At least {show(least - promised)}")
+    (false, true) => ("Kept", "To spare: {show(promised - least)}")
+    (false, false) => ("Can’t tell", "To spare: Unknown")
+  }
+}
+
+test "the cards agree with a slow model, on generated hospitals" (
+  sketches: [Sketch; 6],
+  is_tidy: Bool,
+  terms: [(Small, Small?); 6],
+) {
+  set_time_limit(120s)
+  systems = sketched(sketches, is_tidy)
+  department = DepartmentId("ward")
+  var records = Records { systems }
+  records.departments[department] = "Ward"
+  for at, (due, loss_limit) in terms {
+    records.promises[PromiseId("{at}")] = Promise {
+      department,
+      system: SystemId("{at}"),
+      back_within: due * 2,
+      loss_limit,
+    }
+  }
+
+  tab = open_with(Register.from_records(records))
+  listed = tab.texts(css(".promise h2 .system-link"))
+  expect listed.sorted() == ["0", "1", "2", "3", "4", "5"]
+  for at, name in listed {
+    promise = records.promises[PromiseId(name)]
+    paths = every_path(systems, [promise.system])
+    var gaps: List<(Text, Text)> = [
+      modeled_gap(modeled_return(systems, paths), promise.back_within),
+    ]
+    if promise.loss_limit is some(limit) {
+      gap = modeled_gap(modeled_loss(systems, paths), limit)
+      if gap.0 != "Kept" { gaps.push(gap) }
+    }
+
+    card = ".promise:nth-child({at + 1})"
+    shown =
+      tab.texts(css("{card} .figures > :last-child > *")).chunks(2).list().map(it => it.join(": "))
+    expect shown == gaps.map(gap => gap.1)
+    worst = ["Broken", "Can’t tell", "Kept"].first_where(it => gaps.any(gap => gap.0 == it))
+    expect tab.texts(css("{card} header .badge")).first() == worst
+  }
 }
