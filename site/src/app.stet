@@ -6,6 +6,7 @@ import widgets/toasts
 import widgets/tooltips
 import ./parts/tools { Tools }
 import ./parts/what_if { WhatIfBanner }
+import ./rules/register { Register }
 import ./rules/system { SystemId }
 import ./screens/board { Board }
 import ./screens/departments { Departments }
@@ -15,6 +16,12 @@ import ./screens/systems { Systems }
 import ./screens/timeline { Timeline }
 import ./screens/welcome { ExampleNotice, Welcome }
 import ./store
+
+// Nothing is removed from the register until the planner has said yes.
+claim before Register.remove_system(_) { dialog.confirm returned true }
+claim before Register.remove_department(_) { dialog.confirm returned true }
+claim before Register.remove_promise(_) { dialog.confirm returned true }
+claim before Register.remove_rehearsal(_, _, _) { dialog.confirm returned true }
 
 table Screen  | title: Str    | icon: icons.Drawing {
   promises    | "Promises"    | icons.clipboard_check
