@@ -52,7 +52,6 @@ pub proof fn members_have_no_slot(systems: Systems, slots: Slots, it: Circle) {
   claim every member in it.members { not slots.has(member) }
 
   (id, required) = it.links[0]
-  prove is_circular(systems, id, required)
   on_circle_has_no_slot(systems, slots, id)
   prove every member in it.members { not slots.has(member) } by {
     waiting_is_blocked(systems, slots, member, id)
@@ -68,6 +67,8 @@ pub fn circles(systems: Systems, slots: Slots) -> List<Circle> {
   var found = List<Circle>()
   for id, _ in systems {
     invariant every circle in found { is_circle(systems, circle) }
+
+    // Each system that has been passed is on no circle, or is in one that was found.
     invariant every seen, _ in systems { _rest.has(seen) or is_named(systems, found, seen) }
 
     proof if is_on_circle(systems, id) { on_circle_has_no_slot(systems, slots, id) }
@@ -100,8 +101,6 @@ fn supports_of_blocked(systems: Systems, slots: Slots) -> Supports {
 
   var beneath = Supports()
   for id, _ in systems {
-    invariant are_supports(systems, beneath)
-
     if not slots.has(id) { beneath[id] = with_supports(systems, id) }
   }
 

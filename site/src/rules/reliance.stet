@@ -26,8 +26,6 @@ pub spec fn requires_directly(systems: Systems, from: SystemId, to: SystemId) ->
 pub proof fn chain_shows_reliance(systems: Systems, chain: Chain, from: SystemId, to: SystemId) {
   require leads(systems, chain.ids, from, to)
   claim relies_on(systems, from, to)
-
-  unfold relies_on(systems, from, to)
 }
 
 pub proof fn relies_on_itself(systems: Systems, id: SystemId) {
@@ -65,7 +63,6 @@ pub proof fn passes_down(systems: Systems, from: SystemId, holds: fn(SystemId) -
   prove every to: SystemId {
     if relies_on(systems, from, to) { holds(to) }
   } by {
-    unfold relies_on(systems, from, to)
     prove every chain: Chain {
       if leads(systems, chain.ids, from, to) { holds(to) }
     } by {
@@ -182,7 +179,6 @@ pub proof fn waiting_is_blocked(systems: Systems, slots: Slots, id: SystemId, bl
   claim systems.has(id) and not slots.has(id)
 
   if slots.has(id) { supports_come_first(systems, slots, id) }
-  if not systems.has(id) { passes_down(systems, id, other => other == id) }
 }
 
 // A blocked system requires another that's blocked. Either that leads back to it, or it relies on
@@ -211,9 +207,7 @@ pub proof fn blocked_rests_on_circle(
   if systems[id].requires.first_where(required => not slots.has(required)) is some(blocked) {
     relies_on_next(systems, id, id, blocked)
     relies_on_all_beneath(systems, id, blocked)
-    if relies_on(systems, blocked, id) {
-      prove is_circular(systems, id, blocked)
-    } else {
+    if not relies_on(systems, blocked, id) {
       blocked_rests_on_circle(systems, slots, blocked, left.filter(other => other != id))
     }
   }
