@@ -42,40 +42,82 @@ The first two are the ones that its owner may want otherwise.
   them are broken.
 - A promise that's met to the minute is kept. One that limits data loss too has to meet both.
 - Trimming the slowest chain may not be enough, so up to three others that overrun are shown.
+- On the timeline, a promise is overdue once it's due and its system is certain to be down. With an
+  unknown return, that lasts until the known steps are over.
+- No two systems or departments share a name, whatever its case, and a department has one promise
+  about a system. A file that breaks this is refused, and the repeat is named.
+- Earlier versions opened such files, so a browser may hold a register with repeats. That's mended as
+  it's read, with no notice. A second "Payroll" becomes "Payroll (2)", and repeated promises become
+  one with the strictest of their terms.
 
 ## The rules, and how they're checked
 
-The rules are in site/src/rules, which has no vars or views. These are **proved** there, for every
-register, about calls that return:
+The rules are in site/src/rules, which has no vars or views. Those in the tables are **proved**
+there, for every register. A system *relies on* itself and all that it requires, however indirectly,
+which reliance.stet defines apart from the code.
 
-| Rule | In |
+| Times | In |
 |-|-|
 | A system is never ready before anything that it requires, however indirectly. Its restore starts just when the last of those is ready. | schedule.stet |
-| A system in a circle gets no time, and nor does one that waits on it. A system is blocked only if something that it requires is. | schedule.stet |
+| A system in a circle gets no time, and nor does one that waits on it. Working out the times always ends. | schedule.stet |
 | A return is unknown just when the system's own restore or a requirement's return is, unless it's blocked. | schedule.stet |
 | The latest rehearsal overrides the estimate and every other rehearsal. | system.stet |
-| The slowest chain is a real chain of requirements, whose known restores add up to the system's time. | chains.stet |
-| What must be trimmed is exactly the gap between the figure and the promise. | verdict.stet, outlook.stet |
-| A promise is called kept only if its system is known to be back in time, and within any limit on data loss. | outlook.stet |
-| A known data loss is never less than the backup interval of the system or of anything that it requires. | loss.stet, links.stet |
-| On the timeline, a restore hasn't begun until all that it requires is back. | stage.stet |
-| No requirement or promise refers to something that isn't in the register. | register.stet |
+| Data loss is the longest backup interval among just the systems relied on. It's everything if one of those has no backup, and otherwise unknown if one's is unknown. | loss.stet, links.stet |
+| On the timeline, a restore begins just when all that it requires is back. Each system is listed once, and one with a time is never above what it requires. A promise is overdue just as described above. | stage.stet |
+
+| Promises | In |
+|-|-|
+| Every promise is judged once, with the broken ones first, and then by when they're due. | outlook.stet |
+| A promise is called kept just when its system is known to be back in time, and every backup that it relies on is known to meet any limit on data loss. | outlook.stet |
+| It's called broken just when its system is blocked, or the return or the loss is known to be too much. | outlook.stet |
+| What must be trimmed, or is to spare, is exactly the gap between the figure and the promise, for the return and for data loss. An "at least" trim is the overrun of the known parts. | verdict.stet, outlook.stet |
+
+| What's to blame | In |
+|-|-|
+| The slowest chain is a real chain, down to a system that requires nothing. Its known restores add up to the system's time, and no chain takes longer. Only a blocked system has none. | chains.stet, outlook.stet |
+| Each other late chain is a real one that overruns the promise. | chains.stet, outlook.stet |
+| Every circular requirement is named in a circle, and no other is. A blocked system always relies on a circle that's named for it, and no other system does. | circles.stet, outlook.stet |
+| The untimed systems that are named are just those relied on, and an unknown return always has one. | outlook.stet |
+| The weak backups that are named are just those relied on that can't be shown to meet the limit. | outlook.stet |
+| The way that's shown to a circle or a backup is a real chain. | links.stet |
+
+| The register | In |
+|-|-|
+| No requirement or promise refers to something that isn't in it. No name is repeated, and nor is a promise to one department about one system. | register.stet |
+| A change stores what it was given and leaves the rest alone, except that a removal takes along what referred to it. Editing a system keeps its rehearsals. | register.stet |
+| A change is refused only for a repeat, or for naming something that isn't there, and then changes nothing. | register.stet |
+| A what-if changes nothing but the restore times of the systems that are tried. | register.stet |
+| An opened file has no rehearsal that's dated after tomorrow. | register_file.stet |
+
+It's also proved, in app.stet, that no screen removes a system, a department, a promise or a
+rehearsal before a confirmation has been accepted. That rests on Stet's experimental model of a page,
+and doesn't say that the question named the right thing.
+
+**Where the proofs stop.** They're about calls that return, so they don't rule out a panic, or a hang
+in anything but working out the times. They end at the values that the rules give the page. They
+don't cover which register the page passes in, or how it words and draws the answers.
+
+**Checked at run time:** what's read from a file or from the browser has its names, times and
+references checked as it's read. A mended register is checked for repeats on every read.
 
 These are **only tested**:
 
-- Against a slow model, on generated hospitals: naming the circles, finding the other late chains,
-  and that data loss counts no unrelated system.
-- By examples, and some generated input: reading and showing times, ranking the what-if sliders,
-  laying out the map, and reading files.
-- Everything that the page draws and does. Page tests read back its figures, lists and drawings,
-  and cover the forms, undo, two tabs, damaged or full storage, narrow screens, random use and a
-  register of 300 systems.
+- On generated hospitals, mostly against a slow model: that the search for late chains misses none,
+  that the way to a circle or a backup is found and is the shortest, that no system is named in two
+  circles, and the standings and trims that the cards show.
+- By examples, and some generated input: reading and showing times, which names count as the same,
+  which backup a system's page blames for its loss, ranking the what-if sliders, laying out the map,
+  reading and writing files, and mending repeats.
+- That the form refuses a future rehearsal, and that a what-if is marked, and never saved or exported.
+- All else that the page draws and does. Page tests read back its figures, lists and drawings, and
+  cover the forms, undo, two tabs, damaged or full storage, narrow screens, random use and a register
+  of 300 systems.
 
 ## The code
 
 In site/src, store.stet has the saved register, undo and the what-if. screens/ has a file for each
-screen, and they share parts/ and forms/. saved/ records the layout of saved data, so run
-`stet accept` after changing one of its types.
+screen, and they share parts/ and forms/. What's saved is `Records`, and a `Register` is made from
+that. saved/ records its layout, so run `stet accept` after changing one of its types.
 
 It uses Stet's look, data table, zoomable, undo, uploads, icons, dialogs, menus, comboboxes, toasts,
 tooltips and shortcuts. It leaves out tabs, since each screen has an address of its own, tree_view,
