@@ -63,7 +63,7 @@ which reliance.stet defines apart from the code.
 | A return is unknown just when the system's own restore or a requirement's return is, unless it's blocked. | schedule.stet |
 | The latest rehearsal overrides the estimate and every other rehearsal. | system.stet |
 | Data loss is the longest backup interval among just the systems relied on. It's everything if one of those has no backup, and otherwise unknown if one's is unknown. | loss.stet, links.stet |
-| On the timeline, a restore begins just when all that it requires is back. Each system is listed once, and one with a time is never above what it requires. A promise is overdue just as described above. | stage.stet |
+| On the timeline, no restore begins before all that it requires is back, and one with a known return waits no longer. Each system is listed once, and one with a time is never above what it requires. A promise is overdue just as described above. | stage.stet |
 
 | Promises | In |
 |-|-|
