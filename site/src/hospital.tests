@@ -29,6 +29,19 @@ pub fn ward(
   register
 }
 
+// App is due in 40 min. Disk makes it an hour late and Sign-in 55 min, and eleven feeds that share
+// Disk's branch make it a minute late each.
+pub fn crowded_ward() -> Register {
+  feeds = "a b c d e f g h i j k"
+  beneath_hub = "Disk {feeds}"
+  var rows: List<(Str, Minutes?, Backup, Str)> = [
+    ("App", 0, :unknown, "Hub Sign-in"), ("Hub", 0, :unknown, beneath_hub),
+    ("Disk", 100, :unknown, ""), ("Sign-in", 95, :unknown, ""),
+  ]
+  for feed in feeds.words() { rows.push((feed, 41, :unknown, "")) }
+  ward(rows, 40, none)
+}
+
 pub fn open_with(register: Register, address: Str = "/") -> BrowserTab {
   tab = open_blank_tab()
   tab.store(:local, "register", json.encode(register.records()))

@@ -1,5 +1,5 @@
 import test_tabs { css, open_tab }
-import ../hospital { open_with, ward }
+import ../hospital { crowded_ward, open_with, ward }
 
 with test_tabs
 
@@ -108,4 +108,9 @@ test "three other late chains are shown, and it says so if there are more" {
   expect tab.is_visible(more)
   tab.type("Try a restore time for B", "40")
   expect tab.count(css(".also-late li")) == 3 and not tab.is_visible(more)
+}
+
+test "a chain that's far too slow isn't hidden behind several that are barely late" {
+  tab = open_with(crowded_ward())
+  expect tab.texts(css(".also-late li")).first() == "Sign-in → App trim 55 min"
 }

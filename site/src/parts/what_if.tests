@@ -1,5 +1,5 @@
 import test_tabs { BrowserTab, css, open_tab }
-import ../hospital { figures, open_with, ward }
+import ../hospital { crowded_ward, figures, open_with, ward }
 
 with test_tabs
 
@@ -89,4 +89,10 @@ test "a trial is marked on every screen" {
     tab.click(screen)
     expect tab.has_text(css(".banner"), "What-if, not recorded.")
   }
+}
+
+test "a restore that's far too slow gets a slider, however many chains are late" {
+  tab = open_with(crowded_ward())
+  expect tab.texts(css(".what-if label"))[..2]
+    == ["Disk delays 1 promise 1 h 40 min", "Sign-in delays 1 promise 1 h 35 min"]
 }
