@@ -1,5 +1,5 @@
 import ./schedule { schedule }
-import ./sketch { Sketch, Small, Systems, every_path, length_of, sketched, systems_of }
+import ./sketch { Sketch, Small, Systems, every_path, layered, length_of, sketched, systems_of }
 
 fn spelled(systems: Systems, chain: [SystemId]) -> Text {
   chain.map(id => systems[id].name).join(" ")
@@ -43,6 +43,18 @@ test "the late chains are the long paths that no other path contains" (
     expect Set.of(found) == expected and found.size == expected.size
     expect full.has(slowest(systems, slots, id))
   }
+}
+
+test "if there are too many late chains, those that are found are the slowest" (
+  estimates: [Small?; 10],
+  limit: Small,
+  most: Small,
+) {
+  (systems, top) = (layered(estimates), SystemId("0"))
+  lengths = every_path(systems, [top]).map(path => length_of(systems, path))
+  late = lengths.filter(it => it > limit * 2).sorted().reversed()
+  found = longer_than(systems, schedule(systems), top, limit * 2, most)
+  expect found.map(chain => length_of(systems, chain)) == late[..min(late.size, most)]
 }
 
 test "a register with a billion chains is searched at once" {

@@ -36,6 +36,20 @@ pub fn sketched(sketches: [Sketch; 6], is_tidy: Bool) -> Systems {
   systems
 }
 
+// System 0 rests on three layers of three, and each system requires all of the next layer. That
+// makes 27 chains, which is more than the page ever shows.
+pub fn layered(estimates: [Small?; 10]) -> Systems {
+  var systems = Systems()
+  for at, estimate in estimates {
+    first = (at + 2) / 3 * 3 + 1
+    beneath = [first, first + 1, first + 2].filter(number => number < estimates.size)
+    requires = beneath.map(number => SystemId("{number}"))
+    systems[SystemId("{at}")] = System { name: "{at}", estimate, requires }
+  }
+
+  systems
+}
+
 // Every way down from a system, which stops at one that requires nothing or that it has met before.
 pub fn every_path(systems: Systems, so_far: List<SystemId>) -> List<List<SystemId>> {
   last = so_far[so_far.size - 1]
