@@ -63,8 +63,12 @@ fn last_ready(ids: [SystemId], slots: Slots) -> SystemId? {
   ids.max_by(id => (slots[id].finish, slots[id].depth))
 }
 
-// Finds up to `most` chains that take longer than `limit`. Every one has to be trimmed, since the
-// system waits for them all. A chain that only skips steps of another is left out.
+// The top of a chain, and how long the slowest whole chain that begins with it takes.
+data Lead { chain: List<SystemId>, longest: Int }
+
+// Finds the slowest `most` chains that take longer than `limit`, with the slowest first. Every one
+// has to be trimmed, since the system waits for them all. A chain that only skips steps of another
+// is left out.
 pub fn longer_than(
   systems: Map<SystemId, System>,
   slots: Slots,
@@ -81,7 +85,10 @@ pub fn longer_than(
   }
 
   var found = List<List<SystemId>>()
-  var unfinished: List<List<SystemId>> = [[id]]
+
+  // The slowest is last. Of those that tie it's the newest, so that one chain is followed to its
+  // end before another is begun.
+  var leads: List<Lead> = [Lead { chain: [id], longest: slots[id].finish }]
   while found.size < most {
     invariant if is_schedule(systems, slots) {
       every chain in found {
@@ -89,19 +96,21 @@ pub fn longer_than(
       }
     }
 
-    invariant every chain in unfinished { chain.first() == id and is_chain(systems, chain) }
+    invariant every lead in leads { lead.chain.first() == id and is_chain(systems, lead.chain) }
 
-    chain = unfinished.pop() else break
+    chain = (leads.pop() else break).chain
     last = chain[chain.size - 1]
+    so_far = length(systems, chain)
+    if so_far + slots[last].start <= limit { break }
+    for required in direct_requirements(systems, last) {
+      leads.push(Lead { chain: chain + [required], longest: so_far + slots[required].finish })
+    }
 
-    // The last system's start is the longest way down from it, so no dead end is ever followed.
-    if length(systems, chain) + slots[last].start <= limit { continue }
-    next = direct_requirements(systems, last).sorted_by(it => slots[it].finish)
-    for required in next { unfinished.push(chain + [required]) }
+    leads.sort_by(lead => lead.longest)
     if systems[last].requires.is_empty() { found.push(chain) }
   }
 
-  found.sorted_by(chain => -length(systems, chain))
+  found
 }
 
 // What a system requires, less whatever it also requires by way of something else.

@@ -152,7 +152,7 @@ pub fn Outlook.slowest_chain(self, id: SystemId) -> List<SystemId> {
   if @slots.has(id) { chains.slowest(@register.systems, @slots, id) } else { [] }
 }
 
-// Up to `most` chains, besides the slowest, that would each break a promise by themselves.
+// The next slowest chains, up to `most`, that would each break a promise by themselves.
 pub fn Outlook.other_late_chains(self, promise: Promise, most: Size) -> List<List<SystemId>> {
   claim result.size <= most
   claim every chain in result {

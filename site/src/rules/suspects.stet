@@ -1,12 +1,9 @@
 // Which restores are most worth trimming.
-import ./chains
+import ./links
 import ./minutes { Minutes }
 import ./outlook { Outlook }
 import ./register { Promise }
 import ./system { SystemId }
-
-// How many of each promise's late chains are searched, besides the slowest.
-const other_chains = 10
 
 // `delays` is how many promises it helps to make late. `worth` adds up, over those, how much of the
 // overrun this restore could give back.
@@ -28,14 +25,27 @@ pub fn suspects(outlook: Outlook) -> List<Suspect> {
   found.values().filter(it => it.worth > 0).sorted_by(it => -it.worth)
 }
 
-// For each system on a late chain, the overrun of the longest one that it's on.
+// For each system on a late chain, the overrun of the longest one that it's on. The chains aren't
+// listed, since there can be billions.
 fn overruns(outlook: Outlook, promise: Promise) -> Map<SystemId, Int> {
-  var longest = Map<SystemId, Int>()
-  late = [outlook.slowest_chain(promise.system)] + outlook.other_late_chains(promise, other_chains)
-  for chain in late {
-    overrun = chains.length(outlook.register.systems, chain) - promise.back_within
-    for id in chain { longest[id] = max(longest.get(id) else 0, overrun) }
+  var found = Map<SystemId, Int>()
+  if not outlook.slots.has(promise.system) { return found }
+
+  // How long the restores above each system take, by the slowest way up to the promised one. The
+  // systems are taken from the top down, so that's settled before it's used.
+  var above = Map<SystemId, Int>()
+  above[promise.system] = 0
+  supports = links.with_supports(outlook.register.systems, promise.system).keys()
+  for id in supports.sorted_by(it => -outlook.slots[it].depth) {
+    slot = outlook.slots[id]
+    overrun = slot.finish + above[id] - promise.back_within
+    if overrun > 0 { found[id] = overrun }
+
+    from_start = above[id] + slot.finish - slot.start
+    for required in outlook.register.systems[id].requires {
+      above[required] = max(above.get(required) else 0, from_start)
+    }
   }
 
-  longest
+  found
 }
