@@ -74,3 +74,16 @@ test "a copy has what's recorded, even during a what-if" {
   expect tab.is_visible(css(".banner"))
   expect tab.downloads()[0].text() == register_file.write(example.hospital())
 }
+
+test "opening a copy asks first if there's work to lose" {
+  tab = open_with(ward([("App", 90, :unknown, "")], 60, none))
+  choose(tab, "Open a copy…")
+  open_file(tab, register_file.write(Register()))
+  expect tab.texts(css(".promise h2")) == ["Ward App"]
+  tab.click(css(".confirm button", text: "Cancel"))
+  expect tab.texts(css(".promise h2")) == ["Ward App"] and tab.is_disabled("Undo")
+
+  open_file(tab, register_file.write(example.hospital()))
+  tab.click("Replace it")
+  expect tab.count(css(".promise")) == 9 and tab.count(css("dialog")) == 0
+}
