@@ -23,6 +23,10 @@ claim before Register.remove_department(_) { dialog.confirm returned true }
 claim before Register.remove_promise(_) { dialog.confirm returned true }
 claim before Register.remove_rehearsal(_, _, _) { dialog.confirm returned true }
 
+claim before store.replace_register(_) {
+  dialog.confirm returned true or store.has_own_work returned false
+}
+
 table Screen  | title: Str    | icon: icons.Drawing {
   promises    | "Promises"    | icons.clipboard_check
   timeline    | "Timeline"    | icons.chart_gantt

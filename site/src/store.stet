@@ -2,12 +2,13 @@
 import locale
 import storage
 import extra/undo
+import ./rules/entry { Entry, with_entry }
 import ./rules/example
 import ./rules/minutes { Minutes }
 import ./rules/outlook { Outlook }
-import ./rules/register { DepartmentId, Register }
+import ./rules/register { DepartmentId, PromiseId, Register }
 import ./rules/stored
-import ./rules/system { Basis, SystemId }
+import ./rules/system { Basis, Rehearsal, SystemId }
 import ./rules/verdict { Standing }
 
 var history = undo.History<Register>.new(max_steps: 200)
@@ -29,7 +30,6 @@ pub live findings = @recorded_findings.map(it => @outlook.finding(it.id, it.prom
 
 pub live is_unreadable = @saved.is_unreadable
 pub live is_example = @register == example.hospital()
-pub live has_own_work = not @is_example and @register != Register()
 pub live can_undo = @history.can_undo()
 pub live can_redo = @history.can_redo()
 
@@ -45,8 +45,25 @@ pub live departments_by_name = {
   ids
 }
 
-// Makes a change as one step that can be undone. If it fails, nothing is changed.
-pub fn change<E>(make_change: pure fn(edit Register) fails E) fails E {
+pub fn has_own_work() -> Bool { not @is_example and @register != Register() }
+
+pub fn enter(entry: Entry) { change(it => it = with_entry(it, entry)) }
+
+pub fn remove_system(id: SystemId) { change(it => it.remove_system(id)) }
+
+pub fn remove_department(id: DepartmentId) { change(it => it.remove_department(id)) }
+
+pub fn remove_promise(id: PromiseId) { change(it => it.remove_promise(id)) }
+
+pub fn remove_rehearsal(id: SystemId, rehearsal: Rehearsal, at: Size) {
+  change(it => it.remove_rehearsal(id, rehearsal, at))
+}
+
+pub fn replace_register(replacement: Register) { change(it => it = copy replacement) }
+
+// Makes a change as one step that can be undone. If it fails, nothing is changed. It's private, so
+// that a screen can't get round the claims in app.stet.
+fn change<E>(make_change: pure fn(edit Register) fails E) fails E {
   before = @saved.change(it => {
     newest = stored.register_from(it)
     var changed = copy newest

@@ -1,8 +1,8 @@
 // The pieces that the forms share.
 import unicode
 import widgets/dialog
+import ../rules/entry { Entry }
 import ../rules/minutes { Minutes, parse }
-import ../rules/register { Refusal, Register }
 import ../rules/system { Name }
 import ../store
 
@@ -52,7 +52,7 @@ pub fn read_name(text: Str) -> Name {
 // What a field for an optional time starts with.
 pub fn time_text(length: Minutes?) -> Text { length.map(it => minutes.show(it)) else "" }
 
-// Saves a change, or fails with why the register refused it.
-pub fn save(change: pure fn(edit Register) fails Refusal) {
-  store.change(change) catch refusal { fail Problem { message: refusal.advice } }
+// Saves an entry, or fails with why the register refused it.
+pub fn save(entry: Entry) {
+  store.enter(entry) catch refusal { fail Problem { message: refusal.advice } }
 }

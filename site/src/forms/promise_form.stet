@@ -40,11 +40,7 @@ pub view PromiseForm(editing: (PromiseId, Promise)? = none, about: SystemId? = n
       loss_limit: form.read_optional_time("Loses at most", @loss_limit),
     }
 
-    form.save(it => {
-      if existing is none { it.put_department(promise.department, name) }
-      it.put_promise(id, promise)
-    })
-
+    form.save(:promise(id, promise, if existing is none { name } else { none }))
     on.close()
   }
 

@@ -27,8 +27,7 @@ pub view RehearsalForm(id: SystemId, on.close) {
 
     length = form.read_time("Time taken", @took)
     rehearsal = Rehearsal { date: held_on, took: length, note: unicode.trim(@note) }
-    rehearsed = copy id
-    form.save(it => it.add_rehearsal(rehearsed, rehearsal))
+    form.save(:rehearsal(id, rehearsal))
     on.close()
   }
 

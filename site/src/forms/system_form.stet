@@ -49,7 +49,6 @@ pub view SystemForm(editing: (SystemId, System)? = none, on.saved: SystemId, on.
   live is_rehearsed = editing?.1.basis() == :rehearsed
 
   fn save() {
-    (saved_id, required) = (copy @id, copy @requires)
     valid_name = form.read_name(@name)
 
     // To drop a name that was typed and never picked would make the system look sooner than it is.
@@ -59,8 +58,8 @@ pub view SystemForm(editing: (SystemId, System)? = none, on.saved: SystemId, on.
 
     length = form.read_optional_time("Estimated restore time", @estimate)
     backup = read_backup(@backup_kind, @interval)
-    form.save(it => it.put_system(saved_id, valid_name, required, length, backup))
-    on.saved(saved_id)
+    form.save(:system(@id, valid_name, @requires, length, backup))
+    on.saved(@id)
   }
 
   <FormDialog

@@ -41,7 +41,7 @@ fn download(subject: Str, extension: Str, text: Str) {
 pub action start_over(replacement: Register) {
   skip if running
 
-  if store.has_own_work {
+  if store.has_own_work() {
     detail =
       "Undo can bring it back until you leave the page. To keep it longer, save a copy first."
     is_sure = await dialog.confirm(
@@ -53,7 +53,7 @@ pub action start_over(replacement: Register) {
     if not is_sure { return }
   }
 
-  store.change(it => it = copy replacement)
+  store.replace_register(replacement)
 }
 
 view OpenDialog(on.close) {
@@ -73,7 +73,7 @@ view OpenDialog(on.close) {
       return
     }
 
-    store.change(it => it = copy opened)
+    store.replace_register(opened)
     toasts.show("Opened a register of {opened.systems.size.with_noun("system", "systems")}.")
     await on.close()
   }

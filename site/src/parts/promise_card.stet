@@ -61,7 +61,7 @@ action remove(id: PromiseId, title: Text) {
   skip if running
 
   if await dialog.confirm("Remove {title}?", accept: "Remove it", is_destructive: true) {
-    store.change(it => it.remove_promise(id))
+    store.remove_promise(id)
   }
 }
 

@@ -58,7 +58,7 @@ action remove(id: SystemId, at: Size, rehearsal: Rehearsal) {
 
   question = "Remove the rehearsal on {locale.date(rehearsal.date)}?"
   if not await dialog.confirm(question, accept: "Remove it", is_destructive: true) { return }
-  store.change(register => register.remove_rehearsal(id, rehearsal, at)) catch refusal {
+  store.remove_rehearsal(id, rehearsal, at) catch refusal {
     toasts.show(refusal.advice, kind: :error)
   }
 }

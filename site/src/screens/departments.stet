@@ -77,7 +77,7 @@ action remove(id: DepartmentId, promised: Int) {
   }
 
   if await dialog.confirm(question, detail: detail, accept: "Remove it", is_destructive: true) {
-    store.change(it => it.remove_department(id))
+    store.remove_department(id)
   }
 }
 
@@ -88,7 +88,7 @@ view NameForm(editing: DepartmentId?, on.close) {
   fn save() {
     id = editing else DepartmentId(page.uuid())
     valid_name = form.read_name(@name)
-    form.save(it => it.put_department(id, valid_name))
+    form.save(:department(id, valid_name))
     on.close()
   }
 

@@ -97,7 +97,7 @@ action remove(id: SystemId) {
     accept: "Remove it",
     is_destructive: true,
   ) {
-    store.change(it => it.remove_system(id))
+    store.remove_system(id)
     router.replace("/?screen=systems")
   }
 }

@@ -1,0 +1,39 @@
+// What a form saves. It adds to the register or edits it, and can't take anything out.
+import ./minutes { Minutes }
+import ./register { DepartmentId, Promise, PromiseId, Register }
+import ./system { Backup, Name, Rehearsal, SystemId }
+
+pub type Entry =
+  | system(id: SystemId, name: Name, requires: List<SystemId>, estimate: Minutes?, backup: Backup)
+  | rehearsal(of: SystemId, rehearsal: Rehearsal)
+  | department(id: DepartmentId, name: Name)
+  // A promise to a department that isn't in the register yet comes with that one's name.
+  | promise(id: PromiseId, promise: Promise, new_department: Name?)
+
+pub fn with_entry(register: Register, entry: Entry) -> Register {
+  claim if succeeds { removes_nothing(register, result) }
+
+  var changed = copy register
+  match entry {
+    :system(id, name, requires, estimate, backup) =>
+      changed.put_system(id, name, requires, estimate, backup)
+    :rehearsal(id, rehearsal) => changed.add_rehearsal(id, rehearsal)
+    :department(id, name) => changed.put_department(id, name)
+    :promise(id, promise, new_department) => {
+      if new_department is some(name) { changed.put_department(promise.department, name) }
+      changed.put_promise(id, promise)
+    }
+  }
+
+  changed
+}
+
+spec fn removes_nothing(before: Register, after: Register) -> Bool {
+  systems_stay = every id, it in before.systems {
+    after.systems.get(id) is some(kept)
+      and every rehearsal in it.rehearsals { kept.rehearsals.has(rehearsal) }
+  }
+
+  departments_stay = every id, _ in before.departments { after.departments.has(id) }
+  systems_stay and departments_stay and every id, _ in before.promises { after.promises.has(id) }
+}
