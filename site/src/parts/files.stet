@@ -37,10 +37,14 @@ fn download(subject: Str, extension: Str, text: Str) {
   Files.download(File([text], "recovery-{subject}-{today()}.{extension}"))
 }
 
-// It asks first, unless there's none of the planner's own work to lose.
 pub action start_over(replacement: Register) {
   skip if running
 
+  _ = await offer_to_replace(replacement)
+}
+
+// It asks first, unless there's none of the planner's own work to lose. Returns false for a no.
+fn offer_to_replace(replacement: Register) -> Bool {
   if store.has_own_work() {
     detail =
       "Undo can bring it back until you leave the page. To keep it longer, save a copy first."
@@ -50,10 +54,11 @@ pub action start_over(replacement: Register) {
       accept: "Replace it",
       is_destructive: true,
     )
-    if not is_sure { return }
+    if not is_sure { return false }
   }
 
   store.replace_register(replacement)
+  true
 }
 
 view OpenDialog(on.close) {
@@ -73,7 +78,7 @@ view OpenDialog(on.close) {
       return
     }
 
-    store.replace_register(opened)
+    if not await offer_to_replace(opened) { return }
     toasts.show("Opened a register of {opened.systems.size.with_noun("system", "systems")}.")
     await on.close()
   }
