@@ -1,3 +1,4 @@
+import json
 import test_tabs { css, open_blank_tab, open_tab, role }
 import ./hospital { open_with, ward, with_repeats }
 import ./rules/register { DepartmentId, Promise, PromiseId, Register }
@@ -84,6 +85,17 @@ test "the keys undo and redo, but not behind an open form" {
   expect tab.count(css(".promise")) == 9
   tab.press("ctrl+shift+z")
   expect tab.count(css(".promise")) == 8
+}
+
+test "undo doesn't erase another tab's work that this one hasn't heard of" {
+  tab = open_tab("/")
+  tab.click("Remove Finance’s promise about Payroll")
+  tab.click("Remove it")
+  theirs = json.encode(ward([("App", 1, :unknown, "")], 60, none).records())
+  tab.store(:local, "register", theirs, is_heard: false)
+  tab.click("Undo")
+  expect tab.stored(:local, "register") == theirs
+  expect tab.texts(css(".promise h2")) == ["Ward App"] and tab.is_disabled("Undo")
 }
 
 test "undo takes back the last 200 changes" {

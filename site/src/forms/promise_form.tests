@@ -68,3 +68,15 @@ test "a limit on data loss can be added to a promise, and taken off" {
     expect tab.texts(css(".promise header .badge")) == [standing]
   }
 }
+
+test "a form that was left open doesn't split a department that another tab has renamed" {
+  (first, second) = (open_tab("/"), open_tab("/?screen=departments"))
+  first.click("Edit Pharmacy’s promise about Drug dispensing")
+  second.click("Rename Pharmacy")
+  second.type("Name", "Dispensary")
+  second.click("Save")
+  first.click("Save")
+  expect second.texts(css("article:first-child h2, article:first-child a"))
+    == ["Dispensary", "Drug dispensing"]
+  expect not second.is_visible("Pharmacy")
+}

@@ -125,3 +125,16 @@ test "a requirement that another tab has just removed is refused" {
   first.click("Save")
   expect problem(first) == "Something that this refers to is no longer in the register."
 }
+
+test "a form that was left open doesn't erase a requirement that another tab has added" {
+  (first, second) = (open_tab("/?system=lab"), open_tab("/?system=lab"))
+  first.click("Edit")
+  second.click("Edit")
+  add_requirement(second, "Staff sign-in")
+  second.click("Save")
+  first.type("Name", "Laboratory results")
+  first.click("Save")
+  expect figures(second)[1] == "6 h 50 min"
+  expect problem(first)
+    == "Another tab has changed this since the form was opened. Cancel, and edit it again."
+}
