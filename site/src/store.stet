@@ -47,7 +47,7 @@ pub live departments_by_name = {
 
 pub fn has_own_work() -> Bool { not @is_example and @register != Register() }
 
-pub fn enter(entry: Entry) { change(it => it = with_entry(it, entry)) }
+pub fn enter(entry: Entry, seen: Register) { change(it => it = with_entry(it, entry, seen)) }
 
 pub fn remove_system(id: SystemId) { change(it => it.remove_system(id)) }
 

@@ -3,13 +3,17 @@ import unicode
 import widgets/dialog
 import ../rules/entry { Entry }
 import ../rules/minutes { Minutes, parse }
+import ../rules/register { Register }
 import ../rules/system { Name }
 import ../store
 
-// A click outside doesn't close it, so that a half-filled form isn't lost by accident.
-pub view FormDialog(title: Str, problem: Text?, children: view(), on.save, on.close) {
+// A click outside doesn't close it, so that a half-filled form isn't lost by accident. `on.save`
+// gets the register as it was when the form opened.
+pub view FormDialog(title: Str, problem: Text?, children: view(), on.save: Register, on.close) {
+  var seen = store.register
+
   <dialog.AlertDialog role="dialog" aria-label={title} class="form-dialog" on.close={on.close()}>
-    <form on.submit={on.save()}>
+    <form on.submit={on.save(@seen)}>
       <h2>{title}</h2>
       children()
       if problem is some(message) { <p class="alert danger" role="alert">{message}</p> }
@@ -53,6 +57,6 @@ pub fn read_name(text: Str) -> Name {
 pub fn time_text(length: Minutes?) -> Text { length.map(it => minutes.show(it)) else "" }
 
 // Saves an entry, or fails with why the register refused it.
-pub fn save(entry: Entry) {
-  store.enter(entry) catch refusal { fail Problem { message: refusal.advice } }
+pub fn save(entry: Entry, seen: Register) {
+  store.enter(entry, seen) catch refusal { fail Problem { message: refusal.advice } }
 }

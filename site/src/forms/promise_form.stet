@@ -4,7 +4,7 @@ import page
 import text_search
 import unicode
 import widgets/combobox
-import ../rules/register { DepartmentId, Promise, PromiseId }
+import ../rules/register { DepartmentId, Promise, PromiseId, Register }
 import ../rules/system { Name, SystemId }
 import ../store
 import ./form { FormDialog, Problem, TimeField }
@@ -27,7 +27,7 @@ pub view PromiseForm(editing: (PromiseId, Promise)? = none, about: SystemId? = n
   var loss_limit = form.time_text(editing?.1.loss_limit)
   var problem: Text? = none
 
-  fn save() {
+  fn save(seen: Register) {
     name = Name.of(unicode.trim(@department)) else fail Problem { message: "Name the department." }
     if @system.is_empty() { fail Problem { message: "Choose a system." } }
 
@@ -40,14 +40,14 @@ pub view PromiseForm(editing: (PromiseId, Promise)? = none, about: SystemId? = n
       loss_limit: form.read_optional_time("Loses at most", @loss_limit),
     }
 
-    form.save(:promise(id, promise, if existing is none { name } else { none }))
+    form.save(:promise(id, promise, if existing is none { name } else { none }), seen)
     on.close()
   }
 
   <FormDialog
     title={if editing is none { "Add a promise" } else { "Edit the promise" }}
     problem={@problem}
-    on.save={save() catch Problem(it) { @problem = it.message }}
+    on.save={save(value) catch Problem(it) { @problem = it.message }}
     on.close={on.close()}
   >
     <DepartmentField name={edit @department}/>

@@ -2,6 +2,7 @@
 import locale
 import time
 import unicode
+import ../rules/register { Register }
 import ../rules/system { Rehearsal, SystemId }
 import ../store
 import ./form { FormDialog, Problem, TimeField }
@@ -17,7 +18,7 @@ pub view RehearsalForm(id: SystemId, on.close) {
   var note = ""
   var problem: Text? = none
 
-  fn save() {
+  fn save(seen: Register) {
     held_on = @date else fail Problem { message: "Give the day that it was held." }
 
     // One with a mistyped year would override every real rehearsal until then.
@@ -27,14 +28,14 @@ pub view RehearsalForm(id: SystemId, on.close) {
 
     length = form.read_time("Time taken", @took)
     rehearsal = Rehearsal { date: held_on, took: length, note: unicode.trim(@note) }
-    form.save(:rehearsal(id, rehearsal))
+    form.save(:rehearsal(id, rehearsal), seen)
     on.close()
   }
 
   <FormDialog
     title="Rehearsal of {store.system_name(id)}"
     problem={@problem}
-    on.save={save() catch Problem(it) { @problem = it.message }}
+    on.save={save(value) catch Problem(it) { @problem = it.message }}
     on.close={on.close()}
   >
     <TimeField

@@ -3,6 +3,7 @@ import page
 import text_search
 import widgets/combobox { Option }
 import ../rules/links
+import ../rules/register { Register }
 import ../rules/system { Backup, System, SystemId }
 import ../store
 import ./form { FormDialog, Problem, TimeField }
@@ -48,7 +49,7 @@ pub view SystemForm(editing: (SystemId, System)? = none, on.saved: SystemId, on.
 
   live is_rehearsed = editing?.1.basis() == :rehearsed
 
-  fn save() {
+  fn save(seen: Register) {
     valid_name = form.read_name(@name)
 
     // To drop a name that was typed and never picked would make the system look sooner than it is.
@@ -58,14 +59,14 @@ pub view SystemForm(editing: (SystemId, System)? = none, on.saved: SystemId, on.
 
     length = form.read_optional_time("Estimated restore time", @estimate)
     backup = read_backup(@backup_kind, @interval)
-    form.save(:system(@id, valid_name, @requires, length, backup))
+    form.save(:system(@id, valid_name, @requires, length, backup), seen)
     on.saved(@id)
   }
 
   <FormDialog
     title={if editing is none { "Add a system" } else { "Edit the system" }}
     problem={@problem}
-    on.save={save() catch Problem(it) { @problem = it.message }}
+    on.save={save(value) catch Problem(it) { @problem = it.message }}
     on.close={on.close()}
   >
     <label>"Name" <input autocomplete="off" value={edit @name}/></label>

@@ -10,8 +10,10 @@ pub type Entry =
   // A promise to a department that isn't in the register yet comes with that one's name.
   | promise(id: PromiseId, promise: Promise, new_department: Name?)
 
-pub fn with_entry(register: Register, entry: Entry) -> Register {
+// `seen` is the register as it was when the form opened.
+pub fn with_entry(register: Register, entry: Entry, seen: Register) -> Register {
   claim if succeeds { removes_nothing(register, result) }
+  claim if succeeds { keeps_changes_since(seen, register, result) }
 
   var changed = copy register
   match entry {
@@ -36,4 +38,29 @@ spec fn removes_nothing(before: Register, after: Register) -> Bool {
 
   departments_stay = every id, _ in before.departments { after.departments.has(id) }
   systems_stay and departments_stay and every id, _ in before.promises { after.promises.has(id) }
+}
+
+// Whether each record that has changed since it was seen is left as it is. Rehearsals are only ever
+// added, so they don't count.
+spec fn keeps_changes_since(seen: Register, before: Register, after: Register) -> Bool {
+  systems_are_kept = every id: SystemId {
+    details(before, id) == details(seen, id) or details(after, id) == details(before, id)
+  }
+
+  departments_are_kept = every id: DepartmentId {
+    before.departments.get(id) == seen.departments.get(id)
+      or after.departments.get(id) == before.departments.get(id)
+  }
+
+  promises_are_kept = every id: PromiseId {
+    before.promises.get(id) == seen.promises.get(id)
+      or after.promises.get(id) == before.promises.get(id)
+  }
+
+  systems_are_kept and departments_are_kept and promises_are_kept
+}
+
+spec fn details(register: Register, id: SystemId) -> (Name, List<SystemId>, Minutes?, Backup)? {
+  it = try register.systems.get(id)
+  (it.name, it.requires, it.estimate, it.backup)
 }

@@ -5,7 +5,7 @@ import widgets/dialog
 import ../forms/form { FormDialog, Problem }
 import ../parts/labels { StandingBadge, SystemLink }
 import ../rules/minutes { show }
-import ../rules/register { DepartmentId }
+import ../rules/register { DepartmentId, Register }
 import ../store
 import ../words
 
@@ -85,17 +85,17 @@ view NameForm(editing: DepartmentId?, on.close) {
   var name = editing.map(id => store.department_name(id)) else ""
   var problem: Text? = none
 
-  fn save() {
+  fn save(seen: Register) {
     id = editing else DepartmentId(page.uuid())
     valid_name = form.read_name(@name)
-    form.save(:department(id, valid_name))
+    form.save(:department(id, valid_name), seen)
     on.close()
   }
 
   <FormDialog
     title={if editing is none { "Add a department" } else { "Rename the department" }}
     problem={@problem}
-    on.save={save() catch Problem(it) { @problem = it.message }}
+    on.save={save(value) catch Problem(it) { @problem = it.message }}
     on.close={on.close()}
   >
     <label>"Name" <input autocomplete="off" value={edit @name}/></label>
