@@ -45,7 +45,10 @@ pub live departments_by_name = {
   ids
 }
 
-pub fn has_own_work() -> Bool { not @is_example and @register != Register() }
+pub fn has_own_work() -> Bool {
+  catch_up()
+  not @is_example and @register != Register()
+}
 
 pub fn enter(entry: Entry, seen: Register) { change(it => it = with_entry(it, entry, seen)) }
 
@@ -77,16 +80,21 @@ fn change<E>(make_change: pure fn(edit Register) fails E) fails E {
 }
 
 pub fn undo_change() {
+  catch_up()
   var shown = copy @register
   if @history.undo(edit shown) { @saved.set(shown.records()) }
   end_trial()
 }
 
 pub fn redo_change() {
+  catch_up()
   var shown = copy @register
   if @history.redo(edit shown) { @saved.set(shown.records()) }
   end_trial()
 }
+
+// A tab that was frozen may have missed another's change, which mustn't be overwritten unseen.
+fn catch_up() { @saved.read_again() }
 
 // After another tab's change, an undo here would erase that tab's work.
 fn take_outside_change() {

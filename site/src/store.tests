@@ -4,56 +4,55 @@ import ./hospital { problem, ward }
 
 with test_tabs
 
-// One field of one form, and the records that the form shows, with the one that it changes first.
-data Edit { address: Text, button: Text, field: Text, typed: Text, shows: List<Text> }
+// Each row is the clicks that open a form, one of its fields, what's typed there, and the records
+// that the form shows, with the one that it changes first.
+type Edit = (Text, Text, Text, Text)
 
 const edits: List<Edit> = [
-  edit_of("/?system=lab", "Edit", "Name", "Tests", "lab"),
-  edit_of("/?system=lab", "Edit", "Backup", "Not backed up", "lab"),
-  edit_of("/?system=blood", "Edit", "Estimated restore time", "9 h", "blood"),
-  edit_of("/?system=lab", "Record a rehearsal", "Time taken", "9 h", ""),
-  edit_of("/?screen=departments", "Rename Surgery", "Name", "Theaters", "surgery"),
-  edit_of("/?screen=departments", "Rename Finance", "Name", "Accounts", "finance"),
-  edit_of("/", "Edit Surgery’s promise about Blood bank", "Back within", "1 h", "promise surgery"),
-  edit_of(
-    "/",
-    "Edit Surgery’s promise about Blood bank",
-    "Loses at most",
-    "1 h",
-    "promise surgery",
-  ),
+  ("Systems, App, Edit", "Estimated restore time", "9 h", "app"),
+  ("Systems, App, Edit", "Backup", "Not backed up", "app"),
+  ("Systems, Base, Edit", "Estimated restore time", "9 h", "base"),
+  ("Systems, App, Record a rehearsal", "Time taken", "9 h", ""),
+  ("Departments, Rename Ward", "Name", "Theaters", "ward"),
+  ("Departments, Rename Finance", "Name", "Accounts", "finance"),
+  ("Promises, Edit Ward’s promise about App", "Back within", "2 h", "promise ward"),
+  ("Promises, Edit Ward’s promise about App", "Loses at most", "1 h", "promise ward"),
 ]
 
-fn edit_of(address: Str, button: Str, field: Str, typed: Str, shows: Str) -> Edit {
-  Edit { address, button, field, typed, shows: shows.words().list().map(word => Text(word)) }
-}
-
-fn begin(it: Edit, browser: Str) -> BrowserTab {
-  tab = open_tab(it.address, browser: browser)
-  tab.click(it.button)
-  tab.type(it.field, it.typed)
-  tab
+fn begin(tab: BrowserTab, it: Edit) {
+  (clicks, field, typed, _) = it
+  for target in clicks.split_text(", ") { tab.click(target) }
+  tab.type(field, typed)
 }
 
 test "a form that's saved after another tab's change is refused just if it shows what changed" {
   set_time_limit(120s)
-  (mine, theirs) = (each(edits), each(edits))
+  var small = ward([("App", 1, :unknown, "Base"), ("Base", 1, :unknown, "")], 60, none)
+  small.put_department(DepartmentId("finance"), "Finance")
 
   // Another browser makes the same edits one after the other, to show what should be saved.
-  in_turn = begin(theirs, "in turn")
-  in_turn.click("Save")
+  (waiting, other, in_turn) = (open_tab("/"), open_tab("/"), open_tab("/", browser: "in turn"))
+  mine = each(edits)
+  for theirs in edits {
+    for tab in [waiting, in_turn] { tab.store(:local, "register", json.encode(small.records())) }
+    begin(waiting, mine)
+    for tab in [other, in_turn] {
+      begin(tab, theirs)
+      tab.click("Save")
+    }
 
-  waiting = begin(mine, "at once")
-  begin(theirs, "at once").click("Save")
-  waiting.click("Save")
-  if theirs.shows.first() is some(changed) and mine.shows.has(changed) {
-    expect problem(waiting).starts_with("Another tab has changed this")
-  } else {
-    begin(mine, "in turn").click("Save")
-    expect problem(waiting) == ""
+    waiting.click("Save")
+    if theirs.3.words().list().first() is some(changed) and mine.3.words().list().has(changed) {
+      expect problem(waiting).starts_with("Another tab has changed this")
+      waiting.click("Cancel")
+    } else {
+      expect problem(waiting) == ""
+      begin(in_turn, mine)
+      in_turn.click("Save")
+    }
+
+    expect waiting.stored(:local, "register") == in_turn.stored(:local, "register")
   }
-
-  expect waiting.stored(:local, "register") == in_turn.stored(:local, "register")
 }
 
 test "no button that replaces the register erases work that the tab hasn't heard of" {

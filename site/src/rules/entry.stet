@@ -1,7 +1,7 @@
 // What a form saves. It adds to the register or edits it, and can't take anything out.
 import ./minutes { Minutes }
-import ./register { DepartmentId, Promise, PromiseId, Register }
-import ./system { Backup, Name, Rehearsal, SystemId }
+import ./register { DepartmentId, Promise, PromiseId, Refusal, Register }
+import ./system { Backup, Name, Rehearsal, System, SystemId }
 
 pub type Entry =
   | system(id: SystemId, name: Name, requires: List<SystemId>, estimate: Minutes?, backup: Backup)
@@ -12,6 +12,7 @@ pub type Entry =
 
 // `seen` is the register as it was when the form opened.
 pub fn with_entry(register: Register, entry: Entry, seen: Register) -> Register {
+  claim if succeeds { is_stored(entry, result) }
   claim if succeeds { removes_nothing(register, result) }
   claim if succeeds { keeps_changes_since(seen, register, result) }
 
@@ -27,7 +28,42 @@ pub fn with_entry(register: Register, entry: Entry, seen: Register) -> Register 
     }
   }
 
+  if is_out_of_date(entry, seen, register) { fail Refusal.changed_elsewhere }
   changed
+}
+
+// Whether a record that the form shows has changed since it opened. A form saves all its fields, so
+// it would put the old values back.
+fn is_out_of_date(entry: Entry, seen: Register, now: Register) -> Bool {
+  match entry {
+    :system(id, _, _, _, _) => unrehearsed(seen, id) != unrehearsed(now, id)
+    :rehearsal(_, _) => false
+    :department(id, _) => is_renamed(id, seen, now)
+    :promise(id, promise, new_department) => {
+      was = seen.promises.get(id)
+      was != now.promises.get(id)
+        or (was is some(it) and is_renamed(it.department, seen, now))
+        or (new_department is not none and is_renamed(promise.department, seen, now))
+    }
+  }
+}
+
+fn unrehearsed(register: Register, id: SystemId) -> System? {
+  System { ..(try register.systems.get(id)), rehearsals: [] }
+}
+
+fn is_renamed(id: DepartmentId, seen: Register, now: Register) -> Bool {
+  seen.departments.get(id) != now.departments.get(id)
+}
+
+spec fn is_stored(entry: Entry, register: Register) -> Bool {
+  match entry {
+    :system(id, name, requires, estimate, backup) =>
+      details(register, id) == some((name, requires, estimate, backup))
+    :rehearsal(id, rehearsal) => register.systems.get(id)?.rehearsals.last() == rehearsal
+    :department(id, name) => register.departments.get(id) == name
+    :promise(id, promise, _) => register.promises.get(id) == promise
+  }
 }
 
 spec fn removes_nothing(before: Register, after: Register) -> Bool {

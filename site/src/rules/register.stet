@@ -129,10 +129,11 @@ fn first_repeat<Id: Key + Copy + Owned, V, K: Key + Copy + Owned>(
   none
 }
 
-pub table Refusal  | advice: Str {
-  name_taken       | "That name is already in the register."
-  already_promised | "That department already has a promise about that system."
-  missing          | "Something that this refers to is no longer in the register."
+pub table Refusal   | advice: Str {
+  name_taken        | "That name is already in the register."
+  already_promised  | "That department already has a promise about that system."
+  missing           | "Something that this refers to is no longer in the register."
+  changed_elsewhere | "Another tab has changed this since the form was opened. Cancel, and edit it again."
 }
 
 pub fn Register.new() -> Register { Register {} }
