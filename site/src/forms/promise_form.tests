@@ -80,3 +80,16 @@ test "a form that was left open doesn't split a department that another tab has 
     == ["Dispensary", "Drug dispensing"]
   expect not second.is_visible("Pharmacy")
 }
+
+test "a half-filled form stays when another tab's change takes its card off the list" {
+  (first, second) = (open_tab("/"), open_tab("/?system=sign-in"))
+  first.click("Broken 4")
+  first.click("Edit Emergency’s promise about Patient records")
+  first.type("Back within", "3 h")
+  second.click("Record a rehearsal")
+  second.type("Time taken", "9 min")
+  second.click("Save")
+  expect first.value("Back within") == "3 h"
+  first.click("Save")
+  expect first.texts(css(".promise:nth-child(2) > .figures dd")) == ["3 h", "3 h 30 min", "30 min"]
+}
