@@ -12,7 +12,7 @@ import ./screens/board { Board }
 import ./screens/departments { Departments }
 import ./screens/dependency_map { DependencyMap }
 import ./screens/system_page { SystemPage }
-import ./screens/systems { Systems }
+import ./screens/systems { NewSystemForm, Systems }
 import ./screens/timeline { Timeline }
 import ./screens/welcome { ExampleNotice, Welcome }
 import ./store
@@ -88,6 +88,7 @@ view Page(screen: Screen = :promises, system: Text? = none) at "/" {
           :departments => <Departments/>
         }
       }
+      <NewSystemForm/>
     </main>
     <tooltips.Tooltips/>
     <toasts.ToastList/>

@@ -14,7 +14,21 @@ import ./reasons { ReturnReasons, WeakBackups }
 
 const most_other_chains = 3
 
-pub view PromiseCard(finding: Finding) {
+// The form belongs to the list, since another tab's change can take away the card that opened it.
+pub view PromiseCards(findings: [Finding]) {
+  var editing: (PromiseId, Promise)? = none
+
+  <ul class="cards">
+    for finding in findings {
+      <PromiseCard finding={finding} on.edit={@editing = (finding.id, finding.promise)}/>
+    }
+  </ul>
+  if @editing is not none {
+    <PromiseForm editing={@editing} on.close={@editing = none}/>
+  }
+}
+
+view PromiseCard(finding: Finding, on.edit) {
   promise = finding.promise
 
   <li class="promise" data-standing={finding.standing.name}>
@@ -25,7 +39,7 @@ pub view PromiseCard(finding: Finding) {
         <SystemLink id={promise.system}/>
       </h2>
       <StandingBadge standing={finding.standing}/>
-      <Buttons id={finding.id} promise={promise}/>
+      <Buttons id={finding.id} promise={promise} on.edit={on.edit()}/>
     </header>
     <Comparison
       promised={("Promised back in", show(promise.back_within))}
@@ -38,22 +52,18 @@ pub view PromiseCard(finding: Finding) {
   </li>
 }
 
-view Buttons(id: PromiseId, promise: Promise) {
-  var is_editing = false
+view Buttons(id: PromiseId, promise: Promise, on.edit) {
   live department = store.department_name(promise.department)
   live title = "{@department}’s promise about {store.system_name(promise.system)}"
 
   <div class="buttons">
-    <button class="ghost icon small" aria-label="Edit {@title}" on.click={@is_editing = true}>
+    <button class="ghost icon small" aria-label="Edit {@title}" on.click={on.edit()}>
       <Icon name={icons.pencil}/>
     </button>
     <button class="ghost icon small" aria-label="Remove {@title}" on.click={remove(id, @title)}>
       <Icon name={icons.trash_2}/>
     </button>
   </div>
-  if @is_editing {
-    <PromiseForm editing={(id, promise)} on.close={@is_editing = false}/>
-  }
 }
 
 // It asks first, since the next card moves up under the pointer, where a second click would land.

@@ -1,7 +1,7 @@
 // The first screen: every promise, with the worst first.
 import ../forms/promise_form { AddPromise }
 import ../parts/gaps { Gaps }
-import ../parts/promise_card { PromiseCard }
+import ../parts/promise_card { PromiseCards }
 import ../parts/what_if { WhatIf }
 import ../rules/verdict { Standing }
 import ../store
@@ -44,8 +44,6 @@ view Promises() {
         }
       </p>
     }
-    <ul class="cards">
-      for finding in @shown { <PromiseCard finding={finding}/> }
-    </ul>
+    <PromiseCards findings={@shown}/>
   </div>
 }

@@ -5,7 +5,7 @@ import widgets/dialog
 import ../forms/promise_form { AddPromise }
 import ../forms/system_form { SystemForm }
 import ../parts/labels { SystemLink }
-import ../parts/promise_card { PromiseCard }
+import ../parts/promise_card { PromiseCards }
 import ../parts/reasons { ReturnReasons }
 import ../parts/rehearsals { Rehearsals }
 import ../rules/links
@@ -148,9 +148,7 @@ view Promises(id: SystemId) {
     </h2>
     <AddPromise class="end" system={id}/>
   </div>
-  <ul class="cards">
-    for finding in @findings { <PromiseCard finding={finding}/> }
-  </ul>
+  <PromiseCards findings={@findings}/>
 }
 
 view Neighbors(title: Str, ids: [SystemId], otherwise: Str) {

@@ -74,13 +74,24 @@ pub view Systems() {
   </div>
 }
 
-pub view AddSystem() {
-  var is_adding = false
+var is_adding = false
 
+pub view AddSystem() {
   <button class="primary" on.click={@is_adding = true}>
     <Icon name={icons.plus}/>"Add a system"
   </button>
+}
+
+// The page draws this apart from the button, since another tab's change can take the button's
+// screen away.
+pub view NewSystemForm() {
   if @is_adding {
-    <SystemForm on.saved={router.push("/?system={Text(value)}")} on.close={@is_adding = false}/>
+    <SystemForm
+      on.saved={
+        @is_adding = false
+        router.push("/?system={Text(value)}")
+      }
+      on.close={@is_adding = false}
+    />
   }
 }
