@@ -87,3 +87,9 @@ test "opening a copy asks first if there's work to lose" {
   tab.click("Replace it")
   expect tab.count(css(".promise")) == 9 and tab.count(css("dialog")) == 0
 }
+
+test "the spreadsheet is marked as UTF-8" {
+  tab = open_tab("/")
+  choose(tab, "Export the promises as CSV")
+  expect tab.downloads()[0].body.starts_with("\u{feff}Department,")
+}
