@@ -15,7 +15,9 @@ pub fn spreadsheet(outlook: Outlook) -> Text {
   var writer = csv.Writer.for_people(',')
   writer.write_row(headings)
   for finding in outlook.findings() { writer.write_row(row(outlook, finding)) }
-  writer.take_text()
+
+  // Without the byte-order mark, Excel garbles every letter that isn't ASCII.
+  "\u{feff}{writer.take_text()}"
 }
 
 fn row(outlook: Outlook, finding: Finding) -> List<Text> {
