@@ -1,5 +1,6 @@
 import ./hospital { ward }
-import ./rules/register { Register }
+import ./rules/register { DepartmentId, Promise, PromiseId, Records, Register }
+import ./rules/sketch { Sketch, Small, every_path, has_repeat, length_of, sketched }
 
 fn only_row(register: Register) -> Text { spreadsheet(Outlook(register)).lines()[1] }
 
@@ -30,4 +31,57 @@ test "two circles aren't named as one" {
 test "a broken promise about data names the backup that's to blame" {
   register = ward([("App", 1, :interval(15), "Disk"), ("Disk", 1, :interval(240), "")], 60, 60)
   expect only_row(register).ends_with(",1 h,4 h,3 h,Disk (backed up every 4 h)")
+}
+
+test "every row names what a slow model blames" (
+  sketches: [Sketch; 6],
+  is_tidy: Bool,
+  due: Small,
+  loss_limit: Small,
+) {
+  (systems, top, department) = (sketched(sketches, is_tidy), SystemId("5"), DepartmentId("ward"))
+  var records = Records { systems }
+  records.departments[department] = "Ward"
+  records.promises[PromiseId("only")] = Promise {
+    department,
+    system: top,
+    back_within: due,
+    loss_limit,
+  }
+
+  cells = csv.rows(only_row(Register.from_records(records)), ',')[0]
+  reasons = cells[6].split_text("; ").list()
+
+  paths = every_path(systems, [top])
+  if paths.any(path => has_repeat(path)) {
+    on_circles = Set.of(paths.filter(path => has_repeat(path)).map(path => path[path.size - 1]))
+    named = reasons.map(reason => ids_in(reason.replace("Circle: ", ""), ", "))
+    expect Set.of(named.flat_map(members => members)) == on_circles
+    for members in named {
+      for member in members {
+        expect every_path(systems, [member]).any(path => path.has(members[0]))
+      }
+    }
+  } else {
+    longest = paths.map(path => length_of(systems, path)).max() else 0
+    if longest > due {
+      chain = ids_in(reasons[0], " > ").reversed()
+      expect paths.has(chain) and length_of(systems, chain) == longest
+    }
+  }
+
+  weak = Set.of(paths.flat_map(path => path)).keys().filter(id => match systems[id].backup {
+    :interval(length) => length > loss_limit
+    :keeps_no_data => false
+    else => true
+  })
+
+  blamed = ids_in(cells.get(10) else "", ", ")
+  expect Set.of(blamed) == Set.of(weak)
+}
+
+// A sketched system's name is its id. Anything after a name, such as its backup, is left out.
+fn ids_in(cell: Str, separator: Str) -> List<SystemId> {
+  if cell.is_empty() { return [] }
+  cell.split_text(separator).list().map(part => SystemId(part.cut(' ').0))
 }
