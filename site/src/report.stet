@@ -8,7 +8,7 @@ import ./words
 
 const headings: List<Text> = [
   "Department", "System", "Standing", "Promised back in", "Earliest return", "Time to trim",
-  "Slowest chain", "Promised to lose at most", "Data it could lose", "Loss to trim",
+  "Slowest chain", "Promised to lose at most", "Data it could lose", "Loss to trim", "Weak backups",
 ]
 
 pub fn spreadsheet(outlook: Outlook) -> Text {
@@ -29,10 +29,11 @@ fn row(outlook: Outlook, finding: Finding) -> List<Text> {
     show(promise.back_within),
     words.ready(finding.ready),
     trim(finding.on_return),
-    reason(outlook, promise.system),
+    reason(outlook, finding),
     promise.loss_limit.map(limit => show(limit)) else "",
     words.loss(finding.loss),
     finding.on_loss.map(trim) else "",
+    promise.loss_limit.map(limit => weak_backups(outlook, promise.system, limit)) else "",
   ]
 }
 
@@ -40,13 +41,27 @@ fn trim(verdict: Verdict) -> Text {
   if verdict is :broken(_) { words.margin(verdict).1 } else { "" }
 }
 
-fn reason(outlook: Outlook, id: SystemId) -> Text {
-  match outlook.ready(id) {
-    :exactly(_) => names(outlook, outlook.slowest_chain(id).reversed(), " > ")
-    :unknown(_) => "No restore time: {names(outlook, outlook.untimed(id), ", ")}"
+fn reason(outlook: Outlook, finding: Finding) -> Text {
+  id = finding.promise.system
+  chain = names(outlook, outlook.slowest_chain(id).reversed(), " > ")
+  match finding.ready {
+    :exactly(_) => chain
+    :unknown(_) => {
+      untimed = "No restore time: {names(outlook, outlook.untimed(id), ", ")}"
+      if finding.on_return is :broken(_) { "{chain}; {untimed}" } else { untimed }
+    }
     :endless =>
-      "Circle: {names(outlook, outlook.circles_beneath(id).flat_map(it => it.members), ", ")}"
+      outlook.circles_beneath(id).map(it => "Circle: {names(outlook, it.members, ", ")}").join("; ")
   }
+}
+
+fn weak_backups(outlook: Outlook, id: SystemId, limit: Int) -> Text {
+  outlook.weak_backups(id, limit)
+    .map(weak => {
+      it = outlook.register.systems[weak]
+      "{it.name} ({words.backup(it.backup)})"
+    })
+    .join(", ")
 }
 
 fn names(outlook: Outlook, ids: [SystemId], separator: Str) -> Text {

@@ -2,7 +2,7 @@ import ./hospital { ward }
 import ./rules/register { DepartmentId, Promise, PromiseId, Records, Register }
 import ./rules/sketch { Sketch, Small, every_path, has_repeat, length_of, sketched }
 
-fn only_row(register: Register) -> Text { spreadsheet(Outlook(register)).lines()[1] }
+fn only_row(register: Register) -> List<Text> { csv.rows(spreadsheet(Outlook(register)), ',')[1] }
 
 test "a promise that its known steps break has their chain" {
   register = ward(
@@ -13,7 +13,7 @@ test "a promise that its known steps break has their chain" {
     100,
     none,
   )
-  expect only_row(register).contains(",At least 20 min,Slow > App; No restore time: Vague,")
+  expect only_row(register)[5..7] == ["At least 20 min", "Slow > App; No restore time: Vague"]
 }
 
 test "two circles aren't named as one" {
@@ -25,12 +25,12 @@ test "two circles aren't named as one" {
     60,
     none,
   )
-  expect only_row(register).contains("Circle: A, B; Circle: C")
+  expect only_row(register)[6] == "Circle: A, B; Circle: C"
 }
 
 test "a broken promise about data names the backup that's to blame" {
   register = ward([("App", 1, :interval(15), "Disk"), ("Disk", 1, :interval(240), "")], 60, 60)
-  expect only_row(register).ends_with(",1 h,4 h,3 h,Disk (backed up every 4 h)")
+  expect only_row(register)[7..] == ["1 h", "4 h", "3 h", "Disk (backed up every 4 h)"]
 }
 
 test "every row names what a slow model blames" (
@@ -49,12 +49,16 @@ test "every row names what a slow model blames" (
     loss_limit,
   }
 
-  cells = csv.rows(only_row(Register.from_records(records)), ',')[0]
+  cells = only_row(Register.from_records(records))
   reasons = cells[6].split_text("; ").list()
 
   paths = every_path(systems, [top])
   if paths.any(path => has_repeat(path)) {
-    on_circles = Set.of(paths.filter(path => has_repeat(path)).map(path => path[path.size - 1]))
+    on_circles = Set.of(paths.flat_map(path => {
+      first = path.find(path[path.size - 1]) else 0
+      if has_repeat(path) { copy path[first..] } else { [] }
+    }))
+
     named = reasons.map(reason => ids_in(reason.replace("Circle: ", ""), ", "))
     expect Set.of(named.flat_map(members => members)) == on_circles
     for members in named {
@@ -76,7 +80,7 @@ test "every row names what a slow model blames" (
     else => true
   })
 
-  blamed = ids_in(cells.get(10) else "", ", ")
+  blamed = ids_in(cells[10], ", ")
   expect Set.of(blamed) == Set.of(weak)
 }
 
