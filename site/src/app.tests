@@ -64,6 +64,17 @@ test "a register that was saved with repeats is mended, and its broken promise s
   expect tab.texts(css(".row-link")) == ["A", "A (2)"]
 }
 
+test "the planner is told of a mended register, until it's saved" {
+  tab = open_blank_tab()
+  tab.store(:local, "register", with_repeats)
+  tab.visit("/?screen=departments")
+  expect tab.has_text(css("main"), "had repeats")
+  tab.click("Rename Ward")
+  tab.type("Name", "Ward 1")
+  tab.click("Save")
+  expect not tab.has_text(css("main"), "had repeats")
+}
+
 test "a change that can't be saved is reported" {
   tab = open_tab("/?system=sign-in")
   tab.set_storage_full(true)

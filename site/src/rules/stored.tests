@@ -55,3 +55,11 @@ test "mending loses no system or department, and loosens no promise" (
     })
   }
 }
+
+test "a system that repeats nobody's name isn't renamed" {
+  records = json.decode<Records>(`
+    {"systems": {"a": {"name": "Lab"}, "b": {"name": "Lab"}, "c": {"name": "Lab (2)"}}}
+    `)
+  expect register_from(records).systems.values().map(it => Text(it.name))
+    == ["Lab", "Lab (3)", "Lab (2)"]
+}
