@@ -30,7 +30,7 @@ test "a repeated name is numbered, and repeated promises become the strictest" {
 type Few = Int where 0 <= it <= 2
 const names: List<Name> = ["Lab", "LAB", "lab (2)"]
 
-test "mending loses no system or department, and loosens no promise" (
+test "mending loses no system or department, renames only repeats, and loosens no promise" (
   named: [Few; 3],
   promised: [(Few, Few, Minutes, Minutes?); 6],
 ) {
@@ -47,6 +47,12 @@ test "mending loses no system or department, and loosens no promise" (
 
   register = register_from(records)
   expect register.systems.size == 3 and register.departments.size == 3
+  for at, pick in named {
+    is_repeat = named[..at].any(earlier => names[earlier].equals_no_case_ascii(names[pick]))
+    expect (register.systems[SystemId("{at}")].name != names[pick]) == is_repeat
+    expect (register.departments[DepartmentId("{at}")] != names[pick]) == is_repeat
+  }
+
   for _, was in records.promises {
     expect register.promises.any((_, now) => {
       (now.department, now.system) == (was.department, was.system)
