@@ -12,21 +12,25 @@ pub fn register_from(records: Records) -> Register {
 
 fn without_repeats(records: Records) -> Records {
   var systems = copy records.systems, departments = copy records.departments
-  var system_names = Set<Text>(), department_names = Set<Text>()
-  for _, edit it in systems { it.name = free_name(edit system_names, it.name) }
-  for _, edit name in departments { name = free_name(edit department_names, name) }
+  var system_names = names_of(systems.values().map(it => it.name))
+  var department_names = names_of(departments.values())
+  for _, edit it in systems { it.name = system_names.give(it.name) }
+  for _, edit name in departments { name = department_names.give(name) }
   Records { systems, departments, promises: merged(records.promises) }
 }
 
-// A second "Payroll" becomes "Payroll (2)".
-fn free_name(edit taken: Set<Text>, wanted: Name) -> Name {
-  var name = copy wanted, number = 1
-  while not taken.add(unicode.name_key(name)) {
-    number += 1
-    name = Name("{wanted} ({number})")
-  }
+// The keys of all the names that are in use, and of those whose first holder has been met.
+type Names { taken: Set<Text>, met: Set<Text> = Set() }
 
-  name
+fn names_of(all: [Name]) -> Names { Names { taken: Set.of(all.map(it => unicode.name_key(it))) } }
+
+// A second "Payroll" becomes "Payroll (2)", or the next number that nothing else has.
+fn Names.give(edit self, wanted: Name) -> Name {
+  if @met.add(unicode.name_key(wanted)) { return wanted }
+
+  var number = 2
+  while not @taken.add(unicode.name_key("{wanted} ({number})")) { number += 1 }
+  Name("{wanted} ({number})")
 }
 
 // Promises to one department about one system become one, with the strictest of their terms. So

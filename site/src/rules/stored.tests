@@ -21,7 +21,7 @@ test "a repeated name is numbered, and repeated promises become the strictest" {
     }
     `)
   register = register_from(records)
-  expect register.systems.values().map(it => Text(it.name)) == ["A", "a (2)", "A (2) (2)"]
+  expect register.systems.values().map(it => Text(it.name)) == ["A", "a (3)", "A (2)"]
   expect register.departments.values() == ["Ward", "WARD (2)"]
   expect register.promises.map((id, it) => (Text(id), it.back_within, it.loss_limit))
     == [("p", 30, some(10)), ("q", 5, none)]

@@ -29,11 +29,15 @@ pub view Welcome() {
   </div>
 }
 
-// Says when the register isn't the planner's own. Unless theirs is damaged, once is enough.
+// Says when the register isn't the one that the planner saved. For the example, once is enough.
 pub view ExampleNotice(is_first_screen: Bool) {
   if store.is_unreadable {
     <p class="alert danger" role="alert">
       "The register that’s saved in this browser couldn’t be read, so this is the example. If you have a copy, open it from the File menu."
+    </p>
+  } else if store.is_mended {
+    <p class="alert warning" role="status">
+      "The register that’s saved in this browser had repeats. A repeated name now has a number, and repeated promises have become one with the strictest terms. Check them, since your next change saves this."
     </p>
   } else if store.is_example and is_first_screen {
     <p class="example">
