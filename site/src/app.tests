@@ -141,14 +141,15 @@ test "random use never breaks the page" {
   open_tab(each(addresses)).run_random_steps(40)
 }
 
-// Each system requires up to three earlier ones, and every other one has been promised.
-fn large_hospital(size: Int) -> Register {
+// Each system requires whichever of `beneath` come before it, and every other one has been
+// promised.
+fn large_hospital(size: Int, beneath: fn(Int) -> List<Int>) -> Register {
   var register = Register()
   department = DepartmentId("ward")
   register.put_department(department, "Ward")
   for number in 0..size {
     id = SystemId("{number}")
-    earlier = Set.of([number / 2, number / 3, number * 7 % 11].filter(it => it < number))
+    earlier = Set.of(beneath(number).filter(it => 0 <= it < number))
     requires = earlier.keys().map(it => SystemId("{it}"))
     register.put_system(id, "System {number}", requires, 30, :interval(60))
     if number % 2 == 1 {
@@ -165,7 +166,7 @@ fn large_hospital(size: Int) -> Register {
 
 test "a hospital of 300 systems can be worked with" {
   set_time_limit(120s)
-  tab = open_with(large_hospital(300))
+  tab = open_with(large_hospital(300, n => [n / 2, n / 3, n * 7 % 11]))
   expect tab.count(css(".promise")) == 150
   for length in ["25", "20", "15", "10", "5"] {
     tab.type("Try a restore time for System 1", length)
@@ -177,4 +178,18 @@ test "a hospital of 300 systems can be worked with" {
   expect tab.count(css(".box")) == 300
   tab.click("Systems")
   expect tab.count(css(".row-link")) == 25
+}
+
+// One mistaken requirement of the lowest system draws most of the hospital into a circle.
+fn tangled_hospital(size: Int, beneath: fn(Int) -> List<Int>, top: Int) -> Register {
+  var register = large_hospital(size, beneath)
+  register.put_system(SystemId("0"), "System 0", [SystemId("{top}")], 30, :interval(60))
+  register
+}
+
+test "a circle through a hospital of 300 systems isn't spelled out on each of its 150 cards" {
+  set_time_limit(120s)
+  tab = open_with(tangled_hospital(300, n => [n - 1 - n % 13, n - 7, n - 20, n / 2], 299))
+  expect tab.count(css(".promise")) == 150
+  expect tab.count(css(".promise:first-child a")) <= 30
 }
