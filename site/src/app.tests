@@ -193,3 +193,20 @@ test "a circle through a hospital of 300 systems isn't spelled out on each of it
   expect tab.count(css(".promise")) == 150
   expect tab.count(css(".promise:first-child a")) <= 30
 }
+
+test "a circle doesn't make any screen much larger than it was without one" {
+  set_time_limit(120s)
+  (steps, top) = (each([1, 1, 1], [1, 2, 3], [2, 5, 9]), each(30, 58))
+  plain = large_hospital(60, n => steps.map(step => n - step))
+  tangled = tangled_hospital(60, n => steps.map(step => n - step), top)
+  tab = open_tab("/")
+  for screen in ["Promises", "Timeline", "Map", "Systems", "Departments"] {
+    tab.click(screen)
+    sizes = [plain, tangled].map(register => {
+      tab.store(:local, "register", json.encode(register.records()))
+      tab.count(css("main *"))
+    })
+
+    expect sizes[1] <= sizes[0] * 3 / 2
+  }
+}
