@@ -1,5 +1,7 @@
 import test_tabs { css, open_tab }
 import ../hospital { crowded_ward, open_with, ward }
+import ../rules/minutes { Minutes }
+import ../rules/system { Backup }
 
 with test_tabs
 
@@ -113,4 +115,15 @@ test "three other late chains are shown, and it says so if there are more" {
 test "a chain that's far too slow isn't hidden behind several that are barely late" {
   tab = open_with(crowded_ward())
   expect tab.texts(css(".also-late li")).first() == "Sign-in → App trim 55 min"
+}
+
+test "a large circle is named in full on request" {
+  names = List.filled_by(13, at => "S{at}")
+  var rows = List<(Str, Minutes?, Backup, Str)>()
+  for at, name in names { rows.push((name, 1, :unknown, names[(at + 1) % 13])) }
+  tab = open_with(ward(rows, 60, none))
+  expect tab.texts(css(".reason"))[0].ends_with(", S11 requires S12… Show all 13")
+  tab.click(css(".reason button"))
+  expect tab.texts(css(".reason"))[0].ends_with("S12, and S12 requires S0. Show fewer")
+  expect tab.count(css(".reason a")) == 26
 }

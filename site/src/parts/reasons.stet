@@ -8,6 +8,8 @@ import ../words
 import ./chain { ChainBar, ChainSteps }
 import ./labels { SystemLink, SystemLinks, Trail }
 
+const most_links = 12
+
 // The chain that sets a system's return, or else what stops it from having a time.
 pub view ReturnReasons(id: SystemId, due: Int? = none) {
   live chain = store.outlook.slowest_chain(id)
@@ -43,17 +45,20 @@ pub view ReturnReasons(id: SystemId, due: Int? = none) {
 }
 
 view WayToCircle(id: SystemId, circle: Circle) {
-  ways = circle.members.filter_map(member => links.path(store.register.systems, id, member))
-  way = ways.min_by(it => it.size) else return
+  way = links.path_to_nearest(store.register.systems, id, circle.members) else return
 
   "It waits on a circle"
   if way.size > 2 { ", by way of " <SystemLinks ids={way[1..way.size - 1]}/> }
   ": "
 }
 
-// Names every dependency in a circle, since any of them may be the one to remove.
+// Names every dependency in a circle, since any of them may be the one to remove. A large circle
+// can be on every card, so past the first few they're drawn only on request.
 pub view CircleLinks(circle: Circle) {
-  for at, link in circle.links key at {
+  var shows_all = false
+  live shown = if @shows_all { circle.links.size } else { min(circle.links.size, most_links) }
+
+  for at, link in circle.links[..@shown] key at {
     if at > 0 {
       if at == circle.links.size - 1 { ", and " } else { ", " }
     }
@@ -61,7 +66,13 @@ pub view CircleLinks(circle: Circle) {
     " requires "
     if link.0 == link.1 { "itself" } else { <SystemLink id={link.1}/> }
   }
-  "."
+  if @shown < circle.links.size { "…" } else { "." }
+  if circle.links.size > most_links {
+    " "
+    <button class="link" aria-expanded={@shows_all} on.click={@shows_all = not @shows_all}>
+      if @shows_all { "Show fewer" } else { "Show all {circle.links.size.with_commas()}" }
+    </button>
+  }
 }
 
 // Each backup that can't be shown to meet a limit, with the chain from it up to the system.

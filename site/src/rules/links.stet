@@ -51,3 +51,17 @@ pub fn path(systems: Map<SystemId, System>, from: SystemId, to: SystemId) -> Lis
 
   upward.reversed()
 }
+
+// A shortest chain from a system down to any of these, or none if it relies on none of them.
+pub fn path_to_nearest(
+  systems: Map<SystemId, System>,
+  from: SystemId,
+  goals: [SystemId],
+) -> List<SystemId>? {
+  claim if result is some(chain) {
+    any goal in goals { leads(systems, chain, from, goal) }
+  }
+
+  nearest = try with_supports(systems, from).keys().first_where(id => goals.has(id))
+  path(systems, from, nearest)
+}

@@ -1,4 +1,4 @@
-import ./sketch { Sketch, every_path, sketched }
+import ./sketch { Sketch, Small, every_path, sketched }
 
 test "supports and dependents are what the paths pass through" (sketches: [Sketch; 6]) {
   systems = sketched(sketches, false)
@@ -20,5 +20,17 @@ test "a path is the shortest way down, if there's any" (sketches: [Sketch; 6]) {
       expect found?.size == ways.map(way => way.size).min()
       if found is some(way) { expect ways.has(way) }
     }
+  }
+}
+
+test "the way to the nearest of several is the shortest to any" (
+  sketches: [Sketch; 6],
+  numbers: [Small; 2],
+) {
+  systems = sketched(sketches, false)
+  goals = numbers.map(number => SystemId("{number}"))
+  for from, _ in systems {
+    steps = every_path(systems, [from]).filter_map(way => way.find_where(id => goals.has(id)))
+    expect path_to_nearest(systems, from, goals)?.size == steps.min().map(it => it + 1)
   }
 }
