@@ -10,6 +10,23 @@ experimental, and has been tried only in Chromium.
     stet prove          # proves the claims
     stet release        # writes the site to site/dist, to serve at the top of any static host
 
+## Questions for the owner
+
+1. **Should data loss follow every requirement?** It's set by the worst backup among a system and all
+   that it requires, since it may keep its data in any of them. So a sign-in system's daily backup
+   breaks a one-hour promise about anything above it, unless it's marked as keeping no data. The
+   alternative is to record where each system keeps its data.
+2. **May an unknown time break a promise?** If its known steps alone are too slow, the return stays
+   "Unknown", and the promise is broken by "at least" their overrun. The alternative is "Can't tell".
+3. **Should the last minute of work outlast a crash?** By Stet's account of its storage, a browser
+   that's killed can lose a minute of saves. Its `:unsent` area doesn't, but to use that, each saved
+   register has to be moved, and an earlier version of the page would no longer find it.
+4. **Should a flawed copy open with a warning?** One with a repeat, or with a rehearsal after
+   tomorrow, is refused whole. That includes a copy that an earlier version saved with repeats, and
+   a good one on a computer whose clock has been set back, as may happen after a disaster.
+5. **Should a removal ask again if another tab changes the register meanwhile?** The question counts
+   what will go when it's asked, so a promise that's added while it's open goes too. Undo restores it.
+
 ## Using it
 
 It opens on a made-up hospital. Change that, or start your own register.
@@ -28,27 +45,23 @@ the disaster.
 
 ## Where the brief was silent
 
-The first two are the ones that its owner may want otherwise.
-
-- **Data loss is set by the worst backup** among a system and all that it requires, since it may
-  keep its data in any of them. Mark such things as the network as keeping no data. A backup that's
-  unknown makes the loss unknown, and with one that's missing, everything could be lost.
-- **An unknown time can still break a promise.** If its known steps alone are too slow, the return
-  stays "Unknown", and the promise is broken by "at least" their overrun. Otherwise it's "Can't tell".
+- A backup that's unknown makes the data loss unknown, and with one that's missing, everything could
+  be lost. Mark such things as the network as keeping no data.
 - An estimate or a rehearsal times a system's own restore, from when all that it requires is up.
 - The latest rehearsal is the latest by date, or of two on one day, the one recorded second. One
   that's dated in the future is refused. A file is allowed a day, for time zones.
 - A circle can be recorded. Its members and all that wait on them are "Blocked", and promises about
-  them are broken.
+  them are broken. Its first 12 requirements are shown, and a button shows the rest.
 - A promise that's met to the minute is kept. One that limits data loss too has to meet both.
-- Trimming the slowest chain may not be enough, so up to three others that overrun are shown.
+- Trimming the slowest chain may not be enough, so the next three slowest that overrun are shown.
 - On the timeline, a promise is overdue once it's due and its system is certain to be down. With an
   unknown return, that lasts until the known steps are over.
 - No two systems or departments share a name, whatever its case, and a department has one promise
   about a system. A file that breaks this is refused, and the repeat is named.
 - Earlier versions opened such files, so a browser may hold a register with repeats. That's mended as
-  it's read, with no notice. A second "Payroll" becomes "Payroll (2)", and repeated promises become
-  one with the strictest of their terms.
+  it's read, and a notice says so until the next change. A second "Payroll" becomes "Payroll (2)", or
+  the next free number, and repeated promises become one with the strictest of their terms.
+- A form isn't saved if another tab has changed what it shows, since that would put old values back.
 
 ## The rules, and how they're checked
 
@@ -85,13 +98,15 @@ which reliance.stet defines apart from the code.
 |-|-|
 | No requirement or promise refers to something that isn't in it. No name is repeated, and nor is a promise to one department about one system. | register.stet |
 | A change stores what it was given and leaves the rest alone, except that a removal takes along what referred to it. Editing a system keeps its rehearsals. | register.stet |
-| A change is refused only for a repeat, or for naming something that isn't there, and then changes nothing. | register.stet |
+| The register refuses a change only for a repeat, or for naming something that isn't there, and then changes nothing. | register.stet |
+| A form that's saved stores its entry. It removes no system, department, promise or rehearsal, and leaves alone any that has changed since it opened. | entry.stet |
 | A what-if changes nothing but the restore times of the systems that are tried. | register.stet |
 | An opened file has no rehearsal that's dated after tomorrow. | register_file.stet |
 
 It's also proved, in app.stet, that no screen removes a system, a department, a promise or a
-rehearsal before a confirmation has been accepted. That rests on Stet's experimental model of a page,
-and doesn't say that the question named the right thing.
+rehearsal before a confirmation has been accepted, and that none replaces the register without one,
+unless it's found to be empty or the example. Undo and Redo don't ask. That rests on Stet's
+experimental model of a page, and doesn't say that the question named the right thing.
 
 **Where the proofs stop.** They're about calls that return, so they don't rule out a panic, or a hang
 in anything but working out the times. They end at the values that the rules give the page. They
@@ -102,22 +117,26 @@ references checked as it's read. A mended register is checked for repeats on eve
 
 These are **only tested**:
 
-- On generated hospitals, mostly against a slow model: that the search for late chains misses none,
-  that the way to a circle or a backup is found and is the shortest, that no system is named in two
-  circles, and the standings and trims that the cards show.
+- On generated hospitals, mostly against a slow model: that the late chains that are found are the
+  slowest and that none is missed, the what-if sliders' counts and ranking, that the way to a circle
+  or a backup is found and is the shortest, that no system is named in two circles, the standings and
+  trims that the cards show, and what the spreadsheet blames.
 - By examples, and some generated input: reading and showing times, which names count as the same,
-  which backup a system's page blames for its loss, ranking the what-if sliders, laying out the map,
-  reading and writing files, and mending repeats.
+  which backup a system's page blames for its loss, laying out the map, reading and writing files,
+  mending repeats, and telling the planner's own register from an empty one or the example.
 - That the form refuses a future rehearsal, and that a what-if is marked, and never saved or exported.
+- With two tabs: that a form isn't refused for a change to something else, that it keeps what was
+  typed, and that Undo and Redo don't erase the other tab's work.
 - All else that the page draws and does. Page tests read back its figures, lists and drawings, and
-  cover the forms, undo, two tabs, damaged or full storage, narrow screens, random use and a register
-  of 300 systems.
+  cover the forms, undo, damaged or full storage, narrow screens, random use and a register
+  of 300 systems, with and without a circle.
 
 ## The code
 
 In site/src, store.stet has the saved register, undo and the what-if. screens/ has a file for each
-screen, and they share parts/ and forms/. What's saved is `Records`, and a `Register` is made from
-that. saved/ records its layout, so run `stet accept` after changing one of its types.
+screen, and they share parts/ and forms/. A form hands the store an `Entry`. What's saved is
+`Records`, and a `Register` is made from that. saved/ records its layout, so run `stet accept` after
+changing one of its types.
 
 It uses Stet's look, data table, zoomable, undo, uploads, icons, dialogs, menus, comboboxes, toasts,
 tooltips and shortcuts. It leaves out tabs, since each screen has an address of its own, tree_view,
