@@ -99,7 +99,7 @@ which reliance.stet defines apart from the code.
 | No requirement or promise refers to something that isn't in it. No name is repeated, and nor is a promise to one department about one system. | register.stet |
 | A change stores what it was given and leaves the rest alone, except that a removal takes along what referred to it. Editing a system keeps its rehearsals. | register.stet |
 | The register refuses a change only for a repeat, or for naming something that isn't there, and then changes nothing. | register.stet |
-| A form that's saved stores its entry. It removes no system, department, promise or rehearsal, and leaves alone any that has changed since it opened. | entry.stet |
+| A form that's saved stores its entry. It removes no system, department, promise or rehearsal, and overwrites nothing that has changed since it opened. | entry.stet |
 | A what-if changes nothing but the restore times of the systems that are tried. | register.stet |
 | An opened file has no rehearsal that's dated after tomorrow. | register_file.stet |
 

@@ -1,6 +1,6 @@
 import json
 import test_tabs { BrowserTab, css, open_tab }
-import ./hospital { problem, ward }
+import ./hospital { figures, open_with, problem, ward }
 
 with test_tabs
 
@@ -71,6 +71,20 @@ test "no button that replaces the register erases work that the tab hasn't heard
   tab.store(:local, "register", theirs, is_heard: false)
   tab.click(button)
   expect tab.stored(:local, "register") == theirs
+}
+
+test "a form that's refused for a change that the tab hadn't heard of works when it's reopened" {
+  tab = open_with(ward([("App", 1, :unknown, "")], 60, none), address: "/?system=App")
+  tab.click("Edit")
+  theirs = ward([("App", 45, :unknown, "")], 60, none)
+  tab.store(:local, "register", json.encode(theirs.records()), is_heard: false)
+  tab.click("Save")
+  expect problem(tab).starts_with("Another tab has changed this")
+  tab.click("Cancel")
+  tab.click("Edit")
+  tab.type("Backup", "Not backed up")
+  tab.click("Save")
+  expect figures(tab) == ["45 min", "45 min", "Everything"]
 }
 
 test "changes that couldn't be saved can be undone, and are saved with the next that can" {

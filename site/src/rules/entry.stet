@@ -76,8 +76,8 @@ spec fn removes_nothing(before: Register, after: Register) -> Bool {
   systems_stay and departments_stay and every id, _ in before.promises { after.promises.has(id) }
 }
 
-// Whether each record that has changed since it was seen is left as it is. Rehearsals are only ever
-// added, so they don't count.
+// Whether each record that has changed since it was seen is left as it is. A form only adds
+// rehearsals, so they don't count.
 spec fn keeps_changes_since(seen: Register, before: Register, after: Register) -> Bool {
   systems_are_kept = every id: SystemId {
     details(before, id) == details(seen, id) or details(after, id) == details(before, id)
