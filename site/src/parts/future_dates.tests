@@ -1,8 +1,11 @@
-import test_tabs { BrowserTab, css }
+import clock { FakeClock }
+import json
+import locale
+import test_tabs { BrowserTab, css, open_blank_tab, wait }
 import time
-import ../hospital { open_with, problem }
+import ../hospital { open_with, problem, ward }
 import ../rules/register { Register }
-import ../rules/system { Rehearsal, SystemId }
+import ../rules/system { Name, Rehearsal, SystemId }
 
 with test_tabs
 
@@ -41,4 +44,71 @@ test "future rehearsals that the browser holds get a warning, and their systems 
   tab.type("Held on", "2027-03-02")
   tab.click("Save")
   expect problem(tab) == "A rehearsal can’t be dated in the future."
+}
+
+type DayNumber = Int where 2 <= it <= 40_000
+type DaysAhead = Int where -1 <= it <= 3
+
+test "every screen warns of just the rehearsals after tomorrow, whatever the date" (
+  today: DayNumber,
+  held: [(DaysAhead?, DaysAhead?); 7],
+) {
+  set_time_limit(120s)
+  var register = Register(), expected = List<Text>()
+  for at, (first, second) in reverse held {
+    name: Name = ["a", "B", "c", "D", "é", "F", "g"][at]
+    register.put_system(SystemId("{at}"), name, [], none, :unknown)
+    for ahead in [first, second].filter_map(it => it) {
+      date = time.Date.from_day_number(today + ahead)
+      register.add_rehearsal(SystemId("{at}"), Rehearsal { date, took: 90 })
+    }
+
+    if (first else 0) > 1 or (second else 0) > 1 { expected.insert(0, name) }
+  }
+
+  with Clock = FakeClock { ms: today * 86_400_000 } {
+    tab = open_with(register)
+    for screen in ["Promises", "Timeline", "Map", "Systems", "Departments"] {
+      tab.click(screen)
+      expect linked(tab) == expected[..min(expected.size, 5)]
+      expect warning(tab).size == min(expected.size, 1)
+      for text in warning(tab) {
+        expect text.contains("today is {locale.date(time.Date.from_day_number(today))},")
+        if expected.size > 5 { expect text.contains(" and {expected.size - 5} more.") }
+        expect text.contains(" more") == (expected.size > 5)
+      }
+    }
+
+    for at, (first, second) in held {
+      tab.visit("/?system={at}")
+      expect warning(tab).size == min(expected.size, 1)
+      expect tab.count(css("#rehearsals li", showing: "Future date"))
+        == [first, second].count(ahead => (ahead else 0) > 1)
+    }
+  }
+}
+
+test "the warning follows another tab's change, and outlasts a what-if" {
+  var register = ward([("App", 10, :unknown, "")], 60, none)
+  tab = open_with(register)
+  expect warning(tab).is_empty()
+  date = time.Date { year: 2062, month: 3, day: 1 }
+  register.add_rehearsal(SystemId("App"), Rehearsal { date, took: 90 })
+  tab.store(:local, "register", json.encode(register.records()))
+  expect linked(tab) == ["App"]
+  tab.type("Try a restore time for App", "30")
+  expect linked(tab) == ["App"]
+}
+
+// It's a minute before midnight on 28 February 2027 in Honolulu, and already 1 March in UTC.
+test "the warning keeps up with the date where the planner is"
+    with Clock = FakeClock { ms: 1_803_895_140_000 } {
+  tab = open_blank_tab()
+  tab.set_time_zone("Pacific/Honolulu")
+  register = rehearsed([("A", "2027-03-02"), ("B", "2027-03-03")])
+  tab.store(:local, "register", json.encode(register.records()))
+  tab.visit("/")
+  expect linked(tab) == ["A", "B"] and warning(tab)[0].contains("today is Feb 28, 2027")
+  wait(62s)
+  expect linked(tab) == ["B"] and warning(tab)[0].contains("today is Mar 1, 2027")
 }
