@@ -50,6 +50,9 @@ the disaster.
 - An estimate or a rehearsal times a system's own restore, from when all that it requires is up.
 - The latest rehearsal is the latest by date, or of two on one day, the one recorded second. One
   that's dated in the future is refused. A file is allowed a day, for time zones.
+- While the register has a rehearsal that's dated after tomorrow, every screen warns of it, gives the
+  computer's date, and links to the first five systems concerned. It's marked on its system's page,
+  and still counts. The page reads the date each second. The CSV carries no such warning.
 - A circle can be recorded. Its members and all that wait on them are "Blocked", and promises about
   them are broken. Its first 12 requirements are shown, and a button shows the rest.
 - A promise that's met to the minute is kept. One that limits data loss too has to meet both.
@@ -101,6 +104,7 @@ which reliance.stet defines apart from the code.
 | The register refuses a change only for a repeat, or for naming something that isn't there, and then changes nothing. | register.stet |
 | A form that's saved stores its entry. It removes no system, department, promise or rehearsal, and overwrites nothing that has changed since it opened. | entry.stet |
 | A what-if changes nothing but the restore times of the systems that are tried. | register.stet |
+| The systems that are found for the warning are just those with a rehearsal after tomorrow, so no other's restore time comes from one. | dates.stet |
 | An opened file has no rehearsal that's dated after tomorrow. | register_file.stet |
 
 It's also proved, in app.stet, that no screen removes a system, a department, a promise or a
@@ -124,6 +128,7 @@ These are **only tested**:
 - By examples, and some generated input: reading and showing times, which names count as the same,
   which backup a system's page blames for its loss, laying out the map, reading and writing files,
   mending repeats, and telling the planner's own register from an empty one or the example.
+- That the warning of future rehearsals is drawn on every screen, with the computer's date.
 - That the form refuses a future rehearsal, and that a what-if is marked, and never saved or exported.
 - With two tabs: that a form isn't refused for a change to something else, that it keeps what was
   typed, and that Undo and Redo don't erase the other tab's work.

@@ -4,6 +4,7 @@ import widgets/dialog
 import widgets/shortcuts
 import widgets/toasts
 import widgets/tooltips
+import ./parts/future_dates { FutureDatesWarning }
 import ./parts/tools { Tools }
 import ./parts/what_if { WhatIfBanner }
 import ./rules/register { Register }
@@ -74,6 +75,7 @@ view Page(screen: Screen = :promises, system: Text? = none) at "/" {
     </header>
     <main class="flow">
       <WhatIfBanner/>
+      <FutureDatesWarning/>
       <ExampleNotice is_first_screen={@current is :promises}/>
       if store.register.systems.is_empty() and @current != :departments {
         <Welcome/>

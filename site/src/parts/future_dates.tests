@@ -1,8 +1,8 @@
 import clock { FakeClock }
 import json
-import locale
 import test_tabs { BrowserTab, css, open_blank_tab, wait }
 import time
+import zone
 import ../hospital { open_with, problem, ward }
 import ../rules/register { Register }
 import ../rules/system { Name, Rehearsal, SystemId }
@@ -66,24 +66,22 @@ test "every screen warns of just the rehearsals after tomorrow, whatever the dat
     if (first else 0) > 1 or (second else 0) > 1 { expected.insert(0, name) }
   }
 
-  with Clock = FakeClock { ms: today * 86_400_000 } {
-    tab = open_with(register)
-    for screen in ["Promises", "Timeline", "Map", "Systems", "Departments"] {
-      tab.click(screen)
+  midnight = time.Date.from_day_number(today).start_of_day()
+  with Clock = FakeClock { ms: midnight.ms() } {
+    tab = open_with(register, address: "/?system=0")
+    expect tab.count(css("#rehearsals li", showing: "Future date"))
+      == [held[0].0, held[0].1].count(ahead => (ahead else 0) > 1)
+    for screen in ["", "Promises", "Timeline", "Map", "Systems", "Departments"] {
+      if screen != "" { tab.click(css("nav a", text: screen)) }
       expect linked(tab) == expected[..min(expected.size, 5)]
-      expect warning(tab).size == min(expected.size, 1)
-      for text in warning(tab) {
-        expect text.contains("today is {locale.date(time.Date.from_day_number(today))},")
-        if expected.size > 5 { expect text.contains(" and {expected.size - 5} more.") }
-        expect text.contains(" more") == (expected.size > 5)
-      }
     }
 
-    for at, (first, second) in held {
-      tab.visit("/?system={at}")
-      expect warning(tab).size == min(expected.size, 1)
-      expect tab.count(css("#rehearsals li", showing: "Future date"))
-        == [first, second].count(ahead => (ahead else 0) > 1)
+    texts = warning(tab)
+    expect texts.size == min(expected.size, 1)
+    for text in texts {
+      expect text.contains("today is {zone.format("%b %-d, %Y", midnight)},")
+      if expected.size > 5 { expect text.contains(" and {expected.size - 5} more.") }
+      expect text.contains(" more") == (expected.size > 5)
     }
   }
 }

@@ -9,14 +9,15 @@ pub view SystemLink(id: SystemId) {
   <a class="system-link" href="?system={Text(id)}">{store.system_name(id)}</a>
 }
 
-// The links are joined as in a sentence: "A, B and C".
-pub view SystemLinks(ids: [SystemId]) {
+// The links are joined as in a sentence: "A, B and C", or "A, B, C and 2 more".
+pub view SystemLinks(ids: [SystemId], more: Int = 0) {
   for at, id in ids key at {
     if at > 0 {
-      if at == ids.size - 1 { " and " } else { ", " }
+      if at == ids.size - 1 and more == 0 { " and " } else { ", " }
     }
     <SystemLink id={id}/>
   }
+  if more > 0 { " and {more.with_commas()} more" }
 }
 
 // Systems in the order that they come back.

@@ -4,9 +4,11 @@ import locale
 import widgets/dialog
 import widgets/toasts
 import ../forms/rehearsal_form { RehearsalForm }
+import ../rules/dates { is_after_tomorrow }
 import ../rules/minutes { show }
 import ../rules/system { Rehearsal, System, SystemId }
 import ../store
+import ./future_dates
 
 pub view Rehearsals(id: SystemId, it: System) {
   var is_adding = false
@@ -36,6 +38,9 @@ pub view Rehearsals(id: SystemId, it: System) {
             <b>{show(rehearsal.took)}</b>
             " on {held_on} "
             if at == it.latest_rehearsal() { <span class="badge primary">"Counts"</span> " " }
+            if is_after_tomorrow(rehearsal, future_dates.today) {
+              <span class="badge warning">"Future date"</span> " "
+            }
             <small>{rehearsal.note}</small>
           </div>
           <button
