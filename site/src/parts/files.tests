@@ -1,5 +1,9 @@
+import clock { FakeClock }
 import test_tabs { BrowserTab, css, open_tab }
+import time
 import ../hospital { open_with, problem, ward, with_repeats }
+import ../rules/minutes { Minutes }
+import ../rules/system { Rehearsal, SystemId }
 
 with test_tabs
 
@@ -92,4 +96,57 @@ test "the spreadsheet is marked as UTF-8" {
   tab = open_tab("/")
   choose(tab, "Export the promises as CSV")
   expect tab.downloads()[0].body.starts_with("\u{feff}Department,")
+}
+
+// Ward was promised App in 2 h. Each row is the date of a rehearsal, and how long it took.
+fn copy_with_rehearsals(rows: [(Str, Minutes)]) -> Text {
+  var register = ward([("App", 10, :unknown, "")], 120, none)
+  for (held_on, took) in rows {
+    date = time.Date.parse(held_on) else panic("the test's dates are valid")
+    register.add_rehearsal(SystemId("App"), Rehearsal { date, took })
+  }
+
+  register_file.write(register)
+}
+
+test "a good copy opens on a computer that thinks it's 2020"
+    with Clock = FakeClock { ms: 1_577_880_000_000 } {
+  saved = copy_with_rehearsals([("2026-11-02", 90), ("2026-05-04", 180)])
+  tab = open_tab("/")
+  choose(tab, "Open a copy…")
+  open_file(tab, saved)
+  expect problem(tab) == ""
+  expect tab.texts(css(".promise .figures dd")) == ["2 h", "1 h 30 min", "30 min"]
+  expect tab.texts(css(".promise header .badge")) == ["Kept"]
+  for link in ["Promises", "Timeline", "Map", "Systems", "Departments", "App"] {
+    tab.click(css("nav a, .future-dates a", text: link))
+    expect tab.has_text(css(".future-dates"), "today is Jan 1, 2020")
+    expect tab.texts(css(".future-dates a")) == ["App"]
+  }
+
+  expect tab.texts(css("#rehearsals li"))
+    == ["1 h 30 min on Nov 2, 2026 Counts Future date", "3 h on May 4, 2026 Future date"]
+  choose(tab, "Save a copy")
+  expect tab.downloads()[0].text() == saved
+}
+
+test "a copy gets a warning for as long as it has a rehearsal after tomorrow" {
+  tab = open_tab("/?system=App")
+  choose(tab, "Open a copy…")
+  open_file(tab, copy_with_rehearsals([("2027-03-02", 90)]))
+  expect tab.texts(css("#rehearsals li")) == ["1 h 30 min on Mar 2, 2027 Counts"]
+  expect not tab.is_visible(css(".future-dates"))
+
+  choose(tab, "Open a copy…")
+  open_file(tab, copy_with_rehearsals([("2027-03-03", 90)]))
+  expect problem(tab) == ""
+  tab.click("Replace it")
+  expect tab.is_visible(css(".future-dates"))
+  tab.reload()
+  expect tab.is_visible(css(".future-dates"))
+  tab.click("Remove the rehearsal of 1 h 30 min on Mar 3, 2027")
+  tab.click("Remove it")
+  expect not tab.is_visible(css(".future-dates"))
+  tab.click("Undo")
+  expect tab.is_visible(css(".future-dates"))
 }
