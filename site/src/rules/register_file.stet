@@ -11,11 +11,17 @@ Contents is Json { is_saved = true }
 
 pub data Unusable { reason: Text }
 
-pub fn write(register: Register) -> Text {
-  json.pretty(json.encode(Contents {
-    format: :recovery_promise_register,
-    register: register.records(),
-  }))
+pub fn write(register: Register) -> Text { json.pretty(unindented(register)) }
+
+fn unindented(register: Register) -> Text {
+  json.encode(Contents { format: :recovery_promise_register, register: register.records() })
+}
+
+// Nothing but a system with no id, which the page never makes, stops a copy from opening as the
+// register that was saved. That its indentation makes no difference is left to the tests.
+pub proof fn a_saved_copy_opens(register: Register, today: time.Date) {
+  require every id, _ in register.systems { not Text(id).is_empty() }
+  claim read(unindented(register), today) returns opened and opened == register
 }
 
 // It's strict, since a misspelled "requires" that was skipped would make systems look sooner.

@@ -1,11 +1,37 @@
 import ./example
-import ./system { Rehearsal, System, SystemId }
+import ./minutes { Minutes }
+import ./register { DepartmentId, Promise, PromiseId }
+import ./system { Backup, Name, Rehearsal, System, SystemId }
 
 const today = time.Date { year: 2027, month: 1, day: 9 }
 
 test "a register reads back from its file" {
   expect read(write(example.hospital()), today) == example.hospital()
   expect read(write(Register()), today) == Register()
+}
+
+test "any register reads back from its file, in the same order" (
+  systems: [(Name, Minutes?, Backup, List<Rehearsal>); 3],
+  department: Name,
+  terms: (Minutes, Minutes?),
+  opened_on: time.Date,
+) {
+  var register = Register()
+  register.put_department(DepartmentId(department), department)
+  for at, (name, estimate, backup, rehearsals) in systems {
+    id = SystemId("{name}{9 - at}")
+    register.put_system(id, Name(Text(id)), register.systems.keys(), estimate, backup)
+    for rehearsal in rehearsals { register.add_rehearsal(id, rehearsal) }
+    register.put_promise(PromiseId(Text(id)), Promise {
+      department: DepartmentId(department),
+      system: id,
+      back_within: terms.0,
+      loss_limit: terms.1,
+    })
+  }
+
+  opened = read(write(register), opened_on)
+  expect opened == register and write(opened) == write(register)
 }
 
 test "a file that's damaged, or is something else, is refused" {
