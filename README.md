@@ -21,9 +21,8 @@ experimental, and has been tried only in Chromium.
 3. **Should the last minute of work outlast a crash?** By Stet's account of its storage, a browser
    that's killed can lose a minute of saves. Its `:unsent` area doesn't, but to use that, each saved
    register has to be moved, and an earlier version of the page would no longer find it.
-4. **Should a flawed copy open with a warning?** One with a repeat, or with a rehearsal after
-   tomorrow, is refused whole. That includes a copy that an earlier version saved with repeats, and
-   a good one on a computer whose clock has been set back, as may happen after a disaster.
+4. **Should a flawed copy open with a warning?** One with a repeat is refused whole. That includes a
+   copy that an earlier version saved with repeats.
 5. **Should a removal ask again if another tab changes the register meanwhile?** The question counts
    what will go when it's asked, so a promise that's added while it's open goes too. Undo restores it.
 
@@ -48,8 +47,8 @@ the disaster.
 - A backup that's unknown makes the data loss unknown, and with one that's missing, everything could
   be lost. Mark such things as the network as keeping no data.
 - An estimate or a rehearsal times a system's own restore, from when all that it requires is up.
-- The latest rehearsal is the latest by date, or of two on one day, the one recorded second. One
-  that's dated in the future is refused. A file is allowed a day, for time zones.
+- The latest rehearsal is the latest by date, or of two on one day, the one recorded second. The
+  form refuses a future date, but a copy opens whatever its dates, since the computer's may be wrong.
 - While the register has a rehearsal that's dated after tomorrow, every screen warns of it, gives the
   computer's date, and links to the first five systems concerned. It's marked on its system's page,
   and still counts. The page reads the date each second. The CSV carries no such warning.
@@ -105,7 +104,7 @@ which reliance.stet defines apart from the code.
 | A form that's saved stores its entry. It removes no system, department, promise or rehearsal, and overwrites nothing that has changed since it opened. | entry.stet |
 | A what-if changes nothing but the restore times of the systems that are tried. | register.stet |
 | The systems that are found for the warning are just those with a rehearsal after tomorrow, so no other's restore time comes from one. | dates.stet |
-| An opened file has no rehearsal that's dated after tomorrow. | register_file.stet |
+| A saved copy, before it's indented, reads back as the same register, so long as no system's id is empty. Reading takes no account of the date. | register_file.stet |
 
 It's also proved, in app.stet, that no screen removes a system, a department, a promise or a
 rehearsal before a confirmation has been accepted, and that none replaces the register without one,

@@ -73,7 +73,7 @@ view OpenDialog(on.close) {
       return
     }
 
-    opened = register_file.read(text, today()) catch Unusable(it) {
+    opened = register_file.read(text) catch Unusable(it) {
       @problem = it.reason
       return
     }

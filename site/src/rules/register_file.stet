@@ -1,6 +1,5 @@
 // A register as a file, to keep somewhere safer than a browser or to pass to a colleague.
 import json { Json }
-import time
 import ./register { Records, Register, Repeat }
 
 // Without this mark, any JSON object would read as an empty register.
@@ -19,20 +18,17 @@ fn unindented(register: Register) -> Text {
 
 // Nothing but a system with no id, which the page never makes, stops a copy from opening as the
 // register that was saved. That its indentation makes no difference is left to the tests.
-pub proof fn a_saved_copy_opens(register: Register, today: time.Date) {
+pub proof fn a_saved_copy_opens(register: Register) {
   require every id, _ in register.systems { not Text(id).is_empty() }
-  claim read(unindented(register), today) returns opened and opened == register
+  claim read(unindented(register)) returns opened and opened == register
+
+  prove json.decode_strict<Contents>(unindented(register)) returns contents
+    and contents.register == register.records()
 }
 
 // It's strict, since a misspelled "requires" that was skipped would make systems look sooner.
-pub fn read(text: Str, today: time.Date) -> Register {
-  // A rehearsal with a mistyped year would override every real one until then.
-  claim if succeeds and today.plus_days(1) is some(tomorrow) {
-    every _, it in result.systems {
-      every rehearsal in it.rehearsals { rehearsal.date <= tomorrow }
-    }
-  }
-
+// It doesn't judge dates, since after a disaster the computer's own may be wrong.
+pub fn read(text: Str) -> Register {
   contents = json.decode_strict<Contents>(text) catch error {
     fail Unusable { reason: "That isn’t a register that this page can read ({error})." }
   }
@@ -41,13 +37,8 @@ pub fn read(text: Str, today: time.Date) -> Register {
     fail Unusable { reason: explain(repeat, contents.register) }
   }
 
-  // It may come from a time zone where it's already tomorrow.
-  latest = today.plus_days(1) else today
   for id, it in opened.systems {
     if Text(id).is_empty() { fail Unusable { reason: "{it.name} has no id." } }
-    if it.rehearsals.any(rehearsal => rehearsal.date > latest) {
-      fail Unusable { reason: "{it.name} has a rehearsal that’s dated in the future." }
-    }
   }
 
   opened

@@ -1,20 +1,18 @@
+import time
 import ./example
 import ./minutes { Minutes }
 import ./register { DepartmentId, Promise, PromiseId }
 import ./system { Backup, Name, Rehearsal, System, SystemId }
 
-const today = time.Date { year: 2027, month: 1, day: 9 }
-
 test "a register reads back from its file" {
-  expect read(write(example.hospital()), today) == example.hospital()
-  expect read(write(Register()), today) == Register()
+  expect read(write(example.hospital())) == example.hospital()
+  expect read(write(Register())) == Register()
 }
 
 test "any register reads back from its file, in the same order" (
   systems: [(Name, Minutes?, Backup, List<Rehearsal>); 3],
   department: Name,
   terms: (Minutes, Minutes?),
-  opened_on: time.Date,
 ) {
   var register = Register()
   register.put_department(DepartmentId(department), department)
@@ -30,7 +28,7 @@ test "any register reads back from its file, in the same order" (
     })
   }
 
-  opened = read(write(register), opened_on)
+  opened = read(write(register))
   expect opened == register and write(opened) == write(register)
 }
 
@@ -43,10 +41,10 @@ test "a file that's damaged, or is something else, is refused" {
     text.replace(`"requires"`, `"require"`),
     text.replace(`"power": {`, `"mains": {`),
     text.replace(`"took": 300`, `"took": -300`),
-    text.replace("2026-09-23", "2062-09-23"),
+    text.replace("2026-09-23", "2026-09-32"),
     text.replace(`"power"`, `""`),
   ] {
-    expect read(damaged, today) fails Unusable { .. }
+    expect read(damaged) fails Unusable { .. }
   }
 }
 
@@ -61,16 +59,14 @@ test "a file with a repeat is refused, and the repeat is named" {
       "It has two promises to Emergency about Patient records.",
     ),
   ] {
-    expect read(text.replace(from, to), today) fails Unusable { reason }
+    expect read(text.replace(from, to)) fails Unusable { reason }
   }
 }
 
-test "a rehearsal may be dated tomorrow, and no later" {
-  text = write(example.hospital())
-  expect read(text.replace("2026-09-23", "2027-01-10"), today) succeeds
-  expect read(text.replace("2026-09-23", "2027-01-11"), today) fails Unusable {
-    reason: "Drug dispensing has a rehearsal that’s dated in the future.",
-  }
+test "a rehearsal is kept as it's written, whatever its date" {
+  text =
+    write(example.hospital()).replace("2026-09-23", each("0000-01-01", "2062-09-23", "9999-12-31"))
+  expect write(read(text)) == text
 }
 
 const first_version = `
@@ -90,7 +86,7 @@ const first_version = `
   `
 
 test "a file that the first version saved still opens" {
-  opened = read(first_version, today)
+  opened = read(first_version)
   expect opened.systems[SystemId("app")] == System {
     name: "App",
     requires: [SystemId("base")],
