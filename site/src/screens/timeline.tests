@@ -1,7 +1,12 @@
 import test_tabs { BrowserTab, css, open_tab, role, wait }
 import ../hospital { open_with, ward }
+import ../rules/minutes { Minutes }
+import ../rules/register { DepartmentId, Promise, PromiseId, Register }
+import ../rules/system { Name }
 
 with test_tabs
+
+const slider = "Time since the disaster"
 
 fn situation(tab: BrowserTab) -> List<Text> { tab.texts(css(".situation > *")) }
 
@@ -84,4 +89,67 @@ test "a promise with an unknown return is overdue while its known steps are stil
     tab.type("Time since the disaster", now)
     expect tab.is_visible("Overdue: Ward") == is_overdue
   }
+}
+
+// Records takes 30 min after Sign-in. Each row is a department, a system and when it's due.
+fn promised(sign_in: Minutes, rows: [(Name, Text, Minutes)]) -> Register {
+  var register =
+    ward([("Records", 30, :unknown, "Sign-in"), ("Sign-in", sign_in, :unknown, "")], 0, none)
+  register.remove_department(DepartmentId("ward"))
+  for at, (name, system, back_within) in rows {
+    department = DepartmentId(name)
+    register.put_department(department, name)
+    register.put_promise(PromiseId("{at}"), Promise {
+      department,
+      system: SystemId(system),
+      back_within,
+    })
+  }
+
+  register
+}
+
+// The names in the open list, each of which has to be whole and inside the window.
+fn readable_names(tab: BrowserTab, width: Int) -> List<Text> {
+  expect not tab.overflows_horizontally(css(".floating-panel"))
+  for box in tab.bounding_boxes(css(".floating-panel li")) {
+    expect box.x >= 0.0 and box.x + box.width <= F64(width)
+  }
+
+  tab.texts(css(".floating-panel li"))
+}
+
+const twelve: List<Name> = [
+  "Emergency department", "Intensive care", "Pharmacy", "Radiology", "Laboratory",
+  "Operating theatres", "Maternity", "Paediatrics", "Oncology", "Cardiology", "Outpatients",
+  "Admissions",
+]
+
+test "twelve overdue departments are counted, and can be read by mouse, touch or keyboard" {
+  set_time_limit(120s)
+  var rows = List<(Name, Text, Minutes)>()
+  for name in twelve { rows.push((name, "Records", 120)) }
+  rows.push(("Pharmacy", "Sign-in", 120))
+  tab = open_with(promised(300, rows), address: "/?screen=timeline")
+  width = each(1280, 390)
+  tab.resize(width, 800)
+  tab.type(slider, "150")
+  place = tab.bounding_box(slider)
+  count = "12 departments overdue"
+  expect tab.is_visible(count)
+  for way in ["mouse", "touch", "keyboard"] {
+    match way {
+      "mouse" => tab.click(count)
+      "touch" => tab.tap(count)
+      else => tab.press_in(count, "enter")
+    }
+
+    expect readable_names(tab, width) == twelve.map(name => Text(name))
+    expect tab.bounding_box(slider) == place
+    tab.press("escape")
+    expect not tab.is_visible(css(".floating-panel"))
+  }
+
+  tab.type(slider, "119")
+  expect tab.is_visible("0 departments overdue") and tab.bounding_box(slider) == place
 }
