@@ -1,8 +1,9 @@
-import test_tabs { BrowserTab, css, open_tab, role, wait }
+import test_tabs { BrowserTab, becomes_true, css, open_tab, role, wait }
 import ../hospital { open_with, ward }
-import ../rules/minutes { Minutes }
+import ../rules/minutes { Minutes, day }
 import ../rules/register { DepartmentId, Promise, PromiseId, Register }
-import ../rules/system { Name }
+import ../rules/sketch { Small }
+import ../rules/system { Backup, Name }
 
 with test_tabs
 
@@ -152,4 +153,64 @@ test "twelve overdue departments are counted, and can be read by mouse, touch or
 
   tab.type(slider, "119")
   expect tab.is_visible("0 departments overdue") and tab.bounding_box(slider) == place
+}
+
+test "the count and the list have each overdue department once, on drawn promises" (
+  terms: [(Small?, Small?); 6],
+  now: Small,
+) {
+  set_time_limit(120s)
+
+  // The times are in steps of 15 min. Sign-in is back at step 2, and Records at step 4.
+  var rows = List<(Name, Text, Minutes)>(), expected = List<Text>()
+  for at, (sign_in, records) in terms {
+    if sign_in is some(due) { rows.push((twelve[at], "Sign-in", due * 15)) }
+    if records is some(due) { rows.push((twelve[at], "Records", due * 15)) }
+    if (sign_in else 9) <= now < 2 or (records else 9) <= now < 4 { expected.push(twelve[at]) }
+  }
+
+  tab = open_with(promised(30, rows), address: "/?screen=timeline")
+  tab.type(slider, "{min(now, 4) * 15}")
+  count = "{expected.size.with_noun("department", "departments")} overdue"
+  expect tab.is_visible(count)
+  tab.press_in(count, "enter")
+  expect tab.texts(css(".floating-panel li")).sorted() == expected.sorted()
+}
+
+test "the last of 150 overdue departments can be scrolled to, however long the names" {
+  set_time_limit(120s)
+  rows = List.filled_by(150, at => (Name("{at}{"W".repeat(80)}"), Text("Records"), Minutes(0)))
+  tab = open_with(promised(300, rows), address: "/?screen=timeline")
+  width = each(1280, 390)
+  tab.resize(width, 800)
+  tab.type(slider, "0")
+  expect tab.is_visible("150 departments overdue")
+  tab.press_in("150 departments overdue", "enter")
+  expect readable_names(tab, width).size == 150
+  tab.press("end")
+  last = css(".floating-panel li:last-child")
+  expect becomes_true(5s, () => tab.bounding_box(last).y + tab.bounding_box(last).height <= 800.0)
+}
+
+test "the slider stays put as it's dragged or played, at any width" {
+  set_time_limit(120s)
+
+  // Each count reaches two digits, and the clock's reading gets as long as it can.
+  var rows: List<(Str, Minutes?, Backup, Str)> = [("Base", 200 * day, :unknown, "")]
+  for name in twelve { rows.push((name, 100 * day, :unknown, "Base")) }
+  tab = open_with(ward(rows, 60, none), address: "/?screen=timeline")
+  tab.set_frame_rate(10)
+  for width in [320, 360, 390, 430, 480, 560, 640, 700, 780, 860, 1280] {
+    tab.resize(width, 900)
+    var tops = List<F64>()
+    for now in [0, 200 * day - 1, 300 * day - 1, 300 * day] {
+      tab.type(slider, "{now}")
+      tops.push(tab.bounding_box(slider).y)
+    }
+
+    tab.click("Play the recovery")
+    tops.push(tab.bounding_box(slider).y)
+    tab.click("Pause")
+    expect (width, tops) == (width, List.filled(5, tops[0]))
+  }
 }
