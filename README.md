@@ -32,7 +32,8 @@ It opens on a made-up hospital. Change that, or start your own register.
 
 - **Promises** lists them with the broken ones first. Drag a slider to try a faster restore. Such a
   what-if is marked on every screen, and is never saved or exported.
-- **Timeline** draws the whole recovery, with a clock to drag or play.
+- **Timeline** draws the whole recovery, with a clock to drag or play. It counts the departments that
+  are overdue, and pressing the count lists them all.
 - **Map** draws what rests on what, and marks the late chains and the circles.
 - **Systems** is where you record requirements, estimates, backups and rehearsals.
 - **Departments** shows who is counting on what.
@@ -128,6 +129,7 @@ These are **only tested**:
   which backup a system's page blames for its loss, laying out the map, reading and writing files,
   mending repeats, and telling the planner's own register from an empty one or the example.
 - That the warning of future rehearsals is drawn on every screen, with the computer's date.
+- That the timeline counts and lists each overdue department, and that its slider stays in place.
 - That the form refuses a future rehearsal, and that a what-if is marked, and never saved or exported.
 - With two tabs: that a form isn't refused for a change to something else, that it keeps what was
   typed, and that Undo and Redo don't erase the other tab's work.

@@ -4,12 +4,22 @@
 .line > input { width: calc(100% + 1rem); max-width: none; margin-inline: -0.5rem; }
 .panel.stack { --gap: 0.5rem; }
 
-/* The line for who is overdue is always there, so that the slider below it never moves. */
+/* Nothing above the slider changes its size with the clock, so that the slider never moves. */
+.play { min-width: 13em; }
 .situation { display: grid; grid-template: auto 1.5rem / 11.5rem minmax(0, 1fr); align-items: baseline; gap: 0 1rem; }
-.situation h2 { margin: 0; font-size: 1.45rem; font-variant-numeric: tabular-nums; }
+
+/* A long reading runs on into the empty space below it. */
+.situation h2 { height: 1lh; margin: 0; font-size: 1.45rem; font-variant-numeric: tabular-nums; }
 .situation p { margin: 0; }
 .counts { display: flex; flex-wrap: wrap; gap: 0 1.1rem; font-variant-numeric: tabular-nums; }
-.overdue { grid-column: -2; overflow: hidden; font-weight: 600; text-overflow: ellipsis; white-space: nowrap; }
+.overdue { display: flex; grid-column: -2; align-items: baseline; gap: 0.5rem; }
+.overdue > :global(button) { flex: none; color: inherit; font-weight: 600; font-variant-numeric: tabular-nums; }
+.overdue :global(svg) { margin-inline-start: 0.2rem; vertical-align: middle; }
+.overdue ul { margin: 0; padding: 0; overflow-wrap: anywhere; list-style: none; }
+
+@media screen {
+  .names { overflow: hidden; text-overflow: ellipsis; white-space: nowrap; }
+}
 
 [data-stage]::before {
   content: "";
@@ -67,4 +77,9 @@
   .name, .ready { position: relative; z-index: 2; justify-self: start; max-width: 100%; margin-inline: -3px; padding-inline: 3px; background: var(--card); }
   .ready { max-width: none; }
   .tick:nth-child(even) > span { display: none; }
+}
+
+/* Paper has no list to open, so the line grows to hold every name. */
+@media print {
+  .situation { grid-template-rows: none; }
 }

@@ -1,5 +1,6 @@
 // The whole recovery on one scale, with a clock that can be dragged or played.
 import icons { Icon }
+import widgets/menus { Popover }
 import ../parts/chain { percent }
 import ../parts/labels { SystemLink }
 import ../rules/axis { Axis, axis_for }
@@ -45,7 +46,7 @@ pub view Timeline() {
         "Each restore starts as soon as all that it requires is back, and they run side by side."
       </p>
     </hgroup>
-    <button class="primary" on.click={@is_playing = not @is_playing}>
+    <button class="primary play" on.click={@is_playing = not @is_playing}>
       if @is_playing {
         <Icon name={icons.pause}/>"Pause"
       } else {
@@ -73,20 +74,47 @@ pub view Timeline() {
 
 view Situation(now: Int) {
   live stages = store.systems_by_name.map(id => stage_at(store.outlook, id, now))
-  live overdue = store.findings.filter(it => is_overdue(store.outlook, it.promise, now))
+  live most_digits = "{@stages.size}".size
 
   <div class="situation">
     <h2>"{show(now)} in"</h2>
     <p class="counts">
       for stage in Stage.all {
-        <span data-stage={stage.name}>"{@stages.count(it => it == stage)} {stage.name}"</span>
+        count = "{@stages.count(it => it == stage)}"
+
+        // It keeps room for the most digits that it could have, so that the line always wraps
+        // alike.
+        <span data-stage={stage.name} style.padding-right="{@most_digits - count.size}ch">
+          "{count} {stage.name}"
+        </span>
         " "
       }
     </p>
-    if not @overdue.is_empty() {
-      names = Set.of(@overdue.map(it => store.department_name(it.promise.department))).keys()
-      <p class="overdue danger">"Overdue: {names.join(", ")}"</p>
-    }
+    <Overdue now={now}/>
+  </div>
+}
+
+// The line has the count and as many names as fit. The whole list floats, so that it moves nothing.
+view Overdue(now: Int) {
+  live late = store.findings.filter(it => is_overdue(store.outlook, it.promise, now))
+  live names = Set.of(@late.map(it => store.department_name(it.promise.department))).keys()
+
+  <div class="overdue" class.danger={not @names.is_empty()}>
+    <Popover class="link" popup_label="Overdue departments">
+      view label() {
+        "{@names.size.with_noun("department", "departments")} overdue"
+        <Icon name={icons.chevron_down}/>
+      }
+      if @names.is_empty() {
+        <p>"Nobody is overdue at this point."</p>
+      } else {
+        <ul>
+          for name in @names { <li>{name}</li> }
+        </ul>
+      }
+    </Popover>
+    " "
+    <span class="names">{@names.join(", ")}</span>
   </div>
 }
 

@@ -28,12 +28,19 @@ test "systems are listed as they come back, and those with no time get no bar" {
 test "the clock says what's back, and who is overdue" {
   tab = open_tab("/?screen=timeline")
   tab.type("Time since the disaster", "119")
-  expect situation(tab) == ["1 h 59 min in", "5 back 2 restoring 4 waiting 2 unknown 3 blocked"]
+  expect situation(tab) == [
+    "1 h 59 min in",
+    "5 back 2 restoring 4 waiting 2 unknown 3 blocked",
+    "0 departments overdue",
+  ]
   tab.type("Time since the disaster", "120")
-  expect situation(tab)
-    == ["2 h in", "6 back 2 restoring 3 waiting 2 unknown 3 blocked", "Overdue: Pharmacy"]
+  expect situation(tab) == [
+    "2 h in",
+    "6 back 2 restoring 3 waiting 2 unknown 3 blocked",
+    "1 department overdue Pharmacy",
+  ]
   tab.type("Time since the disaster", "360")
-  expect situation(tab)[2] == "Overdue: Emergency"
+  expect situation(tab)[2] == "1 department overdue Emergency"
 }
 
 test "playing starts from the disaster, pauses, and stops at the end" {
@@ -88,7 +95,8 @@ test "a promise with an unknown return is overdue while its known steps are stil
   tab = open_with(register, address: "/?screen=timeline")
   for (now, is_overdue) in [("39", false), ("40", true), ("59", true), ("60", false)] {
     tab.type("Time since the disaster", now)
-    expect tab.is_visible("Overdue: Ward") == is_overdue
+    expect situation(tab)[2]
+      == if is_overdue { "1 department overdue Ward" } else { "0 departments overdue" }
   }
 }
 
@@ -195,22 +203,31 @@ test "the last of 150 overdue departments can be scrolled to, however long the n
 test "the slider stays put as it's dragged or played, at any width" {
   set_time_limit(120s)
 
-  // Each count reaches two digits, and the clock's reading gets as long as it can.
+  // The counts gain and lose digits, and the clock's reading gets as long as it can.
   var rows: List<(Str, Minutes?, Backup, Str)> = [("Base", 200 * day, :unknown, "")]
-  for name in twelve { rows.push((name, 100 * day, :unknown, "Base")) }
+  names = List.filled_by(24, at => "S{at}")
+  for at, name in names {
+    rows.push((name, 100 * day, :unknown, if at < 12 { "Base" } else { "" }))
+  }
+
   tab = open_with(ward(rows, 60, none), address: "/?screen=timeline")
   tab.set_frame_rate(10)
   for width in [320, 360, 390, 430, 480, 560, 640, 700, 780, 860, 1280] {
     tab.resize(width, 900)
-    var tops = List<F64>()
+    (place, counts) = (tab.bounding_box(slider), tab.bounding_boxes(css(".counts > span")))
     for now in [0, 200 * day - 1, 300 * day - 1, 300 * day] {
       tab.type(slider, "{now}")
-      tops.push(tab.bounding_box(slider).y)
+      expect tab.bounding_box(slider) == place
+
+      // A count that changed its size would wrap differently at some width between these. The
+      // browser rounds each length to a 64th of a pixel.
+      for at, count in tab.bounding_boxes(css(".counts > span")) {
+        expect (count.width - counts[at].width).abs() < 0.05
+      }
     }
 
     tab.click("Play the recovery")
-    tops.push(tab.bounding_box(slider).y)
+    expect tab.bounding_box(slider) == place
     tab.click("Pause")
-    expect (width, tops) == (width, List.filled(5, tops[0]))
   }
 }
