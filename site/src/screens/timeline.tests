@@ -231,3 +231,24 @@ test "the slider stays put as it's dragged or played, at any width" {
     tab.click("Pause")
   }
 }
+
+test "an untimed system beneath all the rest doesn't shrink the scale" {
+  var register = ward(
+    [
+      ("Dispensing", 30, :unknown, "Sign-in"), ("Sign-in", 300, :unknown, "Power"),
+      ("Power", none, :unknown, ""),
+    ],
+    120,
+    none,
+  )
+  register.put_department(DepartmentId("ward"), "Pharmacy")
+  tab = open_with(register, address: "/?screen=timeline")
+  expect situation(tab)[0] == "6 h in"
+  for (now, names) in [("119", ""), ("120", "Pharmacy"), ("329", "Pharmacy"), ("330", "")] {
+    tab.type(slider, now)
+    expect tab.value(slider) == now and tab.texts(css(".overdue .names")).join("") == names
+  }
+
+  expect tab.texts(css(".chart .ready")) == ["Unknown", "Unknown", "Unknown"]
+  expect tab.count(css(".chart .restore")) == 0
+}
