@@ -1,6 +1,7 @@
 // The scale of the timeline.
 import ./minutes { day, hour }
 import ./outlook { Outlook }
+import ./stage { is_overdue }
 
 const steps: List<Int> = [5, 10, 15, 30, hour, 2 * hour, 3 * hour, 6 * hour, 12 * hour, day]
 const most_steps = 8
@@ -11,6 +12,17 @@ pub data Axis { span: Int, step: Int }
 // It reaches the last known return. It stretches for a promise too, but not so far that the
 // restores would be squashed.
 pub fn axis_for(outlook: Outlook) -> Axis {
+  claim every _, slot in outlook.slots { slot.finish <= result.span }
+
+  // So nobody is overdue at a time that the clock can't show, unless their system is blocked.
+  claim every _, promise in outlook.register.promises {
+    every now: Int {
+      if outlook.slots.has(promise.system) and is_overdue(outlook, promise, now) {
+        now < result.span
+      }
+    }
+  }
+
   last = outlook.register.systems.keys().filter_map(id => outlook.ready(id).known()).max() else 0
   near = outlook.register.promises.values()
     .map(it => Int(it.back_within))
