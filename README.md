@@ -58,7 +58,8 @@ the disaster.
 - A promise that's met to the minute is kept. One that limits data loss too has to meet both.
 - Trimming the slowest chain may not be enough, so the next three slowest that overrun are shown.
 - On the timeline, a promise is overdue once it's due and its system is certain to be down. With an
-  unknown return, that lasts until the known steps are over.
+  unknown return, that lasts until the known steps are over. The scale always reaches that far,
+  though a promise may be due off it if its system is blocked, or if it's due long after every return.
 - No two systems or departments share a name, whatever its case, and a department has one promise
   about a system. A file that breaks this is refused, and the repeat is named.
 - Earlier versions opened such files, so a browser may hold a register with repeats. That's mended as
@@ -80,6 +81,7 @@ which reliance.stet defines apart from the code.
 | The latest rehearsal overrides the estimate and every other rehearsal. | system.stet |
 | Data loss is the longest backup interval among just the systems relied on. It's everything if one of those has no backup, and otherwise unknown if one's is unknown. | loss.stet, links.stet |
 | On the timeline, no restore begins before all that it requires is back, and one with a known return waits no longer. Each system is listed once, and one with a time is never above what it requires. A promise is overdue just as described above. | stage.stet |
+| The timeline's scale reaches every known return, and the end of the known steps of every unknown one. So nobody is overdue beyond it, unless their system is blocked. | axis.stet |
 
 | Promises | In |
 |-|-|

@@ -9,8 +9,8 @@ const most_steps = 8
 // It runs from 0 to `span`, with a tick at each `step`.
 pub data Axis { span: Int, step: Int }
 
-// It reaches the last known return. It stretches for a promise too, but not so far that the
-// restores would be squashed.
+// It reaches every known return, and the end of the known steps of every unknown one. It stretches
+// for a promise too, but not so far that the restores would be squashed.
 pub fn axis_for(outlook: Outlook) -> Axis {
   claim every _, slot in outlook.slots { slot.finish <= result.span }
 
@@ -23,7 +23,7 @@ pub fn axis_for(outlook: Outlook) -> Axis {
     }
   }
 
-  last = outlook.register.systems.keys().filter_map(id => outlook.ready(id).known()).max() else 0
+  last = outlook.slots.values().map(slot => slot.finish).max() else 0
   near = outlook.register.promises.values()
     .map(it => Int(it.back_within))
     .filter(due => due <= last * 3 / 2)
