@@ -194,6 +194,14 @@ test "a circle through a hospital of 300 systems isn't spelled out on each of it
   expect tab.count(css(".promise:first-child a")) <= 30
 }
 
+test "a ring of 300 systems is printed whole, and only once" {
+  set_time_limit(120s)
+  tab = open_with(tangled_hospital(300, n => [n - 1], 299))
+  tab.set_printing(true)
+  expect tab.texts(css(".gaps"))[0].split_text(" requires ").list().size - 1 == 300
+  expect tab.texts(css(".promise:first-child"))[0].split_text(" requires ").list().size - 1 == 12
+}
+
 test "a circle doesn't make any screen much larger than it was without one" {
   set_time_limit(120s)
   (steps, top) = (each([1, 1, 1], [1, 2, 3], [2, 5, 9]), each(30, 58))

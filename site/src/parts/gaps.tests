@@ -1,7 +1,10 @@
-import test_tabs { BrowserTab, css }
+import json
+import random
+import test_tabs { BrowserTab, css, open_tab }
 import ../hospital { open_with, ward }
 import ../rules/minutes { Minutes }
-import ../rules/system { Backup }
+import ../rules/register { Records }
+import ../rules/system { Backup, System, SystemId }
 
 with test_tabs
 
@@ -27,4 +30,49 @@ test "a printout has every requirement of a ring of 14, with nothing pressed" {
   expect tab.texts(css(".reason"))[0].ends_with(", R12 requires R13… (14 in all)")
   tab.set_printing(false)
   expect tab.texts(css(".gaps p")) == on_screen
+}
+
+// By a slow model, each requirement whose system is relied on in turn by the one that it requires.
+fn circular(requires: [List<Int>]) -> List<Text> {
+  size = requires.size
+  var reaches = List.filled_by(size, from => List.filled_by(size, to => requires[from].has(to)))
+  for via in 0..size {
+    for from in 0..size {
+      for to in 0..size {
+        if reaches[from][via] and reaches[via][to] { reaches[from][to] = true }
+      }
+    }
+  }
+
+  List.filled_by(size, from => from).flat_map(from => {
+    requires[from].filter(to => reaches[to][from]).map(to => {
+      if to == from { "S{from} requires itself" } else { "S{from} requires S{to}" }
+    })
+  })
+}
+
+// The hospitals have up to 60 systems in wings of 20, so that there are several large circles.
+test "a printout has each circular requirement once, whatever the circles' shapes" {
+  set_time_limit(120s)
+  var rng = random.new(1)
+  tab = open_tab("/")
+  tab.set_printing(true)
+  for size in 1..=60 {
+    var records = Records {}, requires = List<List<Int>>()
+    for at in 0..size {
+      wing = at / 20 * 20
+      var beneath = Set<Int>()
+      for _ in 0..rng.below(5) { beneath.add(wing + rng.below(min(20, size - wing))) }
+      if rng.below(4) == 0 { beneath.add(rng.below(at + 1)) }
+      requires.push(beneath.keys())
+      records.systems[SystemId("{at}")] = System { name: "S{at}" }
+    }
+
+    for at, beneath in requires {
+      records.systems[SystemId("{at}")].requires = beneath.map(it => SystemId("{it}"))
+    }
+
+    tab.store(:local, "register", json.encode(records))
+    expect named(tab).sorted() == circular(requires).sorted()
+  }
 }
