@@ -54,7 +54,8 @@ the disaster.
   computer's date, and links to the first five systems concerned. It's marked on its system's page,
   and still counts. The page reads the date each second. The CSV carries no such warning.
 - A circle can be recorded. Its members and all that wait on them are "Blocked", and promises about
-  them are broken. Its first 12 requirements are shown, and a button shows the rest.
+  them are broken. Its first 12 requirements are shown, and a button shows the rest. A printout of
+  the Promises screen has them all under "Gaps in the plan".
 - A promise that's met to the minute is kept. One that limits data loss too has to meet both.
 - Trimming the slowest chain may not be enough, so the next three slowest that overrun are shown.
 - On the timeline, a promise is overdue once it's due and its system is certain to be down. With an
@@ -125,8 +126,8 @@ These are **only tested**:
 
 - On generated hospitals, mostly against a slow model: that the late chains that are found are the
   slowest and that none is missed, the what-if sliders' counts and ranking, that the way to a circle
-  or a backup is found and is the shortest, that no system is named in two circles, the standings and
-  trims that the cards show, and what the spreadsheet blames.
+  or a backup is found and is the shortest, that no system is named in two circles, that a printout
+  has each circular requirement once, the standings and trims that the cards show, and what the spreadsheet blames.
 - By examples, and some generated input: reading and showing times, which names count as the same,
   which backup a system's page blames for its loss, laying out the map, reading and writing files,
   mending repeats, and telling the planner's own register from an empty one or the example.

@@ -74,4 +74,5 @@ h2 .system-link { text-decoration: none; }
 @media print {
   body { background: none; }
   main button:not(.link), .segmented { display: none; }
+  .gaps .system-link { text-decoration: none; }
 }

@@ -13,7 +13,9 @@ pub view Gaps() {
     <div class="panel gaps">
       <h2>"Gaps in the plan"</h2>
       for at, circle in @circles key at {
-        <p><b class="danger">"A circle."</b> " " <CircleLinks circle={circle}/></p>
+        <p>
+          <b class="danger">"A circle."</b> " " <CircleLinks circle={circle} prints_all={true}/>
+        </p>
       }
       if not @untimed.is_empty() {
         <p>

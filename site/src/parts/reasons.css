@@ -13,3 +13,13 @@
 .reason.danger { background: var(--destructive-soft); }
 
 .weak-backups { margin: 0.6rem 0 0; padding: 0; font-size: 0.87rem; list-style: none; }
+
+.paper-only { overflow-wrap: anywhere; }
+
+@media screen {
+  .paper-only { display: none; }
+}
+
+@media print {
+  .screen-only { display: none; }
+}

@@ -53,26 +53,48 @@ view WayToCircle(id: SystemId, circle: Circle) {
 }
 
 // Names every dependency in a circle, since any of them may be the one to remove. A large circle
-// can be on every card, so past the first few they're drawn only on request.
-pub view CircleLinks(circle: Circle) {
+// can be on every card, so past the first few they're drawn only on request, or with `prints_all`,
+// on paper.
+pub view CircleLinks(circle: Circle, prints_all: Bool = false) {
   var shows_all = false
   live shown = if @shows_all { circle.links.size } else { min(circle.links.size, most_links) }
 
   for at, link in circle.links[..@shown] key at {
-    if at > 0 {
-      if at == circle.links.size - 1 { ", and " } else { ", " }
-    }
+    {separator(circle, at)}
     <SystemLink id={link.0}/>
     " requires "
     if link.0 == link.1 { "itself" } else { <SystemLink id={link.1}/> }
   }
-  if @shown < circle.links.size { "…" } else { "." }
+  if @shown < circle.links.size {
+    <span class="screen-only">"…"</span>
+    <span class="paper-only">
+      if prints_all { {rest_of(circle, @shown)} } else { "… ({circle.links.size.with_commas()} in all)" }
+    </span>
+  } else {
+    "."
+  }
   if circle.links.size > most_links {
     " "
-    <button class="link" aria-expanded={@shows_all} on.click={@shows_all = not @shows_all}>
+    <button class="link screen-only" aria-expanded={@shows_all} on.click={@shows_all = not @shows_all}>
       if @shows_all { "Show fewer" } else { "Show all {circle.links.size.with_commas()}" }
     </button>
   }
+}
+
+fn separator(circle: Circle, at: Int) -> Text {
+  if at == 0 { "" } else if at == circle.links.size - 1 { ", and " } else { ", " }
+}
+
+// The end of the sentence as plain text, which costs the screen far less than links would.
+fn rest_of(circle: Circle, from: Int) -> Text {
+  var rest = ""
+  for at in from..circle.links.size {
+    (id, required) = circle.links[at]
+    name = if id == required { "itself" } else { store.system_name(required) }
+    rest += "{separator(circle, at)}{store.system_name(id)} requires {name}"
+  }
+
+  "{rest}."
 }
 
 // Each backup that can't be shown to meet a limit, with the chain from it up to the system.
