@@ -1,7 +1,7 @@
 import clock { FakeClock }
-import test_tabs { BrowserTab, css, open_tab }
+import test_tabs { BrowserTab, css, open_blank_tab, open_tab }
 import time
-import ../hospital { open_with, problem, ward, with_repeats }
+import ../hospital { figures, open_with, problem, ward, with_repeats }
 import ../rules/minutes { Minutes }
 import ../rules/system { Rehearsal, SystemId }
 
@@ -149,4 +149,31 @@ test "a copy gets a warning for as long as it has a rehearsal after tomorrow" {
   expect not tab.is_visible(css(".future-dates"))
   tab.click("Undo")
   expect tab.is_visible(css(".future-dates"))
+}
+
+const db_twice = `
+  {"systems": {
+    "app": {"name": "App", "estimate": 10, "requires": ["db", "net", "db"]},
+    "net": {"name": "Net", "estimate": 5},
+    "db": {"name": "Db", "estimate": 200}
+  }}
+  `
+
+test "a requirement that's listed twice is taken as one, with no notice" {
+  tab = open_blank_tab()
+  is_from_file = each(true, false)
+  if not is_from_file { tab.store(:local, "register", db_twice) }
+  tab.visit("/?screen=systems")
+  if is_from_file {
+    choose(tab, "Open a copy…")
+    open_file(tab, `{"format": "recovery_promise_register", "register": ` + db_twice + `}`)
+  }
+
+  expect tab.texts(css("tbody tr:first-child > *"))[..2] == ["App", "Db, Net"]
+  expect tab.count(css(".alert")) == 0
+  tab.click("App")
+  expect tab.texts(css(".neighbors a")) == ["Db", "Net"]
+  expect figures(tab)[1] == "3 h 30 min"
+  choose(tab, "Save a copy")
+  expect tab.downloads()[0].text().words().list().join("").contains(`"requires":["db","net"]`)
 }
