@@ -30,6 +30,8 @@ pub type Register {
   }
   claim every _, it in @promises { @systems.has(it.system) and @departments.has(it.department) }
   claim has_no_repeats(@systems, @departments, @promises)
+  // No system lists a requirement twice.
+  claim every _, it in @systems { it.requires.all_distinct(required => required) }
 
 // No two systems share a name, and no two departments do. A department has at most one promise
 // about a system.
