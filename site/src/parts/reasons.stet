@@ -68,14 +68,22 @@ pub view CircleLinks(circle: Circle, prints_all: Bool = false) {
   if @shown < circle.links.size {
     <span class="screen-only">"…"</span>
     <span class="paper-only">
-      if prints_all { {rest_of(circle, @shown)} } else { "… ({circle.links.size.with_commas()} in all)" }
+      if prints_all {
+        {rest_of(circle, @shown)}
+      } else {
+        "… ({circle.links.size.with_commas()} in all)"
+      }
     </span>
   } else {
     "."
   }
   if circle.links.size > most_links {
     " "
-    <button class="link screen-only" aria-expanded={@shows_all} on.click={@shows_all = not @shows_all}>
+    <button
+      class="link screen-only"
+      aria-expanded={@shows_all}
+      on.click={@shows_all = not @shows_all}
+    >
       if @shows_all { "Show fewer" } else { "Show all {circle.links.size.with_commas()}" }
     </button>
   }
