@@ -63,7 +63,9 @@ the disaster.
   though a promise may be due off it if its system is blocked, or if it's due long after every return.
 - No two systems or departments share a name, whatever its case, and a department has one promise
   about a system. A file that breaks this is refused, and the repeat is named.
-- Earlier versions opened such files, so a browser may hold a register with repeats. That's mended as
+- A requirement that a file or the browser lists twice is taken as one, in the place of its first
+  mention, with no notice.
+- Earlier versions opened files with repeated names or promises, so a browser may hold them. They're mended as
   it's read, and a notice says so until the next change. A second "Payroll" becomes "Payroll (2)", or
   the next free number, and repeated promises become one with the strictest of their terms.
 - A form isn't saved if another tab has changed what it shows, since that would put old values back.
@@ -103,6 +105,7 @@ which reliance.stet defines apart from the code.
 | The register | In |
 |-|-|
 | No requirement or promise refers to something that isn't in it. No name is repeated, and nor is a promise to one department about one system. | register.stet |
+| No system lists a requirement twice. One that's given twice is kept at its first mention, and none is lost. | register.stet, system.stet |
 | A change stores what it was given and leaves the rest alone, except that a removal takes along what referred to it. Editing a system keeps its rehearsals. | register.stet |
 | The register refuses a change only for a repeat, or for naming something that isn't there, and then changes nothing. | register.stet |
 | A form that's saved stores its entry. It removes no system, department, promise or rehearsal, and overwrites nothing that has changed since it opened. | entry.stet |

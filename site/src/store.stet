@@ -29,7 +29,7 @@ pub live outlook = Outlook(@register.supposing(@trial))
 pub live findings = @recorded_findings.map(it => @outlook.finding(it.id, it.promise))
 
 pub live is_unreadable = @saved.is_unreadable
-pub live is_mended = @register.records() != @saved.value
+pub live is_mended = stored.needs_mending(@saved.value)
 pub live is_example = @register == example.hospital()
 pub live can_undo = @history.can_undo()
 pub live can_redo = @history.can_redo()

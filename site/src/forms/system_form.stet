@@ -36,7 +36,7 @@ pub view SystemForm(editing: (SystemId, System)? = none, on.saved: SystemId, on.
   var id = editing?.0 else SystemId(page.uuid())
   var name: Text = editing?.1.name else ""
   var estimate = form.time_text(editing?.1.estimate)
-  var requires = Set.of(editing?.1.requires else []).keys()
+  var requires: List<SystemId> = editing?.1.requires else []
   var backup_kind = kind_of(editing?.1.backup else :unknown)
   var interval = if editing?.1.backup is some(:interval(length)) {
     form.time_text(length)

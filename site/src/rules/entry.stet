@@ -1,7 +1,7 @@
 // What a form saves. It adds to the register or edits it, and can't take anything out.
 import ./minutes { Minutes }
 import ./register { DepartmentId, Promise, PromiseId, Refusal, Register }
-import ./system { Backup, Name, Rehearsal, System, SystemId }
+import ./system { Backup, Name, Rehearsal, System, SystemId, once_each }
 
 pub type Entry =
   | system(id: SystemId, name: Name, requires: List<SystemId>, estimate: Minutes?, backup: Backup)
@@ -59,7 +59,7 @@ fn is_renamed(id: DepartmentId, seen: Register, now: Register) -> Bool {
 spec fn is_stored(entry: Entry, register: Register) -> Bool {
   match entry {
     :system(id, name, requires, estimate, backup) =>
-      details(register, id) == some((name, requires, estimate, backup))
+      details(register, id) == some((name, once_each(requires), estimate, backup))
     :rehearsal(id, rehearsal) => register.systems.get(id)?.rehearsals.last() == rehearsal
     :department(id, name) => register.departments.get(id) == name
     :promise(id, promise, _) => register.promises.get(id) == promise

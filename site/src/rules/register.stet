@@ -2,7 +2,7 @@
 import json { Json }
 import unicode
 import ./minutes { Minutes }
-import ./system { Backup, Name, Rehearsal, System, SystemId }
+import ./system { Backup, Name, Rehearsal, System, SystemId, once_each }
 
 pub type DepartmentId = distinct Text
 pub type PromiseId = distinct Text
@@ -30,8 +30,12 @@ pub type Register {
   }
   claim every _, it in @promises { @systems.has(it.system) and @departments.has(it.department) }
   claim has_no_repeats(@systems, @departments, @promises)
-  // No system lists a requirement twice.
-  claim every _, it in @systems { it.requires.all_distinct(required => required) }
+  claim requires_once(@systems)
+
+// No system lists a requirement twice.
+spec fn requires_once(systems: Systems) -> Bool {
+  every _, it in systems { it.requires.all_distinct(required => required) }
+}
 
 // No two systems share a name, and no two departments do. A department has at most one promise
 // about a system.
@@ -79,9 +83,16 @@ pub fn Register.records(self) -> Records {
 
 pub type Repeat = system(Name) | department(Name) | promise(Promise)
 
+// A requirement that's listed twice can only mean one thing, so that's no reason to refuse.
 pub fn Register.from_records(records: Records) -> Register {
   claim if has_no_repeats(records.systems, records.departments, records.promises) { succeeds }
-  claim if succeeds { identical(result.records(), records) }
+  claim if succeeds {
+    is_listed_once(records.systems, result.systems)
+      and identical(result.departments, records.departments)
+      and identical(result.promises, records.promises)
+  }
+
+  claim if succeeds and requires_once(records.systems) { identical(result.records(), records) }
 
   Records { systems, departments, promises } = records
   if first_repeat(systems, it => unicode.name_key(it.name)) is some((_, id)) {
@@ -96,7 +107,23 @@ pub fn Register.from_records(records: Records) -> Register {
     fail Repeat.promise(promises[id])
   }
 
-  Register { systems, departments, promises }
+  Register { systems: listed_once(systems), departments, promises }
+}
+
+// Whether these are the same systems in the same order, but for their repeated requirements.
+spec fn is_listed_once(before: Systems, after: Systems) -> Bool {
+  after.keys() == before.keys() and every id, it in before {
+    after.get(id) == System { ..it, requires: once_each(it.requires) }
+  }
+}
+
+fn listed_once(take systems: Systems) -> Systems {
+  claim is_listed_once(systems, result)
+  claim if requires_once(systems) { identical(result, systems) }
+
+  var tidied = systems
+  for _, edit it in tidied { it.requires = once_each(it.requires) }
+  tidied
 }
 
 // The first two entries that have the same key. It takes one pass, since it runs at every change.
@@ -173,7 +200,8 @@ pub fn Register.put_system(
   claim if fails { identical(self, old self) }
   claim if succeeds {
     @systems.get(id) is some(it)
-      and (it.name, it.requires, it.estimate, it.backup) == (name, requires, estimate, backup)
+      and (it.name, it.requires, it.estimate, it.backup)
+        == (name, once_each(requires), estimate, backup)
       and if (old @systems).get(id) is some(before) {
         it.rehearsals == before.rehearsals
       } else {
@@ -189,7 +217,7 @@ pub fn Register.put_system(
 
   if not requires.all(required => @systems.has(required)) { fail Refusal.missing }
   rehearsals = @systems.get(id)?.rehearsals else []
-  @systems[id] = System { name, requires, estimate, backup, rehearsals }
+  @systems[id] = System { name, requires: once_each(requires), estimate, backup, rehearsals }
 }
 
 // The promises about the system go with it, and nothing requires it any more.

@@ -10,6 +10,12 @@ pub fn register_from(records: Records) -> Register {
   }
 }
 
+// Whether reading these would rename something or merge promises, which the planner should check.
+pub fn needs_mending(records: Records) -> Bool {
+  _ = Register.from_records(records) catch _ { return true }
+  false
+}
+
 fn without_repeats(records: Records) -> Records {
   var systems = copy records.systems, departments = copy records.departments
   var system_names = names_of(systems.values().map(it => it.name))

@@ -69,3 +69,14 @@ test "a system that repeats nobody's name isn't renamed" {
   expect register_from(records).systems.values().map(it => Text(it.name))
     == ["Lab", "Lab (3)", "Lab (2)"]
 }
+
+test "a repeated requirement is dropped, whether or not anything needs mending" {
+  name = each("A", "B")
+  records = json.decode<Records>(
+    `
+      {"systems": {"a": {"name": "A", "requires": ["b", "a", "b", "a"]}, "b": {"name": "?"}}}
+      `.replace("?", name)
+  )
+  expect register_from(records).systems[SystemId("a")].requires.map(id => Text(id)) == ["b", "a"]
+  expect needs_mending(records) == (name == "A")
+}

@@ -27,6 +27,21 @@ pub data System {
 pub SystemId is Json
 pub System is Json
 
+// Each requirement once, in the place of its first mention.
+pub fn once_each(requires: [SystemId]) -> List<SystemId> {
+  claim every id: SystemId { result.has(id) == requires.has(id) }
+  claim result.all_distinct(id => id)
+  claim every later in 0..result.size {
+    every earlier in 0..later {
+      (requires.find(result[earlier]) else 0) < (requires.find(result[later]) else 0)
+    }
+  }
+
+  claim if requires.all_distinct(id => id) { result == requires }
+
+  Set.of(requires).keys()
+}
+
 // Whether the rehearsal at this position is the latest. Of two on one day, that's the one that was
 // recorded second.
 pub spec fn System.is_latest(self, at: Int) -> Bool {
