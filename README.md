@@ -10,22 +10,6 @@ experimental, and has been tried only in Chromium.
     stet prove          # proves the claims
     stet release        # writes the site to site/dist, to serve at the top of any static host
 
-## Questions for the owner
-
-1. **Should data loss follow every requirement?** It's set by the worst backup among a system and all
-   that it requires, since it may keep its data in any of them. So a sign-in system's daily backup
-   breaks a one-hour promise about anything above it, unless it's marked as keeping no data. The
-   alternative is to record where each system keeps its data.
-2. **May an unknown time break a promise?** If its known steps alone are too slow, the return stays
-   "Unknown", and the promise is broken by "at least" their overrun. The alternative is "Can't tell".
-3. **Should the last minute of work outlast a crash?** By Stet's account of its storage, a browser
-   that's killed can lose a minute of saves. Its `:unsent` area doesn't, but to use that, each saved
-   register has to be moved, and an earlier version of the page would no longer find it.
-4. **Should a flawed copy open with a warning?** One with a repeat is refused whole. That includes a
-   copy that an earlier version saved with repeats.
-5. **Should a removal ask again if another tab changes the register meanwhile?** The question counts
-   what will go when it's asked, so a promise that's added while it's open goes too. Undo restores it.
-
 ## Using it
 
 It opens on a made-up hospital. Change that, or start your own register.
@@ -41,10 +25,12 @@ It opens on a made-up hospital. Change that, or start your own register.
 Type a time with its unit, as in `45 min`, `1.5 h` or `1 d 6 h`, up to a year. Undo takes back the
 last 200 changes, until the page is reloaded or another tab changes the register. The File menu
 saves and opens copies, and exports the promises as CSV. Save a copy somewhere that would survive
-the disaster.
+the disaster. A browser that's killed may lose its last minute of saves.
 
 ## Where the brief was silent
 
+- Data loss follows every requirement. It's set by the worst backup among a system and all that it
+  requires, since it may keep its data in any of them.
 - A backup that's unknown makes the data loss unknown, and with one that's missing, everything could
   be lost. Mark such things as the network as keeping no data.
 - An estimate or a rehearsal times a system's own restore, from when all that it requires is up.
@@ -57,18 +43,23 @@ the disaster.
   them are broken. Its first 12 requirements are shown, and a button shows the rest. A printout of
   the Promises screen has them all under "Gaps in the plan".
 - A promise that's met to the minute is kept. One that limits data loss too has to meet both.
+- If the known steps of an unknown return are too slow by themselves, it stays "Unknown", and the
+  promise is broken by "at least" their overrun.
 - Trimming the slowest chain may not be enough, so the next three slowest that overrun are shown.
 - On the timeline, a promise is overdue once it's due and its system is certain to be down. With an
-  unknown return, that lasts until the known steps are over. The scale always reaches that far,
-  though a promise may be due off it if its system is blocked, or if it's due long after every return.
+  unknown return, that lasts until the known steps are over. The scale always reaches that far. A
+  promise that's due long after all of those, even about a blocked system, is marked off the scale.
 - No two systems or departments share a name, whatever its case, and a department has one promise
-  about a system. A file that breaks this is refused, and the repeat is named.
-- A requirement that a file or the browser lists twice is taken as one, in the place of its first
-  mention, with no notice.
-- Earlier versions opened files with repeated names or promises, so a browser may hold them. They're mended as
+  about a system. A file that breaks this is refused, even if an earlier version saved it, and the
+  repeat is named.
+- Earlier versions opened such files, so a browser may hold a register with repeats. That's mended as
   it's read, and a notice says so until the next change. A second "Payroll" becomes "Payroll (2)", or
   the next free number, and repeated promises become one with the strictest of their terms.
+- A requirement that a file or the browser lists twice is taken as one, in the place of its first
+  mention, with no notice.
 - A form isn't saved if another tab has changed what it shows, since that would put old values back.
+- A removal asks just once, whatever another tab does meanwhile. So a promise that's added while the
+  question is open goes too, and Undo restores it.
 
 ## The rules, and how they're checked
 
@@ -111,7 +102,7 @@ which reliance.stet defines apart from the code.
 | A form that's saved stores its entry. It removes no system, department, promise or rehearsal, and overwrites nothing that has changed since it opened. | entry.stet |
 | A what-if changes nothing but the restore times of the systems that are tried. | register.stet |
 | The systems that are found for the warning are just those with a rehearsal after tomorrow, so no other's restore time comes from one. | dates.stet |
-| A saved copy, before it's indented, reads back as the same register, so long as no system's id is empty. Reading takes no account of the date. | register_file.stet |
+| A saved copy, before it's indented, reads back as the same register, unless a system's id has been emptied by hand. Reading takes no account of the date. | register_file.stet |
 
 It's also proved, in app.stet, that no screen removes a system, a department, a promise or a
 rehearsal before a confirmation has been accepted, and that none replaces the register without one,
@@ -130,15 +121,17 @@ These are **only tested**:
 - On generated hospitals, mostly against a slow model: that the late chains that are found are the
   slowest and that none is missed, the what-if sliders' counts and ranking, that the way to a circle
   or a backup is found and is the shortest, that no system is named in two circles, that a printout
-  has each circular requirement once, the standings and trims that the cards show, and what the spreadsheet blames.
+  has each circular requirement once, the standings and trims that the cards show, and what the
+  spreadsheet blames.
 - By examples, and some generated input: reading and showing times, which names count as the same,
   which backup a system's page blames for its loss, laying out the map, reading and writing files,
   mending repeats, and telling the planner's own register from an empty one or the example.
+- That a saved copy still reads back once it's indented, as the file is.
 - That the warning of future rehearsals is drawn on every screen, with the computer's date.
 - That the timeline counts and lists each overdue department, and that its slider stays in place.
 - That the form refuses a future rehearsal, and that a what-if is marked, and never saved or exported.
 - With two tabs: that a form isn't refused for a change to something else, that it keeps what was
-  typed, and that Undo and Redo don't erase the other tab's work.
+  typed, that a removal asks once, and that Undo and Redo don't erase the other tab's work.
 - All else that the page draws and does. Page tests read back its figures, lists and drawings, and
   cover the forms, undo, damaged or full storage, narrow screens, random use and a register
   of 300 systems, with and without a circle.
@@ -150,7 +143,7 @@ screen, and they share parts/ and forms/. A form hands the store an `Entry`. Wha
 `Records`, and a `Register` is made from that. saved/ records its layout, so run `stet accept` after
 changing one of its types.
 
-It uses Stet's look, data table, zoomable, undo, uploads, icons, dialogs, menus, comboboxes, toasts,
-tooltips and shortcuts. It leaves out tabs, since each screen has an address of its own, tree_view,
+It uses Stet's look, data table, zoomable, undo, uploads, icons, dialogs, menus, a popover, comboboxes,
+toasts, tooltips and shortcuts. It leaves out tabs, since each screen has an address of its own, tree_view,
 since dependencies are shared and can be circular, and sortable and panes, since nothing is ordered
 or resized by hand. The timeline is a drawing and not a data table.

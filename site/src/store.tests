@@ -1,6 +1,7 @@
 import json
 import test_tabs { BrowserTab, css, open_tab }
 import ./hospital { figures, open_with, problem, ward }
+import ./rules/register { Promise }
 
 with test_tabs
 
@@ -99,4 +100,18 @@ test "changes that couldn't be saved can be undone, and are saved with the next 
 
   tab.reload()
   expect tab.texts(css("article h2"))[8..] == ["Ward 1", "Ward 2", "Ward 4"]
+}
+
+test "a removal asks just once, even if another tab adds to what goes with it" {
+  var small = ward([("App", 1, :unknown, ""), ("Base", 1, :unknown, "")], 60, none)
+  tab = open_with(small, address: "/?system=Base")
+  tab.click("Remove")
+  promise = Promise { department: DepartmentId("ward"), system: SystemId("Base"), back_within: 5 }
+  small.put_promise(PromiseId("added"), promise)
+  tab.store(:local, "register", json.encode(small.records()))
+  tab.click("Remove it")
+  expect tab.count(css("dialog")) == 0 and tab.texts(css(".row-link")) == ["App"]
+  tab.click("Undo")
+  tab.click(css("nav a", text: "Promises"))
+  expect tab.texts(css(".promise h2")) == ["Ward Base", "Ward App"]
 }
