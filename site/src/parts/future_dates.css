@@ -1,0 +1,1 @@
+.future-dates { max-width: none; }
