@@ -18,7 +18,7 @@ It opens on a made-up hospital. Change that, or start your own register.
   what-if is marked on every screen, and is never saved or exported.
 - **Timeline** draws the whole recovery, with a clock to drag or play. It counts the departments that
   are overdue, and pressing the count lists them all.
-- **Map** draws what rests on what, and marks the late chains and the circles.
+- **Map** draws what rests on what, and shows the late chains, the circles and what's running only.
 - **Systems** is where you record requirements, estimates, backups and rehearsals.
 - **Departments** shows who is counting on what.
 
@@ -27,18 +27,36 @@ last 200 changes, until the page is reloaded or another tab changes the register
 saves and opens copies, and exports the promises as CSV. Save a copy somewhere that would survive
 the disaster. A browser that's killed may lose its last minute of saves.
 
+## Running only
+
+Mark a requirement as "running only" if the system needs that one to be up, but keeps no data there.
+A system's form has a box for each of its requirements. Under "Required by", a system's page has one
+form for all that directly require it, which is one change for Undo.
+
+- The backups that count for a system are its own, and those of every system that it reaches by a
+  chain of unmarked requirements. The worst of them sets its data loss, and only they are blamed,
+  each by the shortest chain with no mark on it.
+- Marks never change a return, a chain of restores, a circle, who is overdue or "Gaps in the plan".
+- If a promise limits data loss, its card lists under "Not counted" each backup that the marks leave
+  out and that can't be shown to meet the limit, whatever the promise's standing. So does the CSV.
+- A requirement is unmarked until you mark it, and its mark goes when it does, even if it's picked
+  again before the form is saved. A mark that a file or the browser has on something that the system
+  doesn't require is dropped, with no notice.
+- The form under "Required by" isn't saved if another tab has changed which systems it lists, or one
+  of their marks. Any other change stays, and doesn't stop it. That includes a new name, which the
+  open form then shows.
+
 ## Where the brief was silent
 
-- Data loss follows every requirement. It's set by the worst backup among a system and all that it
-  requires, since it may keep its data in any of them.
 - A backup that's unknown makes the data loss unknown, and with one that's missing, everything could
-  be lost. Mark such things as the network as keeping no data.
+  be lost. Record such things as the network as keeping no data.
 - An estimate or a rehearsal times a system's own restore, from when all that it requires is up.
 - The latest rehearsal is the latest by date, or of two on one day, the one recorded second. The
   form refuses a future date, but a copy opens whatever its dates, since the computer's may be wrong.
 - While the register has a rehearsal that's dated after tomorrow, every screen warns of it, gives the
   computer's date, and links to the first five systems concerned. It's marked on its system's page,
-  and still counts. The page reads the date each second. The CSV carries no such warning.
+  and still counts. The page reads the date each second. The CSV needs no such warning, since
+  the screen that exports it has one.
 - A circle can be recorded. Its members and all that wait on them are "Blocked", and promises about
   them are broken. Its first 12 requirements are shown, and a button shows the rest. A printout of
   the Promises screen has them all under "Gaps in the plan".
