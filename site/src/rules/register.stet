@@ -30,11 +30,22 @@ pub type Register {
   }
   claim every _, it in @promises { @systems.has(it.system) and @departments.has(it.department) }
   claim has_no_repeats(@systems, @departments, @promises)
-  claim requires_once(@systems)
+  claim are_tidy(@systems)
 
-// No system lists a requirement twice.
-spec fn requires_once(systems: Systems) -> Bool {
-  every _, it in systems { it.requires.all_distinct(required => required) }
+// No system lists a requirement twice, or has a mark on something that it doesn't require. Its
+// marks are in the order of its requirements, so that the same marks always compare as equal.
+spec fn are_tidy(systems: Systems) -> Bool {
+  every _, it in systems {
+    it.requires.all_distinct(required => required)
+      and it.running_only == it.requires.filter(required => it.running_only.has(required))
+  }
+}
+
+// Whether a system's marks are just those of `wanted` that are on its requirements.
+pub spec fn has_marks(it: System, wanted: [SystemId]) -> Bool {
+  every id: SystemId {
+    it.running_only.has(id) == (wanted.has(id) and it.requires.has(id))
+  }
 }
 
 // No two systems share a name, and no two departments do. A department has at most one promise
@@ -83,16 +94,17 @@ pub fn Register.records(self) -> Records {
 
 pub type Repeat = system(Name) | department(Name) | promise(Promise)
 
-// A requirement that's listed twice can only mean one thing, so that's no reason to refuse.
+// A requirement that's listed twice can only mean one thing, and a mark on no requirement means
+// nothing, so neither is a reason to refuse.
 pub fn Register.from_records(records: Records) -> Register {
   claim if has_no_repeats(records.systems, records.departments, records.promises) { succeeds }
   claim if succeeds {
-    is_listed_once(records.systems, result.systems)
+    is_tidied(records.systems, result.systems)
       and identical(result.departments, records.departments)
       and identical(result.promises, records.promises)
   }
 
-  claim if succeeds and requires_once(records.systems) { identical(result.records(), records) }
+  claim if succeeds and are_tidy(records.systems) { identical(result.records(), records) }
 
   Records { systems, departments, promises } = records
   if first_repeat(systems, it => unicode.name_key(it.name)) is some((_, id)) {
@@ -107,23 +119,37 @@ pub fn Register.from_records(records: Records) -> Register {
     fail Repeat.promise(promises[id])
   }
 
-  Register { systems: listed_once(systems), departments, promises }
+  Register { systems: tidied(systems), departments, promises }
 }
 
-// Whether these are the same systems in the same order, but for their repeated requirements.
-spec fn is_listed_once(before: Systems, after: Systems) -> Bool {
+// Whether these are the same systems in the same order, but for their repeated requirements and
+// stray marks.
+spec fn is_tidied(before: Systems, after: Systems) -> Bool {
   after.keys() == before.keys() and every id, it in before {
-    after.get(id) == System { ..it, requires: once_each(it.requires) }
+    after.get(id) is some(tidy)
+      and tidy == System { ..it, requires: once_each(it.requires), running_only: tidy.running_only }
+      and has_marks(tidy, it.running_only)
   }
 }
 
-fn listed_once(take systems: Systems) -> Systems {
-  claim is_listed_once(systems, result)
-  claim if requires_once(systems) { identical(result, systems) }
+fn tidied(take systems: Systems) -> Systems {
+  claim is_tidied(systems, result)
+  claim if are_tidy(systems) { identical(result, systems) }
 
-  var tidied = systems
-  for _, edit it in tidied { it.requires = once_each(it.requires) }
-  tidied
+  var tidy = systems
+  for _, edit it in tidy {
+    it.requires = once_each(it.requires)
+    it.running_only = marks_on(it.requires, it.running_only)
+  }
+
+  tidy
+}
+
+fn marks_on(requires: [SystemId], wanted: [SystemId]) -> List<SystemId> {
+  claim every id: SystemId { result.has(id) == (wanted.has(id) and requires.has(id)) }
+  claim result == requires.filter(required => result.has(required))
+
+  requires.filter(required => wanted.has(required))
 }
 
 // The first two entries that have the same key. It takes one pass, since it runs at every change.
@@ -191,6 +217,7 @@ pub fn Register.put_system(
   requires: List<SystemId>,
   estimate: Minutes?,
   backup: Backup,
+  running_only: List<SystemId> = [],
 ) {
   spec is_name_free = every other, it in old @systems {
     other == id or not is_same_name(it.name, name)
@@ -202,6 +229,7 @@ pub fn Register.put_system(
     @systems.get(id) is some(it)
       and (it.name, it.requires, it.estimate, it.backup)
         == (name, once_each(requires), estimate, backup)
+      and has_marks(it, running_only)
       and if (old @systems).get(id) is some(before) {
         it.rehearsals == before.rehearsals
       } else {
@@ -217,7 +245,16 @@ pub fn Register.put_system(
 
   if not requires.all(required => @systems.has(required)) { fail Refusal.missing }
   rehearsals = @systems.get(id)?.rehearsals else []
-  @systems[id] = System { name, requires: once_each(requires), estimate, backup, rehearsals }
+  listed = once_each(requires)
+  marked = marks_on(listed, running_only)
+  @systems[id] = System {
+    name,
+    requires: listed,
+    running_only: marked,
+    estimate,
+    backup,
+    rehearsals,
+  }
 }
 
 // The promises about the system go with it, and nothing requires it any more.
@@ -253,12 +290,14 @@ pub fn Register.remove_system(edit self, id: SystemId) {
 }
 
 fn without_requirement(it: System, id: SystemId) -> System {
-  claim result == System { ..it, requires: result.requires }
+  claim result == System { ..it, requires: result.requires, running_only: result.running_only }
+  claim has_marks(result, it.running_only)
   claim every other: SystemId {
     result.requires.has(other) == (other != id and it.requires.has(other))
   }
 
-  System { ..it, requires: it.requires.filter(required => required != id) }
+  requires = it.requires.filter(required => required != id)
+  System { ..it, requires, running_only: marks_on(requires, it.running_only) }
 }
 
 pub fn Register.add_rehearsal(edit self, id: SystemId, rehearsal: Rehearsal) {
@@ -382,12 +421,13 @@ pub fn Register.supposing(self, restore_times: Map<SystemId, Minutes>) -> Regist
   claim every id: SystemId { result.systems.has(id) == @systems.has(id) }
   claim every id, it in @systems { restore_times.has(id) or result.systems.get(id) == it }
 
-  // A system that's tried takes just that long, and keeps its name, requirements and backup.
+  // A system that's tried takes just that long, and keeps its name, requirements, marks and backup.
   claim every id, it in @systems {
     if restore_times.get(id) is some(length) {
       result.systems.get(id) is some(tried)
         and tried.restore_time() == length
-        and (tried.name, tried.requires, tried.backup) == (it.name, it.requires, it.backup)
+        and (tried.name, tried.requires, tried.running_only, tried.backup)
+          == (it.name, it.requires, it.running_only, it.backup)
     }
   }
 

@@ -82,3 +82,26 @@ test "names are the same if they differ only in case, padding or how an accent w
 
   expect register.put_system(dispensing, "Resume", [], none, :unknown) succeeds
 }
+
+fn marks_of(register: Register, id: SystemId) -> List<SystemId> {
+  register.systems[id].running_only
+}
+
+test "a mark stays with its requirement, and goes when that does" {
+  var register = small_hospital()
+  expect marks_of(register, dispensing).is_empty()
+  marked: List<SystemId> = [sign_in]
+  register.put_system(dispensing, "Dispensing", [sign_in], 30, :unknown, running_only: marked)
+  register.put_system(sign_in, "Single sign-on", [], 10, :unknown)
+  register.add_rehearsal(dispensing, drill)
+  tried = register.supposing(Map.of([dispensing], id => (id, Minutes(5))))
+  expect marks_of(register, dispensing) == [sign_in] and marks_of(tried, dispensing) == [sign_in]
+
+  if each(true, false) {
+    register.remove_system(sign_in)
+  } else {
+    register.put_system(dispensing, "Dispensing", [], 30, :unknown, running_only: marked)
+  }
+
+  expect marks_of(register, dispensing).is_empty()
+}

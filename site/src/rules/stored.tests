@@ -80,3 +80,14 @@ test "a repeated requirement is dropped, whether or not anything needs mending" 
   expect register_from(records).systems[SystemId("a")].requires.map(id => Text(id)) == ["b", "a"]
   expect needs_mending(records) == (name == "A")
 }
+
+test "a mark that's repeated, or is on no requirement, is dropped and needs no mending" {
+  records = json.decode<Records>(`
+    {"systems": {
+      "a": {"name": "A", "requires": ["b"], "running_only": ["gone", "b", "a", "b"]},
+      "b": {"name": "B"}
+    }}
+    `)
+  expect register_from(records).systems[SystemId("a")].running_only == [SystemId("b")]
+  expect not needs_mending(records)
+}

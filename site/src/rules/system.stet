@@ -18,6 +18,8 @@ pub type Backup =
 pub data System {
   name: Name,
   requires: List<SystemId> = [],
+  // The requirements that are marked: it needs those to be up, but keeps no data there.
+  running_only: List<SystemId> = [],
   estimate: Minutes? = none,
   backup: Backup = :unknown,
   // These are in the order that they were recorded, which needn't be that of their dates.
