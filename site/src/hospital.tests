@@ -6,7 +6,8 @@ import ./rules/register { DepartmentId, Promise, PromiseId, Register }
 import ./rules/system { Backup, SystemId }
 
 // A register in which a ward has been promised the first system. Each row is a system's name, its
-// estimate, its backup and the names that it requires, with spaces between.
+// estimate, its backup and the names that it requires, with spaces between. A star after one marks it
+// as running only.
 pub fn ward(
   rows: [(Str, Minutes?, Backup, Str)],
   back_within: Minutes,
@@ -18,8 +19,9 @@ pub fn ward(
   }
 
   for (name, estimate, backup, requires) in rows {
-    required = requires.words().list().map(word => SystemId(word))
-    register.put_system(SystemId(name), name, required, estimate, backup)
+    required = requires.words().list().map(word => SystemId(word.cut('*').0))
+    marked = requires.words().list().filter_map(word => SystemId(try word.strip_suffix("*")))
+    register.put_system(SystemId(name), name, required, estimate, backup, running_only: marked)
   }
 
   department = DepartmentId("ward")

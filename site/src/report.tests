@@ -1,6 +1,6 @@
 import ./hospital { ward }
 import ./rules/register { DepartmentId, Promise, PromiseId, Records, Register }
-import ./rules/sketch { Sketch, Small, every_path, has_repeat, length_of, sketched }
+import ./rules/sketch { Sketch, Small, every_path, has_repeat, length_of, sketched, unmarked_paths }
 
 fn only_row(register: Register) -> List<Text> { csv.rows(spreadsheet(Outlook(register)), ',')[1] }
 
@@ -74,7 +74,8 @@ test "every row names what a slow model blames" (
     }
   }
 
-  weak = Set.of(paths.flat_map(path => path)).keys().filter(id => match systems[id].backup {
+  counted = Set.of(unmarked_paths(systems, top).flat_map(path => path))
+  weak = counted.keys().filter(id => match systems[id].backup {
     :interval(length) => length > loss_limit
     :keeps_no_data => false
     else => true

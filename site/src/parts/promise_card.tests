@@ -127,3 +127,17 @@ test "a large circle is named in full on request" {
   expect tab.texts(css(".reason"))[0].ends_with("S12, and S12 requires S0. Show fewer")
   expect tab.count(css(".reason a")) == 26
 }
+
+test "the chain to a weak backup goes round a mark, though that's longer" {
+  tab = open_with(
+    ward(
+      [
+        ("App", 10, :keeps_no_data, "DNS* Db"), ("Db", 10, :interval(15), "DNS"),
+        ("DNS", 10, :interval(240), ""),
+      ],
+      60,
+      60,
+    )
+  )
+  expect tab.texts(css(".weak-backups li")) == ["DNS (backed up every 4 h) → Db → App"]
+}

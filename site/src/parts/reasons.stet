@@ -105,11 +105,11 @@ fn rest_of(circle: Circle, from: Int) -> Text {
   "{rest}."
 }
 
-// Each backup that can't be shown to meet a limit, with the chain from it up to the system.
+// Each backup that can't be shown to meet a limit, with the unmarked chain from it up to the system.
 pub view WeakBackups(id: SystemId, limit: Int) {
   <ul class="weak-backups">
     for weak in store.outlook.weak_backups(id, limit) key Text(weak) {
-      way = links.path(store.register.systems, id, weak) else continue
+      way = links.path(store.register.systems, id, weak, :storage) else continue
       it = store.register.systems.get(weak) else continue
       <li>
         <SystemLink id={weak}/>

@@ -133,7 +133,7 @@ fn circle_of(systems: Systems, id: SystemId, members: List<SystemId>) -> Circle?
     not is_on_circle(systems, id)
   }
 
-  proof relies_on_itself(systems, id)
+  proof relies_on_itself(systems, id, :running)
   prove every one in members {
     every other in members { relies_on(systems, one, other) }
   } by {
@@ -145,7 +145,7 @@ fn circle_of(systems: Systems, id: SystemId, members: List<SystemId>) -> Circle?
       if is_circular(systems, member, required) { members.has(required) }
     }
   } by {
-    relies_on_next(systems, id, member, required)
+    relies_on_next(systems, id, member, required, :running)
     relies_on_all_beneath(systems, required, member)
   }
 

@@ -1,27 +1,41 @@
 // What rests on what.
 import graph
-import ./reliance { leads, passes_down, relies_on, search_is_sound }
-import ./system { System, SystemId }
+import ./reliance { leads, passes_down, reaches, requires_for, search_is_sound }
+import ./system { Need, System, SystemId }
 
-// A system and all that it requires, however indirectly, with the nearest first.
-pub fn with_supports(systems: Map<SystemId, System>, id: SystemId) -> Set<SystemId> {
-  claim every other: SystemId { result.has(other) == relies_on(systems, id, other) }
+// A system and all that it requires for a need, however indirectly, with the nearest first.
+pub fn with_supports(
+  systems: Map<SystemId, System>,
+  id: SystemId,
+  need: Need = :running,
+) -> Set<SystemId> {
+  claim every other: SystemId { result.has(other) == reaches(systems, id, other, need) }
   claim result.has(id)
   claim every member in result {
-    every required in requirements(systems, member) { result.has(required) }
+    every required in requirements(systems, member, need) { result.has(required) }
   }
 
-  found = graph.reachable([id], member => requirements(systems, member))
+  found = graph.reachable([id], member => requirements(systems, member, need))
   proof {
-    search_is_sound(systems, id, found.keys(), found.size)
-    passes_down(systems, id, other => found.has(other))
+    search_is_sound(systems, id, found.keys(), found.size, need)
+    passes_down(systems, id, other => found.has(other), need)
   }
 
   found
 }
 
-pub fn requirements(systems: Map<SystemId, System>, id: SystemId) -> List<SystemId> {
-  systems.get(id)?.requires else []
+pub fn requirements(
+  systems: Map<SystemId, System>,
+  id: SystemId,
+  need: Need = :running,
+) -> List<SystemId> {
+  claim every other: SystemId { result.has(other) == requires_for(systems, id, other, need) }
+
+  it = systems.get(id) else return []
+  match need {
+    :running => it.requires
+    :storage => it.requires.filter(required => not it.running_only.has(required))
+  }
 }
 
 // The systems that require this one directly.
@@ -35,18 +49,23 @@ pub fn with_dependents(systems: Map<SystemId, System>, id: SystemId) -> Set<Syst
 }
 
 // A shortest chain from one system down to another, or none if the first doesn't rely on the
-// second.
-pub fn path(systems: Map<SystemId, System>, from: SystemId, to: SystemId) -> List<SystemId>? {
-  claim if result is some(chain) { leads(systems, chain, from, to) }
+// second for that need.
+pub fn path(
+  systems: Map<SystemId, System>,
+  from: SystemId,
+  to: SystemId,
+  need: Need = :running,
+) -> List<SystemId>? {
+  claim if result is some(chain) { leads(systems, chain, from, to, need) }
 
-  nearest_first = with_supports(systems, from).keys()
+  nearest_first = with_supports(systems, from, need).keys()
   var upward: List<SystemId> = [to]
   while upward[upward.size - 1] != from {
     invariant upward.first() == to
-      and every at in 1..upward.size { requirements(systems, upward[at]).has(upward[at - 1]) }
+      and every at in 1..upward.size { requires_for(systems, upward[at], upward[at - 1], need) }
 
     last = copy upward[upward.size - 1]
-    upward.push(try nearest_first.first_where(id => requirements(systems, id).has(last)))
+    upward.push(try nearest_first.first_where(id => requirements(systems, id, need).has(last)))
   }
 
   upward.reversed()
@@ -59,7 +78,7 @@ pub fn path_to_nearest(
   goals: [SystemId],
 ) -> List<SystemId>? {
   claim if result is some(chain) {
-    any goal in goals { leads(systems, chain, from, goal) }
+    any goal in goals { leads(systems, chain, from, goal, :running) }
   }
 
   nearest = try with_supports(systems, from).keys().first_where(id => goals.has(id))

@@ -1,4 +1,4 @@
-import ./sketch { Sketch, Small, every_path, sketched }
+import ./sketch { Sketch, Small, every_path, sketched, unmarked_paths }
 
 test "supports and dependents are what the paths pass through" (sketches: [Sketch; 6]) {
   systems = sketched(sketches, false)
@@ -11,14 +11,22 @@ test "supports and dependents are what the paths pass through" (sketches: [Sketc
   }
 }
 
-test "a path is the shortest way down, if there's any" (sketches: [Sketch; 6]) {
+test "a path is the shortest way down that suits the need, if there's any" (sketches: [Sketch; 6]) {
   systems = sketched(sketches, false)
   for from, _ in systems {
-    for to, _ in systems {
-      ways = every_path(systems, [from]).filter_map(way => way.find(to).map(at => copy way[..=at]))
-      found = path(systems, from, to)
-      expect found?.size == ways.map(way => way.size).min()
-      if found is some(way) { expect ways.has(way) }
+    for need in Need.all {
+      all = if need is :running {
+        every_path(systems, [from])
+      } else {
+        unmarked_paths(systems, from)
+      }
+
+      for to, _ in systems {
+        ways = all.filter_map(way => way.find(to).map(at => copy way[..=at]))
+        found = path(systems, from, to, need)
+        expect found?.size == ways.map(way => way.size).min()
+        if found is some(way) { expect ways.has(way) }
+      }
     }
   }
 }

@@ -1,17 +1,20 @@
-// How much recent data a system could lose. It may keep its data in anything that it requires, so
-// it's only as safe as the worst backup among itself and all of those.
+// How much recent data a system could lose. It may keep its data in anything that it reaches by
+// unmarked requirements, so it's only as safe as the worst backup among itself and all of those.
 import ./figure { Figure }
 import ./links
-import ./reliance { relies_on }
+import ./reliance { counts_for }
 import ./system { Backup, System, SystemId }
 
-// Whether this is how much a system could lose. Nothing counts but the backups that it relies on.
+// Whether this is how much a system could lose. No backup matters but those that count for it.
 pub spec fn is_loss(systems: Map<SystemId, System>, id: SystemId, loss: Figure) -> Bool {
   has_no_backup = any other, it in systems {
-    relies_on(systems, id, other) and it.backup is :not_backed_up
+    counts_for(systems, id, other) and it.backup is :not_backed_up
   }
 
-  has_unknown = any other, it in systems { relies_on(systems, id, other) and it.backup is :unknown }
+  has_unknown = any other, it in systems {
+    counts_for(systems, id, other) and it.backup is :unknown
+  }
+
   match loss {
     :endless => has_no_backup
     :unknown(longest) =>
@@ -23,20 +26,20 @@ pub spec fn is_loss(systems: Map<SystemId, System>, id: SystemId, loss: Figure) 
 
 spec fn is_longest_interval(systems: Map<SystemId, System>, id: SystemId, longest: Int) -> Bool {
   none_is_longer = every other, it in systems {
-    if relies_on(systems, id, other) and it.backup is :interval(length) { length <= longest }
+    if counts_for(systems, id, other) and it.backup is :interval(length) { length <= longest }
   }
 
   one_is_as_long = any other, it in systems {
-    relies_on(systems, id, other) and it.backup is :interval(length) and length == longest
+    counts_for(systems, id, other) and it.backup is :interval(length) and length == longest
   }
 
   none_is_longer and (longest == 0 or one_is_as_long)
 }
 
-// Whether every backup that a system relies on is known to lose no more than this.
+// Whether every backup that counts for a system is known to lose no more than this.
 pub spec fn loses_at_most(systems: Map<SystemId, System>, id: SystemId, limit: Int) -> Bool {
   every other, it in systems {
-    if relies_on(systems, id, other) { meets(it.backup, limit) }
+    if counts_for(systems, id, other) { meets(it.backup, limit) }
   }
 }
 
@@ -48,7 +51,7 @@ pub fn data_loss(systems: Map<SystemId, System>, id: SystemId) -> Figure {
   claim is_loss(systems, id, result)
   claim if result is :exactly(loss) { loses_at_most(systems, id, loss) }
 
-  supports = links.with_supports(systems, id)
+  supports = links.with_supports(systems, id, :storage)
   var longest = 0, is_known = true
   for other, it in systems {
     if not supports.has(other) { continue }

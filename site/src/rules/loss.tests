@@ -1,4 +1,4 @@
-import ./sketch { Sketch, every_path, sketched, systems_of }
+import ./sketch { Sketch, sketched, systems_of, unmarked_paths }
 
 fn loss_of_app(app: Backup, database: Backup, storage: Backup) -> Figure {
   var systems = systems_of([
@@ -22,10 +22,10 @@ test "an unknown backup makes the loss unknown, unless everything could go anywa
   expect loss_of_app(:unknown, :interval(60), :not_backed_up) == :endless
 }
 
-test "the loss is that of the worst backup on any path down" (sketches: [Sketch; 6]) {
+test "the loss is that of the worst backup on any unmarked path down" (sketches: [Sketch; 6]) {
   systems = sketched(sketches, false)
   for id, _ in systems {
-    backups = every_path(systems, [id]).flat_map(path => path.map(step => systems[step].backup))
+    backups = unmarked_paths(systems, id).flat_map(path => path.map(step => systems[step].backup))
     longest = backups.map(it => if it is :interval(length) { Int(length) } else { 0 }).max() else 0
     expected: Figure = if backups.has(:not_backed_up) {
       :endless

@@ -5,11 +5,12 @@ import ./figure { Figure }
 import ./links
 import ./loss { accounts_for, is_loss, loses_at_most, meets }
 import ./reliance {
-  blocked_rests_on_circle, known_if_all_timed, relies_on, relies_on_itself, supports_come_first,
+  blocked_rests_on_circle, counts_for, known_if_all_timed, reaches, relies_on, relies_on_itself,
+  supports_come_first,
 }
 import ./register { Promise, PromiseId, Register }
 import ./schedule { Slots, earliest_return, is_chain, is_schedule, schedule }
-import ./system { SystemId }
+import ./system { Need, SystemId }
 import ./verdict { Standing, Verdict, is_verdict, judge, overall }
 
 pub type Outlook {
@@ -67,7 +68,7 @@ pub fn Outlook.finding(self, id: PromiseId, promise: Promise) -> Finding {
   claim @is_right(result)
 
   // Nobody is told that a promise is kept while its system, or anything that it relies on, could
-  // still be down when it's due, or could lose more data than was agreed.
+  // still be down when it's due, or while a backup that counts could lose more than was agreed.
   claim if result.standing is :kept {
     is_data_safe and @is_back_by(promise.system, promise.back_within) and every other: SystemId {
       if relies_on(systems, promise.system, other) { @is_back_by(other, promise.back_within) }
@@ -180,24 +181,24 @@ pub fn Outlook.untimed(self, id: SystemId) -> List<SystemId> {
   claim if @slots.get(id) is some(slot) { result.is_empty() == slot.is_known }
 
   proof if @slots.has(id) {
-    relies_on_itself(systems, id)
+    relies_on_itself(systems, id, :running)
     supports_come_first(systems, @slots, id)
     known_if_all_timed(systems, @slots, id, id)
   }
 
-  @supports(id).filter(it => @register.systems[it].restore_time() is none)
+  @supports(id, :running).filter(it => @register.systems[it].restore_time() is none)
 }
 
-// Among a system and all that it requires, those whose backups can't be shown to meet a limit.
+// Among the backups that count for a system, those that can't be shown to meet a limit.
 pub fn Outlook.weak_backups(self, id: SystemId, limit: Int) -> List<SystemId> {
   spec systems = @register.systems
   claim every other, it in systems {
-    result.has(other) == (relies_on(systems, id, other) and not meets(it.backup, limit))
+    result.has(other) == (counts_for(systems, id, other) and not meets(it.backup, limit))
   }
 
   claim result.is_empty() == loses_at_most(systems, id, limit)
 
-  @supports(id).filter(it => match @register.systems[it].backup {
+  @supports(id, :storage).filter(it => match @register.systems[it].backup {
     :interval(length) => length > limit
     :unknown | :not_backed_up => true
     :keeps_no_data => false
@@ -209,12 +210,14 @@ pub fn Outlook.worst_backup(self, id: SystemId) -> SystemId? {
   spec systems = @register.systems
   claim (result is none) == accounts_for(systems[id].backup, @loss(id))
   claim if result is some(worst) {
-    worst != id and relies_on(systems, id, worst) and accounts_for(systems[worst].backup, @loss(id))
+    worst != id
+      and counts_for(systems, id, worst)
+      and accounts_for(systems[worst].backup, @loss(id))
   }
 
   lost = @loss(id)
   if accounts_for(@register.systems[id].backup, lost) { return none }
-  @supports(id).first_where(it => accounts_for(@register.systems[it].backup, lost))
+  @supports(id, :storage).first_where(it => accounts_for(@register.systems[it].backup, lost))
 }
 
 // The circles that a system is in, or waits on.
@@ -246,8 +249,10 @@ pub fn Outlook.circles_beneath(self, id: SystemId) -> List<Circle> {
   @circles.filter(circle => circle.members.any(it => supports.has(it)))
 }
 
-fn Outlook.supports(self, id: SystemId) -> List<SystemId> {
-  claim every other: SystemId { result.has(other) == relies_on(@register.systems, id, other) }
+fn Outlook.supports(self, id: SystemId, need: Need) -> List<SystemId> {
+  claim every other: SystemId {
+    result.has(other) == reaches(@register.systems, id, other, need)
+  }
 
-  links.with_supports(@register.systems, id).keys()
+  links.with_supports(@register.systems, id, need).keys()
 }

@@ -1,5 +1,8 @@
 import ../hospital { ward }
 import ./example
+import ./register { DepartmentId, Records }
+import ./sketch { Sketch, Small, sketched }
+import ./stage { in_order, is_overdue }
 import ./system { Backup }
 
 fn names(outlook: Outlook, ids: [SystemId]) -> List<Text> {
@@ -54,5 +57,42 @@ test "the backup to blame for a loss is the nearest, and is never the system's o
     register =
       ward([("App", 1, app, "Store"), ("Store", 1, store, "Disk"), ("Disk", 1, disk, "")], 60, none)
     expect Outlook(register).worst_backup(SystemId("App")).map(id => Text(id)) == blamed
+  }
+}
+
+test "a backup that's left out isn't blamed, even if it's nearer and just as rare" {
+  register = ward(
+    [
+      ("App", 1, :interval(15), "Sign-in* Db"), ("Sign-in", 1, :interval(90), ""),
+      ("Db", 1, :interval(15), "Disk"), ("Disk", 1, :interval(90), ""),
+    ],
+    60,
+    60,
+  )
+  expect Outlook(register).worst_backup(SystemId("App")) == SystemId("Disk")
+  expect Outlook(register).weak_backups(SystemId("App"), 60) == [SystemId("Disk")]
+}
+
+test "marks change no return, chain, circle or overdue promise" (
+  sketches: [Sketch; 6],
+  is_tidy: Bool,
+  due: Small,
+) {
+  var systems = sketched(sketches, is_tidy)
+  marked = Outlook(Register.from_records(Records { systems }))
+  for _, edit it in systems { it.running_only.clear() }
+  plain = Outlook(Register.from_records(Records { systems }))
+
+  expect marked.slots == plain.slots and marked.circles == plain.circles
+  expect in_order(marked) == in_order(plain)
+  for id, _ in systems {
+    promise = Promise { department: DepartmentId("ward"), system: id, back_within: due }
+    expect marked.slowest_chain(id) == plain.slowest_chain(id)
+    expect marked.other_late_chains(promise, 3) == plain.other_late_chains(promise, 3)
+    expect marked.untimed(id) == plain.untimed(id)
+    expect marked.circles_beneath(id) == plain.circles_beneath(id)
+    for now in 0..=30 {
+      expect is_overdue(marked, promise, now) == is_overdue(plain, promise, now)
+    }
   }
 }

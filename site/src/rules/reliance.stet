@@ -1,87 +1,112 @@
 // What it means for one system to rely on another. This is only for the claims, and shares no code
 // with the searches that they check.
 import ./schedule { Slot, Slots, is_chain, is_schedule }
-import ./system { System, SystemId }
+import ./system { Need, System, SystemId }
 
 type Systems = Map<SystemId, System>
 
-// Whether this is a chain of requirements from one system down to another.
-pub spec fn leads(systems: Systems, chain: [SystemId], from: SystemId, to: SystemId) -> Bool {
+// Whether this is a chain of requirements from one system down to another. One for storage has no
+// marked requirement.
+pub spec fn leads(systems: Systems, chain: [SystemId], from: SystemId, to: SystemId, need: Need) -> Bool {
   chain.size > 0 and chain[0] == from and chain[chain.size - 1] == to and is_chain(systems, chain)
+    and (need is :running or is_unmarked(systems, chain))
+}
+
+spec fn is_unmarked(systems: Systems, chain: [SystemId]) -> Bool {
+  every at in 1..chain.size { not is_marked(systems, chain[at - 1], chain[at]) }
+}
+
+spec fn is_marked(systems: Systems, from: SystemId, to: SystemId) -> Bool {
+  systems.get(from) is some(it) and it.running_only.has(to)
 }
 
 // Unlike a list in code, this can be of any length.
 pub spec data Chain { ids: List<SystemId> }
 
+pub spec fn reaches(systems: Systems, from: SystemId, to: SystemId, need: Need) -> Bool {
+  opaque
+  any chain: Chain { leads(systems, chain.ids, from, to, need) }
+}
+
 // Whether one system is the other, or requires it, however indirectly.
 pub spec fn relies_on(systems: Systems, from: SystemId, to: SystemId) -> Bool {
-  opaque
-  any chain: Chain { leads(systems, chain.ids, from, to) }
+  reaches(systems, from, to, :running)
+}
+
+// Whether the other's backup counts for a system: it's the system's own, or some chain down to it
+// has no mark.
+pub spec fn counts_for(systems: Systems, id: SystemId, other: SystemId) -> Bool {
+  reaches(systems, id, other, :storage)
 }
 
 pub spec fn requires_directly(systems: Systems, from: SystemId, to: SystemId) -> Bool {
   systems.get(from) is some(it) and it.requires.has(to)
 }
 
-pub proof fn chain_shows_reliance(systems: Systems, chain: Chain, from: SystemId, to: SystemId) {
-  require leads(systems, chain.ids, from, to)
-  claim relies_on(systems, from, to)
+pub spec fn requires_for(systems: Systems, from: SystemId, to: SystemId, need: Need) -> Bool {
+  requires_directly(systems, from, to) and (need is :running or not is_marked(systems, from, to))
 }
 
-pub proof fn relies_on_itself(systems: Systems, id: SystemId) {
-  claim relies_on(systems, id, id)
-
-  chain_shows_reliance(systems, Chain { ids: [id] }, id, id)
+pub proof fn chain_shows_reliance(systems: Systems, chain: Chain, from: SystemId, to: SystemId, need: Need) {
+  require leads(systems, chain.ids, from, to, need)
+  claim reaches(systems, from, to, need)
 }
 
-pub proof fn relies_on_next(systems: Systems, from: SystemId, via: SystemId, to: SystemId) {
-  require relies_on(systems, from, via) and requires_directly(systems, via, to)
-  claim relies_on(systems, from, to)
+pub proof fn relies_on_itself(systems: Systems, id: SystemId, need: Need) {
+  claim reaches(systems, id, id, need)
 
-  unfold relies_on(systems, from, via)
+  chain_shows_reliance(systems, Chain { ids: [id] }, id, id, need)
+}
+
+pub proof fn relies_on_next(systems: Systems, from: SystemId, via: SystemId, to: SystemId, need: Need) {
+  require reaches(systems, from, via, need) and requires_for(systems, via, to, need)
+  claim reaches(systems, from, to, need)
+
+  unfold reaches(systems, from, via, need)
   prove every chain: Chain {
-    if leads(systems, chain.ids, from, via) { relies_on(systems, from, to) }
+    if leads(systems, chain.ids, from, via, need) { reaches(systems, from, to, need) }
   } by {
-    chain_shows_reliance(systems, Chain { ids: chain.ids + [to] }, from, to)
+    chain_shows_reliance(systems, Chain { ids: chain.ids + [to] }, from, to, need)
   }
 }
 
-// What's true of a system, and passes from any system to those that it requires, is true of all
-// that it relies on.
-pub proof fn passes_down(systems: Systems, from: SystemId, holds: fn(SystemId) -> Bool) {
+// What's true of a system, and passes from any system to those that it requires for a need, is
+// true of all that it reaches.
+pub proof fn passes_down(systems: Systems, from: SystemId, holds: fn(SystemId) -> Bool, need: Need) {
   require holds(from)
   require every id, it in systems {
     if holds(id) {
-      every required in it.requires { holds(required) }
+      every required in it.requires { holds(required) or not requires_for(systems, id, required, need) }
     }
   }
 
   claim every to: SystemId {
-    if relies_on(systems, from, to) { holds(to) }
+    if reaches(systems, from, to, need) { holds(to) }
   }
 
   prove every to: SystemId {
-    if relies_on(systems, from, to) { holds(to) }
+    if reaches(systems, from, to, need) { holds(to) }
   } by {
     prove every chain: Chain {
-      if leads(systems, chain.ids, from, to) { holds(to) }
+      if leads(systems, chain.ids, from, to, need) { holds(to) }
     } by {
-      passes_along(systems, chain.ids, holds)
+      passes_along(systems, chain.ids, holds, need)
     }
   }
 }
 
-proof fn passes_along(systems: Systems, chain: [SystemId], holds: fn(SystemId) -> Bool) {
+proof fn passes_along(systems: Systems, chain: [SystemId], holds: fn(SystemId) -> Bool, need: Need) {
   require chain.size > 0 and is_chain(systems, chain) and holds(chain[0])
+  require need is :running or is_unmarked(systems, chain)
   require every id, it in systems {
     if holds(id) {
-      every required in it.requires { holds(required) }
+      every required in it.requires { holds(required) or not requires_for(systems, id, required, need) }
     }
   }
 
   claim holds(chain[chain.size - 1])
 
-  if chain.size > 1 { passes_along(systems, chain[1..], holds) }
+  if chain.size > 1 { passes_along(systems, chain[1..], holds, need) }
 }
 
 pub proof fn relies_on_all_beneath(systems: Systems, top: SystemId, via: SystemId) {
@@ -95,30 +120,30 @@ pub proof fn relies_on_all_beneath(systems: Systems, top: SystemId, via: SystemI
       if relies_on(systems, top, id) { relies_on(systems, top, required) }
     }
   } by {
-    relies_on_next(systems, top, id, required)
+    relies_on_next(systems, top, id, required, :running)
   }
 
-  passes_down(systems, via, other => relies_on(systems, top, other))
+  passes_down(systems, via, other => relies_on(systems, top, other), :running)
 }
 
-// A search from one system finds only what that relies on.
-pub proof fn search_is_sound(systems: Systems, from: SystemId, found: [SystemId], count: Int) {
+// A search from one system finds only what that reaches.
+pub proof fn search_is_sound(systems: Systems, from: SystemId, found: [SystemId], count: Int, need: Need) {
   require 0 <= count <= found.size
   require every at, id in found {
-    id == from or any earlier in 0..at { requires_directly(systems, found[earlier], id) }
+    id == from or any earlier in 0..at { requires_for(systems, found[earlier], id, need) }
   }
 
-  claim every at in 0..count { relies_on(systems, from, found[at]) }
+  claim every at in 0..count { reaches(systems, from, found[at], need) }
 
   if count == 0 { return }
-  search_is_sound(systems, from, found, count - 1)
-  relies_on_itself(systems, from)
+  search_is_sound(systems, from, found, count - 1, need)
+  relies_on_itself(systems, from, need)
   prove every earlier in 0..count - 1 {
-    if requires_directly(systems, found[earlier], found[count - 1]) {
-      relies_on(systems, from, found[count - 1])
+    if requires_for(systems, found[earlier], found[count - 1], need) {
+      reaches(systems, from, found[count - 1], need)
     }
   } by {
-    relies_on_next(systems, from, found[earlier], found[count - 1])
+    relies_on_next(systems, from, found[earlier], found[count - 1], need)
   }
 }
 
@@ -130,7 +155,7 @@ pub proof fn supports_come_first(systems: Systems, slots: Slots, id: SystemId) {
   }
 
   spec top = slots[id]
-  passes_down(systems, id, other => other == id or comes_first(slots, other, top))
+  passes_down(systems, id, other => other == id or comes_first(slots, other, top), :running)
 }
 
 pub spec fn comes_first(slots: Slots, id: SystemId, above: Slot) -> Bool {
@@ -148,7 +173,7 @@ pub proof fn known_if_all_timed(systems: Systems, slots: Slots, top: SystemId, i
     or any other, it in systems { relies_on(systems, top, other) and it.restore_time() is none }
 
   if systems[id].requires.first_where(required => not slots[required].is_known) is some(unknown) {
-    relies_on_next(systems, top, id, unknown)
+    relies_on_next(systems, top, id, unknown, :running)
     known_if_all_timed(systems, slots, top, unknown)
   }
 }
@@ -203,9 +228,9 @@ pub proof fn blocked_rests_on_circle(
     relies_on(systems, id, member) and is_on_circle(systems, member)
   }
 
-  relies_on_itself(systems, id)
+  relies_on_itself(systems, id, :running)
   if systems[id].requires.first_where(required => not slots.has(required)) is some(blocked) {
-    relies_on_next(systems, id, id, blocked)
+    relies_on_next(systems, id, id, blocked, :running)
     relies_on_all_beneath(systems, id, blocked)
     if not relies_on(systems, blocked, id) {
       blocked_rests_on_circle(systems, slots, blocked, left.filter(other => other != id))

@@ -14,7 +14,13 @@ pub fn systems_of(rows: [(Str, Minutes?, Str)]) -> Systems {
 
 // With so few systems and such short times, circles, diamonds and ties are all common.
 pub type Small = Int where 0 <= it <= 5
-pub data Sketch { estimate: Small?, backup: Backup, requires: (Small?, Small?, Small?) }
+
+pub data Sketch {
+  estimate: Small?,
+  backup: Backup,
+  requires: (Small?, Small?, Small?),
+  marks: [Bool; 6],
+}
 
 // A tidy hospital has no circles and no unknown restores, so that its chains get long.
 pub fn sketched(sketches: [Sketch; 6], is_tidy: Bool) -> Systems {
@@ -30,6 +36,9 @@ pub fn sketched(sketches: [Sketch; 6], is_tidy: Bool) -> Systems {
       estimate: if is_tidy { sketch.estimate else 1 } else { sketch.estimate },
       backup: sketch.backup,
       requires: numbers.map(number => SystemId("{number}")),
+      running_only: numbers
+        .filter(number => sketch.marks[number])
+        .map(number => SystemId("{number}")),
     }
   }
 
@@ -56,6 +65,15 @@ pub fn every_path(systems: Systems, so_far: List<SystemId>) -> List<List<SystemI
   requires = systems[last].requires
   if requires.is_empty() or so_far.count(id => id == last) > 1 { return [so_far] }
   requires.flat_map(id => every_path(systems, so_far + [id]))
+}
+
+// Every way down from a system, cut short before its first marked requirement.
+pub fn unmarked_paths(systems: Systems, id: SystemId) -> List<List<SystemId>> {
+  every_path(systems, [id]).map(path => {
+    var end = 1
+    while end < path.size and not systems[path[end - 1]].running_only.has(path[end]) { end += 1 }
+    copy path[..end]
+  })
 }
 
 pub fn has_repeat(path: [SystemId]) -> Bool { Set.of(path).size < path.size }

@@ -26,6 +26,10 @@ pub data System {
   rehearsals: List<Rehearsal> = [],
 }
 
+// What a system relies on another for. Every requirement is for running, and one that's unmarked is
+// for storage too.
+pub type Need = running | storage
+
 pub SystemId is Json
 pub System is Json
 

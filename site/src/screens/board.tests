@@ -2,7 +2,9 @@ import test_tabs { css, open_tab }
 import ../hospital { open_with }
 import ../rules/minutes { show }
 import ../rules/register { DepartmentId, Promise, PromiseId, Records, Register }
-import ../rules/sketch { Sketch, Small, Systems, every_path, has_repeat, length_of, sketched }
+import ../rules/sketch {
+  Sketch, Small, Systems, every_path, has_repeat, length_of, sketched, unmarked_paths,
+}
 import ../rules/system { SystemId }
 
 with test_tabs
@@ -93,7 +95,7 @@ test "the cards agree with a slow model, on generated hospitals" (
       modeled_gap(modeled_return(systems, paths), promise.back_within),
     ]
     if promise.loss_limit is some(limit) {
-      gap = modeled_gap(modeled_loss(systems, paths), limit)
+      gap = modeled_gap(modeled_loss(systems, unmarked_paths(systems, promise.system)), limit)
       if gap.0 != "Kept" { gaps.push(gap) }
     }
 
