@@ -9,6 +9,7 @@ import ./words
 const headings: List<Text> = [
   "Department", "System", "Standing", "Promised back in", "Earliest return", "Time to trim",
   "Slowest chain", "Promised to lose at most", "Data it could lose", "Loss to trim", "Weak backups",
+  "Backups not counted",
 ]
 
 pub fn spreadsheet(outlook: Outlook) -> Text {
@@ -34,6 +35,7 @@ fn row(outlook: Outlook, finding: Finding) -> List<Text> {
     words.loss(finding.loss),
     finding.on_loss.map(trim) else "",
     promise.loss_limit.map(limit => weak_backups(outlook, promise.system, limit)) else "",
+    promise.loss_limit.map(limit => not_counted(outlook, promise.system, limit)) else "",
   ]
 }
 
@@ -56,9 +58,17 @@ fn reason(outlook: Outlook, finding: Finding) -> Text {
 }
 
 fn weak_backups(outlook: Outlook, id: SystemId, limit: Int) -> Text {
-  outlook.weak_backups(id, limit)
-    .map(weak => {
-      it = outlook.register.systems[weak]
+  backups(outlook, outlook.weak_backups(id, limit))
+}
+
+fn not_counted(outlook: Outlook, id: SystemId, limit: Int) -> Text {
+  backups(outlook, words.alphabetical(outlook.register, outlook.not_counted(id, limit)))
+}
+
+fn backups(outlook: Outlook, ids: [SystemId]) -> Text {
+  ids
+    .map(id => {
+      it = outlook.register.systems[id]
       "{it.name} ({words.backup(it.backup)})"
     })
     .join(", ")

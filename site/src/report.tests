@@ -1,6 +1,9 @@
+import messages
 import ./hospital { ward }
 import ./rules/register { DepartmentId, Promise, PromiseId, Records, Register }
 import ./rules/sketch { Sketch, Small, every_path, has_repeat, length_of, sketched, unmarked_paths }
+
+with Intl = messages.English {}
 
 fn only_row(register: Register) -> List<Text> { csv.rows(spreadsheet(Outlook(register)), ',')[1] }
 
@@ -30,7 +33,25 @@ test "two circles aren't named as one" {
 
 test "a broken promise about data names the backup that's to blame" {
   register = ward([("App", 1, :interval(15), "Disk"), ("Disk", 1, :interval(240), "")], 60, 60)
-  expect only_row(register)[7..] == ["1 h", "4 h", "3 h", "Disk (backed up every 4 h)"]
+  expect only_row(register)[7..] == ["1 h", "4 h", "3 h", "Disk (backed up every 4 h)", ""]
+}
+
+test "the last column has the backups that aren't counted, alphabetically whatever their case" {
+  register = ward(
+    [
+      ("App", 1, :interval(15), "Log* dns* Fine* Cache*"),
+      ("Log", 1, :not_backed_up, ""),
+      ("dns", 1, :interval(61), ""),
+      ("Fine", 1, :interval(60), ""),
+      ("Cache", 1, :unknown, ""),
+    ],
+    60,
+    60,
+  )
+  expect csv.rows(spreadsheet(Outlook(register)), ',').map(cells => cells[10..].join(" | ")) == [
+    "Weak backups | Backups not counted",
+    " | Cache (backup interval unknown), dns (backed up every 1 h 1 min), Log (not backed up)",
+  ]
 }
 
 test "every row names what a slow model blames" (
@@ -75,14 +96,15 @@ test "every row names what a slow model blames" (
   }
 
   counted = Set.of(unmarked_paths(systems, top).flat_map(path => path))
-  weak = counted.keys().filter(id => match systems[id].backup {
+  weak = Set.of(paths.flat_map(path => path)).keys().filter(id => match systems[id].backup {
     :interval(length) => length > loss_limit
     :keeps_no_data => false
     else => true
   })
 
   blamed = ids_in(cells[10], ", ")
-  expect Set.of(blamed) == Set.of(weak)
+  expect Set.of(blamed) == Set.of(weak.filter(id => counted.has(id)))
+  expect ids_in(cells[11], ", ") == weak.filter(id => not counted.has(id)).sorted_by(id => Text(id))
 }
 
 // A sketched system's name is its id. Anything after a name, such as its backup, is left out.

@@ -2,7 +2,8 @@
 import locale
 import ./rules/figure { Figure }
 import ./rules/minutes { show }
-import ./rules/system { Backup, System }
+import ./rules/register { Register }
+import ./rules/system { Backup, System, SystemId }
 import ./rules/verdict { Standing, Verdict }
 
 pub fn ready(figure: Figure) -> Text {
@@ -66,6 +67,12 @@ pub fn backup(it: Backup) -> Text {
     :keeps_no_data => "keeps no data"
     :unknown => "backup interval unknown"
   }
+}
+
+pub fn alphabetical(register: Register, take ids: List<SystemId>) -> List<SystemId> {
+  var sorted = ids
+  locale.sort_by(edit sorted, id => register.systems[id].name)
+  sorted
 }
 
 // The gap between a promise and what's possible, as a label and a figure.

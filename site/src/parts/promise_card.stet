@@ -10,7 +10,7 @@ import ../rules/verdict { Verdict }
 import ../store
 import ../words
 import ./labels { StandingBadge, SystemLink, Trail }
-import ./reasons { ReturnReasons, WeakBackups }
+import ./reasons { NotCounted, ReturnReasons, WeakBackups }
 
 const most_other_chains = 3
 
@@ -121,6 +121,7 @@ view DataLoss(finding: Finding) {
         }
       </p>
     }
+    if limit is some(most) { <NotCounted id={finding.promise.system} limit={most}/> }
   </div>
 }
 

@@ -141,3 +141,29 @@ test "the chain to a weak backup goes round a mark, though that's longer" {
   )
   expect tab.texts(css(".weak-backups li")) == ["DNS (backed up every 4 h) → Db → App"]
 }
+
+test "a backup that's left out is listed and linked, on paper too, if it would miss the limit" {
+  (limit, is_listed) = each<(Minutes?, Bool)>((60, true), (1440, false), (none, false))
+  tab = open_with(
+    ward([("App", 10, :interval(15), "Sign-in*"), ("Sign-in", 10, :interval(1440), "")], 60, limit)
+  )
+  tab.set_printing(true)
+  expect tab.texts(css(".promise header .badge")) == ["Kept"]
+  expect tab.is_visible("Not counted") == is_listed
+  if is_listed {
+    expect tab.texts(css(".not-counted li")) == ["Sign-in (backed up every 24 h)"]
+    tab.click(css(".not-counted a"))
+    expect tab.texts(css("h1")) == ["Sign-in"]
+  }
+}
+
+test "a marked requirement can still be untimed, and is then named for both reasons" {
+  tab = open_with(ward([("C", 10, :interval(15), "D*"), ("D", none, :interval(1440), "")], 360, 60))
+  expect tab.texts(css(".promise header .badge")) == ["Can’t tell"]
+  expect tab.texts(css(".promise .figures dd")) == ["6 h", "Unknown", "Unknown"]
+  expect tab.texts(css(".reason, .loss > p, .not-counted li")) == [
+    "No restore time is known for D.",
+    "Could lose 15 min of data. That’s within the 1 h promised.",
+    "D (backed up every 24 h)",
+  ]
+}

@@ -14,6 +14,11 @@
 
 .weak-backups { margin: 0.6rem 0 0; padding: 0; font-size: 0.87rem; list-style: none; }
 
+.not-counted { margin-top: 0.6rem; font-size: 0.87rem; }
+.not-counted h3 { margin: 0; font: inherit; font-weight: 600; }
+.not-counted p { margin: 0; color: var(--muted-foreground); }
+.not-counted ul { margin: 0; padding: 0; list-style: none; }
+
 .paper-only { overflow-wrap: anywhere; }
 
 @media screen {

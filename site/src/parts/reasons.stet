@@ -119,3 +119,22 @@ pub view WeakBackups(id: SystemId, limit: Int) {
     }
   </ul>
 }
+
+// The backups that the marks leave out, and that would count against a limit if they didn't.
+pub view NotCounted(id: SystemId, limit: Int) {
+  // A what-if changes no backup, so this needn't be worked out again as a slider moves.
+  live left_out = words.alphabetical(store.register, store.recorded.not_counted(id, limit))
+
+  if not @left_out.is_empty() {
+    <div class="not-counted">
+      <h3>"Not counted"</h3>
+      <p>"Needed for running only, so these backups are left out:"</p>
+      <ul>
+        for other in @left_out key Text(other) {
+          it = store.register.systems.get(other) else continue
+          <li><SystemLink id={other}/> " ({words.backup(it.backup)})"</li>
+        }
+      </ul>
+    </div>
+  }
+}

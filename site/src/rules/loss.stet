@@ -47,6 +47,16 @@ pub spec fn meets(backup: Backup, limit: Int) -> Bool {
   backup is :keeps_no_data or (backup is :interval(length) and length <= limit)
 }
 
+pub fn is_weak(backup: Backup, limit: Int) -> Bool {
+  claim result == not meets(backup, limit)
+
+  match backup {
+    :interval(length) => length > limit
+    :unknown | :not_backed_up => true
+    :keeps_no_data => false
+  }
+}
+
 pub fn data_loss(systems: Map<SystemId, System>, id: SystemId) -> Figure {
   claim is_loss(systems, id, result)
   claim if result is :exactly(loss) { loses_at_most(systems, id, loss) }

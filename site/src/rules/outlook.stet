@@ -3,7 +3,8 @@ import ./chains { is_whole_chain, no_chain_is_longer, total }
 import ./circles { Circle, are_all_circles, circles, is_circle, members_have_no_slot }
 import ./figure { Figure }
 import ./links
-import ./loss { accounts_for, is_loss, loses_at_most, meets }
+import ./loss { accounts_for, is_loss, is_weak, loses_at_most, meets }
+import ./minutes { Minutes }
 import ./reliance {
   blocked_rests_on_circle, counts_for, known_if_all_timed, reaches, relies_on, relies_on_itself,
   supports_come_first,
@@ -198,11 +199,33 @@ pub fn Outlook.weak_backups(self, id: SystemId, limit: Int) -> List<SystemId> {
 
   claim result.is_empty() == loses_at_most(systems, id, limit)
 
-  @supports(id, :storage).filter(it => match @register.systems[it].backup {
-    :interval(length) => length > limit
-    :unknown | :not_backed_up => true
-    :keeps_no_data => false
-  })
+  @supports(id, :storage).filter(it => is_weak(@register.systems[it].backup, limit))
+}
+
+// Among the backups that the marks leave out, those that can't be shown to meet a limit.
+pub fn Outlook.not_counted(self, id: SystemId, limit: Int) -> List<SystemId> {
+  spec systems = @register.systems
+  claim every other, it in systems {
+    result.has(other)
+      == (relies_on(systems, id, other) and not counts_for(systems, id, other) and not meets(it.backup, limit))
+  }
+
+  // A system's own backup always counts.
+  claim not result.has(id)
+
+  counted = links.with_supports(@register.systems, id, :storage)
+  @supports(id, :running).filter(it => not counted.has(it) and is_weak(@register.systems[it].backup, limit))
+}
+
+// No promise turns green unexplained. If one is kept, each backup beneath it that would stop that
+// but for the marks is named.
+pub proof fn kept_is_explained(outlook: Outlook, id: PromiseId, promise: Promise, limit: Minutes) {
+  require promise.loss_limit == limit and outlook.finding(id, promise).standing is :kept
+  claim every other, it in outlook.register.systems {
+    if relies_on(outlook.register.systems, promise.system, other) {
+      meets(it.backup, limit) or outlook.not_counted(promise.system, limit).has(other)
+    }
+  }
 }
 
 // The nearest other system whose backup sets how much this one could lose, unless its own does.

@@ -55,6 +55,18 @@ fn modeled_loss(systems: Systems, paths: [List<SystemId>]) -> Modeled {
   }
 }
 
+fn modeled_not_counted(systems: Systems, promise: Promise) -> List<Text> {
+  limit = promise.loss_limit else return []
+  counted = unmarked_paths(systems, promise.system).flat_map(path => path)
+  beneath = Set.of(every_path(systems, [promise.system]).flat_map(path => path)).keys()
+  beneath
+    .filter(
+      id => not counted.has(id) and modeled_gap(modeled_loss(systems, [[id]]), limit).0 != "Kept"
+    )
+    .map(id => Text(id))
+    .sorted()
+}
+
 // The standing, and the label and figure of the gap, that a card should show.
 fn modeled_gap(figure: Modeled, promised: Int) -> (Text, Text) {
   least = figure.least else return ("Broken", "Must be trimmed: No trim will do")
@@ -105,5 +117,6 @@ test "the cards agree with a slow model, on generated hospitals" (
     expect shown == gaps.map(gap => gap.1)
     worst = ["Broken", "Can’t tell", "Kept"].first_where(it => gaps.any(gap => gap.0 == it))
     expect tab.texts(css("{card} header .badge")).first() == worst
+    expect tab.texts(css("{card} .not-counted a")) == modeled_not_counted(systems, promise)
   }
 }

@@ -1,5 +1,5 @@
 import test_tabs { css, open_tab }
-import ../hospital { open_with, ward }
+import ../hospital { figures, open_with, ward }
 
 with test_tabs
 
@@ -44,4 +44,16 @@ test "a system whose own backup is unknown isn't said to rely on itself" {
     address: "/?system=App",
   )
   expect tab.texts(css("#figures dd"))[4..] == ["Unknown", "backup interval unknown"]
+}
+
+test "a marked requirement still closes a circle, and data isn't followed round it" {
+  tab = open_with(
+    ward([("A", 10, :interval(15), "B*"), ("B", 10, :interval(1440), "A")], 360, 60),
+    address: "/?system=A",
+  )
+  expect figures(tab) == ["10 min", "Blocked", "15 min"]
+  expect tab.texts(css("#figures .reason"))
+    == ["It’s part of a circle: A requires B, and B requires A."]
+  tab.visit("/?system=B")
+  expect figures(tab) == ["10 min", "Blocked", "24 h"]
 }
