@@ -31,6 +31,20 @@ pub fn ward(
   register
 }
 
+// Dispensing is due in 6 h, and may lose 1 h. Sign-in's daily backup breaks that unless it's marked.
+pub fn pharmacy(requires: Str) -> Register {
+  var register = ward(
+    [
+      ("Dispensing", 30, :interval(10), requires), ("Sign-in", 300, :interval(1440), ""),
+      ("Db", 60, :interval(15), ""),
+    ],
+    360,
+    60,
+  )
+  register.put_department(DepartmentId("ward"), "Pharmacy")
+  register
+}
+
 // App is due in 40 min. Disk makes it an hour late and Sign-in 55 min, and eleven feeds that share
 // Disk's branch make it a minute late each.
 pub fn crowded_ward() -> Register {

@@ -7,6 +7,7 @@ import ../rules/register { Register }
 import ../rules/system { Backup, System, SystemId }
 import ../store
 import ./form { FormDialog, Problem, TimeField }
+import ./marks { MarkBoxes }
 
 table BackupKind | label: Str {
   unknown        | "Not known yet"
@@ -37,6 +38,7 @@ pub view SystemForm(editing: (SystemId, System)? = none, on.saved: SystemId, on.
   var name: Text = editing?.1.name else ""
   var estimate = form.time_text(editing?.1.estimate)
   var requires: List<SystemId> = editing?.1.requires else []
+  var running_only: List<SystemId> = editing?.1.running_only else []
   var backup_kind = kind_of(editing?.1.backup else :unknown)
   var interval = if editing?.1.backup is some(:interval(length)) {
     form.time_text(length)
@@ -59,7 +61,7 @@ pub view SystemForm(editing: (SystemId, System)? = none, on.saved: SystemId, on.
 
     length = form.read_optional_time("Estimated restore time", @estimate)
     backup = read_backup(@backup_kind, @interval)
-    form.save(:system(@id, valid_name, @requires, length, backup), seen)
+    form.save(:system(@id, valid_name, @requires, length, backup, @running_only), seen)
     on.saved(@id)
   }
 
@@ -70,7 +72,12 @@ pub view SystemForm(editing: (SystemId, System)? = none, on.saved: SystemId, on.
     on.close={on.close()}
   >
     <label>"Name" <input autocomplete="off" value={edit @name}/></label>
-    <Requirements id={@id} chosen={edit @requires} search={edit @search}/>
+    <Requirements
+      id={@id}
+      chosen={edit @requires}
+      marked={edit @running_only}
+      search={edit @search}
+    />
     <TimeField
       label="Estimated restore time"
       hint={
@@ -98,7 +105,12 @@ pub view SystemForm(editing: (SystemId, System)? = none, on.saved: SystemId, on.
   </FormDialog>
 }
 
-view Requirements(id: SystemId, edit chosen: List<SystemId>, edit search: Text) {
+view Requirements(
+  id: SystemId,
+  edit chosen: List<SystemId>,
+  edit marked: List<SystemId>,
+  edit search: Text,
+) {
   live offered = store.systems_by_name.filter(other => {
     other != id and text_search.contains(store.system_name(other), @search)
   })
@@ -114,7 +126,10 @@ view Requirements(id: SystemId, edit chosen: List<SystemId>, edit search: Text) 
       chosen={@chosen.map(option_for)}
       options={@offered.map(option_for)}
       on.search={@search = value}
-      on.change={@chosen = value.map(option => SystemId(option.value))}
+      on.change={
+        @chosen = value.map(option => SystemId(option.value))
+        @marked = @marked.filter(other => @chosen.has(other))
+      }
     />
     for other in @circular key Text(other) {
       <small class="danger" role="status">
@@ -122,6 +137,13 @@ view Requirements(id: SystemId, edit chosen: List<SystemId>, edit search: Text) 
       </small>
     }
   </div>
+  if not @chosen.is_empty() {
+    <MarkBoxes
+      ids={@chosen}
+      hint="Mark a requirement if this system needs it to be up, but keeps no data there."
+      marked={edit @marked}
+    />
+  }
 }
 
 fn option_for(id: SystemId) -> Option { Option { value: Text(id), label: store.system_name(id) } }

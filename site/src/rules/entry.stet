@@ -4,7 +4,7 @@ import ./register { DepartmentId, Promise, PromiseId, Refusal, Register }
 import ./system { Backup, Name, Rehearsal, System, SystemId, once_each }
 
 pub type Entry =
-  | system(id: SystemId, name: Name, requires: List<SystemId>, estimate: Minutes?, backup: Backup)
+  | system(id: SystemId, name: Name, requires: List<SystemId>, estimate: Minutes?, backup: Backup, running_only: List<SystemId>)
   | rehearsal(of: SystemId, rehearsal: Rehearsal)
   | department(id: DepartmentId, name: Name)
   // A promise to a department that isn't in the register yet comes with that one's name.
@@ -18,8 +18,8 @@ pub fn with_entry(register: Register, entry: Entry, seen: Register) -> Register 
 
   var changed = copy register
   match entry {
-    :system(id, name, requires, estimate, backup) =>
-      changed.put_system(id, name, requires, estimate, backup)
+    :system(id, name, requires, estimate, backup, running_only) =>
+      changed.put_system(id, name, requires, estimate, backup, running_only)
     :rehearsal(id, rehearsal) => changed.add_rehearsal(id, rehearsal)
     :department(id, name) => changed.put_department(id, name)
     :promise(id, promise, new_department) => {
@@ -36,7 +36,7 @@ pub fn with_entry(register: Register, entry: Entry, seen: Register) -> Register 
 // it would put the old values back.
 fn is_out_of_date(entry: Entry, seen: Register, now: Register) -> Bool {
   match entry {
-    :system(id, _, _, _, _) => unrehearsed(seen, id) != unrehearsed(now, id)
+    :system(id, _, _, _, _, _) => unrehearsed(seen, id) != unrehearsed(now, id)
     :rehearsal(_, _) => false
     :department(id, _) => is_renamed(id, seen, now)
     :promise(id, promise, new_department) => {
@@ -58,8 +58,9 @@ fn is_renamed(id: DepartmentId, seen: Register, now: Register) -> Bool {
 
 spec fn is_stored(entry: Entry, register: Register) -> Bool {
   match entry {
-    :system(id, name, requires, estimate, backup) =>
+    :system(id, name, requires, estimate, backup, running_only) =>
       details(register, id) == some((name, once_each(requires), estimate, backup))
+        and every required in requires { mark(register, id, required) == running_only.has(required) }
     :rehearsal(id, rehearsal) => register.systems.get(id)?.rehearsals.last() == rehearsal
     :department(id, name) => register.departments.get(id) == name
     :promise(id, promise, _) => register.promises.get(id) == promise
@@ -83,6 +84,13 @@ spec fn keeps_changes_since(seen: Register, before: Register, after: Register) -
     details(before, id) == details(seen, id) or details(after, id) == details(before, id)
   }
 
+  marks_are_kept = every id: SystemId {
+    every required: SystemId {
+      mark(before, id, required) == mark(seen, id, required)
+        or mark(after, id, required) == mark(before, id, required)
+    }
+  }
+
   departments_are_kept = every id: DepartmentId {
     before.departments.get(id) == seen.departments.get(id)
       or after.departments.get(id) == before.departments.get(id)
@@ -93,10 +101,16 @@ spec fn keeps_changes_since(seen: Register, before: Register, after: Register) -
       or after.promises.get(id) == before.promises.get(id)
   }
 
-  systems_are_kept and departments_are_kept and promises_are_kept
+  systems_are_kept and marks_are_kept and departments_are_kept and promises_are_kept
 }
 
 spec fn details(register: Register, id: SystemId) -> (Name, List<SystemId>, Minutes?, Backup)? {
   it = try register.systems.get(id)
   (it.name, it.requires, it.estimate, it.backup)
+}
+
+// Whether a requirement is marked, or none if there's no such requirement.
+spec fn mark(register: Register, id: SystemId, required: SystemId) -> Bool? {
+  it = try register.systems.get(id)
+  if it.requires.has(required) { it.running_only.has(required) } else { none }
 }
