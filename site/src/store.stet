@@ -118,6 +118,10 @@ pub fn system_name(id: SystemId) -> Text { @register.systems.get(id)?.name else 
 
 pub fn department_name(id: DepartmentId) -> Text { @register.departments.get(id) else "" }
 
+pub fn is_running_only(id: SystemId, required: SystemId) -> Bool {
+  @register.systems.get(id)?.running_only.has(required) == true
+}
+
 pub fn restore_time(id: SystemId) -> Minutes? { @outlook.register.systems.get(id)?.restore_time() }
 
 pub fn basis(id: SystemId) -> Basis {

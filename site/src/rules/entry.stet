@@ -1,10 +1,13 @@
 // What a form saves. It adds to the register or edits it, and can't take anything out.
+import ./links
 import ./minutes { Minutes }
 import ./register { DepartmentId, Promise, PromiseId, Refusal, Register }
 import ./system { Backup, Name, Rehearsal, System, SystemId, once_each }
 
 pub type Entry =
   | system(id: SystemId, name: Name, requires: List<SystemId>, estimate: Minutes?, backup: Backup, running_only: List<SystemId>)
+  // Of the systems that require one, those for which it's running only.
+  | marks(required: SystemId, marked: List<SystemId>)
   | rehearsal(of: SystemId, rehearsal: Rehearsal)
   | department(id: DepartmentId, name: Name)
   // A promise to a department that isn't in the register yet comes with that one's name.
@@ -16,10 +19,16 @@ pub fn with_entry(register: Register, entry: Entry, seen: Register) -> Register 
   claim if succeeds { removes_nothing(register, result) }
   claim if succeeds { keeps_changes_since(seen, register, result) }
 
+  // Nobody's marks are saved over a list of systems that has changed since it was shown.
+  claim if succeeds and entry is :marks(required, _) {
+    every id: SystemId { mark(register, id, required) == mark(seen, id, required) }
+  }
+
   var changed = copy register
   match entry {
     :system(id, name, requires, estimate, backup, running_only) =>
       changed.put_system(id, name, requires, estimate, backup, running_only)
+    :marks(required, marked) => changed.set_marks(required, marked)
     :rehearsal(id, rehearsal) => changed.add_rehearsal(id, rehearsal)
     :department(id, name) => changed.put_department(id, name)
     :promise(id, promise, new_department) => {
@@ -37,6 +46,7 @@ pub fn with_entry(register: Register, entry: Entry, seen: Register) -> Register 
 fn is_out_of_date(entry: Entry, seen: Register, now: Register) -> Bool {
   match entry {
     :system(id, _, _, _, _, _) => unrehearsed(seen, id) != unrehearsed(now, id)
+    :marks(required, _) => requirers(seen, required) != requirers(now, required)
     :rehearsal(_, _) => false
     :department(id, _) => is_renamed(id, seen, now)
     :promise(id, promise, new_department) => {
@@ -52,6 +62,12 @@ fn unrehearsed(register: Register, id: SystemId) -> System? {
   System { ..(try register.systems.get(id)), rehearsals: [] }
 }
 
+// The systems that require this one directly, and those that have marked it.
+fn requirers(register: Register, required: SystemId) -> (Set<SystemId>, Set<SystemId>) {
+  all = Set.of(links.dependents(register.systems, required))
+  (all, all.filter(id => register.systems[id].running_only.has(required)))
+}
+
 fn is_renamed(id: DepartmentId, seen: Register, now: Register) -> Bool {
   seen.departments.get(id) != now.departments.get(id)
 }
@@ -61,6 +77,9 @@ spec fn is_stored(entry: Entry, register: Register) -> Bool {
     :system(id, name, requires, estimate, backup, running_only) =>
       details(register, id) == some((name, once_each(requires), estimate, backup))
         and every required in requires { mark(register, id, required) == running_only.has(required) }
+    :marks(required, marked) => every id, it in register.systems {
+      if it.requires.has(required) { mark(register, id, required) == marked.has(id) }
+    }
     :rehearsal(id, rehearsal) => register.systems.get(id)?.rehearsals.last() == rehearsal
     :department(id, name) => register.departments.get(id) == name
     :promise(id, promise, _) => register.promises.get(id) == promise

@@ -257,6 +257,34 @@ pub fn Register.put_system(
   }
 }
 
+// Of the systems that require this one, marks those that are in `marked`, and clears the rest.
+pub fn Register.set_marks(edit self, required: SystemId, marked: [SystemId]) {
+  claim @systems.keys() == (old @systems).keys()
+  claim every id, before in old @systems {
+    @systems.get(id) is some(after) and is_remarked(before, after, required, marked.has(id))
+  }
+
+  claim identical(@departments, old @departments) and identical(@promises, old @promises)
+
+  for id, edit it in @systems { it = with_mark(it, required, marked.has(id)) }
+}
+
+// Whether a system has this mark on one requirement, if it has that, and is otherwise as it was.
+spec fn is_remarked(before: System, after: System, required: SystemId, is_marked: Bool) -> Bool {
+  after == System { ..before, running_only: after.running_only } and every other: SystemId {
+    after.running_only.has(other)
+      == (before.requires.has(other) and if other == required { is_marked } else { before.running_only.has(other) })
+  }
+}
+
+fn with_mark(it: System, required: SystemId, is_marked: Bool) -> System {
+  claim is_remarked(it, result, required, is_marked)
+
+  var wanted = it.running_only.filter(other => other != required)
+  if is_marked { wanted.push(required) }
+  System { ..it, running_only: marks_on(it.requires, wanted) }
+}
+
 // The promises about the system go with it, and nothing requires it any more.
 pub fn Register.remove_system(edit self, id: SystemId) {
   claim every other: SystemId {

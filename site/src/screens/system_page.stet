@@ -2,6 +2,7 @@
 import icons { Icon }
 import router
 import widgets/dialog
+import ../forms/marks { MarksForm }
 import ../forms/promise_form { AddPromise }
 import ../forms/system_form { SystemForm }
 import ../parts/labels { SystemLink }
@@ -31,11 +32,7 @@ pub view SystemPage(id: SystemId) {
           ids={it.requires}
           otherwise="Nothing, so it can start at once."
         />
-        <Neighbors
-          title="Required by"
-          ids={links.dependents(store.register.systems, id)}
-          otherwise="No other system."
-        />
+        <RequiredBy id={id}/>
       </aside>
     </div>
   } else {
@@ -151,9 +148,25 @@ view Promises(id: SystemId) {
   <PromiseCards findings={@findings}/>
 }
 
-view Neighbors(title: Str, ids: [SystemId], otherwise: Str) {
+view RequiredBy(id: SystemId) {
+  var is_marking = false
+
+  live ids = links.dependents(store.register.systems, id)
+
+  <Neighbors title="Required by" ids={@ids} otherwise="No other system.">
+    if not @ids.is_empty() {
+      <button class="small" on.click={@is_marking = true}>"Mark as running only…"</button>
+    }
+  </Neighbors>
+  if @is_marking {
+    <MarksForm required={id} on.close={@is_marking = false}/>
+  }
+}
+
+view Neighbors(title: Str, ids: [SystemId], otherwise: Str, children: view()) {
   <div class="panel neighbors">
     <h2>{title}</h2>
+    children()
     if ids.is_empty() { <p class="muted">{otherwise}</p> }
     <ul class="list">
       for at, id in ids key at {
