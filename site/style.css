@@ -65,6 +65,8 @@ h2 .system-link { text-decoration: none; }
 .restore[data-basis="supposed"] { --fill: var(--trial); }
 .supposed { color: var(--trial); }
 
+.neighbors > button { margin-bottom: 0.6rem; }
+
 .gaps p + p { margin-top: 0.6rem; }
 .gaps p { font-size: 0.87rem; }
 

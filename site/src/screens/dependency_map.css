@@ -1,6 +1,6 @@
 .map { position: relative; max-width: 100%; margin: 1rem auto 2.5rem; container-type: inline-size; }
 .map > svg { display: block; width: 100%; }
-.box, .arrow { transition: opacity 0.15s; }
+.box, .arrow, .beads { transition: opacity 0.15s; }
 .dimmed { opacity: 0.2; }
 
 [data-kind] { --line: var(--input); --weight: 1.25px; }
@@ -9,6 +9,9 @@
 
 .arrow { fill: none; stroke: var(--line); stroke-width: var(--weight); marker-end: url(#arrowhead); }
 marker path { fill: var(--input); fill: context-stroke; }
+
+/* Dots are strung along an arrow that's running only, so that its own line still shows its kind. */
+.beads { fill: none; stroke: var(--line); stroke-width: 7px; stroke-linecap: round; stroke-dasharray: 0 16; stroke-dashoffset: 5; }
 
 .box {
   position: absolute;
@@ -33,6 +36,8 @@ marker path { fill: var(--input); fill: context-stroke; }
 .ready { color: var(--muted-foreground); font-size: 0.9em; }
 .sign :global(svg) { display: block; width: 1.15em; height: 1.15em; }
 
+.legend svg { flex: none; }
+.legend .line { stroke: var(--input); }
 .legend i { width: 1.75rem; border-top: var(--weight) solid var(--line); }
 .legend i[data-kind="circular"] { border-top-style: dashed; }
 

@@ -38,6 +38,12 @@ pub view DependencyMap() {
       <span><i data-kind="late"></i>"The slowest chain of a late promise"</span>
       <span><i data-kind="circular"></i>"A circle"</span>
       <span><i data-kind="plain"></i>"Any other dependency"</span>
+      <span>
+        <svg width="38" height="8" aria-hidden="true">
+          <path class="beads" data-kind="plain" d="M0 4 H38"/><path class="line" d="M0 4 H38"/>
+        </svg>
+        "Dots on any arrow: running only, so no data is kept there"
+      </span>
     </p>
   </div>
 }
@@ -87,9 +93,18 @@ view Drawing() {
       // The links that matter most are drawn last, on top of the others.
       for link in @kinds.keys().sorted_by(it => Int(@kinds[it]))
           key "{Text(link.0)} {Text(link.1)}" {
+        is_dimmed = @beneath?.has(link.1) == false and @above?.has(link.0) == false
+        if store.is_running_only(link.1, link.0) {
+          <path
+            class="beads"
+            class.dimmed={is_dimmed}
+            data-kind={@kinds[link].name}
+            d={@layout.arrow(link.0, link.1)}
+          />
+        }
         <path
           class="arrow"
-          class.dimmed={@beneath?.has(link.1) == false and @above?.has(link.0) == false}
+          class.dimmed={is_dimmed}
           data-kind={@kinds[link].name}
           data-link="{store.system_name(link.0)} → {store.system_name(link.1)}"
           d={@layout.arrow(link.0, link.1)}

@@ -1,4 +1,5 @@
 import test_tabs { css, open_tab }
+import ../hospital { open_with, ward }
 
 with test_tabs
 
@@ -42,4 +43,27 @@ test "an arrow runs from the edge of one box to the edge of the next" {
   expect gaps.all(gap => gap.abs() < 1.0)
   tab.click(css(`.box[href$="=sign-in"]`))
   expect tab.texts(css("h1")) == ["Staff sign-in"]
+}
+
+test "an arrow that's running only has dots along it, and still shows that it's late or circular" {
+  register = ward(
+    [
+      ("App", 1, :unknown, "Slow* Quick* Db"), ("Slow", 90, :unknown, "Db"),
+      ("Quick", 1, :unknown, ""), ("Db", 1, :unknown, ""), ("A", 1, :unknown, "B*"),
+      ("B", 1, :unknown, "A"),
+    ],
+    60,
+    none,
+  )
+  tab = open_with(register, address: "/?screen=map")
+  expect tab.count(css(".map .beads")) == 3
+  for (link, kind) in [("Slow → App", "late"), ("Quick → App", "plain"), ("B → A", "circular")] {
+    arrow = "[data-link=\"{link}\"]"
+    expect tab.attribute(css(arrow), "data-kind") == kind
+    expect tab.attribute(css(".beads:has(+ {arrow})"), "d") == tab.attribute(css(arrow), "d")
+  }
+
+  expect tab.has_text(css(".legend span:has(.beads)"), "running only")
+  tab.hover(css(`.box[href$="=Quick"]`))
+  expect tab.count(css(".map .beads:not(.dimmed)")) == 1
 }

@@ -30,6 +30,7 @@ pub view SystemPage(id: SystemId) {
         <Neighbors
           title="Requires"
           ids={it.requires}
+          marked={it.running_only}
           otherwise="Nothing, so it can start at once."
         />
         <RequiredBy id={id}/>
@@ -152,8 +153,9 @@ view RequiredBy(id: SystemId) {
   var is_marking = false
 
   live ids = links.dependents(store.register.systems, id)
+  live marked = @ids.filter(other => store.is_running_only(other, id))
 
-  <Neighbors title="Required by" ids={@ids} otherwise="No other system.">
+  <Neighbors title="Required by" ids={@ids} marked={@marked} otherwise="No other system.">
     if not @ids.is_empty() {
       <button class="small" on.click={@is_marking = true}>"Mark as running only…"</button>
     }
@@ -163,7 +165,7 @@ view RequiredBy(id: SystemId) {
   }
 }
 
-view Neighbors(title: Str, ids: [SystemId], otherwise: Str, children: view()) {
+view Neighbors(title: Str, ids: [SystemId], marked: [SystemId], otherwise: Str, children: view()) {
   <div class="panel neighbors">
     <h2>{title}</h2>
     children()
@@ -171,7 +173,10 @@ view Neighbors(title: Str, ids: [SystemId], otherwise: Str, children: view()) {
     <ul class="list">
       for at, id in ids key at {
         <li>
-          <div><SystemLink id={id}/></div>
+          <div>
+            <SystemLink id={id}/>
+            if marked.has(id) { " " <small>"running only"</small> }
+          </div>
           " "
           <span class="muted">{words.back_after(store.outlook.ready(id))}</span>
         </li>

@@ -57,3 +57,16 @@ test "a marked requirement still closes a circle, and data isn't followed round 
   tab.visit("/?system=B")
   expect figures(tab) == ["10 min", "Blocked", "24 h"]
 }
+
+test "a mark shows under Requires and Required by, and only on its own requirement" {
+  register = ward(
+    [
+      ("Top", 1, :unknown, "Hub* Disk*"), ("Side", 1, :unknown, "Hub"),
+      ("Hub", 1, :unknown, "Disk DNS*"), ("Disk", 1, :unknown, ""), ("DNS", 1, :unknown, ""),
+    ],
+    60,
+    none,
+  )
+  expect open_with(register, address: "/?system=Hub").texts(css(".neighbors h2, .neighbors li div"))
+    == ["Requires", "Disk", "DNS running only", "Required by", "Top running only", "Side"]
+}

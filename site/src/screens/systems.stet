@@ -32,9 +32,14 @@ fn row_of(id: SystemId, requires: [SystemId]) -> Row {
     basis: store.basis(id),
     ready: store.outlook.ready(id).known(),
     loss: store.outlook.loss(id).known(),
-    requires: requires.map(required => store.system_name(required)).join(", "),
+    requires: requires.map(required => requirement(id, required)).join(", "),
     standing: store.standing_of(id),
   }
+}
+
+fn requirement(id: SystemId, required: SystemId) -> Text {
+  name = store.system_name(required)
+  if store.is_running_only(id, required) { "{name} (running only)" } else { name }
 }
 
 pub view Systems() {
