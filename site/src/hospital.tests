@@ -6,8 +6,8 @@ import ./rules/register { DepartmentId, Promise, PromiseId, Register }
 import ./rules/system { Backup, SystemId }
 
 // A register in which a ward has been promised the first system. Each row is a system's name, its
-// estimate, its backup and the names that it requires, with spaces between. A star after one marks it
-// as running only.
+// estimate, its backup and the names that it requires, with spaces between. A star after one marks
+// it as running only.
 pub fn ward(
   rows: [(Str, Minutes?, Backup, Str)],
   back_within: Minutes,
@@ -31,11 +31,13 @@ pub fn ward(
   register
 }
 
-// Dispensing is due in 6 h, and may lose 1 h. Sign-in's daily backup breaks that unless it's marked.
+// Dispensing is due in 6 h, and may lose 1 h. Sign-in's daily backup breaks that unless it's
+// marked.
 pub fn pharmacy(requires: Str) -> Register {
   var register = ward(
     [
-      ("Dispensing", 30, :interval(10), requires), ("Sign-in", 300, :interval(1440), ""),
+      ("Dispensing", 30, :interval(10), requires),
+      ("Sign-in", 300, :interval(1440), ""),
       ("Db", 60, :interval(15), ""),
     ],
     360,

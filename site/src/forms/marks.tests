@@ -1,7 +1,6 @@
 import json
 import test_tabs { BrowserTab, css, open_tab, role }
 import ../hospital { figures, open_with, pharmacy, problem, ward }
-import ../rules/minutes { Minutes }
 import ../rules/register { DepartmentId, Promise, PromiseId, Records }
 import ../rules/sketch { Sketch, Small, sketched }
 import ../rules/system { Backup }

@@ -105,7 +105,8 @@ fn rest_of(circle: Circle, from: Int) -> Text {
   "{rest}."
 }
 
-// Each backup that can't be shown to meet a limit, with the unmarked chain from it up to the system.
+// Each backup that can't be shown to meet a limit, with the unmarked chain from it up to the
+// system.
 pub view WeakBackups(id: SystemId, limit: Int) {
   <ul class="weak-backups">
     for weak in store.outlook.weak_backups(id, limit) key Text(weak) {

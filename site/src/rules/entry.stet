@@ -5,7 +5,14 @@ import ./register { DepartmentId, Promise, PromiseId, Refusal, Register }
 import ./system { Backup, Name, Rehearsal, System, SystemId, once_each }
 
 pub type Entry =
-  | system(id: SystemId, name: Name, requires: List<SystemId>, estimate: Minutes?, backup: Backup, running_only: List<SystemId>)
+  | system(
+    id: SystemId,
+    name: Name,
+    requires: List<SystemId>,
+    estimate: Minutes?,
+    backup: Backup,
+    running_only: List<SystemId>,
+  )
   // Of the systems that require one, those for which it's running only.
   | marks(required: SystemId, marked: List<SystemId>)
   | rehearsal(of: SystemId, rehearsal: Rehearsal)
@@ -74,9 +81,9 @@ fn is_renamed(id: DepartmentId, seen: Register, now: Register) -> Bool {
 
 spec fn is_stored(entry: Entry, register: Register) -> Bool {
   match entry {
-    :system(id, name, requires, estimate, backup, running_only) =>
-      details(register, id) == some((name, once_each(requires), estimate, backup))
-        and every required in requires { mark(register, id, required) == running_only.has(required) }
+    :system(id, name, requires, estimate, backup, running_only) => details(register, id)
+        == some((name, once_each(requires), estimate, backup))
+      and every required in requires { mark(register, id, required) == running_only.has(required) }
     :marks(required, marked) => every id, it in register.systems {
       if it.requires.has(required) { mark(register, id, required) == marked.has(id) }
     }

@@ -207,14 +207,17 @@ pub fn Outlook.not_counted(self, id: SystemId, limit: Int) -> List<SystemId> {
   spec systems = @register.systems
   claim every other, it in systems {
     result.has(other)
-      == (relies_on(systems, id, other) and not counts_for(systems, id, other) and not meets(it.backup, limit))
+      == (relies_on(systems, id, other)
+        and not counts_for(systems, id, other)
+        and not meets(it.backup, limit))
   }
 
   // A system's own backup always counts.
   claim not result.has(id)
 
   counted = links.with_supports(@register.systems, id, :storage)
-  @supports(id, :running).filter(it => not counted.has(it) and is_weak(@register.systems[it].backup, limit))
+  @supports(id, :running)
+    .filter(it => not counted.has(it) and is_weak(@register.systems[it].backup, limit))
 }
 
 // No promise turns green unexplained. If one is kept, each backup beneath it that would stop that

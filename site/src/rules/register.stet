@@ -273,7 +273,8 @@ pub fn Register.set_marks(edit self, required: SystemId, marked: [SystemId]) {
 spec fn is_remarked(before: System, after: System, required: SystemId, is_marked: Bool) -> Bool {
   after == System { ..before, running_only: after.running_only } and every other: SystemId {
     after.running_only.has(other)
-      == (before.requires.has(other) and if other == required { is_marked } else { before.running_only.has(other) })
+      == (before.requires.has(other)
+        and if other == required { is_marked } else { before.running_only.has(other) })
   }
 }
 

@@ -7,8 +7,17 @@ type Systems = Map<SystemId, System>
 
 // Whether this is a chain of requirements from one system down to another. One for storage has no
 // marked requirement.
-pub spec fn leads(systems: Systems, chain: [SystemId], from: SystemId, to: SystemId, need: Need) -> Bool {
-  chain.size > 0 and chain[0] == from and chain[chain.size - 1] == to and is_chain(systems, chain)
+pub spec fn leads(
+  systems: Systems,
+  chain: [SystemId],
+  from: SystemId,
+  to: SystemId,
+  need: Need,
+) -> Bool {
+  chain.size > 0
+    and chain[0] == from
+    and chain[chain.size - 1] == to
+    and is_chain(systems, chain)
     and (need is :running or is_unmarked(systems, chain))
 }
 
@@ -47,7 +56,13 @@ pub spec fn requires_for(systems: Systems, from: SystemId, to: SystemId, need: N
   requires_directly(systems, from, to) and (need is :running or not is_marked(systems, from, to))
 }
 
-pub proof fn chain_shows_reliance(systems: Systems, chain: Chain, from: SystemId, to: SystemId, need: Need) {
+pub proof fn chain_shows_reliance(
+  systems: Systems,
+  chain: Chain,
+  from: SystemId,
+  to: SystemId,
+  need: Need,
+) {
   require leads(systems, chain.ids, from, to, need)
   claim reaches(systems, from, to, need)
 }
@@ -58,7 +73,13 @@ pub proof fn relies_on_itself(systems: Systems, id: SystemId, need: Need) {
   chain_shows_reliance(systems, Chain { ids: [id] }, id, id, need)
 }
 
-pub proof fn relies_on_next(systems: Systems, from: SystemId, via: SystemId, to: SystemId, need: Need) {
+pub proof fn relies_on_next(
+  systems: Systems,
+  from: SystemId,
+  via: SystemId,
+  to: SystemId,
+  need: Need,
+) {
   require reaches(systems, from, via, need) and requires_for(systems, via, to, need)
   claim reaches(systems, from, to, need)
 
@@ -72,11 +93,18 @@ pub proof fn relies_on_next(systems: Systems, from: SystemId, via: SystemId, to:
 
 // What's true of a system, and passes from any system to those that it requires for a need, is
 // true of all that it reaches.
-pub proof fn passes_down(systems: Systems, from: SystemId, holds: fn(SystemId) -> Bool, need: Need) {
+pub proof fn passes_down(
+  systems: Systems,
+  from: SystemId,
+  holds: fn(SystemId) -> Bool,
+  need: Need,
+) {
   require holds(from)
   require every id, it in systems {
     if holds(id) {
-      every required in it.requires { holds(required) or not requires_for(systems, id, required, need) }
+      every required in it.requires {
+        holds(required) or not requires_for(systems, id, required, need)
+      }
     }
   }
 
@@ -95,12 +123,19 @@ pub proof fn passes_down(systems: Systems, from: SystemId, holds: fn(SystemId) -
   }
 }
 
-proof fn passes_along(systems: Systems, chain: [SystemId], holds: fn(SystemId) -> Bool, need: Need) {
+proof fn passes_along(
+  systems: Systems,
+  chain: [SystemId],
+  holds: fn(SystemId) -> Bool,
+  need: Need,
+) {
   require chain.size > 0 and is_chain(systems, chain) and holds(chain[0])
   require need is :running or is_unmarked(systems, chain)
   require every id, it in systems {
     if holds(id) {
-      every required in it.requires { holds(required) or not requires_for(systems, id, required, need) }
+      every required in it.requires {
+        holds(required) or not requires_for(systems, id, required, need)
+      }
     }
   }
 
@@ -127,7 +162,13 @@ pub proof fn relies_on_all_beneath(systems: Systems, top: SystemId, via: SystemI
 }
 
 // A search from one system finds only what that reaches.
-pub proof fn search_is_sound(systems: Systems, from: SystemId, found: [SystemId], count: Int, need: Need) {
+pub proof fn search_is_sound(
+  systems: Systems,
+  from: SystemId,
+  found: [SystemId],
+  count: Int,
+  need: Need,
+) {
   require 0 <= count <= found.size
   require every at, id in found {
     id == from or any earlier in 0..at { requires_for(systems, found[earlier], id, need) }
