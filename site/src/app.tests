@@ -17,6 +17,19 @@ test "the first visit shows the example hospital, and says that it's made up" {
   expect tab.has_text(css(".example"), "This is a made-up hospital")
 }
 
+test "the example's sign-in is running only for two systems, and their three cards say so" {
+  tab = open_tab("/")
+  expect tab.texts(css(".promise:has(.not-counted) h2"))
+    == ["Pharmacy Drug dispensing", "Emergency Patient records", "Outpatients Patient records"]
+  expect tab.texts(css(".not-counted a")) == ["Staff sign-in", "Staff sign-in", "Staff sign-in"]
+  tab.click("Map")
+  expect tab.count(css(".map .beads")) == 2
+  for name in ["Drug dispensing", "Patient records"] {
+    expect tab.attribute(css(".beads + [data-link=\"Staff sign-in → {name}\"]"), "data-kind")
+      == "late"
+  }
+}
+
 test "the brief's pharmacy can be recorded from nothing" {
   tab = open_tab("/")
   tab.click("start your own register")

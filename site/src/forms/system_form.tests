@@ -57,7 +57,7 @@ test "clearing an estimate makes the return unknown, and that can be undone and 
   tab.click("Save")
   expect figures(tab) == ["Unknown", "Unknown", "Everything"]
   tab.click("Undo")
-  expect figures(tab) == ["1 h 30 min", "7 h", "1 h"]
+  expect figures(tab) == ["1 h 30 min", "7 h", "15 min"]
   tab.click("Redo")
   expect figures(tab) == ["Unknown", "Unknown", "Everything"]
 }

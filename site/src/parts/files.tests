@@ -45,7 +45,7 @@ test "the spreadsheet has what's recorded, even during a what-if" {
   lines = tab.downloads()[0].text().lines().map(line => Text(line))
   expect lines.size == 10
   expect lines[1]
-    == "Pharmacy,Drug dispensing,Broken,2 h,6 h,4 h,Server room power > Core network > Staff sign-in > Drug dispensing,1 h,1 h,,,"
+    == "Pharmacy,Drug dispensing,Broken,2 h,6 h,4 h,Server room power > Core network > Staff sign-in > Drug dispensing,1 h,15 min,,,Staff sign-in (backed up every 24 h)"
   expect lines[3].ends_with("Lab results,1 h,4 h,3 h,Lab results (backed up every 4 h),")
   expect lines[4].contains(`3 d,Blocked,No trim will do,"Circle: Password vault, Backup console"`)
   expect lines[5].contains("6 h,Unknown,,No restore time: Image archive")

@@ -19,8 +19,9 @@ test "a broken promise shows its chain, and the others that are too slow" {
   ]
   expect tab.texts(css(".promise:nth-child(8) .loss"))
     == ["Could lose 4 h of data. No limit was promised."]
-  expect tab.texts(css(".promise:nth-child(9) .loss"))
-    == ["Could lose 1 h of data. That’s within the 4 h promised."]
+  expect tab.texts(css(".promise:nth-child(9) .loss")) == [
+    "Could lose 15 min of data. That’s within the 4 h promised. Not counted Needed for running only, so these backups are left out: Staff sign-in (backed up every 24 h)",
+  ]
   expect tab.texts(css(".promise:nth-child(2) .chain-steps li:last-child"))
     == ["Patient records 1 h 30 min estimate"]
 }

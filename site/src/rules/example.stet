@@ -11,7 +11,7 @@ const systems: List<(Text, Text, Minutes?, Backup, Text)> = [
   ("storage", "Storage array", 35, :keeps_no_data, "power"),
   ("phones", "Phones and paging", 20, :keeps_no_data, "network"),
   ("monitors", "Bedside monitors", 20, :interval(0), "network"),
-  ("sign-in", "Staff sign-in", 45, :interval(hour), "network"),
+  ("sign-in", "Staff sign-in", 45, :interval(day), "network"),
   ("database", "Clinical database", hour, :interval(15), "network storage"),
   ("archive", "Image archive", none, :interval(day), "storage"),
   ("dispensing", "Drug dispensing", 30, :interval(15), "sign-in database"),
@@ -23,6 +23,9 @@ const systems: List<(Text, Text, Minutes?, Backup, Text)> = [
   ("console", "Backup console", 45, :interval(day), "vault"),
   ("payroll", "Payroll", 4 * hour, :interval(day), "console"),
 ]
+
+// Each row is a system, and a requirement of it that's running only.
+const marks: List<(Text, Text)> = [("dispensing", "sign-in"), ("records", "sign-in")]
 
 const rehearsals: List<(Text, Text, Minutes, Text)> = [
   ("power", "2026-04-18", 10, "Generator test"),
@@ -60,7 +63,8 @@ fn build() -> Register {
   for (id, name, _, _, _) in systems { register.put_system(SystemId(id), name, [], none, :unknown) }
   for (id, name, estimate, backup, requires) in systems {
     required = requires.words().list().map(word => SystemId(word))
-    register.put_system(SystemId(id), name, required, estimate, backup)
+    marked = marks.filter(it => it.0 == id).map(it => SystemId(it.1))
+    register.put_system(SystemId(id), name, required, estimate, backup, marked)
   }
 
   for (id, held_on, took, note) in rehearsals {

@@ -12,15 +12,15 @@ fn names(outlook: Outlook, ids: [SystemId]) -> List<Text> {
 test "the example's promises stand as worked out by hand, with the worst first" {
   findings = Outlook(example.hospital()).findings()
   expect findings.map(it => (Text(it.id), it.on_return, it.on_loss)) == [
-    ("pharmacy-dispensing", :broken(:exactly(240)), some(:kept(0))),
-    ("emergency-records", :broken(:exactly(180)), some(:kept(0))),
+    ("pharmacy-dispensing", :broken(:exactly(240)), some(:kept(45))),
+    ("emergency-records", :broken(:exactly(180)), some(:kept(45))),
     ("laboratory-lab", :kept(100), some(:broken(:exactly(180)))),
     ("finance-payroll", :broken(:endless), some(:kept(0))),
     ("radiology-viewer", :undecided, some(:kept(0))),
     ("emergency-phones", :kept(5), none),
     ("intensive care-monitors", :kept(15), some(:kept(5))),
     ("surgery-blood", :kept(10), none),
-    ("outpatients-records", :kept(60), some(:kept(180))),
+    ("outpatients-records", :kept(60), some(:kept(225))),
   ]
 }
 

@@ -10,10 +10,13 @@ test "a system's page says where each figure comes from" {
     "rehearsed Sep 23, 2026; the estimate was 30 min",
     "6 h",
     "counted from the disaster",
-    "1 h",
-    "backed up every 15 min, but relies on Staff sign-in",
+    "15 min",
+    "backed up every 15 min",
   ]
   expect tab.texts(css(".promise h2")) == ["Pharmacy Drug dispensing"]
+  tab.visit("/?system=blood")
+  expect tab.texts(css("#figures dd"))[4..]
+    == ["4 h", "backed up every 30 min, but relies on Lab results"]
 }
 
 test "it lists what the system requires and what requires it" {

@@ -11,8 +11,8 @@ test "the table gives each system's figures" {
   all = rows(open_tab("/?screen=systems"))
   expect all.size == 16
   for row in [
-    "Staff sign-in | Core network | 5 h | Rehearsed | 5 h 30 min | 1 h | ",
-    "Patient records | Staff sign-in, Clinical database | 1 h 30 min | Estimated | 7 h | 1 h | Broken",
+    "Staff sign-in | Core network | 5 h | Rehearsed | 5 h 30 min | 24 h | ",
+    "Patient records | Staff sign-in (running only), Clinical database | 1 h 30 min | Estimated | 7 h | 15 min | Broken",
     "Image archive | Storage array | Unknown | Untimed | Unknown | 24 h | ",
     "Payroll | Backup console | 4 h | Estimated | Blocked | 24 h | Broken",
     "Bedside monitors | Core network | 15 min | Rehearsed | 45 min | Nothing | Kept",
