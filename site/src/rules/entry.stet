@@ -1,5 +1,4 @@
 // What a form saves. It adds to the register or edits it, and can't take anything out.
-import ./links
 import ./minutes { Minutes }
 import ./register { DepartmentId, Promise, PromiseId, Refusal, Register }
 import ./system { Backup, Name, Rehearsal, System, SystemId, once_each }
@@ -69,10 +68,20 @@ fn unrehearsed(register: Register, id: SystemId) -> System? {
   System { ..(try register.systems.get(id)), rehearsals: [] }
 }
 
-// The systems that require this one directly, and those that have marked it.
-fn requirers(register: Register, required: SystemId) -> (Set<SystemId>, Set<SystemId>) {
-  all = Set.of(links.dependents(register.systems, required))
-  (all, all.filter(id => register.systems[id].running_only.has(required)))
+// Each system that requires this one directly, and whether it has marked it.
+fn requirers(register: Register, required: SystemId) -> Map<SystemId, Bool> {
+  claim every id: SystemId { result.get(id) == mark(register, id, required) }
+
+  var found = Map<SystemId, Bool>()
+  for id, it in register.systems {
+    invariant every other: SystemId {
+      found.get(other) == if _rest.has(other) { none } else { mark(register, other, required) }
+    }
+
+    if it.requires.has(required) { found[id] = it.running_only.has(required) }
+  }
+
+  found
 }
 
 fn is_renamed(id: DepartmentId, seen: Register, now: Register) -> Bool {

@@ -187,7 +187,12 @@ pub fn Outlook.untimed(self, id: SystemId) -> List<SystemId> {
     known_if_all_timed(systems, @slots, id, id)
   }
 
-  @supports(id, :running).filter(it => @register.systems[it].restore_time() is none)
+  found = @supports(id, :running).filter(it => @register.systems[it].restore_time() is none)
+  prove if found.first() is some(first) {
+    relies_on(systems, id, first) and systems[first].restore_time() is none
+  }
+
+  found
 }
 
 // Among the backups that count for a system, those that can't be shown to meet a limit.

@@ -134,6 +134,12 @@ spec fn is_tidied(before: Systems, after: Systems) -> Bool {
 
 fn tidied(take systems: Systems) -> Systems {
   claim is_tidied(systems, result)
+  claim are_tidy(result) and every id, it in result {
+    systems.get(id) is some(before)
+      and it.name == before.name
+      and every required in it.requires { before.requires.has(required) }
+  }
+
   claim if are_tidy(systems) { identical(result, systems) }
 
   var tidy = systems
