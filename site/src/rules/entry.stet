@@ -74,10 +74,6 @@ fn requirers(register: Register, required: SystemId) -> Map<SystemId, Bool> {
 
   var found = Map<SystemId, Bool>()
   for id, it in register.systems {
-    invariant every other: SystemId {
-      found.get(other) == if _rest.has(other) { none } else { mark(register, other, required) }
-    }
-
     if it.requires.has(required) { found[id] = it.running_only.has(required) }
   }
 

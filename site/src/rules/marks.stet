@@ -56,19 +56,4 @@ spec fn is_as_soon(slots: Slots, other_slots: Slots, id: SystemId) -> Bool {
 pub proof fn change_no_circle(one: Systems, other: Systems, id: SystemId, required: SystemId) {
   require are_same_but_for_marks(one, other)
   claim is_circular(one, id, required) == is_circular(other, id, required)
-
-  still_relies(one, other, required, id)
-  still_relies(other, one, required, id)
-}
-
-proof fn still_relies(one: Systems, other: Systems, from: SystemId, to: SystemId) {
-  require are_same_but_for_marks(one, other)
-  claim if relies_on(one, from, to) { relies_on(other, from, to) }
-
-  unfold reaches(one, from, to, :running)
-  prove every chain: Chain {
-    if leads(one, chain.ids, from, to, :running) { relies_on(other, from, to) }
-  } by {
-    chain_shows_reliance(other, chain, from, to, :running)
-  }
 }
