@@ -45,6 +45,8 @@ form for all that directly require it, which is one change for Undo.
 - The form under "Required by" isn't saved if another tab has changed which systems it lists, or one
   of their marks. Any other change stays, and doesn't stop it. That includes a new name, which the
   open form then shows.
+- Versions from before the marks refuse a copy that this one saves. One that's still open in another
+  tab drops the marks if it changes the register, so reload such a tab.
 
 ## Where the brief was silent
 
@@ -83,7 +85,8 @@ form for all that directly require it, which is one change for Undo.
 
 The rules are in site/src/rules, which has no vars or views. Those in the tables are **proved**
 there, for every register. A system *relies on* itself and all that it requires, however indirectly,
-which reliance.stet defines apart from the code.
+and a backup *counts* for it if it's its own, or some chain down to it has no mark. reliance.stet
+defines both apart from the code.
 
 | Times | In |
 |-|-|
@@ -91,14 +94,16 @@ which reliance.stet defines apart from the code.
 | A system in a circle gets no time, and nor does one that waits on it. Working out the times always ends. | schedule.stet |
 | A return is unknown just when the system's own restore or a requirement's return is, unless it's blocked. | schedule.stet |
 | The latest rehearsal overrides the estimate and every other rehearsal. | system.stet |
-| Data loss is the longest backup interval among just the systems relied on. It's everything if one of those has no backup, and otherwise unknown if one's is unknown. | loss.stet, links.stet |
+| Data loss is the longest interval among just the backups that count. It's everything if one of those is missing, and otherwise unknown if one is unknown. | loss.stet, links.stet |
+| Marks don't change a return, who is overdue, or which requirements are circular. | marks.stet, stage.stet |
 | On the timeline, no restore begins before all that it requires is back, and one with a known return waits no longer. Each system is listed once, and one with a time is never above what it requires. A promise is overdue just as described above. | stage.stet |
 | The timeline's scale reaches every known return, and the end of the known steps of every unknown one. So nobody is overdue beyond it, unless their system is blocked. | axis.stet |
 
 | Promises | In |
 |-|-|
 | Every promise is judged once, with the broken ones first, and then by when they're due. | outlook.stet |
-| A promise is called kept just when its system is known to be back in time, and every backup that it relies on is known to meet any limit on data loss. | outlook.stet |
+| A promise is called kept just when its system is known to be back in time, and every backup that counts is known to meet any limit on data loss. | outlook.stet |
+| If a promise that limits data loss is kept, every backup of a system that it relies on either meets the limit or is found for "Not counted". | outlook.stet |
 | It's called broken just when its system is blocked, or the return or the loss is known to be too much. | outlook.stet |
 | What must be trimmed, or is to spare, is exactly the gap between the figure and the promise, for the return and for data loss. An "at least" trim is the overrun of the known parts. | verdict.stet, outlook.stet |
 
@@ -108,16 +113,19 @@ which reliance.stet defines apart from the code.
 | Each other late chain is a real one that overruns the promise. | chains.stet, outlook.stet |
 | Every circular requirement is named in a circle, and no other is. A blocked system always relies on a circle that's named for it, and no other system does. | circles.stet, outlook.stet |
 | The untimed systems that are named are just those relied on, and an unknown return always has one. | outlook.stet |
-| The weak backups that are named are just those relied on that can't be shown to meet the limit. | outlook.stet |
-| The way that's shown to a circle or a backup is a real chain. | links.stet |
+| The weak backups that are named are just those that count and can't be shown to meet the limit. | outlook.stet |
+| Those found for "Not counted" are just the others that it relies on and that can't be shown to meet it. A system's own is never one. | outlook.stet |
+| The backup that a system's page blames is one that counts. | outlook.stet |
+| The way that's shown to a circle or a backup is a real chain. One that's sought without marks, as the way to a backup is, has none. | links.stet |
 
 | The register | In |
 |-|-|
 | No requirement or promise refers to something that isn't in it. No name is repeated, and nor is a promise to one department about one system. | register.stet |
 | No system lists a requirement twice. One that's given twice is kept at its first mention, and none is lost. | register.stet, system.stet |
+| A mark is only ever on a requirement, and goes when that does. Setting the marks on one system for all that require it changes nothing else. | register.stet |
 | A change stores what it was given and leaves the rest alone, except that a removal takes along what referred to it. Editing a system keeps its rehearsals. | register.stet |
 | The register refuses a change only for a repeat, or for naming something that isn't there, and then changes nothing. | register.stet |
-| A form that's saved stores its entry. It removes no system, department, promise or rehearsal, and overwrites nothing that has changed since it opened. | entry.stet |
+| A form that's saved stores its entry. It removes no system, department, promise or rehearsal, and overwrites nothing that has changed since it opened. The form under "Required by" is saved only if its systems and their marks are as they were. | entry.stet |
 | A what-if changes nothing but the restore times of the systems that are tried. | register.stet |
 | The systems that are found for the warning are just those with a rehearsal after tomorrow, so no other's restore time comes from one. | dates.stet |
 | A saved copy, before it's indented, reads back as the same register, unless a system's id has been emptied by hand. Reading takes no account of the date. | register_file.stet |
@@ -139,11 +147,14 @@ These are **only tested**:
 - On generated hospitals, mostly against a slow model: that the late chains that are found are the
   slowest and that none is missed, the what-if sliders' counts and ranking, that the way to a circle
   or a backup is found and is the shortest, that no system is named in two circles, that a printout
-  has each circular requirement once, the standings and trims that the cards show, and what the
-  spreadsheet blames.
+  has each circular requirement once, the standings, trims and "Not counted" lists that the cards
+  show, what the spreadsheet blames and lists, and that marks change no chain of restores, nor how
+  the circles are named.
 - By examples, and some generated input: reading and showing times, which names count as the same,
-  which backup a system's page blames for its loss, laying out the map, reading and writing files,
-  mending repeats, and telling the planner's own register from an empty one or the example.
+  that the backup which a system's page blames is the nearest, laying out the map, reading and writing
+  files, mending repeats, and telling the planner's own register from an empty one or the example.
+- That "Not counted" is alphabetical and is printed, that a card's chain to a backup goes round the
+  marks, that the table, a system's page and the map show them, and that older registers have none.
 - That a saved copy still reads back once it's indented, as the file is.
 - That the warning of future rehearsals is drawn on every screen, with the computer's date.
 - That the timeline counts and lists each overdue department, and that its slider stays in place.
@@ -151,7 +162,7 @@ These are **only tested**:
 - With two tabs: that a form isn't refused for a change to something else, that it keeps what was
   typed, that a removal asks once, and that Undo and Redo don't erase the other tab's work.
 - All else that the page draws and does. Page tests read back its figures, lists and drawings, and
-  cover the forms, undo, damaged or full storage, narrow screens, random use and a register
+  cover the forms, the keyboard, undo, damaged or full storage, narrow screens, random use and a register
   of 300 systems, with and without a circle.
 
 ## The code
@@ -164,4 +175,5 @@ changing one of its types.
 It uses Stet's look, data table, zoomable, undo, uploads, icons, dialogs, menus, a popover, comboboxes,
 toasts, tooltips and shortcuts. It leaves out tabs, since each screen has an address of its own, tree_view,
 since dependencies are shared and can be circular, and sortable and panes, since nothing is ordered
-or resized by hand. The timeline is a drawing and not a data table.
+or resized by hand. The timeline is a drawing and not a data table, and the form of marks is a plain
+list of checkboxes, since it has one order and no columns, and a system's form shares it.
