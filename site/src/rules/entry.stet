@@ -86,9 +86,12 @@ fn is_renamed(id: DepartmentId, seen: Register, now: Register) -> Bool {
 
 spec fn is_stored(entry: Entry, register: Register) -> Bool {
   match entry {
-    :system(id, name, requires, estimate, backup, running_only) => details(register, id)
-        == some((name, once_each(requires), estimate, backup))
-      and every required in requires { mark(register, id, required) == running_only.has(required) }
+    :system(id, name, requires, estimate, backup, running_only) => {
+      has_details = details(register, id) == some((name, once_each(requires), estimate, backup))
+      has_details and every required in requires {
+        mark(register, id, required) == running_only.has(required)
+      }
+    }
     :marks(required, marked) => every id, it in register.systems {
       if it.requires.has(required) { mark(register, id, required) == marked.has(id) }
     }
