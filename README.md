@@ -10,6 +10,14 @@ experimental, and has been tried only in Chromium.
     stet prove          # proves the claims
     stet release        # writes the site to site/dist, to serve at the top of any static host
 
+## Open question
+
+Can a supplier's system be back while something that it requires is still down? The ticket says that
+it's back at the supplier's time, but the brief says that no system is shown as ready before all that
+it requires. The page keeps the brief's rule. So if Records is restored by its supplier in 4 h, and
+requires a network that takes 5 h, it's back in 5 h. If it can run without the network, take that
+requirement off.
+
 ## Using it
 
 It opens on a made-up hospital. Change that, or start your own register.
@@ -39,6 +47,7 @@ form for all that directly require it, which is one change for Undo.
 - Marks never change a return, a chain of restores, a circle, who is overdue or "Gaps in the plan".
 - If a promise limits data loss, its card lists under "Not counted" each backup that the marks leave
   out and that can't be shown to meet the limit, whatever the promise's standing. So does the CSV.
+  The Departments screen needs no such list.
 - A requirement is unmarked until you mark it, and its mark goes when it does, even if it's picked
   again before the form is saved. A mark that a file or the browser has on something that the system
   doesn't require is dropped, with no notice.
@@ -48,11 +57,34 @@ form for all that directly require it, which is one change for Undo.
 - Versions from before the marks refuse a copy that this one saves. One that's still open in another
   tab drops the marks if it changes the register, so reload such a tab.
 
+## Restored by a supplier
+
+Tick this box in a system's form if its supplier starts work at the disaster. Its estimate, its
+rehearsals and a what-if are then all counted from the disaster, as the forms' hints say.
+
+- It's back at that time, or when the last of its requirements is, if that's later. The two are never
+  added. If a requirement's return is unknown or blocked, so is its own.
+- A chain that gets its time from a supplier begins at that system, even if a requirement is back at
+  the same minute. A chain that gets its time from a requirement runs on through the system, whose
+  step adds nothing and says so. Each can be too slow by itself, and the supplier's restore gets a
+  slider only if a late chain begins with it.
+- On the timeline its bar begins at 0. If the supplier finishes before a requirement is back, a line
+  runs on from the bar, and the system counts as waiting.
+- It's labelled "supplier" in the Systems table, on its page and in its step of the slowest chain.
+  The CSV has no column for it.
+- The box changes no recorded time, no data loss and no "Not counted" list. It's clear for a new
+  system, and in a register from before there was one.
+- A rehearsal's form isn't saved if another tab has ticked or cleared the box, since the time that was
+  typed would then be counted from the wrong moment.
+- Versions from before the box refuse a copy that this one saves. One that's still open in another
+  tab clears every box if it changes the register, so reload such a tab.
+
 ## Where the brief was silent
 
 - A backup that's unknown makes the data loss unknown, and with one that's missing, everything could
   be lost. Record such things as the network as keeping no data.
-- An estimate or a rehearsal times a system's own restore, from when all that it requires is up.
+- An estimate or a rehearsal times a system's own restore, from when all that it requires is up,
+  unless a supplier restores it.
 - The latest rehearsal is the latest by date, or of two on one day, the one recorded second. The
   form refuses a future date, but a copy opens whatever its dates, since the computer's may be wrong.
 - While the register has a rehearsal that's dated after tomorrow, every screen warns of it, gives the
