@@ -224,6 +224,7 @@ pub fn Register.put_system(
   estimate: Minutes?,
   backup: Backup,
   running_only: List<SystemId> = [],
+  has_supplier: Bool = false,
 ) {
   spec is_name_free = every other, it in old @systems {
     other == id or not is_same_name(it.name, name)
@@ -233,8 +234,8 @@ pub fn Register.put_system(
   claim if fails { identical(self, old self) }
   claim if succeeds {
     @systems.get(id) is some(it)
-      and (it.name, it.requires, it.estimate, it.backup)
-        == (name, once_each(requires), estimate, backup)
+      and (it.name, it.requires, it.has_supplier, it.estimate, it.backup)
+        == (name, once_each(requires), has_supplier, estimate, backup)
       and has_marks(it, running_only)
       and if (old @systems).get(id) is some(before) {
         it.rehearsals == before.rehearsals
@@ -257,6 +258,7 @@ pub fn Register.put_system(
     name,
     requires: listed,
     running_only: marked,
+    has_supplier,
     estimate,
     backup,
     rehearsals,
@@ -456,13 +458,13 @@ pub fn Register.supposing(self, restore_times: Map<SystemId, Minutes>) -> Regist
   claim every id: SystemId { result.systems.has(id) == @systems.has(id) }
   claim every id, it in @systems { restore_times.has(id) or result.systems.get(id) == it }
 
-  // A system that's tried takes just that long, and keeps its name, requirements, marks and backup.
+  // A system that's tried takes just that long, and keeps all but its estimate and rehearsals.
   claim every id, it in @systems {
     if restore_times.get(id) is some(length) {
       result.systems.get(id) is some(tried)
         and tried.restore_time() == length
-        and (tried.name, tried.requires, tried.running_only, tried.backup)
-          == (it.name, it.requires, it.running_only, it.backup)
+        and (tried.name, tried.requires, tried.running_only, tried.has_supplier, tried.backup)
+          == (it.name, it.requires, it.running_only, it.has_supplier, it.backup)
     }
   }
 

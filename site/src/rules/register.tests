@@ -105,3 +105,18 @@ test "a mark stays with its requirement, and goes when that does" {
 
   expect marks_of(register, dispensing).is_empty()
 }
+
+test "a supplier is kept through other changes and a what-if, and alters no recorded time" {
+  var register = small_hospital()
+  register.add_rehearsal(dispensing, drill)
+  before = copy register.systems[dispensing]
+  expect not before.has_supplier
+  register.put_system(dispensing, "Dispensing", [sign_in], 30, :interval(60), has_supplier: true)
+  expect register.systems[dispensing] == System { ..before, has_supplier: true }
+
+  register.add_rehearsal(dispensing, drill)
+  register.set_marks(sign_in, [dispensing])
+  register.remove_system(sign_in)
+  tried = register.supposing(Map.of([dispensing], id => (id, Minutes(5))))
+  expect register.systems[dispensing].has_supplier and tried.systems[dispensing].has_supplier
+}

@@ -10,17 +10,17 @@ test "a register reads back from its file" {
 }
 
 test "any register reads back from its file, in the same order" (
-  systems: [(Name, Minutes?, Backup, List<Rehearsal>, [Bool; 2]); 3],
+  systems: [(Name, Minutes?, Backup, List<Rehearsal>, [Bool; 2], Bool); 3],
   department: Name,
   terms: (Minutes, Minutes?),
 ) {
   var register = Register()
   register.put_department(DepartmentId(department), department)
-  for at, (name, estimate, backup, rehearsals, marks) in systems {
+  for at, (name, estimate, backup, rehearsals, marks, has_supplier) in systems {
     id = SystemId("{name}{9 - at}")
     requires = register.systems.keys()
     marked = requires.filter(required => marks[requires.find(required) else 0])
-    register.put_system(id, Name(Text(id)), requires, estimate, backup, running_only: marked)
+    register.put_system(id, Name(Text(id)), requires, estimate, backup, marked, has_supplier)
     for rehearsal in rehearsals { register.add_rehearsal(id, rehearsal) }
     register.put_promise(PromiseId(Text(id)), Promise {
       department: DepartmentId(department),

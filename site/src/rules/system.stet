@@ -6,7 +6,8 @@ import ./minutes { Minutes }
 pub type SystemId = distinct Text
 pub type Name = Text where not it.is_blank(), "must not be blank"
 
-// A rehearsal times the system's own restore, from when all that it requires is up.
+// A rehearsal times the system's own restore, from when all that it requires is up, or if it has a
+// supplier, from the disaster.
 pub data Rehearsal { date: time.Date, took: Minutes, note: Text = "" }
 
 pub type Backup =
@@ -20,6 +21,8 @@ pub data System {
   requires: List<SystemId> = [],
   // The requirements that are marked: it needs those to be up, but keeps no data there.
   running_only: List<SystemId> = [],
+  // Whether it's restored by a supplier, who starts work at the disaster.
+  has_supplier: Bool = false,
   estimate: Minutes? = none,
   backup: Backup = :unknown,
   // These are in the order that they were recorded, which needn't be that of their dates.
