@@ -68,8 +68,8 @@ rehearsals and a what-if are then all counted from the disaster, as the forms' h
   the same minute. A chain that gets its time from a requirement runs on through the system, whose
   step adds nothing and says so. Each can be too slow by itself, and the supplier's restore gets a
   slider only if a late chain begins with it.
-- On the timeline its bar begins at 0. If the supplier finishes before a requirement is back, a line
-  runs on from the bar, and the system counts as waiting.
+- On the timeline its bar begins at 0. If the supplier finishes before a requirement is back, a dashed
+  outline runs on from the bar, and the system counts as waiting.
 - It's labelled "supplier" in the Systems table, on its page and in its step of the slowest chain.
   The CSV has no column for it.
 - The box changes no recorded time, no data loss and no "Not counted" list. It's clear for a new

@@ -47,6 +47,32 @@ pub fn pharmacy(requires: Str) -> Register {
   register
 }
 
+// The register with a supplier for each of these systems.
+pub fn supplied(register: Register, names: Str) -> Register {
+  var records = register.records()
+  for name in names.words() { records.systems[SystemId(name)].has_supplier = true }
+  Register.from_records(records)
+}
+
+// Records takes its supplier 4 h and requires Network, and Viewer takes 20 min after Records.
+// Emergency is promised Records in 4 h, and Radiology is promised Viewer in 4 h.
+pub fn hosted(network: Minutes?) -> Register {
+  var register = ward(
+    [
+      ("Records", 240, :keeps_no_data, "Network"), ("Network", network, :keeps_no_data, ""),
+      ("Viewer", 20, :keeps_no_data, "Records"),
+    ],
+    240,
+    none,
+  )
+  department = DepartmentId("radiology")
+  register.put_department(DepartmentId("ward"), "Emergency")
+  register.put_department(department, "Radiology")
+  promise = Promise { department, system: SystemId("Viewer"), back_within: 240 }
+  register.put_promise(PromiseId("viewer"), promise)
+  supplied(register, "Records")
+}
+
 // App is due in 40 min. Disk makes it an hour late and Sign-in 55 min, and eleven feeds that share
 // Disk's branch make it a minute late each.
 pub fn crowded_ward() -> Register {

@@ -201,7 +201,7 @@ pub proof fn supports_come_first(systems: Systems, slots: Slots, id: SystemId) {
 
 pub spec fn comes_first(slots: Slots, id: SystemId, above: Slot) -> Bool {
   slots.get(id) is some(slot)
-    and slot.finish <= above.start
+    and slot.finish <= above.finish
     and slot.depth < above.depth
     and (slot.is_known or not above.is_known)
 }

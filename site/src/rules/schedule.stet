@@ -1,11 +1,13 @@
 // When each system is back, counted from the disaster. A restore starts the moment that all it
-// requires is up, and any number of restores run side by side.
+// requires is up, or at the disaster if a supplier does it, and any number run side by side.
 import ./figure { Figure }
 import ./system { System, SystemId }
 
+// The system's own restore runs from `start` until it's `restored`, and it's back at `finish`.
+// That's later only if a supplier is done before all that the system requires is back.
 // Unless a slot `is_known`, its times count each unknown restore as 0, so they're only a floor.
 // `depth` is the number of steps in the longest chain beneath the system.
-pub data Slot { start: Int, finish: Int, is_known: Bool, depth: Int }
+pub data Slot { start: Int, restored: Int, finish: Int, is_known: Bool, depth: Int }
 
 // Each system's slot. One that's in a circle, or that waits on one, has none.
 pub type Slots = Map<SystemId, Slot>
@@ -13,17 +15,24 @@ pub type Slots = Map<SystemId, Slot>
 // Whether this is the right slot for a system, given those of the systems that it requires.
 pub spec fn fits(it: System, slot: Slot, slots: Slots) -> Bool {
   waits_for_all = every id in it.requires {
-    slots.get(id) is some(beneath) and beneath.finish <= slot.start and beneath.depth < slot.depth
+    slots.get(id) is some(beneath)
+      and beneath.finish <= (if it.has_supplier { slot.finish } else { slot.start })
+      and beneath.depth < slot.depth
   }
 
-  waits_no_longer = slot.start == 0 or any id in it.requires { slots.get(id)?.finish == slot.start }
+  starts_at_once = slot.start == 0
+    or (not it.has_supplier and any id in it.requires { slots.get(id)?.finish == slot.start })
+  is_back_at_once = slot.finish == slot.restored
+    or (it.has_supplier and any id in it.requires { slots.get(id)?.finish == slot.finish })
   is_all_known = every id in it.requires { slots.get(id)?.is_known == true }
 
   waits_for_all
-    and waits_no_longer
+    and starts_at_once
+    and is_back_at_once
     and slot.start >= 0
     and slot.depth >= 0
-    and slot.finish == slot.start + (it.restore_time() else 0)
+    and slot.restored == slot.start + (it.restore_time() else 0)
+    and slot.finish >= slot.restored
     and slot.is_known == (it.restore_time() is not none and is_all_known)
 }
 
@@ -75,15 +84,17 @@ fn slot_for(it: System, slots: Slots) -> Slot? {
   claim (result is none) == is_held_up(it, slots)
 
   own = it.restore_time()
-  var start = 0, depth = 0, is_known = own is not none
+  var all_back = 0, depth = 0, is_known = own is not none
   for id in it.requires {
     beneath = try slots.get(id)
-    start = max(start, beneath.finish)
+    all_back = max(all_back, beneath.finish)
     depth = max(depth, beneath.depth + 1)
     is_known = is_known and beneath.is_known
   }
 
-  Slot { start, finish: start + (own else 0), is_known, depth }
+  start = if it.has_supplier { 0 } else { all_back }
+  restored = start + (own else 0)
+  Slot { start, restored, finish: max(restored, all_back), is_known, depth }
 }
 
 // The earliest that a system can be back.
@@ -116,7 +127,9 @@ pub proof fn never_ready_too_soon(systems: Map<SystemId, System>, slots: Slots, 
   }
 
   claim if slots.get(top) is some(upper) {
-    slots.get(bottom) is some(lower) and lower.finish <= upper.start and lower.depth < upper.depth
+    slots.get(bottom) is some(lower)
+      and lower.finish <= (if systems[top].has_supplier { upper.finish } else { upper.start })
+      and lower.depth < upper.depth
   }
 
   if chain.size > 2 { never_ready_too_soon(systems, slots, chain[1..]) }

@@ -1,4 +1,8 @@
-import ./sketch { Sketch, Systems, every_path, has_repeat, length_of, sketched, systems_of }
+import ./minutes { Minutes }
+import ./sketch {
+  Boxes, Sketch, Systems, every_chain, every_path, has_repeat, length_of, plain_and_ticked,
+  sketched, systems_of,
+}
 
 fn returns(systems: Systems) -> List<Figure> {
   slots = schedule(systems)
@@ -23,15 +27,42 @@ test "a circle gets no time even if its restores take none, and nor does what wa
   expect returns(systems) == [:endless, :endless, :exactly(5), :endless, :endless]
 }
 
-test "each time is that of the longest path down" (sketches: [Sketch; 6], is_tidy: Bool) {
-  systems = sketched(sketches, is_tidy)
-  expected = systems.keys().map(id => {
-    paths = every_path(systems, [id])
-    if paths.any(path => has_repeat(path)) { return Figure.endless }
-    longest = paths.map(path => length_of(systems, path)).max() else panic("there's always a path")
-    is_known = paths.all(path => path.all(step => systems[step].estimate is not none))
-    if is_known { Figure.exactly(longest) } else { Figure.unknown(longest) }
-  })
+// The returns of a viewer and of the records beneath it, whose supplier takes 4 h.
+fn hosted_returns(network: Minutes?, beneath_network: Str = "") -> List<Figure> {
+  var systems = systems_of([
+    ("viewer", 20, "records"),
+    ("records", 240, "network"),
+    ("network", network, beneath_network),
+  ])
+  systems[SystemId("records")].has_supplier = true
+  copy returns(systems)[..2]
+}
 
-  expect returns(systems) == expected
+test "a supplier's time is counted from the disaster" {
+  expect hosted_returns(each(0, 30, 240)) == [:exactly(260), :exactly(240)]
+}
+
+test "a supplier's system still isn't back before what it requires" {
+  expect hosted_returns(241) == [:exactly(261), :exactly(241)]
+  expect hosted_returns(none) == [:unknown(260), :unknown(240)]
+  expect hosted_returns(30, beneath_network: each("network", "records")) == [:endless, :endless]
+}
+
+test "each time is that of the longest chain down" (
+  sketches: [Sketch; 6],
+  is_tidy: Bool,
+  boxes: Boxes,
+) {
+  for systems in plain_and_ticked(sketched(sketches, is_tidy), boxes) {
+    expected = systems.keys().map(id => {
+      paths = every_path(systems, [id])
+      if paths.any(path => has_repeat(path)) { return Figure.endless }
+      lengths = every_chain(systems, id).map(chain => length_of(systems, chain))
+      longest = lengths.max() else panic("there's always a chain")
+      is_known = paths.all(path => path.all(step => systems[step].estimate is not none))
+      if is_known { Figure.exactly(longest) } else { Figure.unknown(longest) }
+    })
+
+    expect returns(systems) == expected
+  }
 }

@@ -59,6 +59,20 @@ pub fn layered(estimates: [Small?; 10]) -> Systems {
   systems
 }
 
+// Which of a hospital's systems have a supplier.
+pub type Boxes = [Bool; 10]
+
+pub fn ticked(systems: Systems, boxes: Boxes) -> Systems {
+  var supplied = copy systems
+  for at, id in systems.keys() { supplied[id].has_supplier = boxes[at] }
+  supplied
+}
+
+// Boxes that are drawn at random are seldom all clear, so each hospital is also tried as it is.
+pub fn plain_and_ticked(systems: Systems, boxes: Boxes) -> List<Systems> {
+  [copy systems, ticked(systems, boxes)]
+}
+
 // Every way down from a system, which stops at one that requires nothing or that it has met before.
 pub fn every_path(systems: Systems, so_far: List<SystemId>) -> List<List<SystemId>> {
   last = so_far[so_far.size - 1]
@@ -76,8 +90,25 @@ pub fn unmarked_paths(systems: Systems, id: SystemId) -> List<List<SystemId>> {
   })
 }
 
+// Every way down from a system to a restore that starts at the disaster, if there's no circle.
+pub fn every_chain(systems: Systems, id: SystemId) -> List<List<SystemId>> {
+  var chains = Set<List<SystemId>>()
+  for path in every_path(systems, [id]) {
+    for at, step in path {
+      if systems[step].has_supplier or at == path.size - 1 { chains.add(copy path[..at + 1]) }
+    }
+  }
+
+  chains.keys()
+}
+
 pub fn has_repeat(path: [SystemId]) -> Bool { Set.of(path).size < path.size }
 
-pub fn length_of(systems: Systems, path: [SystemId]) -> Int {
-  path.sum(id => systems[id].estimate else 0)
+// The steps whose restores take up a chain's time. A supplier's isn't added on top of any other.
+pub fn timed_steps(systems: Systems, chain: [SystemId]) -> List<SystemId> {
+  chain.filter(id => not systems[id].has_supplier or chain.last() == id)
+}
+
+pub fn length_of(systems: Systems, chain: [SystemId]) -> Int {
+  timed_steps(systems, chain).sum(id => systems[id].estimate else 0)
 }

@@ -6,8 +6,11 @@ import ./system { SystemId }
 pub type Stage = back | restoring | waiting | unknown | blocked
 
 pub fn stage_at(outlook: Outlook, id: SystemId, now: Int) -> Stage {
-  // Work on a system hasn't even begun until all that it requires is back.
-  claim if result is :back | :restoring {
+  spec has_supplier = outlook.register.systems.get(id)?.has_supplier == true
+
+  // A system isn't back until all that it requires is. Unless a supplier does it, work on it hasn't
+  // even begun.
+  claim if result is :back or (result is :restoring and not has_supplier) {
     every required in outlook.register.systems[id].requires {
       outlook.ready(required) is :exactly(ready) and ready <= now
     }
@@ -24,9 +27,16 @@ pub fn stage_at(outlook: Outlook, id: SystemId, now: Int) -> Stage {
     }
   }
 
+  // A supplier is at work from the disaster, for just as long as the restore takes.
+  claim if has_supplier and outlook.ready(id) is :exactly(_) {
+    outlook.register.systems[id].restore_time() is some(own)
+      and (result is :restoring) == (0 <= now < own)
+  }
+
   slot = outlook.slots.get(id) else return :blocked
   if not slot.is_known { return :unknown }
-  if now >= slot.finish { :back } else if now >= slot.start { :restoring } else { :waiting }
+  if now >= slot.finish { return :back }
+  if slot.start <= now < slot.restored { :restoring } else { :waiting }
 }
 
 // Whether a promise has come due while its system is certain to be down. One with an unknown

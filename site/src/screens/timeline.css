@@ -50,7 +50,8 @@
 
 .track { position: relative; height: 1.8rem; }
 .track > span { position: absolute; }
-.track > .restore { top: 0.3rem; bottom: 0.3rem; min-width: 4px; }
+.track > .restore, .track > .held { top: 0.3rem; bottom: 0.3rem; min-width: 4px; }
+.held { box-sizing: border-box; border: 1px dashed var(--muted-foreground); border-radius: 4px; }
 .no-time { top: 50%; max-width: 100%; padding-inline: 0.5rem; overflow: hidden; font-size: 0.8rem; font-style: italic; text-overflow: ellipsis; white-space: nowrap; translate: 0 -50%; }
 
 .backdrop { position: absolute; inset: 0; align-items: stretch; pointer-events: none; }
@@ -66,7 +67,7 @@
 .deadline.is-later { clip-path: polygon(20% 0, 100% 50%, 20% 100%); }
 .track > .deadline { top: 50%; translate: -50% -50%; }
 
-.legend .restore { width: 1.5rem; height: 0.9rem; }
+.legend .restore, .legend .held { width: 1.5rem; height: 0.9rem; }
 
 /* On a phone, each track gets the full width, under its name. */
 @media (width < 48rem) {

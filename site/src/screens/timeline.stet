@@ -43,7 +43,7 @@ pub view Timeline() {
     <hgroup>
       <h1>"Timeline"</h1>
       <p>
-        "Each restore starts as soon as all that it requires is back, and they run side by side."
+        "Each restore starts as soon as all that it requires is back, or at the disaster if a supplier does it, and they run side by side. No system is back before all that it requires."
       </p>
     </hgroup>
     <button class="primary play" on.click={@is_playing = not @is_playing}>
@@ -162,10 +162,18 @@ view Track(id: SystemId, span: Int) {
         <span
           class="restore"
           data-basis={store.basis(id).name}
-          data-tip="From {show(slot.start)} to {show(slot.finish)}"
+          data-tip="From {show(slot.start)} to {show(slot.restored)}"
           style.left="{percent(slot.start, span)}%"
-          style.width="{percent(slot.finish - slot.start, span)}%"
+          style.width="{percent(slot.restored - slot.start, span)}%"
         ></span>
+        if slot.restored < slot.finish {
+          <span
+            class="held"
+            data-tip="Waits until {show(slot.finish)} for what it requires"
+            style.left="{percent(slot.restored, span)}%"
+            style.width="{percent(slot.finish - slot.restored, span)}%"
+          ></span>
+        }
       }
       some(_) => {
         names = store.outlook.untimed(id).map(it => store.system_name(it))
@@ -204,6 +212,9 @@ view Legend() {
   <p class="legend">
     <span><i class="restore"></i>"Rehearsed"</span>
     <span><i class="restore" data-basis="estimated"></i>"Estimated"</span>
+    if store.outlook.slots.any((_, slot) => slot.is_known and slot.restored < slot.finish) {
+      <span><i class="held"></i>"Restored by its supplier, and waiting"</span>
+    }
     <span><i class="deadline success"></i>"Promised time, met"</span>
     <span><i class="deadline danger"></i>"Missed"</span>
     <span><i class="deadline warning"></i>"Can’t tell"</span>

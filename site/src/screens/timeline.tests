@@ -1,5 +1,5 @@
 import test_tabs { BrowserTab, becomes_true, css, open_tab, role, wait }
-import ../hospital { open_with, ward }
+import ../hospital { hosted, open_with, ward }
 import ../rules/minutes { Minutes, day }
 import ../rules/register { DepartmentId, Promise, PromiseId, Register }
 import ../rules/sketch { Small }
@@ -251,4 +251,46 @@ test "an untimed system beneath all the rest doesn't shrink the scale" {
 
   expect tab.texts(css(".chart .ready")) == ["Unknown", "Unknown", "Unknown"]
   expect tab.count(css(".chart .restore")) == 0
+}
+
+// Where each of these begins and ends, in minutes on a scale of `span`.
+fn drawn_times(tab: BrowserTab, selector: Str, span: F64) -> List<(F64, F64)> {
+  track = tab.bounding_box(css(".backdrop .track"))
+  tab.bounding_boxes(css(selector)).map(box => {
+    (from, to) = (box.x - track.x, box.x + box.width - track.x)
+    ((from / track.width * span).round(), (to / track.width * span).round())
+  })
+}
+
+fn situation_at(tab: BrowserTab, now: Int) -> Text {
+  tab.type(slider, "{now}")
+  situation(tab)[1..].join(" | ").replace(" 0 unknown 0 blocked", "")
+}
+
+test "a supplier's bar begins at 0, and it's restoring from the disaster on" {
+  tab = open_with(hosted(30), address: "/?screen=timeline")
+  expect tab.has_text(css("hgroup p"), "or at the disaster if a supplier does it")
+  expect tab.texts(css(".chart li")) == ["Network 30 min", "Records 4 h", "Viewer 4 h 20 min"]
+  expect drawn_times(tab, ".chart .restore", 300.0) == [(0.0, 30.0), (0.0, 240.0), (240.0, 260.0)]
+  expect tab.count(css(".held")) == 0
+  expect [10, 120, 240, 260].map(now => situation_at(tab, now)) == [
+    "0 back 2 restoring 1 waiting | 0 departments overdue",
+    "1 back 1 restoring 1 waiting | 0 departments overdue",
+    "2 back 1 restoring 0 waiting | 1 department overdue Radiology",
+    "3 back 0 restoring 0 waiting | 0 departments overdue",
+  ]
+}
+
+test "a system whose supplier is done waits for a slower requirement" {
+  tab = open_with(hosted(300), address: "/?screen=timeline")
+  expect tab.texts(css(".chart li")) == ["Network 5 h", "Records 5 h", "Viewer 5 h 20 min"]
+  expect drawn_times(tab, ".chart .restore", 360.0) == [(0.0, 300.0), (0.0, 240.0), (300.0, 320.0)]
+  expect drawn_times(tab, ".chart .held", 360.0) == [(240.0, 300.0)]
+  expect tab.texts(css(".legend span:has(.held)")) == ["Restored by its supplier, and waiting"]
+  expect [239, 240, 299, 300].map(now => situation_at(tab, now)) == [
+    "0 back 2 restoring 1 waiting | 0 departments overdue",
+    "0 back 1 restoring 2 waiting | 2 departments overdue Emergency, Radiology",
+    "0 back 1 restoring 2 waiting | 2 departments overdue Emergency, Radiology",
+    "2 back 1 restoring 0 waiting | 1 department overdue Radiology",
+  ]
 }
