@@ -1,5 +1,6 @@
 // The chains of restores that make a system late. A chain begins with that system, and each system
-// in it requires the next.
+// in it requires the next. It gets its time from its lowest restore, and from each one that has to
+// wait its turn above that. A supplier doesn't wait, so its restore counts only as the lowest.
 import ./links
 import ./schedule { Slots, is_chain, is_schedule }
 import ./system { System, SystemId }
@@ -8,15 +9,30 @@ import ./system { System, SystemId }
 pub fn length(systems: Map<SystemId, System>, chain: [SystemId]) -> Int {
   claim result == total(systems, chain)
 
-  chain.sum(id => systems.get(id)?.restore_time() else 0)
+  lowest = chain.last() else return 0
+  own = systems.get(lowest)?.restore_time() else 0
+  own + chain[..chain.size - 1].sum(id => added_time(systems, id))
+}
+
+// What a system's restore adds to the time of a chain that passes through it.
+pub fn added_time(systems: Map<SystemId, System>, id: SystemId) -> Int {
+  it = systems.get(id) else return 0
+  if it.has_supplier { 0 } else { it.restore_time() else 0 }
 }
 
 // The same sum for the proofs, where it can't overflow.
 pub spec fn total(systems: Map<SystemId, System>, chain: [SystemId]) -> Int {
-  chain.sum(id => systems.get(id)?.restore_time() else 0)
+  lowest = chain.last() else return 0
+  (systems.get(lowest)?.restore_time() else 0) + in_turn(systems, chain[..chain.size - 1])
 }
 
-// Whether this chain runs from a system all the way down to one that requires nothing.
+spec fn in_turn(systems: Map<SystemId, System>, steps: [SystemId]) -> Int {
+  steps.sum(id => {
+    if systems.get(id) is some(it) and not it.has_supplier { it.restore_time() else 0 } else { 0 }
+  })
+}
+
+// Whether this chain runs from a system all the way down to a restore that starts at the disaster.
 pub spec fn is_whole_chain(
   systems: Map<SystemId, System>,
   id: SystemId,
@@ -25,7 +41,7 @@ pub spec fn is_whole_chain(
   chain.first() == id
     and is_chain(systems, chain)
     and systems.get(chain[chain.size - 1]) is some(lowest)
-    and lowest.requires.is_empty()
+    and (lowest.requires.is_empty() or lowest.has_supplier)
 }
 
 // No chain takes longer than the time that its first system is given.
@@ -50,10 +66,11 @@ pub fn slowest(systems: Map<SystemId, System>, slots: Slots, id: SystemId) -> Li
       and if is_schedule(systems, slots) {
         is_chain(systems, chain)
           and slots.get(chain[chain.size - 1]) is some(lowest)
-          and total(systems, chain) + lowest.start == slots[id].finish
+          and in_turn(systems, chain[..chain.size - 1]) + lowest.finish == slots[id].finish
       }
 
     last = chain[chain.size - 1]
+    if systems[last].has_supplier and slots[last].restored == slots[last].finish { return chain }
     chain.push(last_ready(systems[last].requires, slots) else return chain)
   }
 }
@@ -63,8 +80,9 @@ fn last_ready(ids: [SystemId], slots: Slots) -> SystemId? {
   ids.max_by(id => (slots[id].finish, slots[id].depth))
 }
 
-// The top of a chain, and how long the slowest whole chain that begins with it takes.
-data Lead { chain: List<SystemId>, longest: Int }
+// The top of a chain, and how long the slowest whole chain that begins with it takes. One that
+// `is_whole` goes no further down.
+data Lead { chain: List<SystemId>, longest: Int, is_whole: Bool = false }
 
 // Finds the slowest `most` chains that take longer than `limit`, with the slowest first. Every one
 // has to be trimmed, since the system waits for them all. A chain that only skips steps of another
@@ -96,18 +114,33 @@ pub fn longer_than(
       }
     }
 
-    invariant every lead in leads { lead.chain.first() == id and is_chain(systems, lead.chain) }
+    invariant every lead in leads {
+      lead.chain.first() == id
+        and is_chain(systems, lead.chain)
+        and if lead.is_whole {
+          is_whole_chain(systems, id, lead.chain) and lead.longest == total(systems, lead.chain)
+        }
+    }
 
-    chain = (leads.pop() else break).chain
+    Lead { chain, longest, is_whole } = leads.pop() else break
+    if longest <= limit { break }
+    if is_whole {
+      found.push(chain)
+      continue
+    }
+
     last = chain[chain.size - 1]
-    so_far = length(systems, chain)
-    if so_far + slots[last].start <= limit { break }
+    so_far = chain.sum(step => added_time(systems, step))
     for required in direct_requirements(systems, last) {
       leads.push(Lead { chain: chain + [required], longest: so_far + slots[required].finish })
     }
 
+    // A supplier's own chain may be quicker than one that runs on beneath it, so it takes its turn.
+    if systems[last].requires.is_empty() or systems[last].has_supplier {
+      leads.push(Lead { chain, longest: length(systems, chain), is_whole: true })
+    }
+
     leads.sort_by(lead => lead.longest)
-    if systems[last].requires.is_empty() { found.push(chain) }
   }
 
   found

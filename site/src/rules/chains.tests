@@ -1,5 +1,9 @@
+import ./minutes { Minutes }
 import ./schedule { schedule }
-import ./sketch { Sketch, Small, Systems, every_path, layered, length_of, sketched, systems_of }
+import ./sketch {
+  Boxes, Sketch, Small, Systems, every_chain, layered, length_of, plain_and_ticked, sketched,
+  systems_of,
+}
 
 fn spelled(systems: Systems, chain: [SystemId]) -> Text {
   chain.map(id => systems[id].name).join(" ")
@@ -28,20 +32,43 @@ test "each chain that overruns is found, but not a shortcut through one" {
   expect late_after(10) == ["app sign-in network", "app database network"]
 }
 
-test "the late chains are the long paths that no other path contains" (
+// The slowest chain, and then each that takes over 4 h, when a supplier restores records in that.
+fn hosted_chains(network: Minutes) -> List<Text> {
+  var systems =
+    systems_of([("app", 20, "records"), ("records", 240, "network"), ("network", network, "")])
+  systems[SystemId("records")].has_supplier = true
+  slots = schedule(systems)
+  ([slowest(systems, slots, app)] + longer_than(systems, slots, app, 240, 9)).map(
+    chain => "{spelled(systems, chain)} {length(systems, chain)}"
+  )
+}
+
+test hosted_chains {
+  220 => ["app records 260", "app records 260"]
+  221 => ["app records 260", "app records 260", "app records network 241"]
+  240 => ["app records 260", "app records 260", "app records network 260"]
+  241 => ["app records network 261", "app records network 261", "app records 260"]
+}
+
+fn skips_steps_of(chain: [SystemId], other: [SystemId]) -> Bool {
+  other != chain and other.last() == chain.last() and chain.all(it => other.has(it))
+}
+
+test "the late chains are the long ones that don't just skip steps of another" (
   sketches: [Sketch; 6],
+  boxes: Boxes,
   limit: Small,
 ) {
-  systems = sketched(sketches, true)
-  slots = schedule(systems)
-  for id, _ in systems {
-    paths = every_path(systems, [id])
-    full =
-      paths.filter(path => not paths.any(other => other != path and path.all(it => other.has(it))))
-    expected = Set.of(full.filter(path => length_of(systems, path) > limit * 2))
-    found = longer_than(systems, slots, id, limit * 2, 1000)
-    expect Set.of(found) == expected and found.size == expected.size
-    expect full.has(slowest(systems, slots, id))
+  for systems in plain_and_ticked(sketched(sketches, true), boxes) {
+    slots = schedule(systems)
+    for id, _ in systems {
+      all = every_chain(systems, id)
+      full = all.filter(chain => not all.any(other => skips_steps_of(chain, other)))
+      expected = Set.of(full.filter(chain => length_of(systems, chain) > limit * 2))
+      found = longer_than(systems, slots, id, limit * 2, 1000)
+      expect Set.of(found) == expected and found.size == expected.size
+      expect full.has(slowest(systems, slots, id))
+    }
   }
 }
 
@@ -49,12 +76,15 @@ test "if there are too many late chains, those that are found are the slowest" (
   estimates: [Small?; 10],
   limit: Small,
   most: Small,
+  boxes: Boxes,
 ) {
-  (systems, top) = (layered(estimates), SystemId("0"))
-  lengths = every_path(systems, [top]).map(path => length_of(systems, path))
-  late = lengths.filter(it => it > limit * 2).sorted().reversed()
-  found = longer_than(systems, schedule(systems), top, limit * 2, most)
-  expect found.map(chain => length_of(systems, chain)) == late[..min(late.size, most)]
+  top = SystemId("0")
+  for systems in plain_and_ticked(layered(estimates), boxes) {
+    lengths = every_chain(systems, top).map(chain => length_of(systems, chain))
+    late = lengths.filter(it => it > limit * 2).sorted().reversed()
+    found = longer_than(systems, schedule(systems), top, limit * 2, most)
+    expect found.map(chain => length_of(systems, chain)) == late[..min(late.size, most)]
+  }
 }
 
 test "a register with a billion chains is searched at once" {
@@ -73,4 +103,22 @@ test "a register with a billion chains is searched at once" {
 
   expect longer_than(systems, schedule(systems), SystemId("a0"), 30, 5).size == 5
   expect longer_than(systems, schedule(systems), SystemId("a0"), 31, 5).is_empty()
+}
+
+test "a billion chains that pass through suppliers are searched at once too" {
+  var systems = Systems()
+  for level in 0..=30 {
+    beneath: List<SystemId> = [SystemId("a{level + 1}"), SystemId("b{level + 1}")]
+    for name in ["a{level}", "b{level}"] {
+      systems[SystemId(name)] = System {
+        name,
+        requires: if level == 30 { [] } else { copy beneath },
+        has_supplier: true,
+        estimate: level,
+      }
+    }
+  }
+
+  found = longer_than(systems, schedule(systems), SystemId("a0"), 0, 5)
+  expect found.map(chain => length(systems, chain)) == [30, 30, 30, 30, 30]
 }

@@ -1,4 +1,5 @@
 // Which restores are most worth trimming.
+import ./chains { added_time }
 import ./links
 import ./minutes { Minutes }
 import ./outlook { Outlook }
@@ -25,8 +26,8 @@ pub fn suspects(outlook: Outlook) -> List<Suspect> {
   found.values().filter(it => it.worth > 0).sorted_by(it => -it.worth)
 }
 
-// For each system on a late chain, the overrun of the longest one that it's on. The chains aren't
-// listed, since there can be billions.
+// For each restore that takes up time on a late chain, the overrun of the longest such chain. The
+// chains aren't listed, since there can be billions.
 fn overruns(outlook: Outlook, promise: Promise) -> Map<SystemId, Int> {
   var found = Map<SystemId, Int>()
   if not outlook.slots.has(promise.system) { return found }
@@ -37,11 +38,10 @@ fn overruns(outlook: Outlook, promise: Promise) -> Map<SystemId, Int> {
   above[promise.system] = 0
   supports = links.with_supports(outlook.register.systems, promise.system).keys()
   for id in supports.sorted_by(it => -outlook.slots[it].depth) {
-    slot = outlook.slots[id]
-    overrun = slot.finish + above[id] - promise.back_within
+    overrun = outlook.slots[id].restored + above[id] - promise.back_within
     if overrun > 0 { found[id] = overrun }
 
-    from_start = above[id] + slot.finish - slot.start
+    from_start = above[id] + added_time(outlook.register.systems, id)
     for required in outlook.register.systems[id].requires {
       above[required] = max(above.get(required) else 0, from_start)
     }

@@ -1,6 +1,9 @@
 import ./example
 import ./register { DepartmentId, PromiseId, Records, Register }
-import ./sketch { Sketch, Small, Systems, every_path, has_repeat, layered, length_of, sketched }
+import ./sketch {
+  Boxes, Sketch, Small, Systems, every_chain, every_path, has_repeat, layered, length_of,
+  plain_and_ticked, sketched, timed_steps,
+}
 
 test "the example's suspects are ranked by what they could give back" {
   found = suspects(Outlook(example.hospital()))
@@ -10,11 +13,12 @@ test "the example's suspects are ranked by what they could give back" {
   ]
 }
 
-// By the slow model: how late the slowest chain through a system makes a promise, or else 0.
+// By the slow model: how late the slowest chain with this restore makes a promise, or else 0.
 fn overrun_through(systems: Systems, promise: Promise, id: SystemId) -> Int {
   paths = every_path(systems, [promise.system])
   if paths.any(path => has_repeat(path)) { return 0 }
-  longest = paths.filter(path => path.has(id)).map(path => length_of(systems, path)).max() else 0
+  chains = every_chain(systems, promise.system).filter(it => timed_steps(systems, it).has(id))
+  longest = chains.map(chain => length_of(systems, chain)).max() else 0
   max(longest - promise.back_within, 0)
 }
 
@@ -23,8 +27,10 @@ test "a restore is blamed for every promise that it helps to make late, and no o
   sketches: [Sketch; 6],
   is_tidy: Bool,
   dues: [Small; 6],
+  boxes: Boxes,
 ) {
-  for systems in [layered(estimates), sketched(sketches, is_tidy)] {
+  hospitals = [layered(estimates), sketched(sketches, is_tidy)]
+  for systems in hospitals.flat_map(it => plain_and_ticked(it, boxes)) {
     department = DepartmentId("ward")
     var records = Records { systems }
     records.departments[department] = "Ward"
