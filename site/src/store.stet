@@ -122,6 +122,8 @@ pub fn is_running_only(id: SystemId, required: SystemId) -> Bool {
   @register.systems.get(id)?.running_only.has(required) == true
 }
 
+pub fn has_supplier(id: SystemId) -> Bool { @register.systems.get(id)?.has_supplier == true }
+
 pub fn restore_time(id: SystemId) -> Minutes? { @outlook.register.systems.get(id)?.restore_time() }
 
 pub fn basis(id: SystemId) -> Basis {

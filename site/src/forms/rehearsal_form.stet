@@ -40,7 +40,13 @@ pub view RehearsalForm(id: SystemId, on.close) {
   >
     <TimeField
       label="Time taken"
-      hint="Count this system’s own restore, from when all that it requires was up."
+      hint={
+        if store.has_supplier(id) {
+          "Count from the disaster, since a supplier restores this system."
+        } else {
+          "Count this system’s own restore, from when all that it requires was up."
+        }
+      }
       text={edit @took}
     />
     <label>"Held on" <input type="date" value={edit @date}/></label>

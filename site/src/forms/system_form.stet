@@ -32,6 +32,17 @@ fn read_backup(kind: BackupKind, interval: Str) -> Backup {
   }
 }
 
+fn estimate_hint(has_supplier: Bool, is_rehearsed: Bool) -> Text {
+  from = if has_supplier { "the disaster" } else { "when all that it requires is up" }
+  advice = if is_rehearsed {
+    "This system has been rehearsed, and its latest rehearsal overrides any estimate."
+  } else {
+    "Leave it blank if nobody knows."
+  }
+
+  "Count from {from}. {advice}"
+}
+
 // Without `editing`, it adds a system.
 pub view SystemForm(editing: (SystemId, System)? = none, on.saved: SystemId, on.close) {
   var id = editing?.0 else SystemId(page.uuid())
@@ -39,6 +50,7 @@ pub view SystemForm(editing: (SystemId, System)? = none, on.saved: SystemId, on.
   var estimate = form.time_text(editing?.1.estimate)
   var requires: List<SystemId> = editing?.1.requires else []
   var running_only: List<SystemId> = editing?.1.running_only else []
+  var has_supplier = editing?.1.has_supplier else false
   var backup_kind = kind_of(editing?.1.backup else :unknown)
   var interval = if editing?.1.backup is some(:interval(length)) {
     form.time_text(length)
@@ -61,7 +73,10 @@ pub view SystemForm(editing: (SystemId, System)? = none, on.saved: SystemId, on.
 
     length = form.read_optional_time("Estimated restore time", @estimate)
     backup = read_backup(@backup_kind, @interval)
-    form.save(:system(@id, valid_name, @requires, length, backup, @running_only), seen)
+    form.save(
+      :system(@id, valid_name, @requires, length, backup, @running_only, @has_supplier),
+      seen,
+    )
     on.saved(@id)
   }
 
@@ -78,15 +93,18 @@ pub view SystemForm(editing: (SystemId, System)? = none, on.saved: SystemId, on.
       marked={edit @running_only}
       search={edit @search}
     />
+    <div class="field">
+      <label>
+        <input type="checkbox" aria-describedby="supplier-hint" checked={edit @has_supplier}/>
+        "Restored by a supplier"
+      </label>
+      <small id="supplier-hint" class="muted">
+        "A supplier starts work at the disaster. The system still isn’t back before all that it requires."
+      </small>
+    </div>
     <TimeField
       label="Estimated restore time"
-      hint={
-        if @is_rehearsed {
-          "This system has been rehearsed, and its latest rehearsal overrides any estimate."
-        } else {
-          "Count from when all that it requires is up. Leave it blank if nobody knows."
-        }
-      }
+      hint={estimate_hint(@has_supplier, @is_rehearsed)}
       text={edit @estimate}
     />
     <label>

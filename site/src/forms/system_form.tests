@@ -1,5 +1,5 @@
 import test_tabs { BrowserTab, css, open_tab, role }
-import ../hospital { figures, problem }
+import ../hospital { figures, hosted, open_with, problem }
 
 with test_tabs
 
@@ -137,4 +137,48 @@ test "a form that was left open doesn't erase a requirement that another tab has
   expect figures(second)[1] == "6 h 50 min"
   expect problem(first)
     == "Another tab has changed this since the form was opened. Cancel, and edit it again."
+}
+
+const supplier_box = "Restored by a supplier"
+
+fn shown_hint(tab: BrowserTab) -> List<Text> {
+  tab.texts(css(`[aria-label="Estimated restore time"] + small`))
+}
+
+test "a new system has no supplier until its box is ticked, and the hint follows the box" {
+  tab = open_with(hosted(30), address: "/?screen=systems")
+  tab.click("Add a system")
+  tab.type("Name", "Rota")
+  add_requirement(tab, "Network")
+  tab.type("Estimated restore time", "1 h")
+  expect not tab.is_checked(supplier_box)
+  expect shown_hint(tab)
+    == ["Count from when all that it requires is up. Leave it blank if nobody knows."]
+  tab.click(supplier_box)
+  expect shown_hint(tab) == ["Count from the disaster. Leave it blank if nobody knows."]
+  tab.click("Save")
+  expect figures(tab)[..2] == ["1 h", "1 h"]
+  tab.click("Edit")
+  expect tab.is_checked(supplier_box) and tab.value("Estimated restore time") == "1 h"
+}
+
+test "a rehearsed system's hint says where to count from too, and the keyboard ticks the box" {
+  tab = open_tab("/?system=sign-in")
+  tab.click("Edit")
+  rehearsed = "This system has been rehearsed, and its latest rehearsal overrides any estimate."
+  expect shown_hint(tab) == ["Count from when all that it requires is up. {rehearsed}"]
+  tab.press_in(supplier_box, "space")
+  expect shown_hint(tab) == ["Count from the disaster. {rehearsed}"]
+  tab.press_in("Name", "enter")
+  expect figures(tab)[..2] == ["5 h", "5 h"]
+}
+
+test "a form that was left open doesn't tick a box that another tab has cleared" {
+  first = open_with(hosted(30), address: "/?system=Records")
+  second = open_tab("/?system=Records")
+  for tab in [first, second] { tab.click("Edit") }
+  second.click(supplier_box)
+  for tab in [second, first] { tab.click("Save") }
+  expect problem(first).starts_with("Another tab has changed this")
+  expect figures(second)[1] == "4 h 30 min"
 }

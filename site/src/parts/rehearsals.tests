@@ -1,5 +1,5 @@
 import test_tabs { BrowserTab, css, open_blank_tab, open_tab }
-import ../hospital { figures, problem }
+import ../hospital { figures, hosted, open_with, problem }
 
 with test_tabs
 
@@ -53,4 +53,30 @@ test "a rehearsal needs a time, and a day that has come where the planner is" {
   record(tab, "1 h", "2027-03-01")
   expect problem(tab) == "A rehearsal can’t be dated in the future."
   expect figures(tab)[0] == "5 h"
+}
+
+test "a rehearsal's form says where to count from" {
+  tab = open_with(hosted(30))
+  for (system, hint) in [
+    ("Records", "Count from the disaster, since a supplier restores this system."),
+    ("Viewer", "Count this system’s own restore, from when all that it requires was up."),
+  ] {
+    tab.visit("/?system={system}")
+    tab.click("Record a rehearsal")
+    expect tab.texts(css("dialog small")) == [hint]
+    tab.click("Cancel")
+  }
+}
+
+test "a rehearsal isn't saved if another tab has changed where to count it from" {
+  system = each("Records", "Viewer")
+  first = open_with(hosted(30), address: "/?system={system}")
+  first.click("Record a rehearsal")
+  first.type("Time taken", "3 h")
+  second = open_tab("/?system={system}")
+  second.click("Edit")
+  second.click("Restored by a supplier")
+  for tab in [second, first] { tab.click("Save") }
+  expect problem(first).starts_with("Another tab has changed this")
+  expect first.value("Time taken") == "3 h" and second.count(css("#rehearsals li")) == 0
 }

@@ -11,6 +11,7 @@ pub type Entry =
     estimate: Minutes?,
     backup: Backup,
     running_only: List<SystemId>,
+    has_supplier: Bool,
   )
   // Of the systems that require one, those for which it's running only.
   | marks(required: SystemId, marked: List<SystemId>)
@@ -30,10 +31,15 @@ pub fn with_entry(register: Register, entry: Entry, seen: Register) -> Register 
     every id: SystemId { mark(register, id, required) == mark(seen, id, required) }
   }
 
+  // A rehearsal's time is counted from the moment that its form said.
+  claim if succeeds and entry is :rehearsal(id, _) {
+    result.systems.get(id)?.has_supplier == seen.systems.get(id)?.has_supplier
+  }
+
   var changed = copy register
   match entry {
-    :system(id, name, requires, estimate, backup, running_only) =>
-      changed.put_system(id, name, requires, estimate, backup, running_only)
+    :system(id, name, requires, estimate, backup, running_only, has_supplier) =>
+      changed.put_system(id, name, requires, estimate, backup, running_only, has_supplier)
     :marks(required, marked) => changed.set_marks(required, marked)
     :rehearsal(id, rehearsal) => changed.add_rehearsal(id, rehearsal)
     :department(id, name) => changed.put_department(id, name)
@@ -51,9 +57,10 @@ pub fn with_entry(register: Register, entry: Entry, seen: Register) -> Register 
 // it would put the old values back.
 fn is_out_of_date(entry: Entry, seen: Register, now: Register) -> Bool {
   match entry {
-    :system(id, _, _, _, _, _) => unrehearsed(seen, id) != unrehearsed(now, id)
+    :system(id, _, _, _, _, _, _) => unrehearsed(seen, id) != unrehearsed(now, id)
     :marks(required, _) => requirers(seen, required) != requirers(now, required)
-    :rehearsal(_, _) => false
+    // The box sets the moment from which the form says to count.
+    :rehearsal(id, _) => seen.systems.get(id)?.has_supplier != now.systems.get(id)?.has_supplier
     :department(id, _) => is_renamed(id, seen, now)
     :promise(id, promise, new_department) => {
       was = seen.promises.get(id)
@@ -86,8 +93,8 @@ fn is_renamed(id: DepartmentId, seen: Register, now: Register) -> Bool {
 
 spec fn is_stored(entry: Entry, register: Register) -> Bool {
   match entry {
-    :system(id, name, requires, estimate, backup, running_only) => {
-      has_details = details(register, id) == some((name, once_each(requires), estimate, backup))
+    :system(id, name, requires, estimate, backup, running_only, has_supplier) => {
+      has_details = details(register, id) == some((name, once_each(requires), has_supplier, estimate, backup))
       has_details and every required in requires {
         mark(register, id, required) == running_only.has(required)
       }
@@ -138,9 +145,9 @@ spec fn keeps_changes_since(seen: Register, before: Register, after: Register) -
   systems_are_kept and marks_are_kept and departments_are_kept and promises_are_kept
 }
 
-spec fn details(register: Register, id: SystemId) -> (Name, List<SystemId>, Minutes?, Backup)? {
+spec fn details(register: Register, id: SystemId) -> (Name, List<SystemId>, Bool, Minutes?, Backup)? {
   it = try register.systems.get(id)
-  (it.name, it.requires, it.estimate, it.backup)
+  (it.name, it.requires, it.has_supplier, it.estimate, it.backup)
 }
 
 // Whether a requirement is marked, or none if there's no such requirement.
