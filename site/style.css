@@ -64,6 +64,7 @@ h2 .system-link { text-decoration: none; }
 .row > h2 { margin: 0; font-size: 1.2rem; }
 .restore[data-basis="supposed"] { --fill: var(--trial); }
 .supposed { color: var(--trial); }
+.badge.supplier { margin-inline: 0.15rem; padding-block: 0; font-size: 0.8rem; }
 
 .neighbors > button { margin-bottom: 0.6rem; }
 

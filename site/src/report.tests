@@ -1,7 +1,10 @@
 import messages
 import ./hospital { ward }
 import ./rules/register { DepartmentId, Promise, PromiseId, Records, Register }
-import ./rules/sketch { Sketch, Small, every_path, has_repeat, length_of, sketched, unmarked_paths }
+import ./rules/sketch {
+  Boxes, Sketch, Small, every_chain, every_path, has_repeat, length_of, plain_and_ticked, sketched,
+  unmarked_paths,
+}
 
 with Intl = messages.English {}
 
@@ -59,8 +62,10 @@ test "every row names what a slow model blames" (
   is_tidy: Bool,
   due: Small,
   loss_limit: Small,
+  boxes: Boxes,
 ) {
-  (systems, top, department) = (sketched(sketches, is_tidy), SystemId("5"), DepartmentId("ward"))
+  systems = each(plain_and_ticked(sketched(sketches, is_tidy), boxes))
+  (top, department) = (SystemId("5"), DepartmentId("ward"))
   var records = Records { systems }
   records.departments[department] = "Ward"
   records.promises[PromiseId("only")] = Promise {
@@ -88,10 +93,11 @@ test "every row names what a slow model blames" (
       }
     }
   } else {
-    longest = paths.map(path => length_of(systems, path)).max() else 0
+    chains = every_chain(systems, top)
+    longest = chains.map(chain => length_of(systems, chain)).max() else 0
     if longest > due {
       chain = ids_in(reasons[0], " > ").reversed()
-      expect paths.has(chain) and length_of(systems, chain) == longest
+      expect chains.has(chain) and length_of(systems, chain) == longest
     }
   }
 

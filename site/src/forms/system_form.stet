@@ -93,7 +93,8 @@ pub view SystemForm(editing: (SystemId, System)? = none, on.saved: SystemId, on.
       marked={edit @running_only}
       search={edit @search}
     />
-    <div class="field">
+    <fieldset>
+      <legend>"Who restores it"</legend>
       <label>
         <input type="checkbox" aria-describedby="supplier-hint" checked={edit @has_supplier}/>
         "Restored by a supplier"
@@ -101,7 +102,7 @@ pub view SystemForm(editing: (SystemId, System)? = none, on.saved: SystemId, on.
       <small id="supplier-hint" class="muted">
         "A supplier starts work at the disaster. The system still isn’t back before all that it requires."
       </small>
-    </div>
+    </fieldset>
     <TimeField
       label="Estimated restore time"
       hint={estimate_hint(@has_supplier, @is_rehearsed)}

@@ -3,11 +3,16 @@ import ../rules/minutes { show }
 import ../rules/system { SystemId }
 import ../store
 import ../words
-import ./labels { SystemLink }
+import ./labels { SupplierBadge, SystemLink }
 
 // Where a time falls on a scale from 0 to `span`, in percent.
 pub fn percent(time: Int, span: Int) -> F64 {
   (F64(time) * 10_000.0 / F64(max(span, 1))).round() / 100.0
+}
+
+// Whether a step is a supplier's restore in a chain that gets its time from further down.
+fn adds_no_time(chain: [SystemId], id: SystemId) -> Bool {
+  store.has_supplier(id) and chain.last() != id
 }
 
 // The steps below the bar say all that it shows, so a screen reader skips it.
@@ -18,6 +23,7 @@ pub view ChainBar(chain: [SystemId], due: Int?) {
 
   <div class="chain-bar" class.has-due={due is not none} aria-hidden="true">
     for id in chain.reversed() key Text(id) {
+      if adds_no_time(chain, id) { continue }
       slot = store.outlook.slots.get(id) else continue
       width = percent(slot.finish - slot.start, span)
       <span
@@ -50,6 +56,8 @@ pub view ChainSteps(chain: [SystemId]) {
         <b>{words.restore(store.restore_time(id))}</b>
         if store.basis(id) is :estimated { " " <small>"estimate"</small> }
         if store.basis(id) is :supposed { " " <small class="supposed">"what-if"</small> }
+        <SupplierBadge id={id}/>
+        if adds_no_time(chain, id) { " " <small>"runs alongside, so isn’t added"</small> }
       </li>
     }
   </ol>

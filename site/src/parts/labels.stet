@@ -44,6 +44,10 @@ pub view StandingBadge(standing: Standing) {
   </span>
 }
 
+pub view SupplierBadge(id: SystemId) {
+  if store.has_supplier(id) { " " <span class="badge supplier">"supplier"</span> }
+}
+
 pub view BasisBadge(basis: Basis) {
   match basis {
     :rehearsed => <span class="badge primary">"Rehearsed"</span>

@@ -3,7 +3,8 @@ import ../hospital { open_with }
 import ../rules/minutes { show }
 import ../rules/register { DepartmentId, Promise, PromiseId, Records, Register }
 import ../rules/sketch {
-  Sketch, Small, Systems, every_path, has_repeat, length_of, sketched, unmarked_paths,
+  Boxes, Sketch, Small, Systems, every_chain, every_path, has_repeat, length_of, plain_and_ticked,
+  sketched, unmarked_paths,
 }
 import ../rules/system { SystemId }
 
@@ -38,10 +39,11 @@ test "the list can be narrowed to one standing" {
 // A figure by the slow model: the least that it could be, unless it has no end, and if it's known.
 data Modeled { least: Int?, is_known: Bool }
 
-fn modeled_return(systems: Systems, paths: [List<SystemId>]) -> Modeled {
+fn modeled_return(systems: Systems, top: SystemId) -> Modeled {
+  paths = every_path(systems, [top])
   if paths.any(path => has_repeat(path)) { return Modeled { least: none, is_known: false } }
   Modeled {
-    least: paths.map(path => length_of(systems, path)).max(),
+    least: every_chain(systems, top).map(chain => length_of(systems, chain)).max(),
     is_known: paths.all(path => path.all(id => systems[id].estimate is not none)),
   }
 }
@@ -82,9 +84,10 @@ test "the cards agree with a slow model, on generated hospitals" (
   sketches: [Sketch; 6],
   is_tidy: Bool,
   terms: [(Small, Small?); 6],
+  boxes: Boxes,
 ) {
   set_time_limit(120s)
-  systems = sketched(sketches, is_tidy)
+  systems = each(plain_and_ticked(sketched(sketches, is_tidy), boxes))
   department = DepartmentId("ward")
   var records = Records { systems }
   records.departments[department] = "Ward"
@@ -102,9 +105,8 @@ test "the cards agree with a slow model, on generated hospitals" (
   expect listed.sorted() == ["0", "1", "2", "3", "4", "5"]
   for at, name in listed {
     promise = records.promises[PromiseId(name)]
-    paths = every_path(systems, [promise.system])
     var gaps: List<(Text, Text)> = [
-      modeled_gap(modeled_return(systems, paths), promise.back_within),
+      modeled_gap(modeled_return(systems, promise.system), promise.back_within),
     ]
     if promise.loss_limit is some(limit) {
       gap = modeled_gap(modeled_loss(systems, unmarked_paths(systems, promise.system)), limit)

@@ -5,7 +5,7 @@ import widgets/dialog
 import ../forms/marks { MarksForm }
 import ../forms/promise_form { AddPromise }
 import ../forms/system_form { SystemForm }
-import ../parts/labels { SystemLink }
+import ../parts/labels { SupplierBadge, SystemLink }
 import ../parts/promise_card { PromiseCards }
 import ../parts/reasons { ReturnReasons }
 import ../parts/rehearsals { Rehearsals }
@@ -114,6 +114,7 @@ view Figures(id: SystemId, it: System) {
           } else {
             "{words.basis(it)}"
           }
+          <SupplierBadge id={id}/>
         </dd>
       </div>
       <div>

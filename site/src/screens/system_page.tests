@@ -1,5 +1,6 @@
 import test_tabs { css, open_tab }
-import ../hospital { figures, open_with, ward }
+import ../hospital { figures, hosted, open_with, ward }
+import ../rules/minutes { Minutes }
 
 with test_tabs
 
@@ -72,4 +73,11 @@ test "a mark shows under Requires and Required by, and only on its own requireme
   )
   expect open_with(register, address: "/?system=Hub").texts(css(".neighbors h2, .neighbors li div"))
     == ["Requires", "Disk", "DNS running only", "Required by", "Top running only", "Side"]
+}
+
+test "a supplier is labelled on its system's page, even if that has no chain to show" {
+  tab = open_with(hosted(each(some(Minutes(30)), none)), address: "/?system=Records")
+  expect tab.texts(css("#figures dd"))[..2] == ["4 h", "an estimate, never rehearsed supplier"]
+  tab.visit("/?system=Viewer")
+  expect tab.texts(css("#figures dd"))[..2] == ["20 min", "an estimate, never rehearsed"]
 }

@@ -4,7 +4,7 @@ import icons { Icon }
 import router
 import extra/data_table { column }
 import ../forms/system_form { SystemForm }
-import ../parts/labels { BasisBadge, StandingBadge }
+import ../parts/labels { BasisBadge, StandingBadge, SupplierBadge }
 import ../rules/system { Basis, SystemId }
 import ../rules/verdict { Standing }
 import ../store
@@ -66,7 +66,10 @@ pub view Systems() {
     <data_table.DataTable table={@table} label="Systems">
       view cell(row, field) {
         match field {
-          "name" => <a class="row-link" href="?system={row.id}">{row.name}</a>
+          "name" => {
+            <a class="row-link" href="?system={row.id}">{row.name}</a>
+            <SupplierBadge id={SystemId(row.id)}/>
+          }
           "restore" => "{words.restore(row.restore)}"
           "basis" => <BasisBadge basis={row.basis}/>
           "ready" => "{words.ready(store.outlook.ready(SystemId(row.id)))}"

@@ -1,5 +1,5 @@
 import test_tabs { BrowserTab, css, open_tab }
-import ../hospital { open_with, pharmacy }
+import ../hospital { hosted, open_with, pharmacy }
 
 with test_tabs
 
@@ -41,5 +41,13 @@ test "a requirement that's marked says so" {
     "Db |  | 1 h | Estimated | 1 h | 15 min | ",
     "Dispensing | Sign-in (running only), Db | 30 min | Estimated | 5 h 30 min | 15 min | Kept",
     "Sign-in |  | 5 h | Estimated | 5 h | 24 h | ",
+  ]
+}
+
+test "a system that a supplier restores says so" {
+  expect rows(open_with(hosted(30), address: "/?screen=systems")) == [
+    "Network |  | 30 min | Estimated | 30 min | Nothing | ",
+    "Records supplier | Network | 4 h | Estimated | 4 h | Nothing | Kept",
+    "Viewer | Records | 20 min | Estimated | 4 h 20 min | Nothing | Broken",
   ]
 }
