@@ -93,6 +93,17 @@ pub fn open_with(register: Register, address: Str = "/") -> BrowserTab {
   tab
 }
 
+pub fn choose(tab: BrowserTab, item: Str) {
+  tab.click("File")
+  tab.click(item)
+}
+
+pub fn open_copy(tab: BrowserTab, contents: [u8]) {
+  choose(tab, "Open a copy…")
+  tab.add_file("copy.json", "application/json", contents)
+  tab.drop_files(css(".drop-zone"), ["copy.json"])
+}
+
 // On a system's page: its own restore, its earliest return and the data that it could lose.
 pub fn figures(tab: BrowserTab) -> List<Text> { tab.texts(css("#figures dd:not(.detail)")) }
 

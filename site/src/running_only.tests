@@ -1,7 +1,7 @@
 // What marking a requirement does, from the forms through to the cards and the files.
 import csv
 import test_tabs { BrowserTab, css, open_blank_tab, open_tab }
-import ./hospital { figures, open_with, pharmacy, ward }
+import ./hospital { choose, figures, open_copy, open_with, pharmacy, ward }
 
 with test_tabs
 
@@ -10,17 +10,6 @@ fn mark(tab: BrowserTab, system: Str, required: Str) {
   tab.click("Edit")
   tab.click("{required}, running only")
   tab.click("Save")
-}
-
-fn choose(tab: BrowserTab, item: Str) {
-  tab.click("File")
-  tab.click(item)
-}
-
-fn open_copy(tab: BrowserTab, contents: [u8]) {
-  choose(tab, "Open a copy…")
-  tab.add_file("copy.json", "application/json", contents)
-  tab.drop_files(css(".drop-zone"), ["copy.json"])
 }
 
 // A system's return and its loss, and how the promise about it stands, if there is one.
