@@ -59,7 +59,8 @@ pub fn supplied(register: Register, names: Str) -> Register {
 pub fn hosted(network: Minutes?) -> Register {
   var register = ward(
     [
-      ("Records", 240, :keeps_no_data, "Network"), ("Network", network, :keeps_no_data, ""),
+      ("Records", 240, :keeps_no_data, "Network"),
+      ("Network", network, :keeps_no_data, ""),
       ("Viewer", 20, :keeps_no_data, "Records"),
     ],
     240,

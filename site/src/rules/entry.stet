@@ -94,7 +94,8 @@ fn is_renamed(id: DepartmentId, seen: Register, now: Register) -> Bool {
 spec fn is_stored(entry: Entry, register: Register) -> Bool {
   match entry {
     :system(id, name, requires, estimate, backup, running_only, has_supplier) => {
-      has_details = details(register, id) == some((name, once_each(requires), has_supplier, estimate, backup))
+      has_details =
+        details(register, id) == some((name, once_each(requires), has_supplier, estimate, backup))
       has_details and every required in requires {
         mark(register, id, required) == running_only.has(required)
       }
@@ -145,7 +146,10 @@ spec fn keeps_changes_since(seen: Register, before: Register, after: Register) -
   systems_are_kept and marks_are_kept and departments_are_kept and promises_are_kept
 }
 
-spec fn details(register: Register, id: SystemId) -> (Name, List<SystemId>, Bool, Minutes?, Backup)? {
+spec fn details(
+  register: Register,
+  id: SystemId,
+) -> (Name, List<SystemId>, Bool, Minutes?, Backup)? {
   it = try register.systems.get(id)
   (it.name, it.requires, it.has_supplier, it.estimate, it.backup)
 }
