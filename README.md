@@ -122,13 +122,16 @@ defines both apart from the code.
 
 | Times | In |
 |-|-|
-| A system is never ready before anything that it requires, however indirectly. Its restore starts just when the last of those is ready. | schedule.stet |
+| A system is never ready before anything that it requires, however indirectly, even if it has a supplier. | schedule.stet |
+| Without a supplier, its restore starts just when the last of those is ready, and it's back when that ends. | schedule.stet, suppliers.stet |
+| A supplier's time is never added to the requirements'. The system is back at that time or with the last of them, whichever is later. | schedule.stet, suppliers.stet |
 | A system in a circle gets no time, and nor does one that waits on it. Working out the times always ends. | schedule.stet |
 | A return is unknown just when the system's own restore or a requirement's return is, unless it's blocked. | schedule.stet |
 | The latest rehearsal overrides the estimate and every other rehearsal. | system.stet |
 | Data loss is the longest interval among just the backups that count. It's everything if one of those is missing, and otherwise unknown if one is unknown. | loss.stet, links.stet |
 | Marks don't change a return, who is overdue, or which requirements are circular. | marks.stet, stage.stet |
-| On the timeline, no restore begins before all that it requires is back, and one with a known return waits no longer. Each system is listed once, and one with a time is never above what it requires. A promise is overdue just as described above. | stage.stet |
+| The supplier's box doesn't change data loss, which backups are weak, or which are found for "Not counted". | suppliers.stet |
+| On the timeline, no system is back before all that it requires, and no restore but a supplier's begins before that. One with a known return waits no longer, and if it has a supplier, is restoring from the disaster for just its restore time. Each system is listed once, and one with a time is never above what it requires. A promise is overdue just as described above. | stage.stet |
 | The timeline's scale reaches every known return, and the end of the known steps of every unknown one. So nobody is overdue beyond it, unless their system is blocked. | axis.stet |
 
 | Promises | In |
@@ -141,7 +144,7 @@ defines both apart from the code.
 
 | What's to blame | In |
 |-|-|
-| The slowest chain is a real chain, down to a system that requires nothing. Its known restores add up to the system's time, and no chain takes longer. Only a blocked system has none. | chains.stet, outlook.stet |
+| The slowest chain is a real chain, down to a system that requires nothing or has a supplier. Its known restores, without those of suppliers that it runs on through, add up to the system's time, and no chain takes longer. Only a blocked system has none. | chains.stet, outlook.stet |
 | Each other late chain is a real one that overruns the promise. | chains.stet, outlook.stet |
 | Every circular requirement is named in a circle, and no other is. A blocked system always relies on a circle that's named for it, and no other system does. | circles.stet, outlook.stet |
 | The untimed systems that are named are just those relied on, and an unknown return always has one. | outlook.stet |
@@ -157,7 +160,7 @@ defines both apart from the code.
 | A mark is only ever on a requirement, and goes when that does. Setting the marks on one system for all that require it changes nothing else. | register.stet |
 | A change stores what it was given and leaves the rest alone, except that a removal takes along what referred to it. Editing a system keeps its rehearsals. | register.stet |
 | The register refuses a change only for a repeat, or for naming something that isn't there, and then changes nothing. | register.stet |
-| A form that's saved stores its entry. It removes no system, department, promise or rehearsal, and overwrites nothing that has changed since it opened. The form under "Required by" is saved only if its systems and their marks are as they were. | entry.stet |
+| A form that's saved stores its entry. It removes no system, department, promise or rehearsal, and overwrites nothing that has changed since it opened. The form under "Required by" is saved only if its systems and their marks are as they were, and a rehearsal's only if the supplier's box is. | entry.stet |
 | A what-if changes nothing but the restore times of the systems that are tried. | register.stet |
 | The systems that are found for the warning are just those with a rehearsal after tomorrow, so no other's restore time comes from one. | dates.stet |
 | A saved copy, before it's indented, reads back as the same register, unless a system's id has been emptied by hand. Reading takes no account of the date. | register_file.stet |
@@ -181,12 +184,15 @@ These are **only tested**:
   or a backup is found and is the shortest, that no system is named in two circles, that a printout
   has each circular requirement once, the standings, trims and "Not counted" lists that the cards
   show, what the spreadsheet blames and lists, and that marks change no chain of restores, nor how
-  the circles are named.
+  the circles are named. The returns, chains, sliders, cards and spreadsheet are tried both with
+  suppliers and without.
 - By examples, and some generated input: reading and showing times, which names count as the same,
   that the backup which a system's page blames is the nearest, laying out the map, reading and writing
   files, mending repeats, and telling the planner's own register from an empty one or the example.
 - That "Not counted" is alphabetical and is printed, that a card's chain to a backup goes round the
   marks, that the table, a system's page and the map show them, and that older registers have none.
+- That a supplier's own chain is the one shown in a tie, its labels, hints and bar, that older
+  registers and the example have none, and that with none the page's figures are as they were.
 - That a saved copy still reads back once it's indented, as the file is.
 - That the warning of future rehearsals is drawn on every screen, with the computer's date.
 - That the timeline counts and lists each overdue department, and that its slider stays in place.
