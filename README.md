@@ -118,61 +118,72 @@ rehearsals and a what-if are then all counted from the disaster, as the forms' h
 The rules are in site/src/rules, which has no vars or views. Those in the tables are **proved**
 there, for every register. A system *relies on* itself and all that it requires, however indirectly,
 and a backup *counts* for it if it's its own, or some chain down to it has no mark. reliance.stet
-defines both apart from the code.
+defines both apart from the code. A *return* is the time from the disaster until a system is back, and
+a *mark* is "running only".
 
 | Times | In |
 |-|-|
 | A system is never ready before anything that it requires, however indirectly, even if it has a supplier. | schedule.stet |
-| Without a supplier, its restore starts just when the last of those is ready, and it's back when that ends. | schedule.stet, suppliers.stet |
+| Without a supplier, a system's restore starts the moment that its last requirement is back, and the system is back when the restore ends. | schedule.stet, suppliers.stet |
 | A supplier's time is never added to the requirements'. The system is back at that time or with the last of them, whichever is later. | schedule.stet, suppliers.stet |
 | A system in a circle gets no time, and nor does one that waits on it. Working out the times always ends. | schedule.stet |
-| A return is unknown just when the system's own restore or a requirement's return is, unless it's blocked. | schedule.stet |
+| Unless a system is blocked, its return is unknown if its own restore time or a requirement's return is, and only then. | schedule.stet |
 | The latest rehearsal overrides the estimate and every other rehearsal. | system.stet |
 | Data loss is the longest interval among just the backups that count. It's everything if one of those is missing, and otherwise unknown if one is unknown. | loss.stet, links.stet |
 | Marks don't change a return, who is overdue, or which requirements are circular. | marks.stet, stage.stet |
 | The supplier's box doesn't change data loss, which backups are weak, or which are found for "Not counted". | suppliers.stet |
-| On the timeline, no system is back before all that it requires, and no restore but a supplier's begins before that. One with a known return waits no longer, and if it has a supplier, is restoring from the disaster for just its restore time. Each system is listed once, and one with a time is never above what it requires. A promise is overdue just as described above. | stage.stet |
+| On the timeline, no system is back before all that it requires, and only a supplier starts work before then. No system counts as waiting once its requirements are back. | stage.stet |
+| If a supplier's system has a known return, it counts as restoring from the disaster until the supplier is done. | stage.stet |
+| The timeline lists each system once, and never above one that it requires, unless it's blocked. | stage.stet |
+| A promise is overdue from when it's due, for as long as its system is certain to be down. | stage.stet |
 | The timeline's scale reaches every known return, and the end of the known steps of every unknown one. So nobody is overdue beyond it, unless their system is blocked. | axis.stet |
 
 | Promises | In |
 |-|-|
 | Every promise is judged once, with the broken ones first, and then by when they're due. | outlook.stet |
-| A promise is called kept just when its system is known to be back in time, and every backup that counts is known to meet any limit on data loss. | outlook.stet |
+| A promise is called kept if its system is known to be back in time and every backup that counts is known to meet any limit on data loss, and only then. | outlook.stet |
 | If a promise that limits data loss is kept, every backup of a system that it relies on either meets the limit or is found for "Not counted". | outlook.stet |
-| It's called broken just when its system is blocked, or the return or the loss is known to be too much. | outlook.stet |
+| A promise is called broken if its system is blocked, or the return or the loss is known to be too much, and only then. | outlook.stet |
 | What must be trimmed, or is to spare, is exactly the gap between the figure and the promise, for the return and for data loss. An "at least" trim is the overrun of the known parts. | verdict.stet, outlook.stet |
 
 | What's to blame | In |
 |-|-|
-| The slowest chain is a real chain, down to a system that requires nothing or has a supplier. Its known restores, without those of suppliers that it runs on through, add up to the system's time, and no chain takes longer. Only a blocked system has none. | chains.stet, outlook.stet |
-| Each other late chain is a real one that overruns the promise. | chains.stet, outlook.stet |
+| The slowest chain is a real chain, down to a system that requires nothing or has a supplier. Its known restores add up to the system's time, with a supplier's counted only if the chain begins there. No chain takes longer, and only a blocked system has none. | chains.stet, outlook.stet |
+| Each chain under "Too slow as well" is a real one that overruns the promise. | chains.stet, outlook.stet |
 | Every circular requirement is named in a circle, and no other is. A blocked system always relies on a circle that's named for it, and no other system does. | circles.stet, outlook.stet |
-| The untimed systems that are named are just those relied on, and an unknown return always has one. | outlook.stet |
+| An unknown return names every untimed system that it relies on, and no other. There's always at least one. | outlook.stet |
 | The weak backups that are named are just those that count and can't be shown to meet the limit. | outlook.stet |
-| Those found for "Not counted" are just the others that it relies on and that can't be shown to meet it. A system's own is never one. | outlook.stet |
+| "Not counted" has just the backups that the marks leave out and that can't be shown to meet the limit. A system's own is never one. | outlook.stet |
 | The backup that a system's page blames is one that counts. | outlook.stet |
-| The way that's shown to a circle or a backup is a real chain. One that's sought without marks, as the way to a backup is, has none. | links.stet |
+| The way that's shown to a circle or a backup is a real chain. The search that's used for a backup never crosses a mark. | links.stet |
 
 | The register | In |
 |-|-|
-| No requirement or promise refers to something that isn't in it. No name is repeated, and nor is a promise to one department about one system. | register.stet |
+| No requirement or promise refers to something that isn't in it. No two systems share a name, nor do two departments, and a department has at most one promise about a system. | register.stet |
 | No system lists a requirement twice. One that's given twice is kept at its first mention, and none is lost. | register.stet, system.stet |
 | A mark is only ever on a requirement, and goes when that does. Setting the marks on one system for all that require it changes nothing else. | register.stet |
 | A change stores what it was given and leaves the rest alone, except that a removal takes along what referred to it. Editing a system keeps its rehearsals. | register.stet |
 | The register refuses a change only for a repeat, or for naming something that isn't there, and then changes nothing. | register.stet |
-| A form that's saved stores its entry. It removes no system, department, promise or rehearsal, and overwrites nothing that has changed since it opened. The form under "Required by" is saved only if its systems and their marks are as they were, and a rehearsal's only if the supplier's box is. | entry.stet |
+| Saving a form puts its entry in the register. It removes no system, department, promise or rehearsal, and overwrites nothing that has changed since it opened. | entry.stet |
+| The form under "Required by" isn't saved if the systems that it lists, or their marks, have changed since it opened. A rehearsal isn't saved if the supplier's box has. | entry.stet |
 | A what-if changes nothing but the restore times of the systems that are tried. | register.stet |
-| The systems that are found for the warning are just those with a rehearsal after tomorrow, so no other's restore time comes from one. | dates.stet |
-| A saved copy, before it's indented, reads back as the same register, unless a system's id has been emptied by hand. Reading takes no account of the date. | register_file.stet |
+| The warning of future dates finds every system with a rehearsal after tomorrow, and no other. | dates.stet |
+| A saved copy opens as the same register, whatever the date, unless a system's id has been emptied by hand. That the file's indentation makes no difference is only tested. | register_file.stet |
 
-It's also proved, in app.stet, that no screen removes a system, a department, a promise or a
-rehearsal before a confirmation has been accepted, and that none replaces the register without one,
-unless it's found to be empty or the example. Undo and Redo don't ask. That rests on Stet's
-experimental model of a page, and doesn't say that the question named the right thing.
+It's also proved, in app.stet, that the page waits for a yes before it removes a system, a department,
+a promise or a rehearsal. It waits for one before it replaces the register too, unless it finds that
+the register is empty or the example. Undo and Redo don't ask. This proof rests on Stet's experimental
+model of a page, and doesn't say that the question named the right thing.
 
-**Where the proofs stop.** They're about calls that return, so they don't rule out a panic, or a hang
-in anything but working out the times. They end at the values that the rules give the page. They
-don't cover which register the page passes in, or how it words and draws the answers.
+**Where the proofs stop.**
+
+- They cover the rules, and not the page around them. Reading what's typed, keeping the register in
+  the browser, Undo, handing the rules the right register, and wording and drawing the answers are
+  only tested.
+- That a change leaves the rest alone, and is refused only for a reason, is proved for each single
+  change to the register. It's only tested that saving a form makes no other change, and that a good
+  form is accepted.
+- They don't rule out a panic or a slow screen, or a hang in anything but working out the times.
 
 **Checked at run time:** what's read from a file or from the browser has its names, times and
 references checked as it's read. A mended register is checked for repeats on every read.
@@ -193,7 +204,6 @@ These are **only tested**:
   marks, that the table, a system's page and the map show them, and that older registers have none.
 - That a supplier's own chain is the one shown in a tie, its labels, hints and bar, that older
   registers and the example have none, and that with none the page's figures are as they were.
-- That a saved copy still reads back once it's indented, as the file is.
 - That the warning of future rehearsals is drawn on every screen, with the computer's date.
 - That the timeline counts and lists each overdue department, and that its slider stays in place.
 - That the form refuses a future rehearsal, and that a what-if is marked, and never saved or exported.
@@ -201,7 +211,8 @@ These are **only tested**:
   typed, that a removal asks once, and that Undo and Redo don't erase the other tab's work.
 - All else that the page draws and does. Page tests read back its figures, lists and drawings, and
   cover the forms, the keyboard, undo, damaged or full storage, narrow screens, random use and a register
-  of 300 systems, with and without a circle.
+  of 300 systems, with and without a circle. That register has no limits on data loss, and those can
+  make the Promises screen very slow (see REVIEWS.md).
 
 ## The code
 
