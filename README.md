@@ -10,14 +10,6 @@ experimental, and has been tried only in Chromium.
     stet prove          # proves the claims
     stet release        # writes the site to site/dist, to serve at the top of any static host
 
-## Open question
-
-Can a supplier's system be back while something that it requires is still down? The ticket says that
-it's back at the supplier's time, but the brief says that no system is shown as ready before all that
-it requires. The page keeps the brief's rule. So if Records is restored by its supplier in 4 h, and
-requires a network that takes 5 h, it's back in 5 h. If it can run without the network, take that
-requirement off.
-
 ## Using it
 
 It opens on a made-up hospital. Change that, or start your own register.
@@ -64,6 +56,9 @@ rehearsals and a what-if are then all counted from the disaster, as the forms' h
 
 - It's back at that time, or when the last of its requirements is, if that's later. The two are never
   added. If a requirement's return is unknown or blocked, so is its own.
+- It's never back before all that it requires. If Records is restored by its supplier in 4 h, and
+  requires a network that takes 5 h, it's back in 5 h. If it can run without the network, take that
+  requirement off.
 - A chain that gets its time from a supplier begins at that system, even if a requirement is back at
   the same minute. A chain that gets its time from a requirement runs on through the system, whose
   step adds nothing and says so. Each can be too slow by itself, and the supplier's restore gets a
