@@ -96,3 +96,43 @@ test "a restore that's far too slow gets a slider, however many chains are late"
   expect tab.texts(css(".what-if label"))[..2]
     == ["Disk delays 1 promise 1 h 40 min", "Sign-in delays 1 promise 1 h 35 min"]
 }
+
+fn undo(tab: BrowserTab, by_keys: Bool) {
+  if by_keys { tab.press("ctrl+z") } else { tab.click("Undo") }
+}
+
+// The headline, whether a what-if is on, and how long Intensive care waits for its monitors.
+fn situation(tab: BrowserTab) -> (Text, Bool, Text) {
+  monitors = tab.texts(css(`.promise:has(h2 [href$="=monitors"]) dd`))
+  (tab.texts(css("h1"))[0], tab.is_visible(css(".banner")), monitors[1])
+}
+
+test "undo ends a what-if, and leaves the rehearsal that was recorded before it" {
+  by_keys = each(false, true)
+  tab = open_tab("/?system=monitors")
+  tab.click("Record a rehearsal")
+  tab.type("Time taken", "2 h")
+  tab.click("Save")
+  tab.click(css("nav a", text: "Promises"))
+  expect situation(tab) == ("5 of 9 promises are broken", false, "2 h 30 min")
+  slide(tab, "Staff sign-in", "10")
+  expect situation(tab) == ("4 of 9 promises are broken", true, "2 h 30 min")
+  expect tab.is_focused("Try a restore time for Staff sign-in")
+  undo(tab, by_keys)
+  expect situation(tab) == ("5 of 9 promises are broken", false, "2 h 30 min")
+  undo(tab, by_keys)
+  expect situation(tab) == ("4 of 9 promises are broken", false, "45 min")
+  tab.click("Redo")
+  expect situation(tab) == ("5 of 9 promises are broken", false, "2 h 30 min")
+}
+
+test "one undo ends a whole what-if, even with no change to take back" {
+  tab = open_tab("/")
+  expect tab.is_disabled("Undo")
+  slide(tab, "Staff sign-in", "60")
+  slide(tab, "Clinical database", "45")
+  expect tab.is_enabled("Undo")
+  undo(tab, each(false, true))
+  expect first_promise(tab) == ["2 h", "6 h", "4 h"] and not tab.is_visible(css(".banner"))
+  expect tab.is_disabled("Undo") and tab.is_disabled("Redo")
+}
