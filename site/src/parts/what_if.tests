@@ -136,3 +136,56 @@ test "one undo ends a whole what-if, even with no change to take back" {
   expect first_promise(tab) == ["2 h", "6 h", "4 h"] and not tab.is_visible(css(".banner"))
   expect tab.is_disabled("Undo") and tab.is_disabled("Redo")
 }
+
+type Move = record | try_faster | back_to_record | undo(by_keys: Bool) | redo(by_keys: Bool)
+type Moves = List<Move> where it.size <= 24
+
+// The model is the list of the times that App has been promised in, with a place in that list.
+test "undo and redo agree with a plain list, among changes and what-ifs" (moves: Moves) {
+  set_time_limit(120s)
+  register = ward([("App", 300, :keeps_no_data, "")], 1, none)
+  tab = open_with(register)
+  var promised: List<Int> = [1], at = 0, is_trying = false
+  for number, move in moves {
+    match move {
+      :record => {
+        tab.click("Edit Ward’s promise about App")
+        tab.type("Back within", "{number + 2} min")
+        tab.click("Save")
+        promised.truncate(at + 1)
+        promised.push(number + 2)
+        (at, is_trying) = (at + 1, false)
+      }
+      :try_faster => {
+        slide(tab, "App", "60")
+        is_trying = true
+      }
+      :back_to_record => {
+        if is_trying { tab.click("Back to the record") }
+        is_trying = false
+      }
+      :undo(by_keys) => {
+        undo(tab, by_keys or tab.is_disabled("Undo"))
+        if not is_trying and at > 0 { at -= 1 }
+        is_trying = false
+      }
+      :redo(by_keys) => {
+        if by_keys or tab.is_disabled("Redo") {
+          tab.press("ctrl+shift+z")
+        } else {
+          tab.click("Redo")
+        }
+
+        (at, is_trying) = (min(at + 1, promised.size - 1), false)
+      }
+    }
+
+    expect first_promise(tab)[..2] == ["{promised[at]} min", if is_trying { "1 h" } else { "5 h" }]
+    expect tab.is_visible(css(".banner")) == is_trying
+    expect tab.is_enabled("Undo") == (is_trying or at > 0)
+    expect tab.is_enabled("Redo") == (at < promised.size - 1)
+  }
+
+  tab.reload()
+  expect first_promise(tab)[..2] == ["{promised[at]} min", "5 h"]
+}
