@@ -22,10 +22,13 @@ It opens on a made-up hospital. Change that, or start your own register.
 - **Systems** is where you record requirements, estimates, backups and rehearsals.
 - **Departments** shows who is counting on what.
 
-Type a time with its unit, as in `45 min`, `1.5 h` or `1 d 6 h`, up to a year. Undo takes back the
-last 200 changes, until the page is reloaded or another tab changes the register. The File menu
-saves and opens copies, and exports the promises as CSV. Save a copy somewhere that would survive
-the disaster. A browser that's killed may lose its last minute of saves.
+Type a time with its unit, as in `45 min`, `1.5 h` or `1 d 6 h`, up to a year. The File menu saves
+and opens copies, and exports the promises as CSV. Save a copy somewhere that would survive the
+disaster. A browser that's killed may lose its last minute of saves.
+
+Undo takes back the last 200 changes, until the page is reloaded or another tab changes the register.
+While a what-if is on, Undo only ends it, as "Back to the record" does, and never changes the register
+or what can be undone or redone. Redo ends a what-if too, and redoes its change as usual.
 
 ## Running only
 
@@ -202,6 +205,7 @@ These are **only tested**:
 - That the warning of future rehearsals is drawn on every screen, with the computer's date.
 - That the timeline counts and lists each overdue department, and that its slider stays in place.
 - That the form refuses a future rehearsal, and that a what-if is marked, and never saved or exported.
+- That Undo only ends a what-if, on generated mixes of changes, what-ifs, Undo and Redo.
 - With two tabs: that a form isn't refused for a change to something else, that it keeps what was
   typed, that a removal asks once, and that Undo and Redo don't erase the other tab's work.
 - All else that the page draws and does. Page tests read back its figures, lists and drawings, and

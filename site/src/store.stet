@@ -31,7 +31,7 @@ pub live findings = @recorded_findings.map(it => @outlook.finding(it.id, it.prom
 pub live is_unreadable = @saved.is_unreadable
 pub live is_mended = stored.needs_mending(@saved.value)
 pub live is_example = @register == example.hospital()
-pub live can_undo = @history.can_undo()
+pub live can_undo = not @trial.is_empty() or @history.can_undo()
 pub live can_redo = @history.can_redo()
 
 pub live systems_by_name = {
@@ -80,11 +80,13 @@ fn change<E>(make_change: pure fn(edit Register) fails E) fails E {
   end_trial()
 }
 
+// During a what-if it only ends that, since the slider going back would hide any other effect.
 pub fn undo_change() {
+  if not @trial.is_empty() { return end_trial() }
+
   catch_up()
   var shown = copy @register
   if @history.undo(edit shown) { @saved.set(shown.records()) }
-  end_trial()
 }
 
 pub fn redo_change() {

@@ -28,7 +28,8 @@ test "a trial is marked wherever it shows, and is never saved" {
   tab.click("Systems")
   tab.click("Staff sign-in")
   expect tab.texts(css("#figures dd"))[..2] == ["1 h", "a what-if; the record says 5 h"]
-  expect tab.is_visible(css(".banner")) and tab.is_disabled("Undo")
+  expect tab.is_visible(css(".banner"))
+  expect tab.stored(:local, "register") is none
   tab.reload()
   expect figures(tab)[0] == "5 h"
 }
