@@ -1,5 +1,5 @@
 import test_tabs { BrowserTab, css, open_tab, role }
-import ../hospital { figures, hosted, open_with, problem }
+import ../hospital { figures, hosted, open_with, problem, ward }
 
 with test_tabs
 
@@ -181,4 +181,21 @@ test "a form that was left open doesn't tick a box that another tab has cleared"
   for tab in [second, first] { tab.click("Save") }
   expect problem(first).starts_with("Another tab has changed this")
   expect figures(second)[1] == "4 h 30 min"
+}
+
+fn offered(tab: BrowserTab) -> List<Text> { tab.texts(css(`[role="option"]`)) }
+
+test "a requirement's exact name is listed first, so Enter picks it" {
+  var register = ward([("App", 10, :keeps_no_data, ""), ("DNS", 300, :keeps_no_data, "")], 60, none)
+  register.put_system(SystemId("backup"), "Backup DNS", [], 5, :keeps_no_data)
+  tab = open_with(register, address: "/?system=App")
+  tab.click("Edit")
+  tab.type("Requires", "DN")
+  expect offered(tab) == ["Backup DNS", "DNS"]
+  tab.type("Requires", each("DNS", "dns"))
+  expect offered(tab) == ["DNS", "Backup DNS"]
+  tab.press("enter")
+  tab.click("Save")
+  expect tab.texts(css(".promise header .badge")) == ["Broken"]
+  expect tab.texts(css(".promise dd")) == ["1 h", "5 h 10 min", "4 h 10 min"]
 }
