@@ -108,6 +108,9 @@ pub fn open_copy(tab: BrowserTab, contents: [u8]) {
 // On a system's page: its own restore, its earliest return and the data that it could lose.
 pub fn figures(tab: BrowserTab) -> List<Text> { tab.texts(css("#figures dd:not(.detail)")) }
 
+// The names that a picker is listing.
+pub fn offered(tab: BrowserTab) -> List<Text> { tab.texts(css(`[role="option"]`)) }
+
 pub fn problem(tab: BrowserTab) -> Text { tab.texts(css("dialog .alert")).join(" ") }
 
 // Earlier versions of the page opened this register, and then saved it in the browser.

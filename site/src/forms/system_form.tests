@@ -1,5 +1,5 @@
 import test_tabs { BrowserTab, css, open_tab, role }
-import ../hospital { figures, hosted, open_with, problem, ward }
+import ../hospital { figures, hosted, offered, open_with, problem, ward }
 
 with test_tabs
 
@@ -182,8 +182,6 @@ test "a form that was left open doesn't tick a box that another tab has cleared"
   expect problem(first).starts_with("Another tab has changed this")
   expect figures(second)[1] == "4 h 30 min"
 }
-
-fn offered(tab: BrowserTab) -> List<Text> { tab.texts(css(`[role="option"]`)) }
 
 test "a requirement's exact name is listed first, so Enter picks it" {
   var register = ward([("App", 10, :keeps_no_data, ""), ("DNS", 300, :keeps_no_data, "")], 60, none)

@@ -1,0 +1,81 @@
+// The fields that offer names as they're typed.
+import test_tabs { BrowserTab, css }
+import unicode
+import ../hospital { offered, open_with, ward }
+import ../rules/register { DepartmentId }
+import ../rules/system { SystemId }
+
+with test_tabs
+
+// With so few words, most names are part of another, or differ from one only by an accent.
+table Word | text: Str {
+  dns      | "DNS"
+  backup   | "Backup"
+  cafe     | "Cafe"
+  accented | "Café"
+}
+
+type Drawn = [(Word, Word?); 6]
+
+fn names_from(drawn: Drawn) -> List<Text> {
+  names = drawn.map(((first, second)) => {
+    if second is some(it) { "{first.text} {it.text}" } else { Text(first.text) }
+  })
+
+  Set.of(names).keys()
+}
+
+type Case = as_named | lower | upper
+
+fn typed_in(case: Case, name: Str) -> Text {
+  match case {
+    :as_named => name
+    :lower => unicode.lower(name)
+    :upper => unicode.upper(name)
+  }
+}
+
+fn without_accent(name: Str) -> Text { name.replace("é", "e") }
+
+test "a system's whole name and Enter require that system, and the others keep their order" (
+  drawn: Drawn,
+  case: Case,
+) {
+  set_time_limit(120s)
+  names = names_from(drawn)
+  var register = ward([("App", 1, :unknown, "")], 60, none)
+  for name in names {
+    register.put_system(SystemId(name), name, [], none, :unknown)
+  }
+
+  tab = open_with(register, address: "/?system=App")
+  tab.click("Edit")
+  tab.press_in("Requires", "down")
+  in_order = offered(tab)
+  expect in_order.size == names.size
+  for name in reverse names {
+    tab.type("Requires", typed_in(case, name))
+    others = in_order.filter(it => it != name and without_accent(it).contains(without_accent(name)))
+    expect offered(tab) == [name] + others
+  }
+
+  tab.press("enter")
+  tab.click("Save")
+  expect tab.texts(css(".neighbors a")) == names[..1]
+}
+
+test "a department's whole name and Enter make the promise to that department" (
+  drawn: Drawn,
+  case: Case,
+) {
+  set_time_limit(120s)
+  names = names_from(drawn)
+  var register = ward([("App", 1, :unknown, "")], 60, none)
+  for name in names { register.put_department(DepartmentId(name), name) }
+  tab = open_with(register, address: "/?system=App")
+  tab.click("Add a promise")
+  tab.type("Back within", "2 h")
+  tab.type("Department", typed_in(case, names[0]))
+  tab.press("enter")
+  expect tab.texts(css(".promise .department")) == ["Ward", names[0]]
+}
