@@ -19,7 +19,8 @@ It opens on a made-up hospital. Change that, or start your own register.
 - **Timeline** draws the whole recovery, with a clock to drag or play. It counts the departments that
   are overdue, and pressing the count lists them all.
 - **Map** draws what rests on what, and shows the late chains, the circles and what's running only.
-- **Systems** is where you record requirements, estimates, backups and rehearsals.
+- **Systems** is where you record requirements, estimates, backups and rehearsals. Under "Requires",
+  an offered system whose whole name you've typed, in any case, is listed first, so Enter picks it.
 - **Departments** shows who is counting on what.
 
 Type a time with its unit, as in `45 min`, `1.5 h` or `1 d 6 h`, up to a year. The File menu saves
@@ -206,6 +207,7 @@ These are **only tested**:
 - That the timeline counts and lists each overdue department, and that its slider stays in place.
 - That the form refuses a future rehearsal, and that a what-if is marked, and never saved or exported.
 - That Undo only ends a what-if, on generated mixes of changes, what-ifs, Undo and Redo.
+- That a whole name and Enter pick that system or department, on generated names.
 - With two tabs: that a form isn't refused for a change to something else, that it keeps what was
   typed, that a removal asks once, and that Undo and Redo don't erase the other tab's work.
 - All else that the page draws and does. Page tests read back its figures, lists and drawings, and

@@ -3,7 +3,7 @@ import page
 import text_search
 import widgets/combobox { Option }
 import ../rules/links
-import ../rules/register { Register }
+import ../rules/register { Register, is_same_name }
 import ../rules/system { Backup, System, SystemId }
 import ../store
 import ./form { FormDialog, Problem, TimeField }
@@ -130,9 +130,10 @@ view Requirements(
   edit marked: List<SystemId>,
   edit search: Text,
 ) {
-  live offered = store.systems_by_name.filter(other => {
-    other != id and text_search.contains(store.system_name(other), @search)
-  })
+  // Enter picks the first, so that has to be the one whose whole name was typed, if any.
+  live offered = store.systems_by_name
+    .filter(other => other != id and text_search.contains(store.system_name(other), @search))
+    .sorted_by(other => not is_same_name(store.system_name(other), @search))
 
   live circular =
     @chosen.filter(other => links.with_supports(store.register.systems, other).has(id))

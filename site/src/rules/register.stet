@@ -199,7 +199,7 @@ pub table Refusal   | advice: Str {
 
 pub fn Register.new() -> Register { Register {} }
 
-fn is_same_name(a: Str, b: Str) -> Bool { unicode.name_key(a) == unicode.name_key(b) }
+pub fn is_same_name(a: Str, b: Str) -> Bool { unicode.name_key(a) == unicode.name_key(b) }
 
 spec fn is_same_subject(a: Promise, b: Promise) -> Bool {
   a.department == b.department and a.system == b.system
