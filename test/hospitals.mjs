@@ -25,3 +25,25 @@ export function signInAnd(count) {
     apps.map((name) => [name, name === "App 1" ? 120 : 480]),
   );
 }
+
+// A hospital of 3 systems for each step of its seed, in up to 12 layers. Some have circles, marks,
+// or a rehearsal in the future, whose warning takes up room on every screen.
+export function drawnHospital(seed) {
+  let state = seed * 7919;
+  const below = (limit) => (state = state * 48271 % 2147483647) % limit;
+  const names = upTo(seed * 3).map((at) => `System ${at}`);
+  const layer = Math.ceil(names.length / (1 + below(12)));
+  const records = ward(
+    names.map((name, at) => {
+      const earlier = at - at % layer;
+      const requires = upTo(earlier > 0 ? 1 + below(3) : 0).map(() => names[below(earlier)]);
+      if (below(20) === 0) requires.push(names[below(names.length)]);
+      return [name, 30, [...new Set(requires)]];
+    }),
+    names.filter(() => below(3) === 0).map((name) => [name, 90]),
+  );
+
+  for (const it of Object.values(records.systems)) it.running_only = it.requires.filter(() => below(6) === 0);
+  if (below(3) === 0) records.systems["System 0"].rehearsals = [{ date: "2999-01-01", took: 20 }];
+  return records;
+}

@@ -89,10 +89,9 @@ function draw(pdf, owner, commands, state, sheet) {
       case "m": case "l": case "c": points.push(at(...n.slice(-3, -1))); break;
       case "re": points.push(at(n[0], n[1]), at(n[0] + n[2], n[1] + n[3])); break;
       case "n": state.clip = shared(state.clip, around(points)); points = []; break;
-      case "f": case "f*": sheet.shapes.push(points); points = []; break;
-      case "S": {
+      case "S": case "f": case "f*": {
         const isWhole = contains(state.clip, around(points));
-        if (state.opacity > 0.5) sheet.lines.push({ from: points[0], to: points.at(-1), color: state.color, isWhole });
+        if (state.opacity > 0.5) sheet.paths.push({ points, color: state.color, isWhole });
         points = [];
         break;
       }
@@ -127,14 +126,14 @@ function readSheet(pdf, page) {
     ...areaIn(it, "Rect"),
   }));
 
-  const sheet = { texts: [], lines: [], shapes: [], links: links.filter((it) => it.system !== null) };
+  const sheet = { texts: [], paths: [], links: links.filter((it) => it.system !== null) };
   const state = { matrix: [1, 0, 0, 1, 0, 0], clip: areaIn(page, "MediaBox"), opacity: 1 };
   draw(pdf, page, unpack(pdf.follow(page, "Contents")[0]), state, sheet);
   return sheet;
 }
 
-// Each sheet has its runs of text, its stroked lines, the corners of its filled shapes, and its
-// links to systems. Faded lines and groups are left out.
+// Each sheet has its runs of text, its paths and its links to systems. Faded paths and groups are
+// left out. A path may be stroked or filled, as a dashed line is.
 export function sheetsOf(bytes) {
   const pdf = new Pdf(bytes);
   return pdf.pages().map((page) => readSheet(pdf, page));
