@@ -7,6 +7,7 @@ experimental, and has been tried only in Chromium.
 
     stet run --watch    # serves it at http://127.0.0.1:8080
     stet test           # runs the tests, some of which need Chromium
+                        # with --scripts, it also runs those in test/, which print to PDF
     stet prove          # proves the claims
     stet release        # writes the site to site/dist, to serve at the top of any static host
 
@@ -30,6 +31,14 @@ disaster. A browser that's killed may lose its last minute of saves.
 Undo takes back the last 200 changes, until the page is reloaded or another tab changes the register.
 While a what-if is on, Undo only ends it, as "Back to the record" does, and never changes the register
 or what can be undone or redone. Redo ends a what-if too, and redoes its change as usual.
+
+## On paper
+
+The map shrinks to fit one sheet of A4 or Letter, with its key, and is printed whole however it's
+zoomed on the screen. Its names are at least 6 pt up to 25 boxes tall and 5 columns wide. An arrow
+that passes through a column takes a quarter of a box's room there, and a warning above the map takes
+some too. A larger map still has every box and arrow in its place, but is for zooming in on as a PDF.
+Turn the sheet sideways for a wide one. A long name is cut short, as it is on the screen.
 
 ## Running only
 
@@ -208,6 +217,8 @@ These are **only tested**:
 - That the form refuses a future rehearsal, and that a what-if is marked, and never saved or exported.
 - That Undo only ends a what-if, on generated mixes of changes, what-ifs, Undo and Redo.
 - That a whole name and Enter pick that system or department, on generated names.
+- That a printed map is on one sheet, with every box whole and just the register's arrows. A script
+  reads that back from Chromium's PDFs, for maps of up to 121 systems.
 - With two tabs: that a form isn't refused for a change to something else, that it keeps what was
   typed, that a removal asks once, and that Undo and Redo don't erase the other tab's work.
 - All else that the page draws and does. Page tests read back its figures, lists and drawings, and

@@ -26,7 +26,7 @@ export function signInAnd(count) {
   );
 }
 
-// A hospital of 3 systems for each step of its seed, in up to 12 layers. Some have circles, marks,
+// A hospital of 3 × `seed` systems, in up to 12 layers. Some have circles, marks,
 // or a rehearsal in the future, whose warning takes up room on every screen.
 export function drawnHospital(seed) {
   let state = seed * 7919;

@@ -1,4 +1,4 @@
-.map { position: relative; max-width: 100%; margin: 1rem auto 2.5rem; container-type: inline-size; }
+.map { position: relative; width: calc(var(--width) * 1px); max-width: 100%; margin: 1rem auto 2.5rem; container-type: inline-size; }
 .map > svg { display: block; width: 100%; }
 .box, .arrow, .beads { transition: opacity 0.15s; }
 .dimmed { opacity: 0.2; }
@@ -43,3 +43,44 @@ marker path { fill: var(--input); fill: context-stroke; }
 
 /* On a phone the whole map is short, so the frame keeps some room to zoom into. */
 .panel :global(.zoomable-frame) { min-height: 22rem; }
+
+/* Split over sheets, the boxes would part from their arrows. So the map shrinks into the room that
+   the heading and the key leave on one, and is shown whole, however it was zoomed or traced. */
+@media print {
+  :global(.shell):has(.map) { display: flex; flex-direction: column; height: 100vh; }
+  :global(main):has(.map) { display: flex; flex-direction: column; width: 100%; min-height: 0; padding-block: 1rem 0; }
+  .panel { min-height: 0; margin-top: 0; padding: 0; border: none; }
+  .panel :global(:has(.room)) { display: contents; }
+  .panel :global(.zoomable-buttons) { display: none; }
+  .box, .arrow, .beads { opacity: 1; transition: none; }
+
+  .room {
+    display: flex;
+    justify-content: center;
+    width: calc(var(--width) * 1px);
+    max-width: 100%;
+    min-height: 0;
+    margin-inline: auto;
+    aspect-ratio: var(--width) / var(--height);
+    container-type: size;
+  }
+
+  /* A tall map may be half as wide again as its shape, which makes its text that much larger. It's
+     laid out large and then scaled down, since small boxes would be rounded to whole pixels. */
+  .map {
+    --enlarged: 20;
+    flex: none;
+    width: calc(var(--enlarged) * min(100cqw, 150cqh * var(--width) / var(--height)));
+    max-width: none;
+    height: calc(var(--enlarged) * 100cqh);
+    margin: 0;
+    scale: calc(1 / var(--enlarged));
+    transform-origin: top;
+  }
+
+  .map > svg { height: 100%; }
+  .box { border-width: 0.09em; line-height: 1.15; }
+
+  /* Chromium drops an arrowhead whose clip is thinner than a pixel. */
+  marker { overflow: visible; }
+}

@@ -76,49 +76,55 @@ view Drawing() {
   live beneath = @pointed_at.map(id => links.with_supports(@systems, id))
   live above = @pointed_at.map(id => links.with_dependents(@systems, id))
 
-  <div class="map" style.width="{@layout.width}px">
-    <svg viewBox="0 0 {@layout.width} {@layout.height}" aria-hidden="true">
-      <marker
-        id="arrowhead"
-        viewBox="0 0 8 8"
-        refX="8"
-        refY="4"
-        markerWidth="9"
-        markerHeight="9"
-        markerUnits="userSpaceOnUse"
-        orient="auto"
+  <div class="room" style.--width={@layout.width} style.--height={@layout.height}>
+    <div class="map">
+      <svg
+        viewBox="0 0 {@layout.width} {@layout.height}"
+        preserveAspectRatio="none"
+        aria-hidden="true"
       >
-        <path d="M0 0 L8 4 L0 8 z"/>
-      </marker>
-      // The links that matter most are drawn last, on top of the others.
-      for link in @kinds.keys().sorted_by(it => Int(@kinds[it]))
-          key "{Text(link.0)} {Text(link.1)}" {
-        is_dimmed = @beneath?.has(link.1) == false and @above?.has(link.0) == false
-        if store.is_running_only(link.1, link.0) {
+        <marker
+          id="arrowhead"
+          viewBox="0 0 8 8"
+          refX="8"
+          refY="4"
+          markerWidth="9"
+          markerHeight="9"
+          markerUnits="userSpaceOnUse"
+          orient="auto"
+        >
+          <path d="M0 0 L8 4 L0 8 z"/>
+        </marker>
+        // The links that matter most are drawn last, on top of the others.
+        for link in @kinds.keys().sorted_by(it => Int(@kinds[it]))
+            key "{Text(link.0)} {Text(link.1)}" {
+          is_dimmed = @beneath?.has(link.1) == false and @above?.has(link.0) == false
+          if store.is_running_only(link.1, link.0) {
+            <path
+              class="beads"
+              class.dimmed={is_dimmed}
+              data-kind={@kinds[link].name}
+              d={@layout.arrow(link.0, link.1)}
+            />
+          }
           <path
-            class="beads"
+            class="arrow"
             class.dimmed={is_dimmed}
             data-kind={@kinds[link].name}
+            data-link="{store.system_name(link.0)} → {store.system_name(link.1)}"
             d={@layout.arrow(link.0, link.1)}
           />
         }
-        <path
-          class="arrow"
-          class.dimmed={is_dimmed}
-          data-kind={@kinds[link].name}
-          data-link="{store.system_name(link.0)} → {store.system_name(link.1)}"
-          d={@layout.arrow(link.0, link.1)}
+      </svg>
+      for id, _ in @layout.columns key Text(id) {
+        <SystemBox
+          id={id}
+          layout={@layout}
+          is_dimmed={@beneath?.has(id) == false and @above?.has(id) == false}
+          on.point={@pointed_at = if value { id } else { none }}
         />
       }
-    </svg>
-    for id, _ in @layout.columns key Text(id) {
-      <SystemBox
-        id={id}
-        layout={@layout}
-        is_dimmed={@beneath?.has(id) == false and @above?.has(id) == false}
-        on.point={@pointed_at = if value { id } else { none }}
-      />
-    }
+    </div>
   </div>
 }
 
