@@ -47,3 +47,17 @@ export function drawnHospital(seed) {
   if (below(3) === 0) records.systems["System 0"].rehearsals = [{ date: "2999-01-01", took: 20 }];
   return records;
 }
+
+// Systems that each rest on a few earlier ones, with no backups known. Every other one is promised,
+// with a limit on data loss. With `hasCircle`, the lowest requires the highest by mistake.
+export function tangledHospital(size, hasCircle) {
+  const name = (number) => `System ${number}`;
+  const beneath = (n) => n === 0 && hasCircle
+    ? [size - 1]
+    : [n - 1 - n % 13, n - 7, n - 20, Math.floor(n / 2)].filter((it) => 0 <= it && it < n);
+  return ward(
+    upTo(size).map((n) => [name(n), 30, [...new Set(beneath(n))].map(name)]),
+    upTo(size).filter((n) => n % 2 === 1).map((n) => [name(n), 240, 60]),
+    "unknown",
+  );
+}
