@@ -231,3 +231,28 @@ test "a circle doesn't make any screen much larger than it was without one" {
     expect sizes[1] <= sizes[0] * 3 / 2
   }
 }
+
+// A card's 12 chains and its figures come to well under 100 elements, however many backups are
+// weak.
+test "limits on data loss add only so much to each promise, on any screen" {
+  set_time_limit(120s)
+  steps = each([1, 2, 3], [2, 5, 9])
+  plain = if each(false, true) {
+    tangled_hospital(60, n => steps.map(step => n - step), 58)
+  } else {
+    large_hospital(60, n => steps.map(step => n - step))
+  }
+
+  var limited = plain.records()
+  for _, edit promise in limited.promises { promise.loss_limit = 30 }
+  tab = open_tab("/")
+  for screen in ["Promises", "Timeline", "Map", "Systems", "Departments"] {
+    tab.click(screen)
+    sizes = [plain.records(), limited].map(records => {
+      tab.store(:local, "register", json.encode(records))
+      tab.count(css("main *"))
+    })
+
+    expect sizes[1] <= sizes[0] + limited.promises.size * 100
+  }
+}

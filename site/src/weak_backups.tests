@@ -1,9 +1,10 @@
 // The list of weak backups on a promise's card.
 import csv
+import random
 import test_tabs { BrowserTab, css }
 import ./hospital { choose, open_with, ward }
-import ./rules/register { Register }
-import ./rules/system { Backup, SystemId }
+import ./rules/register { Records, Register }
+import ./rules/system { Backup, System, SystemId }
 
 with test_tabs
 
@@ -13,10 +14,8 @@ fn listed(tab: BrowserTab) -> List<Text> { tab.texts(css(".weak-backups li")) }
 fn stores() -> Register {
   var register = ward([("App", 10, :keeps_no_data, "")], 240, 60)
   ids = List.filled_by(14, at => SystemId("{at + 1}"))
-  backups = List.filled(12, Backup.unknown) + [Backup.interval(1440), :not_backed_up]
-  for at, id in ids {
-    register.put_system(id, "Store {at + 1}", [], 10, backups[at])
-  }
+  own = List.filled(12, Backup.unknown) + [Backup.interval(1440), :not_backed_up]
+  for at, id in ids { register.put_system(id, "Store {at + 1}", [], 10, own[at]) }
 
   register.put_system(SystemId("App"), "App", ids, 10, :keeps_no_data)
   register
@@ -25,7 +24,7 @@ fn stores() -> Register {
 const unknown = List.filled_by(12, at => "Store {at + 1} (backup interval unknown)")
 const worst: List<Text> = ["Store 14 (not backed up)", "Store 13 (backed up every 24 h)"]
 
-fn with_chains(backups: [Text]) -> List<Text> { backups.map(it => "{it} → App") }
+fn with_chains(lines: [Text]) -> List<Text> { lines.map(it => "{it} → App") }
 
 test "a card lists its 12 worst backups, and the rest on request" {
   tab = open_with(stores(), address: each("/", "/?system=App"))
@@ -67,4 +66,72 @@ test "12 weak backups need no button" {
   }
 
   expect listed(tab) == with_chains(unknown) and tab.count(css(".loss button")) == 0
+}
+
+const backups: List<Backup> = [
+  :keeps_no_data, :interval(60), :interval(90), :interval(240), :unknown, :unknown, :not_backed_up,
+]
+
+// Up to 30 systems that require each other at random, with circles and marks. System 0 is promised
+// to lose at most 1 h.
+fn drawn_hospital(seed: u32) -> Register {
+  var rng = random.new(seed)
+  size = 1 + rng.below(30)
+  var systems = Map<SystemId, System>()
+  for at in 0..size {
+    requires = List.filled_by(1 + rng.below(4), _ => SystemId("{rng.below(size)}"))
+    systems[SystemId("{at}")] = System {
+      name: "{at}",
+      requires,
+      running_only: requires.filter(_ => rng.below(8) == 0),
+      backup: backups[rng.below(backups.size)],
+    }
+  }
+
+  Register.from_records(Records { ..ward([("0", 1, :unknown, "")], 60, 60).records(), systems })
+}
+
+// By a slow model, the line for each weak backup of System 0, with the worst first.
+fn modeled_lines(systems: Map<SystemId, System>) -> List<Text> {
+  // Each chain runs up to System 0, and they're found with the nearest first.
+  var chains: List<List<SystemId>> = [[SystemId("0")]], done = 0
+  while done < chains.size {
+    chain = copy chains[done]
+    for id in systems[chain[0]].requires {
+      is_new = chains.all(it => it[0] != id)
+      if is_new and not systems[chain[0]].running_only.has(id) { chains.push([id] + chain) }
+    }
+
+    done += 1
+  }
+
+  worst_first: List<(Backup, Text)> = [
+    (:not_backed_up, "not backed up"),
+    (:interval(240), "backed up every 4 h"),
+    (:interval(90), "backed up every 1 h 30 min"),
+    (:unknown, "backup interval unknown"),
+  ]
+  worst_first.flat_map(((backup, words)) => {
+    chains.filter(chain => systems[chain[0]].backup == backup).map(chain => {
+      names = chain.map(id => Text(id))
+      (["{names[0]} ({words})"] + names[1..]).join(" → ")
+    })
+  })
+}
+
+test "a card's backups and their chains agree with a slow model, on generated hospitals" (
+  seed: u32,
+) {
+  set_time_limit(120s)
+  register = drawn_hospital(seed)
+  lines = modeled_lines(register.systems)
+  tab = open_with(register)
+  expect listed(tab) == lines[..min(lines.size, 12)]
+  if lines.size > 12 {
+    expect tab.texts(css(".loss button")) == ["Show all {lines.size}"]
+    tab.click(css(".loss button"))
+    expect listed(tab) == lines
+  } else {
+    expect tab.count(css(".loss button")) == 0
+  }
 }
