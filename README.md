@@ -7,7 +7,7 @@ experimental, and has been tried only in Chromium.
 
     stet run --watch    # serves it at http://127.0.0.1:8080
     stet test           # runs the tests, some of which need Chromium
-                        # with --scripts, it also runs those in test/, which print to PDF
+                        # with --scripts, it also runs those in test/, which print and time the built page
     stet prove          # proves the claims
     stet release        # writes the site to site/dist, to serve at the top of any static host
 
@@ -31,6 +31,16 @@ disaster. A browser that's killed may lose its last minute of saves.
 Undo takes back the last 200 changes, until the page is reloaded or another tab changes the register.
 While a what-if is on, Undo only ends it, as "Back to the record" does, and never changes the register
 or what can be undone or redone. Redo ends a what-if too, and redoes its change as usual.
+
+## Weak backups
+
+If a promise's limit on data loss isn't known to be met, its card lists the backups to blame, each with
+its chain. The worst come first: those that aren't backed up, then the longest intervals, then the
+unknown ones. Of two that are alike, the nearer comes first.
+
+With more than 12, the card shows the first 12, and a button shows the rest. A printout has those that
+the card is showing, and says how many there are in all if some are left out. The CSV names them all,
+with the nearest first, and "Not counted" is never cut short.
 
 ## On paper
 
@@ -161,6 +171,7 @@ a *mark* is "running only".
 | Every circular requirement is named in a circle, and no other is. A blocked system always relies on a circle that's named for it, and no other system does. | circles.stet, outlook.stet |
 | An unknown return names every untimed system that it relies on, and no other. There's always at least one. | outlook.stet |
 | The weak backups that are named are just those that count and can't be shown to meet the limit. | outlook.stet |
+| A card's weak backups are those same ones, and none comes after one that's less bad. | outlook.stet |
 | "Not counted" has just the backups that the marks leave out and that can't be shown to meet the limit. A system's own is never one. | outlook.stet |
 | The backup that a system's page blames is one that counts. | outlook.stet |
 | The way that's shown to a circle or a backup is a real chain. The search that's used for a backup never crosses a mark. | links.stet |
@@ -219,12 +230,13 @@ These are **only tested**:
 - That a whole name and Enter pick that system or department, on generated names.
 - That a printed map is on one sheet, with every box whole and just the register's arrows. A script
   reads that back from Chromium's PDFs, for maps of up to 121 systems.
+- That a card shows its first 12 weak backups and then the rest, with ties in order, on generated
+  hospitals. A script times the Promises screen for 300 and 600 systems with limits on data loss.
 - With two tabs: that a form isn't refused for a change to something else, that it keeps what was
   typed, that a removal asks once, and that Undo and Redo don't erase the other tab's work.
 - All else that the page draws and does. Page tests read back its figures, lists and drawings, and
   cover the forms, the keyboard, undo, damaged or full storage, narrow screens, random use and a register
-  of 300 systems, with and without a circle. That register has no limits on data loss, and those can
-  make the Promises screen very slow (see REVIEWS.md).
+  of 300 systems, with and without a circle.
 
 ## The code
 

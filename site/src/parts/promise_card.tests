@@ -86,7 +86,7 @@ test "a broken promise about data shows each backup that's to blame" {
   expect tab.texts(css("h1")) == ["1 of 1 promise is broken"]
   expect tab.texts(css(".loss dd")) == ["1 h", "4 h", "3 h"]
   expect tab.texts(css(".weak-backups li"))
-    == ["App (backed up every 1 h 30 min)", "Disk (backed up every 4 h) → Store → App"]
+    == ["Disk (backed up every 4 h) → Store → App", "App (backed up every 1 h 30 min)"]
 }
 
 test "an unknown backup leaves a promise about data undecided" {

@@ -12,7 +12,8 @@
 .reason.warning { background: var(--warning-soft); }
 .reason.danger { background: var(--destructive-soft); }
 
-.weak-backups { margin: 0.6rem 0 0; padding: 0; font-size: 0.87rem; list-style: none; }
+.weak-backups { margin-top: 0.6rem; font-size: 0.87rem; }
+.weak-backups ul { margin: 0; padding: 0; list-style: none; }
 
 .not-counted { margin-top: 0.6rem; font-size: 0.87rem; }
 .not-counted h3 { margin: 0; font: inherit; font-weight: 600; }

@@ -9,6 +9,7 @@ import ./chain { ChainBar, ChainSteps }
 import ./labels { SystemLink, SystemLinks, Trail }
 
 const most_links = 12
+const most_backups = 12
 
 // The chain that sets a system's return, or else what stops it from having a time.
 pub view ReturnReasons(id: SystemId, due: Int? = none) {
@@ -79,14 +80,14 @@ pub view CircleLinks(circle: Circle, prints_all: Bool = false) {
   }
   if circle.links.size > most_links {
     " "
-    <button
-      class="link screen-only"
-      aria-expanded={@shows_all}
-      on.click={@shows_all = not @shows_all}
-    >
-      if @shows_all { "Show fewer" } else { "Show all {circle.links.size.with_commas()}" }
-    </button>
+    <ShowAll count={circle.links.size} is_on={edit @shows_all}/>
   }
+}
+
+view ShowAll(count: Int, edit is_on: Bool) {
+  <button class="link screen-only" aria-expanded={@is_on} on.click={@is_on = not @is_on}>
+    if @is_on { "Show fewer" } else { "Show all {count.with_commas()}" }
+  </button>
 }
 
 fn separator(circle: Circle, at: Int) -> Text {
@@ -106,19 +107,30 @@ fn rest_of(circle: Circle, from: Int) -> Text {
 }
 
 // Each backup that can't be shown to meet a limit, with the unmarked chain from it up to the
-// system.
+// system. There can be hundreds on every card, so past the worst few they're drawn only on request.
 pub view WeakBackups(id: SystemId, limit: Int) {
-  <ul class="weak-backups">
-    for weak in store.outlook.weak_backups(id, limit) key Text(weak) {
-      way = links.path(store.register.systems, id, weak, :storage) else continue
-      it = store.register.systems.get(weak) else continue
-      <li>
-        <SystemLink id={weak}/>
-        " ({words.backup(it.backup)})"
-        if way.size > 1 { " → " <Trail ids={way.reversed()[1..]}/> }
-      </li>
+  var shows_all = false
+  live weak = store.recorded.weakest_first(id, limit)
+  live shown = if @shows_all { @weak.size } else { min(@weak.size, most_backups) }
+  live ways = links.paths(store.register.systems, id, @weak[..@shown], :storage)
+
+  <div class="weak-backups">
+    <ul>
+      for way in @ways key Text(way[way.size - 1]) {
+        upward = way.reversed()
+        it = store.register.systems.get(upward[0]) else continue
+        <li>
+          <SystemLink id={upward[0]}/>
+          " ({words.backup(it.backup)})"
+          if way.size > 1 { " → " <Trail ids={upward[1..]}/> }
+        </li>
+      }
+    </ul>
+    if @shown < @weak.size {
+      <div class="paper-only">"… ({@weak.size.with_commas()} in all)"</div>
     }
-  </ul>
+    if @weak.size > most_backups { <ShowAll count={@weak.size} is_on={edit @shows_all}/> }
+  </div>
 }
 
 // The backups that the marks leave out, and that would count against a limit if they didn't.

@@ -58,14 +58,51 @@ pub fn path(
 ) -> List<SystemId>? {
   claim if result is some(chain) { leads(systems, chain, from, to, need) }
 
-  nearest_first = with_supports(systems, from, need).keys()
+  way_down(steps_up(systems, from, need), from, to)
+}
+
+// The same for each of these systems that it relies on, in their order, but with just one search.
+pub fn paths(
+  systems: Map<SystemId, System>,
+  from: SystemId,
+  goals: [SystemId],
+  need: Need,
+) -> List<List<SystemId>> {
+  claim every chain in result {
+    any goal in goals { leads(systems, chain, from, goal, need) }
+  }
+
+  above = steps_up(systems, from, need)
+  goals.filter_map(goal => way_down(above, from, goal))
+}
+
+// For each system beneath this one, the nearest of those that require it.
+fn steps_up(systems: Map<SystemId, System>, from: SystemId, need: Need) -> Map<SystemId, SystemId> {
+  claim every id, nearest in result { requires_for(systems, nearest, id, need) }
+
+  var above = Map<SystemId, SystemId>()
+  for id in with_supports(systems, from, need) {
+    for required in requirements(systems, id, need) {
+      if not above.has(required) { above[required] = id }
+    }
+  }
+
+  above
+}
+
+fn way_down(above: Map<SystemId, SystemId>, from: SystemId, to: SystemId) -> List<SystemId>? {
+  claim if result is some(chain) {
+    chain.first() == from
+      and chain.last() == to
+      and every at in 1..chain.size { above.get(chain[at]) == chain[at - 1] }
+  }
+
   var upward: List<SystemId> = [to]
   while upward[upward.size - 1] != from {
     invariant upward.first() == to
-      and every at in 1..upward.size { requires_for(systems, upward[at], upward[at - 1], need) }
+      and every at in 1..upward.size { above.get(upward[at - 1]) == upward[at] }
 
-    last = copy upward[upward.size - 1]
-    upward.push(try nearest_first.first_where(id => requirements(systems, id, need).has(last)))
+    upward.push(try above.get(upward[upward.size - 1]))
   }
 
   upward.reversed()

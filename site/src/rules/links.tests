@@ -27,6 +27,9 @@ test "a path is the shortest way down that suits the need, if there's any" (sket
         expect found?.size == ways.map(way => way.size).min()
         if found is some(way) { expect ways.has(way) }
       }
+
+      expect paths(systems, from, systems.keys(), need)
+        == systems.keys().filter_map(to => path(systems, from, to, need))
     }
   }
 }

@@ -57,6 +57,14 @@ pub fn is_weak(backup: Backup, limit: Int) -> Bool {
   }
 }
 
+// Weak backups sort by this, with the worst first.
+pub table rank(backup: Backup) -> (Int, Int) {
+  :not_backed_up    => (0, 0)
+  :interval(length) => (1, -length)
+  :unknown          => (2, 0)
+  :keeps_no_data    => (3, 0)
+}
+
 pub fn data_loss(systems: Map<SystemId, System>, id: SystemId) -> Figure {
   claim is_loss(systems, id, result)
   claim if result is :exactly(loss) { loses_at_most(systems, id, loss) }

@@ -11,7 +11,7 @@ import ./reliance {
 }
 import ./register { Promise, PromiseId, Register }
 import ./schedule { Slots, earliest_return, is_chain, is_schedule, schedule }
-import ./system { Need, SystemId }
+import ./system { Backup, Need, SystemId }
 import ./verdict { Standing, Verdict, is_verdict, judge, overall }
 
 pub type Outlook {
@@ -205,6 +205,29 @@ pub fn Outlook.weak_backups(self, id: SystemId, limit: Int) -> List<SystemId> {
   claim result.is_empty() == loses_at_most(systems, id, limit)
 
   @supports(id, :storage).filter(it => is_weak(@register.systems[it].backup, limit))
+}
+
+// The same backups with the worst first. Of two that are alike, the nearer stays first.
+pub fn Outlook.weakest_first(self, id: SystemId, limit: Int) -> List<SystemId> {
+  spec systems = @register.systems
+  claim is_permutation(result, @weak_backups(id, limit))
+
+  // A list that's cut short never hides a worse backup than one that it shows.
+  claim every later in 0..result.size {
+    every earlier in 0..later {
+      not is_worse(systems[result[later]].backup, systems[result[earlier]].backup)
+    }
+  }
+
+  @weak_backups(id, limit).sorted_by(it => loss.rank(@register.systems[it].backup))
+}
+
+spec fn is_worse(one: Backup, other: Backup) -> Bool {
+  match one {
+    :not_backed_up => other is not :not_backed_up
+    :interval(length) => other is :unknown or (other is :interval(shorter) and shorter < length)
+    else => false
+  }
 }
 
 // Among the backups that the marks leave out, those that can't be shown to meet a limit.
