@@ -42,6 +42,9 @@ With more than 12, the card shows the first 12, and a button shows the rest. A p
 the card is showing, and says how many there are in all if some are left out. The CSV names them all,
 with the nearest first, and "Not counted" is never cut short.
 
+Promises opens in about a second for 300 tangled systems, and in 1 to 4 s for 600. Chains are drawn
+whole, so very long ones are slower: a single ring of 300 whose worst backups are together takes 7 s.
+
 ## On paper
 
 The map shrinks to fit one sheet of A4 or Letter, with its key, and is printed whole however it's

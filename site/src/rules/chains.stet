@@ -1,6 +1,7 @@
 // The chains of restores that make a system late. A chain begins with that system, and each system
 // in it requires the next. It gets its time from its lowest restore, and from each one that has to
 // wait its turn above that. A supplier doesn't wait, so its restore counts only as the lowest.
+import graph
 import ./links
 import ./schedule { Slots, is_chain, is_schedule }
 import ./system { System, SystemId }
@@ -131,7 +132,7 @@ pub fn longer_than(
 
     last = chain[chain.size - 1]
     so_far = chain.sum(step => added_time(systems, step))
-    for required in direct_requirements(systems, last) {
+    for required in direct_requirements(systems, slots, last) {
       leads.push(Lead { chain: chain + [required], longest: so_far + slots[required].finish })
     }
 
@@ -147,12 +148,23 @@ pub fn longer_than(
 }
 
 // What a system requires, less whatever it also requires by way of something else.
-fn direct_requirements(systems: Map<SystemId, System>, id: SystemId) -> List<SystemId> {
+fn direct_requirements(
+  systems: Map<SystemId, System>,
+  slots: Slots,
+  id: SystemId,
+) -> List<SystemId> {
   claim every required in result { systems[id].requires.has(required) }
 
   var direct = Set.of(systems[id].requires)
   for required in systems[id].requires {
-    for deeper in links.with_supports(systems, required) {
+    // A system is deeper than all that it requires, so the search stops at the least depth that's
+    // left.
+    least = direct.keys().map(it => slots[it].depth).min() else break
+    beneath = graph.reachable([required], it => {
+      if slots[it].depth > least { links.requirements(systems, it) } else { [] }
+    })
+
+    for deeper in beneath {
       if deeper != required { _ = direct.swap_remove(deeper) }
     }
   }
