@@ -234,7 +234,9 @@ These are **only tested**:
 - That a printed map is on one sheet, with every box whole and just the register's arrows. A script
   reads that back from Chromium's PDFs, for maps of up to 121 systems.
 - That a card shows its first 12 weak backups and then the rest, with ties in order, on generated
-  hospitals. A script times the Promises screen for 300 and 600 systems with limits on data loss.
+  hospitals.
+- That with limits on data loss, Promises opens within 2 s for 300 systems, with a circle or without,
+  and within 5 s for 600 with one. A slower machine passes if the limits at most double its time.
 - With two tabs: that a form isn't refused for a change to something else, that it keeps what was
   typed, that a removal asks once, and that Undo and Redo don't erase the other tab's work.
 - All else that the page draws and does. Page tests read back its figures, lists and drawings, and

@@ -4,15 +4,21 @@ import assert from "node:assert/strict";
 import { withTab } from "./chromium.mjs";
 import { tangledHospital } from "./hospitals.mjs";
 
-// Other work on the machine can slow any one opening, so there are a few tries.
-async function checkOpensWithin(tab, limit, size, hasCircle) {
+// Other work on the machine can slow any one opening, so this is the best of three.
+async function timeToOpen(tab, records) {
   const times = [];
-  while (times.length < 5 && !(times.at(-1) <= limit)) {
-    times.push(Math.round(await tab.open("/", tangledHospital(size, hasCircle))));
-  }
+  for (const _ of [1, 2, 3]) times.push(await tab.open("/", records));
+  return Math.round(Math.min(...times));
+}
 
-  console.log(`${size} systems ${hasCircle ? "with" : "without"} a circle: ${times.join(", ")} ms`);
-  assert.ok(times.at(-1) <= limit, `It should open within ${limit} ms.`);
+// A slow machine may miss the target, so long as the limits don't make it take over twice as long.
+async function checkOpensWithin(tab, target, size, hasCircle) {
+  const unlimited = tangledHospital(size, hasCircle);
+  for (const promise of Object.values(unlimited.promises)) delete promise.loss_limit;
+  const [without, took] = [await timeToOpen(tab, unlimited), await timeToOpen(tab, tangledHospital(size, hasCircle))];
+
+  console.log(`${size} systems ${hasCircle ? "with" : "without"} a circle: ${took} ms, or ${without} ms with no limits`);
+  assert.ok(took <= Math.max(target, 2 * without), `It should open within ${target} ms.`);
   assert.equal(await tab.run(() => document.querySelectorAll(".promise").length), size / 2);
 }
 

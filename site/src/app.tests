@@ -232,8 +232,7 @@ test "a circle doesn't make any screen much larger than it was without one" {
   }
 }
 
-// A card's 12 chains and its figures come to well under 100 elements, however many backups are
-// weak.
+// The nearest 12 backups and their chains come to under 100 elements, however many more are weak.
 test "limits on data loss add only so much to each promise, on any screen" {
   set_time_limit(120s)
   steps = each([1, 2, 3], [2, 5, 9])
