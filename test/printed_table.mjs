@@ -1,0 +1,62 @@
+#!/usr/bin/env node
+// Prints the Systems table, and reads it back from the sheets by its headings.
+import assert from "node:assert/strict";
+import { papers, withTab } from "./chromium.mjs";
+import { sheetsOf } from "./pdf.mjs";
+
+const headings =
+  ["System", "Requires", "Own restore", "Based on", "Earliest return", "Data it could lose", "Promises"];
+
+// Lines may break anywhere, so text is compared without its spaces.
+const squeezed = (texts) => texts.join("").replace(/\s/g, "");
+const textOf = (runs) => squeezed(runs.map((it) => it.text));
+
+// The area of the one or more lines that spell a heading.
+function findHeading(texts, heading) {
+  const candidates = texts.flatMap((_, at) => [1, 2, 3].map((count) => texts.slice(at, at + count)));
+  const runs = candidates.find((it) => textOf(it) === squeezed([heading]));
+  assert.ok(runs?.every((it) => it.isWhole), `A sheet with rows has no “${heading}”.`);
+
+  const least = (side) => Math.min(...runs.map((it) => it[side]));
+  return { left: least("left"), right: Math.max(...runs.map((it) => it.right)), bottom: least("bottom") };
+}
+
+// The runs of text that are under each heading of a sheet, from the top down.
+function columnsOn({ texts }) {
+  const areas = headings.map((heading) => findHeading(texts, heading));
+  const top = Math.min(...areas.map((it) => it.bottom));
+  const footer = texts.find((it) => /^\d+–\d+ of /.test(it.text))?.top ?? 0;
+  const columns = headings.map(() => []);
+  for (const run of texts.filter((it) => footer < it.bottom && it.top < top)) {
+    assert.ok(run.isWhole, `“${run.text}” is cut off.`);
+    columns[areas.findLastIndex((it) => it.left < run.right)].push(run);
+  }
+
+  return columns.map((runs) => runs.sort((a, b) => Math.abs(a.top - b.top) < 3 ? a.left - b.left : b.top - a.top));
+}
+
+// Checks that each printed column has what the screen's has. Returns the first sheet's columns.
+async function check(tab, paper) {
+  const rows = await tab.run(() => {
+    return [...document.querySelectorAll("tbody tr")].map((row) => [...row.cells].map((it) => it.innerText));
+  });
+
+  const sheets = sheetsOf(await tab.print(paper)).filter((it) => it.links.length > 0).map(columnsOn);
+  assert.deepEqual(
+    headings.map((_, at) => textOf(sheets.flatMap((columns) => columns[at]))),
+    headings.map((_, at) => squeezed(rows.map((cells) => cells[at]))),
+  );
+
+  return sheets[0];
+}
+
+await withTab(async (tab) => {
+  await tab.open("/?screen=systems");
+  for (const paper of papers) {
+    console.log(`The made-up hospital, on ${paper}`);
+    const columns = await check(tab, paper);
+
+    // Blood bank's is the third row.
+    assert.deepEqual([2, 4, 5].map((at) => columns[at][2].text), ["30 min", "3 h 50 min", "4 h"]);
+  }
+});
