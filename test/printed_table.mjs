@@ -2,6 +2,7 @@
 // Prints the Systems table, and reads it back from the sheets by its headings.
 import assert from "node:assert/strict";
 import { papers, withTab } from "./chromium.mjs";
+import { drawnHospital } from "./hospitals.mjs";
 import { sheetsOf } from "./pdf.mjs";
 
 const headings =
@@ -50,6 +51,19 @@ async function check(tab, paper) {
   return sheets[0];
 }
 
+// A hospital with the widest that each column gets: long names, suppliers and times of many days.
+function wideHospital(seed) {
+  const records = drawnHospital(seed);
+  Object.values(records.systems).forEach((it, at) => {
+    it.name += ["", " of the outpatient pharmacy", "W".repeat(seed * 4)][at * seed % 3];
+    it.has_supplier = at % 5 === 0;
+    it.estimate = [30, 525599, undefined][at % 7 % 3];
+    it.backup = ["not_backed_up", "unknown", { interval: 525599 }][(at + seed) % 3];
+  });
+
+  return records;
+}
+
 await withTab(async (tab) => {
   await tab.open("/?screen=systems");
   for (const paper of papers) {
@@ -58,5 +72,11 @@ await withTab(async (tab) => {
 
     // Blood bank's is the third row.
     assert.deepEqual([2, 4, 5].map((at) => columns[at][2].text), ["30 min", "3 h 50 min", "4 h"]);
+  }
+
+  for (let seed = 1; seed <= 20; seed++) {
+    console.log(`Hospital ${seed}, on ${papers[seed % 2]}`);
+    await tab.open("/?screen=systems", wideHospital(seed));
+    await check(tab, papers[seed % 2]);
   }
 });

@@ -255,3 +255,11 @@ test "limits on data loss add only so much to each promise, on any screen" {
     expect sizes[1] <= sizes[0] + limited.promises.size * 100
   }
 }
+
+test "every heading, label and figure of a screen is on its printout" {
+  tab = open_tab(each(addresses))
+  facts = css("main :is(h1, h2, h3, th, td, dt, dd, .legend, .situation):not(.what-if *)")
+  on_screen = tab.texts(facts)
+  tab.set_printing(true)
+  expect tab.texts(facts) == on_screen
+}
