@@ -53,6 +53,8 @@ that passes through a column takes a quarter of a box's room there, and a warnin
 some too. A larger map still has every box and arrow in its place, but is for zooming in on as a PDF.
 Turn the sheet sideways for a wide one. A long name is cut short, as it is on the screen.
 
+The Systems table has its headings on every sheet, and a row isn't split unless it's taller than one.
+
 ## Running only
 
 Mark a requirement as "running only" if the system needs that one to be up, but keeps no data there.
@@ -237,6 +239,7 @@ These are **only tested**:
   hospitals.
 - That with limits on data loss, Promises opens within 2 s for 300 systems, with a circle or without,
   and within 5 s for 600 with one. A slower machine passes if the limits at most double its time.
+- That each printed sheet of the Systems table has its headings, over the same rows as on the screen.
 - With two tabs: that a form isn't refused for a change to something else, that it keeps what was
   typed, that a removal asks once, and that Undo and Redo don't erase the other tab's work.
 - All else that the page draws and does. Page tests read back its figures, lists and drawings, and

@@ -76,6 +76,7 @@ h2 .system-link { text-decoration: none; }
 
 @media print {
   body { background: none; }
-  main button:not(.link), .segmented { display: none; }
+  main.flow { padding-bottom: 0; }
+  main button:not(.link, .table-sort), .segmented { display: none; }
   .gaps .system-link { text-decoration: none; }
 }

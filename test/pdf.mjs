@@ -37,7 +37,8 @@ function areaIn(object, field) {
 }
 
 function unpack(object) {
-  return inflateSync(Buffer.from(object.match(/stream\n(.*)\nendstream/s)[1], "latin1")).toString("latin1");
+  const stream = object.match(/stream\n(.*)\nendstream/s)[1];
+  return object.includes("/FlateDecode") ? inflateSync(Buffer.from(stream, "latin1")).toString("latin1") : stream;
 }
 
 class Pdf {

@@ -36,25 +36,28 @@ function columnsOn({ texts }) {
   return columns.map((runs) => runs.sort((a, b) => Math.abs(a.top - b.top) < 3 ? a.left - b.left : b.top - a.top));
 }
 
-// Checks that each printed column has what the screen's has. Returns the first sheet's columns.
+// Checks that the sheets have the screen's rows, and that none is split, which could put part of what
+// one system requires beside the next. Returns the first sheet's columns.
 async function check(tab, paper) {
   const rows = await tab.run(() => {
     return [...document.querySelectorAll("tbody tr")].map((row) => [...row.cells].map((it) => it.innerText));
   });
 
-  const sheets = sheetsOf(await tab.print(paper)).filter((it) => it.links.length > 0).map(columnsOn);
-  assert.deepEqual(
-    headings.map((_, at) => textOf(sheets.flatMap((columns) => columns[at]))),
-    headings.map((_, at) => squeezed(rows.map((cells) => cells[at]))),
-  );
+  const sheets = sheetsOf(await tab.print(paper)).filter((it) => it.links.length > 0);
+  for (const sheet of sheets) {
+    const own = rows.splice(0, new Set(sheet.links.map((it) => it.system)).size);
+    assert.deepEqual(columnsOn(sheet).map(textOf), headings.map((_, at) => squeezed(own.map((cells) => cells[at]))));
+  }
 
-  return sheets[0];
+  assert.deepEqual(rows, []);
+  return columnsOn(sheets[0]);
 }
 
 // A hospital with the widest that each column gets: long names, suppliers and times of many days.
 function wideHospital(seed) {
   const records = drawnHospital(seed);
   Object.values(records.systems).forEach((it, at) => {
+    it.rehearsals = [];  // The links in a warning of future dates would be taken for rows.
     it.name += ["", " of the outpatient pharmacy", "W".repeat(seed * 4)][at * seed % 3];
     it.has_supplier = at % 5 === 0;
     it.estimate = [30, 525599, undefined][at % 7 % 3];

@@ -48,7 +48,7 @@ marker path { fill: var(--input); fill: context-stroke; }
    the heading and the key leave on one, and is shown whole, however it was zoomed or traced. */
 @media print {
   :global(.shell):has(.map) { display: flex; flex-direction: column; height: 100vh; }
-  :global(main):has(.map) { display: flex; flex-direction: column; width: 100%; min-height: 0; padding-block: 1rem 0; }
+  :global(main):has(.map) { display: flex; flex-direction: column; width: 100%; min-height: 0; padding-top: 1rem; }
   .panel { min-height: 0; margin-top: 0; padding: 0; border: none; }
   .panel :global(:has(.room)) { display: contents; }
   .panel :global(.zoomable-buttons) { display: none; }
