@@ -54,6 +54,7 @@ some too. A larger map still has every box and arrow in its place, but is for zo
 Turn the sheet sideways for a wide one. A long name is cut short, as it is on the screen.
 
 The Systems table has its headings on every sheet, and a row isn't split unless it's taller than one.
+On the timeline, each bar is on the same sheet as its system's name.
 
 ## Running only
 
@@ -239,7 +240,8 @@ These are **only tested**:
   hospitals.
 - That with limits on data loss, Promises opens within 2 s for 300 systems, with a circle or without,
   and within 5 s for 600 with one. A slower machine passes if the limits at most double its time.
-- That each printed sheet of the Systems table has its headings, over the same rows as on the screen.
+- That each printed sheet of the Systems table has its headings, over the same rows as on the screen,
+  and that the timeline's bars stay with their names.
 - With two tabs: that a form isn't refused for a change to something else, that it keeps what was
   typed, that a removal asks once, and that Undo and Redo don't erase the other tab's work.
 - All else that the page draws and does. Page tests read back its figures, lists and drawings, and
@@ -252,6 +254,9 @@ In site/src, store.stet has the saved register, undo and the what-if. screens/ h
 screen, and they share parts/ and forms/. A form hands the store an `Entry`. What's saved is
 `Records`, and a `Register` is made from that. saved/ records its layout, so run `stet accept` after
 changing one of its types.
+
+The scripts in test/ drive the built page in Chromium from node, since a page test has neither sheets
+of paper nor real time.
 
 It uses Stet's look, data table, zoomable, undo, uploads, icons, dialogs, menus, a popover, comboboxes,
 toasts, tooltips and shortcuts. It leaves out tabs, since each screen has an address of its own, tree_view,

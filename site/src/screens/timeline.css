@@ -40,7 +40,7 @@
 
 .chart { position: relative; padding-top: 1.5rem; }
 .chart ol { margin: 0; padding: 0; list-style: none; }
-.chart li { margin: 0; font-size: 0.9rem; transition: opacity 0.15s; }
+.chart li { margin: 0; font-size: 0.9rem; transition: opacity 0.15s; break-inside: avoid; }
 .name { overflow: hidden; text-overflow: ellipsis; white-space: nowrap; }
 .ready { font-variant-numeric: tabular-nums; text-align: end; }
 
