@@ -7,7 +7,7 @@ experimental, and has been tried only in Chromium.
 
     stet run --watch    # serves it at http://127.0.0.1:8080
     stet test           # runs the tests, some of which need Chromium
-                        # with --scripts, it also runs those in test/, which print and time the built page
+    stet test --scripts # also runs those in test/, which print and time the built page
     stet prove          # proves the claims
     stet release        # writes the site to site/dist, to serve at the top of any static host
 
@@ -177,7 +177,7 @@ a *mark* is "running only".
 | Every circular requirement is named in a circle, and no other is. A blocked system always relies on a circle that's named for it, and no other system does. | circles.stet, outlook.stet |
 | An unknown return names every untimed system that it relies on, and no other. There's always at least one. | outlook.stet |
 | The weak backups that are named are just those that count and can't be shown to meet the limit. | outlook.stet |
-| A card's weak backups are those same ones, and none comes after one that's less bad. | outlook.stet |
+| Sorting those for a card adds and loses none, and puts the worst first. Drawing them is only tested. | outlook.stet |
 | "Not counted" has just the backups that the marks leave out and that can't be shown to meet the limit. A system's own is never one. | outlook.stet |
 | The backup that a system's page blames is one that counts. | outlook.stet |
 | The way that's shown to a circle or a backup is a real chain. The search that's used for a backup never crosses a mark. | links.stet |
