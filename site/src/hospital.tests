@@ -108,6 +108,11 @@ pub fn open_copy(tab: BrowserTab, contents: [u8]) {
 // On a system's page: its own restore, its earliest return and the data that it could lose.
 pub fn figures(tab: BrowserTab) -> List<Text> { tab.texts(css("#figures dd:not(.detail)")) }
 
+// On the Promises screen: the systems that have a slider.
+pub fn sliders(tab: BrowserTab) -> List<Text> {
+  tab.texts(css(".what-if .name")).map(label => Text(label.cut_text(" delays ").0))
+}
+
 // The names that a picker is listing.
 pub fn offered(tab: BrowserTab) -> List<Text> { tab.texts(css(`[role="option"]`)) }
 

@@ -1,7 +1,7 @@
 // What a supplier's restore does, from the forms through to the cards, the map and the files.
 import csv
 import test_tabs { BrowserTab, css, open_blank_tab, open_tab, role }
-import ./hospital { choose, figures, hosted, open_copy, open_with }
+import ./hospital { choose, figures, hosted, open_copy, open_with, sliders }
 
 with test_tabs
 
@@ -70,11 +70,6 @@ fn exported_chains(tab: BrowserTab) -> List<Text> {
   rows.map(cells => cells[6])
 }
 
-fn sliders(tab: BrowserTab) -> List<Text> {
-  tab.click("Promises")
-  tab.texts(css(".what-if .name")).map(name => Text(name.cut(' ').0))
-}
-
 test "a late chain begins at the supplier on the card, in the CSV, on the map and for the sliders" {
   tab = open_with(hosted(30), address: "/?system=Viewer")
   expect card(tab) == [
@@ -83,6 +78,7 @@ test "a late chain begins at the supplier on the card, in the CSV, on the map an
   ]
   expect exported_chains(tab) == ["Slowest chain", "Records > Viewer", "Records"]
   expect late_arrows(tab) == ["Records → Viewer"]
+  tab.click("Promises")
   expect sliders(tab).sorted() == ["Records", "Viewer"]
 
   tab.type("Try a restore time for Records", "180")
@@ -99,6 +95,7 @@ test "a requirement that's slower than the supplier is blamed in the CSV, on the
   expect exported_chains(tab)
     == ["Slowest chain", "Network > Records", "Network > Records > Viewer"]
   expect late_arrows(tab) == ["Network → Records", "Records → Viewer"]
+  tab.click("Promises")
   expect sliders(tab) == ["Network", "Viewer", "Records"]
   tab.type("Try a restore time for Network", "60")
   expect tab.texts(css(".promise dl > :nth-child(2) dd")) == ["4 h", "4 h 20 min"]

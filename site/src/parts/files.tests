@@ -92,6 +92,14 @@ test "opening a copy asks first if there's work to lose" {
   expect tab.count(css(".promise")) == 9 and tab.count(css("dialog")) == 0
 }
 
+test "a copy and a spreadsheet are named for the day that they're saved" {
+  tab = open_tab("/")
+  choose(tab, "Save a copy")
+  choose(tab, "Export the promises as CSV")
+  expect tab.downloads().map(it => it.name)
+    == ["recovery-register-2027-03-01.json", "recovery-promises-2027-03-01.csv"]
+}
+
 test "the spreadsheet is marked as UTF-8" {
   tab = open_tab("/")
   choose(tab, "Export the promises as CSV")

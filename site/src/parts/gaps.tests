@@ -76,3 +76,22 @@ test "a printout has each circular requirement once, whatever the circles' shape
     expect named(tab).sorted() == circular(requires).sorted()
   }
 }
+
+test "removing a member of the example's circle unblocks Payroll, until that's undone" {
+  tab = open_tab("/?system=vault")
+  tab.click("Remove")
+  expect tab.is_visible("1 system will no longer wait for it.")
+  tab.click("Remove it")
+  tab.click(css("nav a", text: "Promises"))
+  expect tab.texts(css("h1")) == ["3 of 9 promises are broken"]
+  expect tab.texts(css(".gaps p")) == ["No restore time. Estimate or rehearse Image archive."]
+  expect tab.texts(css(`.promise:has(h2 [href$="=payroll"]) :is(header .badge, dt, dd)`)) == [
+    "Kept", "Promised back in", "3 d", "Earliest return", "4 h 45 min", "To spare",
+    "2 d 19 h 15 min",
+  ]
+
+  tab.click("Undo")
+  expect tab.texts(css("h1")) == ["4 of 9 promises are broken"]
+  expect named(tab)
+    == ["Password vault requires Backup console", "Backup console requires Password vault"]
+}

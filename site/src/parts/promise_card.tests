@@ -1,5 +1,5 @@
 import test_tabs { BrowserTab, css, open_tab }
-import ../hospital { crowded_ward, hosted, open_with, ward }
+import ../hospital { crowded_ward, hosted, open_with, sliders, ward }
 import ../rules/minutes { Minutes }
 import ../rules/system { Backup }
 
@@ -111,6 +111,26 @@ test "three other late chains are shown, and it says so if there are more" {
   expect tab.is_visible(more)
   tab.type("Try a restore time for B", "40")
   expect tab.count(css(".also-late li")) == 3 and not tab.is_visible(more)
+}
+
+test "another late chain with an untimed step is trimmed by at least its overrun" {
+  register = ward(
+    [
+      ("App", 30, :keeps_no_data, "Disk Feed"),
+      ("Disk", 180, :keeps_no_data, ""),
+      ("Feed", none, :keeps_no_data, "Network"),
+      ("Network", 120, :keeps_no_data, ""),
+    ],
+    60,
+    none,
+  )
+  tab = open_with(register)
+  expect tab.texts(css(".promise header .badge")) == ["Broken"]
+  expect tab.texts(css(".promise dd")) == ["1 h", "Unknown", "At least 2 h 30 min"]
+  expect tab.texts(css(".chain-steps a")) == ["Disk", "App"]
+  expect tab.texts(css(".also-late p, .also-late li"))
+    == ["Too slow as well:", "Network → Feed → App trim at least 1 h 30 min"]
+  expect sliders(tab) == ["Disk", "Network", "App"]
 }
 
 test "a chain that's far too slow isn't hidden behind several that are barely late" {

@@ -1,5 +1,5 @@
 import test_tabs { BrowserTab, css, open_tab }
-import ../hospital { crowded_ward, figures, open_with, ward }
+import ../hospital { crowded_ward, figures, open_with, sliders, ward }
 
 with test_tabs
 
@@ -189,4 +189,18 @@ test "undo and redo agree with a plain list, among changes and what-ifs" (moves:
 
   tab.reload()
   expect first_promise(tab)[..2] == ["{promised[at]} min", "5 h"]
+}
+
+test "the example has six sliders, which keep their order when one is dragged" {
+  tab = open_tab("/")
+  names: List<Text> = [
+    "Staff sign-in", "Patient records", "Core network", "Drug dispensing", "Clinical database",
+    "Storage array",
+  ]
+  expect sliders(tab) == names
+  slide(tab, "Staff sign-in", "240")
+  expect tab.texts(css(".banner span"))
+    == ["What-if, not recorded. With 1 faster restore, broken promises stay at 4."]
+  expect first_promise(tab) == ["2 h", "5 h", "3 h"]
+  expect sliders(tab) == names
 }

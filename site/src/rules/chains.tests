@@ -122,3 +122,21 @@ test "a billion chains that pass through suppliers are searched at once too" {
   found = longer_than(systems, schedule(systems), SystemId("a0"), 0, 5)
   expect found.map(chain => length(systems, chain)) == [30, 30, 30, 30, 30]
 }
+
+test "of late chains that tie, the one that was met last comes first" {
+  var systems = systems_of([
+    ("app", 0, "mail hosted print"), ("mail", 10, ""), ("print", 10, ""),
+    ("hosted", 10, "link hub"), ("link", 10, ""), ("hub", 0, "slow disk"), ("slow", 20, ""),
+    ("disk", 10, ""),
+  ])
+  systems[SystemId("hosted")].has_supplier = true
+  expect longer_than(systems, schedule(systems), app, 0, 9).map(chain => spelled(systems, chain))
+    == [
+      "app hosted hub slow",
+      "app hosted hub disk",
+      "app hosted",
+      "app hosted link",
+      "app print",
+      "app mail",
+    ]
+}

@@ -1,4 +1,4 @@
-import test_tabs { BrowserTab, css, open_tab }
+import test_tabs { BrowserTab, css, open_tab, wait }
 import ../hospital { hosted, open_with, pharmacy }
 
 with test_tabs
@@ -26,6 +26,31 @@ test "returns sort by their length, with those that have none last" {
   tab.click(css("th button", text: "Earliest return"))
   expect tab.texts(css(".row-link"))[..2] == ["Server room power", "Core network"]
   expect tab.texts(css(".row-link"))[9..11] == ["Drug dispensing", "Patient records"]
+}
+
+fn search(tab: BrowserTab, text: Str) -> List<Text> {
+  tab.type("Search", text)
+  wait(1s)
+  tab.texts(css(".row-link"))
+}
+
+test "a search finds a system by its name or a requirement's, and not by a figure" {
+  tab = open_tab("/?screen=systems")
+  expect search(tab, "sign-in") == ["Drug dispensing", "Patient records", "Staff sign-in"]
+  expect search(tab, "24 h").is_empty()
+}
+
+test "the filter and the search find a what-if as Supposed" {
+  tab = open_tab("/")
+  tab.type("Try a restore time for Staff sign-in", "60")
+  tab.click("Systems")
+  expect search(tab, "supposed") == ["Staff sign-in"]
+  expect search(tab, "").size == 16
+  tab.click(css("button[aria-label='Filter by Based on']"))
+  expect tab.texts(css(".table-choices label"))
+    == ["Rehearsed 7", "Estimated 7", "Untimed 1", "Supposed 1"]
+  tab.click(css(".table-choices label:last-of-type input"))
+  expect tab.texts(css(".row-link, td:nth-child(4)")) == ["Staff sign-in", "What-if"]
 }
 
 test "a system opens from the table, and Back returns to it" {

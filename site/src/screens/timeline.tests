@@ -90,6 +90,21 @@ test "a deadline is marked by whether the system is back in time, whatever its b
   }
 }
 
+test "the scale stretches to a promise, but only to half as long again as the recovery" {
+  (due, ticks, classes) = each(
+    (Minutes(360), "0, 1 h, 2 h, 3 h, 4 h, 5 h, 6 h", "deadline success"),
+    (
+      Minutes(361),
+      "0, 30 min, 1 h, 1 h 30 min, 2 h, 2 h 30 min, 3 h, 3 h 30 min, 4 h",
+      "deadline success is-later",
+    ),
+  )
+  register = ward([("App", 240, :keeps_no_data, "")], due, none)
+  tab = open_with(register, address: "/?screen=timeline")
+  expect tab.texts(css(".tick")).join(", ") == ticks
+  expect tab.attribute(css(".chart .deadline"), "class") == classes
+}
+
 test "a promise with an unknown return is overdue while its known steps are still going" {
   register = ward([("App", none, :unknown, "Base"), ("Base", 60, :unknown, "")], 40, none)
   tab = open_with(register, address: "/?screen=timeline")
