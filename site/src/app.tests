@@ -1,6 +1,7 @@
 import json
-import test_tabs { css, open_blank_tab, open_tab, role }
-import ./hospital { open_with, ward, with_repeats }
+import test_tabs { css, open_tab, role }
+import ./hospital { ward, with_repeats }
+import ./planner { open_from, open_with }
 import ./rules/register { DepartmentId, Promise, PromiseId, Register }
 import ./rules/system { SystemId }
 
@@ -59,9 +60,7 @@ test "the brief's pharmacy can be recorded from nothing" {
 }
 
 test "a saved register that's damaged is reported, and isn't thrown away" {
-  tab = open_blank_tab()
-  tab.store(:local, "register", "\{\"systems\": 7}")
-  tab.visit("/")
+  tab = open_from(:browser, "\{\"systems\": 7}")
   expect tab.has_text(role(:alert), "couldn’t be read")
   tab.click("File")
   tab.click("Start an empty register")
@@ -69,18 +68,14 @@ test "a saved register that's damaged is reported, and isn't thrown away" {
 }
 
 test "a register that was saved with repeats is mended, and its broken promise stays broken" {
-  tab = open_blank_tab()
-  tab.store(:local, "register", with_repeats)
-  tab.visit("/")
+  tab = open_from(:browser, with_repeats)
   expect tab.texts(css(".promise dd")) == ["30 min", "45 min", "15 min"]
   tab.click("Systems")
   expect tab.texts(css(".row-link")) == ["A", "A (2)"]
 }
 
 test "the planner is told of a mended register, until it's saved" {
-  tab = open_blank_tab()
-  tab.store(:local, "register", with_repeats)
-  tab.visit("/?screen=departments")
+  tab = open_from(:browser, with_repeats, address: "/?screen=departments")
   expect tab.has_text(css("main"), "had repeats")
   tab.click("Rename Ward")
   tab.type("Name", "Ward 1")

@@ -1,6 +1,4 @@
-// What the page tests share.
-import json
-import test_tabs { BrowserTab, css, open_blank_tab }
+// Made-up registers for the tests.
 import ./rules/minutes { Minutes }
 import ./rules/register { DepartmentId, Promise, PromiseId, Register }
 import ./rules/system { Backup, SystemId }
@@ -86,37 +84,6 @@ pub fn crowded_ward() -> Register {
   for feed in feeds.words() { rows.push((feed, 41, :unknown, "")) }
   ward(rows, 40, none)
 }
-
-pub fn open_with(register: Register, address: Str = "/") -> BrowserTab {
-  tab = open_blank_tab()
-  tab.store(:local, "register", json.encode(register.records()))
-  tab.visit(address)
-  tab
-}
-
-pub fn choose(tab: BrowserTab, item: Str) {
-  tab.click("File")
-  tab.click(item)
-}
-
-pub fn open_copy(tab: BrowserTab, contents: [u8]) {
-  choose(tab, "Open a copy…")
-  tab.add_file("copy.json", "application/json", contents)
-  tab.drop_files(css(".drop-zone"), ["copy.json"])
-}
-
-// On a system's page: its own restore, its earliest return and the data that it could lose.
-pub fn figures(tab: BrowserTab) -> List<Text> { tab.texts(css("#figures dd:not(.detail)")) }
-
-// On the Promises screen: the systems that have a slider.
-pub fn sliders(tab: BrowserTab) -> List<Text> {
-  tab.texts(css(".what-if .name")).map(label => Text(label.cut_text(" delays ").0))
-}
-
-// The names that a picker is listing.
-pub fn offered(tab: BrowserTab) -> List<Text> { tab.texts(css(`[role="option"]`)) }
-
-pub fn problem(tab: BrowserTab) -> Text { tab.texts(css("dialog .alert")).join(" ") }
 
 // Earlier versions of the page opened this register, and then saved it in the browser.
 pub const with_repeats = `

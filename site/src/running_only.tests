@@ -1,7 +1,8 @@
 // What marking a requirement does, from the forms through to the cards and the files.
 import csv
-import test_tabs { BrowserTab, css, open_blank_tab, open_tab }
-import ./hospital { choose, figures, open_copy, open_with, pharmacy, ward }
+import test_tabs { BrowserTab, css, open_tab }
+import ./hospital { pharmacy, ward }
+import ./planner { Source, choose, figures, open_copy, open_from, open_with }
 
 with test_tabs
 
@@ -116,14 +117,7 @@ const before_marks = `
   `
 
 test "a register from before there were marks opens with none, and with no notice" {
-  tab = open_blank_tab()
-  is_from_file = each(true, false)
-  if not is_from_file { tab.store(:local, "register", before_marks) }
-  tab.visit("/")
-  if is_from_file {
-    open_copy(tab, `{"format": "recovery_promise_register", "register": ` + before_marks + `}`)
-  }
-
+  tab = open_from(each(Source.all), before_marks)
   expect tab.texts(css("h1")) == ["1 of 1 promise is broken"] and tab.count(css(".alert")) == 0
   expect tab.texts(css(".loss dd")) == ["1 h", "24 h", "23 h"]
   tab.click("Systems")

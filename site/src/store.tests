@@ -1,6 +1,7 @@
 import json
 import test_tabs { BrowserTab, css, open_tab }
-import ./hospital { figures, open_with, problem, ward }
+import ./hospital { ward }
+import ./planner { figures, open_with, problem }
 import ./rules/register { Promise }
 
 with test_tabs

@@ -1,7 +1,8 @@
 // What a supplier's restore does, from the forms through to the cards, the map and the files.
 import csv
-import test_tabs { BrowserTab, css, open_blank_tab, open_tab, role }
-import ./hospital { choose, figures, hosted, open_copy, open_with, sliders }
+import test_tabs { BrowserTab, css, open_tab }
+import ./hospital { hosted }
+import ./planner { Source, choose, figures, open_copy, open_from, open_with, pick, sliders }
 
 with test_tabs
 
@@ -12,11 +13,6 @@ fn change(tab: BrowserTab, system: Str, fill_in: fn()) {
   tab.click("Edit")
   fill_in()
   tab.click("Save")
-}
-
-fn pick(tab: BrowserTab, name: Str) {
-  tab.type("Requires", name)
-  tab.click(role(:option, name))
 }
 
 fn add(tab: BrowserTab, name: Str, estimate: Str, fill_in: fn()) {
@@ -222,14 +218,7 @@ const before_suppliers = `
   `
 
 test "a register from before there were suppliers opens with none, and with no notice" {
-  tab = open_blank_tab()
-  is_from_file = each(true, false)
-  if not is_from_file { tab.store(:local, "register", before_suppliers) }
-  tab.visit("/")
-  if is_from_file {
-    open_copy(tab, `{"format": "recovery_promise_register", "register": ` + before_suppliers + `}`)
-  }
-
+  tab = open_from(each(Source.all), before_suppliers)
   expect tab.texts(css("h1")) == ["2 of 2 promises are broken"] and tab.count(css(".alert")) == 0
   expect labelled(tab).is_empty() and returns(tab, "Records") == ["4 h 30 min"]
 }

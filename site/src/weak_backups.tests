@@ -2,7 +2,8 @@
 import csv
 import random
 import test_tabs { BrowserTab, css }
-import ./hospital { choose, open_with, ward }
+import ./hospital { ward }
+import ./planner { choose, open_with }
 import ./rules/register { Records, Register }
 import ./rules/system { Backup, System, SystemId }
 

@@ -1,6 +1,7 @@
 import json
 import test_tabs
-import ../hospital { open_with, ward }
+import ../hospital { ward }
+import ../planner { open_with }
 
 with test_tabs
 

@@ -1,9 +1,9 @@
 import json
-import test_tabs { BrowserTab, css, open_tab, role }
-import ../hospital { figures, open_with, pharmacy, problem, ward }
+import test_tabs { BrowserTab, css, open_tab }
+import ../hospital { pharmacy, ward }
+import ../planner { figures, open_with, pick, problem }
 import ../rules/register { DepartmentId, Promise, PromiseId, Records }
 import ../rules/sketch { Sketch, Small, sketched }
-import ../rules/system { Backup }
 
 with test_tabs
 
@@ -14,11 +14,6 @@ fn box(name: Str) -> Text { "{name}, running only" }
 // The names whose boxes are ticked in the open form.
 fn ticked(tab: BrowserTab) -> List<Text> {
   tab.texts(css(".marks label")).filter(name => tab.is_checked(box(name)))
-}
-
-fn pick(tab: BrowserTab, name: Str) {
-  tab.type("Requires", name)
-  tab.click(role(:option, name))
 }
 
 fn loss(tab: BrowserTab) -> Text { figures(tab)[2] }

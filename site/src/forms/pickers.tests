@@ -1,7 +1,8 @@
 // The fields that offer names as they're typed.
 import test_tabs { BrowserTab, css }
 import unicode
-import ../hospital { offered, open_with, ward }
+import ../hospital { ward }
+import ../planner { offered, open_with }
 import ../rules/register { DepartmentId }
 import ../rules/system { SystemId }
 

@@ -1,5 +1,5 @@
 import test_tabs { BrowserTab, css, open_tab, role }
-import ../hospital { problem }
+import ../planner { problem }
 
 with test_tabs
 

@@ -1,19 +1,15 @@
-import test_tabs { BrowserTab, css, open_tab, role }
-import ../hospital { figures, hosted, offered, open_with, problem, ward }
+import test_tabs { BrowserTab, css, open_tab }
+import ../hospital { hosted, ward }
+import ../planner { figures, offered, open_with, pick, problem }
 
 with test_tabs
-
-fn add_requirement(tab: BrowserTab, name: Str) {
-  tab.type("Requires", name)
-  tab.click(role(:option, name))
-}
 
 test "a new system waits for what it requires, and is still there after a reload" {
   tab = open_tab("/?screen=systems")
   tab.click("Add a system")
   tab.type("Name", " Theater lists ")
-  add_requirement(tab, "Clinical database")
-  add_requirement(tab, "Phones and paging")
+  pick(tab, "Clinical database")
+  pick(tab, "Phones and paging")
   tab.type("Estimated restore time", "1h10m")
   tab.type("Backup", "Backed up at an interval")
   tab.type("Backup interval", "2 h")
@@ -65,7 +61,7 @@ test "clearing an estimate makes the return unknown, and that can be undone and 
 test "the form warns of a circle, which is then recorded and gets no time" {
   tab = open_tab("/?system=network")
   tab.click("Edit")
-  add_requirement(tab, "Patient records")
+  pick(tab, "Patient records")
   expect tab.is_visible("Patient records relies on this system, so that makes a circle.")
   tab.click("Save")
   expect figures(tab)[1] == "Blocked"
@@ -101,7 +97,7 @@ test "a requirement that was typed and never picked isn't silently dropped" {
   tab.type("Requires", "Staff sign-in")
   tab.press_in("Name", "enter")
   expect problem(tab) == "Requires: Pick “Staff sign-in” from the list, or clear it."
-  add_requirement(tab, "Staff sign-in")
+  pick(tab, "Staff sign-in")
   tab.click("Save")
   expect figures(tab)[1] == "6 h 50 min"
 }
@@ -130,7 +126,7 @@ test "a form that was left open doesn't erase a requirement that another tab has
   (first, second) = (open_tab("/?system=lab"), open_tab("/?system=lab"))
   first.click("Edit")
   second.click("Edit")
-  add_requirement(second, "Staff sign-in")
+  pick(second, "Staff sign-in")
   second.click("Save")
   first.type("Name", "Laboratory results")
   first.click("Save")
@@ -149,7 +145,7 @@ test "a new system has no supplier until its box is ticked, and the hint follows
   tab = open_with(hosted(30), address: "/?screen=systems")
   tab.click("Add a system")
   tab.type("Name", "Rota")
-  add_requirement(tab, "Network")
+  pick(tab, "Network")
   tab.type("Estimated restore time", "1 h")
   expect not tab.is_checked(supplier_box)
   expect shown_hint(tab)

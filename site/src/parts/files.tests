@@ -1,28 +1,18 @@
 import clock { FakeClock }
-import test_tabs { BrowserTab, css, open_blank_tab, open_tab }
+import test_tabs { css, open_tab }
 import time
-import ../hospital { figures, open_with, problem, ward, with_repeats }
+import ../hospital { ward, with_repeats }
+import ../planner { Source, choose, drop_copy, figures, open_copy, open_from, open_with, problem }
 import ../rules/minutes { Minutes }
 import ../rules/system { Rehearsal, SystemId }
 
 with test_tabs
 
-fn choose(tab: BrowserTab, item: Str) {
-  tab.click("File")
-  tab.click(item)
-}
-
-fn open_file(tab: BrowserTab, contents: [u8]) {
-  tab.add_file("copy.json", "application/json", contents)
-  tab.drop_files(css(".drop-zone"), ["copy.json"])
-}
-
 test "a saved copy opens in another browser, and that can be undone" {
   mine = open_with(ward([("App", 90, :unknown, "")], 60, none))
   choose(mine, "Save a copy")
   theirs = open_tab("/", browser: "colleague")
-  choose(theirs, "Open a copy…")
-  open_file(theirs, mine.downloads()[0].body)
+  open_copy(theirs, mine.downloads()[0].body)
   expect theirs.texts(css(".promise h2")) == ["Ward App"]
   theirs.click("Undo")
   expect theirs.count(css(".promise")) == 9
@@ -30,10 +20,9 @@ test "a saved copy opens in another browser, and that can be undone" {
 
 test "a file that can't be used changes nothing" {
   tab = open_tab("/")
-  choose(tab, "Open a copy…")
-  open_file(tab, [0xff, 0x00, 0xfe])
+  open_copy(tab, [0xff, 0x00, 0xfe])
   expect problem(tab) == "That isn’t a text file."
-  open_file(tab, "\{}")
+  drop_copy(tab, "\{}")
   expect problem(tab).starts_with("That isn’t a register that this page can read")
   expect tab.is_disabled("Undo")
 }
@@ -64,9 +53,7 @@ test "starting over asks first if there's work to lose" {
 }
 
 test "a file with two systems of one name, and two promises that are alike, isn't opened" {
-  tab = open_tab("/")
-  choose(tab, "Open a copy…")
-  open_file(tab, `{"format": "recovery_promise_register", "register": ` + with_repeats + `}`)
+  tab = open_from(:file, with_repeats)
   expect problem(tab) == "It has two systems named A."
   expect tab.is_disabled("Undo")
 }
@@ -81,13 +68,12 @@ test "a copy has what's recorded, even during a what-if" {
 
 test "opening a copy asks first if there's work to lose" {
   tab = open_with(ward([("App", 90, :unknown, "")], 60, none))
-  choose(tab, "Open a copy…")
-  open_file(tab, register_file.write(Register()))
+  open_copy(tab, register_file.write(Register()))
   expect tab.texts(css(".promise h2")) == ["Ward App"]
   tab.click(css(".confirm button", text: "Cancel"))
   expect tab.texts(css(".promise h2")) == ["Ward App"] and tab.is_disabled("Undo")
 
-  open_file(tab, register_file.write(example.hospital()))
+  drop_copy(tab, register_file.write(example.hospital()))
   tab.click("Replace it")
   expect tab.count(css(".promise")) == 9 and tab.count(css("dialog")) == 0
 }
@@ -121,8 +107,7 @@ test "a good copy opens on a computer that thinks it's 2020"
     with Clock = FakeClock { ms: 1_577_880_000_000 } {
   saved = copy_with_rehearsals([("2026-11-02", 90), ("2026-05-04", 180)])
   tab = open_tab("/")
-  choose(tab, "Open a copy…")
-  open_file(tab, saved)
+  open_copy(tab, saved)
   expect problem(tab) == ""
   expect tab.texts(css(".promise .figures dd")) == ["2 h", "1 h 30 min", "30 min"]
   expect tab.texts(css(".promise header .badge")) == ["Kept"]
@@ -140,13 +125,11 @@ test "a good copy opens on a computer that thinks it's 2020"
 
 test "a copy gets a warning for as long as it has a rehearsal after tomorrow" {
   tab = open_tab("/?system=App")
-  choose(tab, "Open a copy…")
-  open_file(tab, copy_with_rehearsals([("2027-03-02", 90)]))
+  open_copy(tab, copy_with_rehearsals([("2027-03-02", 90)]))
   expect tab.texts(css("#rehearsals li")) == ["1 h 30 min on Mar 2, 2027 Counts"]
   expect not tab.is_visible(css(".future-dates"))
 
-  choose(tab, "Open a copy…")
-  open_file(tab, copy_with_rehearsals([("2027-03-03", 90)]))
+  open_copy(tab, copy_with_rehearsals([("2027-03-03", 90)]))
   expect problem(tab) == ""
   tab.click("Replace it")
   expect tab.is_visible(css(".future-dates"))
@@ -168,15 +151,7 @@ const db_twice = `
   `
 
 test "a requirement that's listed twice is taken as one, with no notice" {
-  tab = open_blank_tab()
-  is_from_file = each(true, false)
-  if not is_from_file { tab.store(:local, "register", db_twice) }
-  tab.visit("/?screen=systems")
-  if is_from_file {
-    choose(tab, "Open a copy…")
-    open_file(tab, `{"format": "recovery_promise_register", "register": ` + db_twice + `}`)
-  }
-
+  tab = open_from(each(Source.all), db_twice, address: "/?screen=systems")
   expect tab.texts(css("tbody tr:first-child > *"))[..2] == ["App", "Db, Net"]
   expect tab.count(css(".alert")) == 0
   tab.click("App")

@@ -3,7 +3,8 @@ import json
 import test_tabs { BrowserTab, css, open_blank_tab, wait }
 import time
 import zone
-import ../hospital { open_with, problem, ward }
+import ../hospital { ward }
+import ../planner { open_with, problem }
 import ../rules/register { Register }
 import ../rules/system { Name, Rehearsal, SystemId }
 

@@ -1,7 +1,8 @@
 import json
 import random
 import test_tabs { BrowserTab, css, open_tab }
-import ../hospital { open_with, ward }
+import ../hospital { ward }
+import ../planner { open_with }
 import ../rules/minutes { Minutes }
 import ../rules/register { Records }
 import ../rules/system { Backup, System, SystemId }

@@ -1,5 +1,6 @@
 import test_tabs { BrowserTab, css, open_tab }
-import ../hospital { crowded_ward, hosted, open_with, sliders, ward }
+import ../hospital { crowded_ward, hosted, ward }
+import ../planner { open_with, sliders }
 import ../rules/minutes { Minutes }
 import ../rules/system { Backup }
 

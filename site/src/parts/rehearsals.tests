@@ -1,5 +1,6 @@
 import test_tabs { BrowserTab, css, open_blank_tab, open_tab }
-import ../hospital { figures, hosted, open_with, problem }
+import ../hospital { hosted }
+import ../planner { figures, open_with, problem }
 
 with test_tabs
 

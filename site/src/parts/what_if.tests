@@ -1,5 +1,6 @@
 import test_tabs { BrowserTab, css, open_tab }
-import ../hospital { crowded_ward, figures, open_with, sliders, ward }
+import ../hospital { crowded_ward, ward }
+import ../planner { figures, open_with, sliders }
 
 with test_tabs
 

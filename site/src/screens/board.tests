@@ -1,5 +1,5 @@
 import test_tabs { css, open_tab }
-import ../hospital { open_with }
+import ../planner { open_with }
 import ../rules/minutes { show }
 import ../rules/register { DepartmentId, Promise, PromiseId, Records, Register }
 import ../rules/sketch {

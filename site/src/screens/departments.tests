@@ -1,5 +1,5 @@
 import test_tabs { css, open_tab }
-import ../hospital { problem }
+import ../planner { problem }
 
 with test_tabs
 

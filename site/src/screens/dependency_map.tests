@@ -1,5 +1,6 @@
 import test_tabs { css, open_tab }
-import ../hospital { open_with, ward }
+import ../hospital { ward }
+import ../planner { open_with }
 
 with test_tabs
 

@@ -1,5 +1,6 @@
 import test_tabs { css, open_tab }
-import ../hospital { figures, hosted, open_with, ward }
+import ../hospital { hosted, ward }
+import ../planner { figures, open_with }
 import ../rules/minutes { Minutes }
 
 with test_tabs

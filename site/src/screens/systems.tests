@@ -1,5 +1,6 @@
 import test_tabs { BrowserTab, css, open_tab, wait }
-import ../hospital { hosted, open_with, pharmacy }
+import ../hospital { hosted, pharmacy }
+import ../planner { open_with }
 
 with test_tabs
 

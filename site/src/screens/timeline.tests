@@ -1,5 +1,6 @@
 import test_tabs { BrowserTab, becomes_true, css, open_tab, role, wait }
-import ../hospital { hosted, open_with, ward }
+import ../hospital { hosted, ward }
+import ../planner { open_with }
 import ../rules/minutes { Minutes, day }
 import ../rules/register { DepartmentId, Promise, PromiseId, Register }
 import ../rules/sketch { Small }
