@@ -1,9 +1,8 @@
 import json
 import test_tabs { css, open_tab, role }
-import ./hospital { ward, with_repeats }
+import ./hospital { PromiseRow, SystemRow, hospital_of, ward, with_repeats }
 import ./planner { open_from, open_with }
-import ./rules/register { DepartmentId, Promise, PromiseId, Register }
-import ./rules/system { SystemId }
+import ./rules/register { Register }
 
 with test_tabs
 
@@ -150,26 +149,18 @@ test "random use never breaks the page" {
 }
 
 // Each system requires whichever of `beneath` come before it, and every other one has been
-// promised.
-fn large_hospital(size: Int, beneath: fn(Int) -> List<Int>) -> Register {
-  var register = Register()
-  department = DepartmentId("ward")
-  register.put_department(department, "Ward")
+// promised. If the lowest requires `top` by mistake, that draws most of them into a circle.
+fn large_hospital(size: Int, beneath: fn(Int) -> List<Int>, top: Int? = none) -> Register {
+  var systems = List<SystemRow>(), promises = List<PromiseRow>()
   for number in 0..size {
-    id = SystemId("{number}")
-    earlier = Set.of(beneath(number).filter(it => 0 <= it < number))
-    requires = earlier.keys().map(it => SystemId("{it}"))
-    register.put_system(id, "System {number}", requires, 30, :interval(60))
-    if number % 2 == 1 {
-      register.put_promise(PromiseId("{number}"), Promise {
-        department,
-        system: id,
-        back_within: 240,
-      })
-    }
+    var required = beneath(number).filter(it => 0 <= it < number)
+    if number == 0 and top is some(mistaken) { required.push(mistaken) }
+    name = "System {number}"
+    systems.push((name, 30, :interval(60), required.map(it => "System {it}").join(", ")))
+    if number % 2 == 1 { promises.push(("Ward", name, 240, none)) }
   }
 
-  register
+  hospital_of(systems, promises)
 }
 
 test "a hospital of 300 systems can be worked with" {
@@ -188,23 +179,16 @@ test "a hospital of 300 systems can be worked with" {
   expect tab.count(css(".row-link")) == 25
 }
 
-// One mistaken requirement of the lowest system draws most of the hospital into a circle.
-fn tangled_hospital(size: Int, beneath: fn(Int) -> List<Int>, top: Int) -> Register {
-  var register = large_hospital(size, beneath)
-  register.put_system(SystemId("0"), "System 0", [SystemId("{top}")], 30, :interval(60))
-  register
-}
-
 test "a circle through a hospital of 300 systems isn't spelled out on each of its 150 cards" {
   set_time_limit(120s)
-  tab = open_with(tangled_hospital(300, n => [n - 1 - n % 13, n - 7, n - 20, n / 2], 299))
+  tab = open_with(large_hospital(300, n => [n - 1 - n % 13, n - 7, n - 20, n / 2], top: 299))
   expect tab.count(css(".promise")) == 150
   expect tab.count(css(".promise:first-child a")) <= 30
 }
 
 test "a ring of 300 systems is printed whole, and only once" {
   set_time_limit(120s)
-  tab = open_with(tangled_hospital(300, n => [n - 1], 299))
+  tab = open_with(large_hospital(300, n => [n - 1], top: 299))
   tab.set_printing(true)
   expect tab.texts(css(".gaps"))[0].split_text(" requires ").list().size - 1 == 300
   expect tab.texts(css(".promise:first-child"))[0].split_text(" requires ").list().size - 1 == 12
@@ -214,7 +198,7 @@ test "a circle doesn't make any screen much larger than it was without one" {
   set_time_limit(120s)
   (steps, top) = (each([1, 1, 1], [1, 2, 3], [2, 5, 9]), each(30, 58))
   plain = large_hospital(60, n => steps.map(step => n - step))
-  tangled = tangled_hospital(60, n => steps.map(step => n - step), top)
+  tangled = large_hospital(60, n => steps.map(step => n - step), top: top)
   tab = open_tab("/")
   for screen in ["Promises", "Timeline", "Map", "Systems", "Departments"] {
     tab.click(screen)
@@ -231,12 +215,7 @@ test "a circle doesn't make any screen much larger than it was without one" {
 test "limits on data loss add only so much to each promise, on any screen" {
   set_time_limit(120s)
   steps = each([1, 2, 3], [2, 5, 9])
-  plain = if each(false, true) {
-    tangled_hospital(60, n => steps.map(step => n - step), 58)
-  } else {
-    large_hospital(60, n => steps.map(step => n - step))
-  }
-
+  plain = large_hospital(60, n => steps.map(step => n - step), top: each<Int?>(none, 58))
   var limited = plain.records()
   for _, edit promise in limited.promises { promise.loss_limit = 30 }
   tab = open_tab("/")

@@ -13,7 +13,7 @@ fn only_row(register: Register) -> List<Text> { csv.rows(spreadsheet(Outlook(reg
 test "a promise that its known steps break has their chain" {
   register = ward(
     [
-      ("App", 30, :unknown, "Slow Vague"), ("Slow", 90, :unknown, ""),
+      ("App", 30, :unknown, "Slow, Vague"), ("Slow", 90, :unknown, ""),
       ("Vague", none, :unknown, ""),
     ],
     100,
@@ -25,7 +25,7 @@ test "a promise that its known steps break has their chain" {
 test "two circles aren't named as one" {
   register = ward(
     [
-      ("App", 1, :unknown, "A C"), ("A", 1, :unknown, "B"), ("B", 1, :unknown, "A"),
+      ("App", 1, :unknown, "A, C"), ("A", 1, :unknown, "B"), ("B", 1, :unknown, "A"),
       ("C", 1, :unknown, "C"),
     ],
     60,
@@ -42,7 +42,7 @@ test "a broken promise about data names the backup that's to blame" {
 test "the last column has the backups that aren't counted, alphabetically whatever their case" {
   register = ward(
     [
-      ("App", 1, :interval(15), "Log* dns* Fine* Cache*"),
+      ("App", 1, :interval(15), "Log*, dns*, Fine*, Cache*"),
       ("Log", 1, :not_backed_up, ""),
       ("dns", 1, :interval(61), ""),
       ("Fine", 1, :interval(60), ""),

@@ -22,7 +22,7 @@ fn summary(tab: BrowserTab, system: Str) -> Text {
 fn not_counted(tab: BrowserTab) -> List<Text> { tab.texts(css(".not-counted li")) }
 
 test "a mark keeps the pharmacy's promise and says why, after a reload and in a copy too" {
-  var tab = open_with(pharmacy("Sign-in Db"))
+  var tab = open_with(pharmacy("Sign-in, Db"))
   expect summary(tab, "Dispensing") == "5 h 30 min | 24 h | Broken"
   expect tab.texts(css(".loss dd")) == ["1 h", "24 h", "23 h"] and not_counted(tab).is_empty()
   mark(tab, "Dispensing", "Sign-in")
@@ -48,7 +48,7 @@ test "a backup is left out only once every chain to it has a mark" {
   tab = open_with(
     ward(
       [
-        ("App", 10, :keeps_no_data, "DNS* Sign-in* Db"),
+        ("App", 10, :keeps_no_data, "DNS*, Sign-in*, Db"),
         ("Sign-in", 10, :interval(720), "DNS"),
         ("Db", 10, :interval(15), "DNS"),
         ("DNS", 10, :interval(1440), ""),
@@ -71,7 +71,7 @@ test "missing and unknown backups can be left out, but a system's own never is" 
   tab = open_with(
     ward(
       [
-        ("App", 10, :interval(30), "Log Licence"),
+        ("App", 10, :interval(30), "Log, Licence"),
         ("Log", 10, :not_backed_up, ""),
         ("Licence", 10, :unknown, ""),
       ],

@@ -2,7 +2,7 @@
 import csv
 import random
 import test_tabs { BrowserTab, css }
-import ./hospital { ward }
+import ./hospital { SystemRow, ward }
 import ./planner { choose, open_with }
 import ./rules/register { Records, Register }
 import ./rules/system { Backup, System, SystemId }
@@ -13,13 +13,11 @@ fn listed(tab: BrowserTab) -> List<Text> { tab.texts(css(".weak-backups li")) }
 
 // App requires Store 1 to Store 14. The last two have the worst backups, and the rest aren't known.
 fn stores() -> Register {
-  var register = ward([("App", 10, :keeps_no_data, "")], 240, 60)
-  ids = List.filled_by(14, at => SystemId("{at + 1}"))
+  names = List.filled_by(14, at => "Store {at + 1}")
   own = List.filled(12, Backup.unknown) + [Backup.interval(1440), :not_backed_up]
-  for at, id in ids { register.put_system(id, "Store {at + 1}", [], 10, own[at]) }
-
-  register.put_system(SystemId("App"), "App", ids, 10, :keeps_no_data)
-  register
+  var rows: List<SystemRow> = [("App", 10, :keeps_no_data, names.join(", "))]
+  for at, name in names { rows.push((name, 10, own[at], "")) }
+  ward(rows, 240, 60)
 }
 
 const unknown = List.filled_by(12, at => "Store {at + 1} (backup interval unknown)")

@@ -1,8 +1,8 @@
 import json
 import test_tabs { BrowserTab, css, open_tab }
-import ../hospital { pharmacy, ward }
+import ../hospital { PromiseRow, SystemRow, hospital_of, pharmacy, ward }
 import ../planner { figures, open_with, pick, problem }
-import ../rules/register { DepartmentId, Promise, PromiseId, Records }
+import ../rules/register { Records }
 import ../rules/sketch { Sketch, Small, sketched }
 
 with test_tabs
@@ -19,7 +19,7 @@ fn ticked(tab: BrowserTab) -> List<Text> {
 fn loss(tab: BrowserTab) -> Text { figures(tab)[2] }
 
 test "a system's form sets and clears a mark, and says what it means" {
-  tab = open_with(pharmacy("Sign-in Db"), address: "/?system=Dispensing")
+  tab = open_with(pharmacy("Sign-in, Db"), address: "/?system=Dispensing")
   tab.click("Edit")
   expect tab.has_text(css(".marks"), "needs it to be up, but keeps no data there")
   expect tab.texts(css(".marks label")) == ["Sign-in", "Db"] and ticked(tab).is_empty()
@@ -36,7 +36,7 @@ test "a system's form sets and clears a mark, and says what it means" {
 }
 
 test "a requirement that has just been picked can be marked" {
-  tab = open_with(pharmacy("Sign-in Db"), address: "/?screen=systems")
+  tab = open_with(pharmacy("Sign-in, Db"), address: "/?screen=systems")
   tab.click("Add a system")
   tab.type("Name", "Rota")
   tab.type("Backup", "Keeps no data of its own")
@@ -49,7 +49,7 @@ test "a requirement that has just been picked can be marked" {
 }
 
 test "a mark survives a new name, a new estimate, a rehearsal, and a removal that's undone" {
-  tab = open_with(pharmacy("Sign-in* Db"))
+  tab = open_with(pharmacy("Sign-in*, Db"))
   (system, button, field, typed) = each(
     ("Sign-in", "Edit", "Name", "Single sign-on"),
     ("Dispensing", "Edit", "Estimated restore time", "20 min"),
@@ -72,7 +72,7 @@ test "a mark survives a new name, a new estimate, a rehearsal, and a removal tha
 }
 
 test "a requirement that's taken off and added again is unmarked" {
-  tab = open_with(pharmacy("Sign-in* Db"), address: "/?system=Dispensing")
+  tab = open_with(pharmacy("Sign-in*, Db"), address: "/?system=Dispensing")
   tab.click("Edit")
   tab.click("Remove: Sign-in")
   if each(true, false) {
@@ -87,7 +87,7 @@ test "a requirement that's taken off and added again is unmarked" {
 }
 
 test "marks that end as they began leave nothing to undo" {
-  tab = open_with(pharmacy("Sign-in* Db*"), address: "/?system=Dispensing")
+  tab = open_with(pharmacy("Sign-in*, Db*"), address: "/?system=Dispensing")
   tab.click("Edit")
   for _ in 0..2 { tab.click(box("Sign-in")) }
   tab.click("Save")
@@ -98,9 +98,9 @@ const open_list = "Mark as running only…"
 
 test "neither form is saved if another tab has cleared its mark" {
   (system, button) = each(("Dispensing", "Edit"), ("Sign-in", open_list))
-  tab = open_with(pharmacy("Sign-in* Db"), address: "/?system={system}")
+  tab = open_with(pharmacy("Sign-in*, Db"), address: "/?system={system}")
   tab.click(button)
-  theirs = json.encode(pharmacy("Sign-in Db").records())
+  theirs = json.encode(pharmacy("Sign-in, Db").records())
   tab.store(:local, "register", theirs, is_heard: each(true, false))
   tab.click("Save")
   expect problem(tab) == refused and tab.stored(:local, "register") == theirs
@@ -110,7 +110,7 @@ test "the list has what requires a system directly, alphabetically, and changes 
   register = ward(
     [
       ("Rota", 1, :unknown, "Base*"), ("app", 1, :unknown, "Base"), ("Top", 1, :unknown, "Rota"),
-      ("Lab", 1, :unknown, "Rota* Base"), ("Base", 1, :unknown, ""),
+      ("Lab", 1, :unknown, "Rota*, Base"), ("Base", 1, :unknown, ""),
     ],
     60,
     none,
@@ -163,11 +163,11 @@ test "the list changes nothing but its own marks, on generated hospitals" (
 }
 
 test "the list isn't saved if another tab has changed which systems are on it" {
-  tab = open_with(pharmacy("Sign-in* Db"), address: "/?system=Sign-in")
+  tab = open_with(pharmacy("Sign-in*, Db"), address: "/?system=Sign-in")
   tab.click(open_list)
-  var changed = pharmacy("Sign-in* Db")
+  var changed = pharmacy("Sign-in*, Db")
   match each("added", "taken off", "removed") {
-    "added" => changed.put_system(SystemId("Rota"), "Rota", [SystemId("Sign-in")], 10, :unknown)
+    "added" => changed = pharmacy("Sign-in*, Db", others: [("Rota", 10, :unknown, "Sign-in")])
     "taken off" => changed = pharmacy("Db")
     else => changed.remove_system(SystemId("Dispensing"))
   }
@@ -185,13 +185,13 @@ test "the list is saved after any other change in another tab, and that change s
     ("Edit", "Name", "Drugs"),
     ("Edit", "Db, running only", ""),
   )
-  waiting = open_with(pharmacy("Sign-in* Db"), address: "/?system=Sign-in")
+  waiting = open_with(pharmacy("Sign-in*, Db"), address: "/?system=Sign-in")
   waiting.click(open_list)
   waiting.click("Clear all")
 
   // Another browser makes the same change to a register that has no mark.
   (other, unmarked) = (open_tab("/"), open_tab("/", browser: "unmarked"))
-  unmarked.store(:local, "register", json.encode(pharmacy("Sign-in Db").records()))
+  unmarked.store(:local, "register", json.encode(pharmacy("Sign-in, Db").records()))
   for tab in [other, unmarked] {
     tab.visit("/?system=Dispensing")
     tab.click(button)
@@ -206,7 +206,7 @@ test "the list is saved after any other change in another tab, and that change s
 }
 
 test "both forms work by keyboard" {
-  tab = open_with(pharmacy("Sign-in Db"), address: "/?system=Dispensing")
+  tab = open_with(pharmacy("Sign-in, Db"), address: "/?system=Dispensing")
   tab.press_in("Edit", "enter")
   tab.focus("Requires")
   tab.press("tab")
@@ -228,28 +228,20 @@ test "both forms work by keyboard" {
 }
 
 fn apps_that_sign_in(count: Int) -> Register {
-  var register = Register()
-  (sign_in, department) = (SystemId("sign-in"), DepartmentId("ward"))
-  register.put_system(sign_in, "Sign-in", [], 10, :interval(1440))
-  register.put_department(department, "Ward")
+  var systems: List<SystemRow> = [("Sign-in", 10, :interval(1440), "")]
+  var promises = List<PromiseRow>()
   for number in 1..=count {
-    system = SystemId("{number}")
-    register.put_system(system, "App {number}", [sign_in], 10, :interval(15))
-    register.put_promise(PromiseId("{number}"), Promise {
-      department,
-      system,
-      back_within: 360,
-      loss_limit: 60,
-    })
+    systems.push(("App {number}", 10, :interval(15), "Sign-in"))
+    promises.push(("Ward", "App {number}", 360, 60))
   }
 
-  register
+  hospital_of(systems, promises)
 }
 
 test "120 applications are marked as one change, on a desk or a phone" {
   set_time_limit(120s)
   width = each(1280, 390)
-  tab = open_with(apps_that_sign_in(120), address: "/?system=sign-in")
+  tab = open_with(apps_that_sign_in(120), address: "/?system=Sign-in")
   tab.resize(width, 740)
   tab.click(open_list)
   tab.click("Mark all")

@@ -1,10 +1,9 @@
 // The fields that offer names as they're typed.
-import test_tabs { BrowserTab, css }
+import test_tabs { css }
 import unicode
-import ../hospital { ward }
+import ../hospital { SystemRow, ward }
 import ../planner { offered, open_with }
 import ../rules/register { DepartmentId }
-import ../rules/system { SystemId }
 
 with test_tabs
 
@@ -44,12 +43,9 @@ test "a system's whole name and Enter require that system, and the others keep t
 ) {
   set_time_limit(120s)
   names = names_from(drawn)
-  var register = ward([("App", 1, :unknown, "")], 60, none)
-  for name in names {
-    register.put_system(SystemId(name), name, [], none, :unknown)
-  }
-
-  tab = open_with(register, address: "/?system=App")
+  var rows: List<SystemRow> = [("App", 1, :unknown, "")]
+  for name in names { rows.push((name, none, :unknown, "")) }
+  tab = open_with(ward(rows, 60, none), address: "/?system=App")
   tab.click("Edit")
   tab.press_in("Requires", "down")
   in_order = offered(tab)

@@ -180,8 +180,14 @@ test "a form that was left open doesn't tick a box that another tab has cleared"
 }
 
 test "a requirement's exact name is listed first, so Enter picks it" {
-  var register = ward([("App", 10, :keeps_no_data, ""), ("DNS", 300, :keeps_no_data, "")], 60, none)
-  register.put_system(SystemId("backup"), "Backup DNS", [], 5, :keeps_no_data)
+  register = ward(
+    [
+      ("App", 10, :keeps_no_data, ""), ("DNS", 300, :keeps_no_data, ""),
+      ("Backup DNS", 5, :keeps_no_data, ""),
+    ],
+    60,
+    none,
+  )
   tab = open_with(register, address: "/?system=App")
   tab.click("Edit")
   tab.type("Requires", "DN")

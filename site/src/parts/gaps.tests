@@ -1,11 +1,10 @@
 import json
 import random
 import test_tabs { BrowserTab, css, open_tab }
-import ../hospital { ward }
+import ../hospital { SystemRow, ward }
 import ../planner { open_with }
-import ../rules/minutes { Minutes }
 import ../rules/register { Records }
-import ../rules/system { Backup, System, SystemId }
+import ../rules/system { System, SystemId }
 
 with test_tabs
 
@@ -20,7 +19,7 @@ fn named(tab: BrowserTab) -> List<Text> {
 
 test "a printout has every requirement of a ring of 14, with nothing pressed" {
   names = List.filled_by(14, at => "R{at + 1}")
-  var rows = List<(Str, Minutes?, Backup, Str)>()
+  var rows = List<SystemRow>()
   for at, name in names { rows.push((name, 10, :keeps_no_data, names[(at + 1) % 14])) }
   tab = open_with(ward(rows, 120, none))
   on_screen = tab.texts(css(".gaps p"))

@@ -1,8 +1,7 @@
 import test_tabs { BrowserTab, css, open_tab }
-import ../hospital { crowded_ward, hosted, ward }
+import ../hospital { SystemRow, crowded_ward, hosted, ward }
 import ../planner { open_with, sliders }
 import ../rules/minutes { Minutes }
-import ../rules/system { Backup }
 
 with test_tabs
 
@@ -59,7 +58,7 @@ test "an unknown time stays unknown, even when its known steps break the promise
   tab = open_with(
     ward(
       [
-        ("App", 30, :unknown, "Slow Vague"), ("Slow", 90, :unknown, ""),
+        ("App", 30, :unknown, "Slow, Vague"), ("Slow", 90, :unknown, ""),
         ("Vague", none, :unknown, ""),
       ],
       100,
@@ -99,7 +98,7 @@ test "an unknown backup leaves a promise about data undecided" {
 test "three other late chains are shown, and it says so if there are more" {
   register = ward(
     [
-      ("App", 0, :unknown, "A B C D E"), ("A", 90, :unknown, ""), ("B", 50, :unknown, ""),
+      ("App", 0, :unknown, "A, B, C, D, E"), ("A", 90, :unknown, ""), ("B", 50, :unknown, ""),
       ("C", 80, :unknown, ""), ("D", 60, :unknown, ""), ("E", 70, :unknown, ""),
     ],
     40,
@@ -117,7 +116,7 @@ test "three other late chains are shown, and it says so if there are more" {
 test "another late chain with an untimed step is trimmed by at least its overrun" {
   register = ward(
     [
-      ("App", 30, :keeps_no_data, "Disk Feed"),
+      ("App", 30, :keeps_no_data, "Disk, Feed"),
       ("Disk", 180, :keeps_no_data, ""),
       ("Feed", none, :keeps_no_data, "Network"),
       ("Network", 120, :keeps_no_data, ""),
@@ -141,7 +140,7 @@ test "a chain that's far too slow isn't hidden behind several that are barely la
 
 test "a large circle is named in full on request" {
   names = List.filled_by(13, at => "S{at}")
-  var rows = List<(Str, Minutes?, Backup, Str)>()
+  var rows = List<SystemRow>()
   for at, name in names { rows.push((name, 1, :unknown, names[(at + 1) % 13])) }
   tab = open_with(ward(rows, 60, none))
   expect tab.texts(css(".reason"))[0].ends_with(", S11 requires S12… Show all 13")
@@ -154,7 +153,7 @@ test "the chain to a weak backup goes round a mark, though that's longer" {
   tab = open_with(
     ward(
       [
-        ("App", 10, :keeps_no_data, "DNS* Db"), ("Db", 10, :interval(15), "DNS"),
+        ("App", 10, :keeps_no_data, "DNS*, Db"), ("Db", 10, :interval(15), "DNS"),
         ("DNS", 10, :interval(240), ""),
       ],
       60,

@@ -63,8 +63,10 @@ test "the backup to blame for a loss is the nearest, and is never the system's o
 test "a backup that's left out isn't blamed, even if it's nearer and just as rare" {
   register = ward(
     [
-      ("App", 1, :interval(15), "Sign-in* Db"), ("Sign-in", 1, :interval(90), ""),
-      ("Db", 1, :interval(15), "Disk"), ("Disk", 1, :interval(90), ""),
+      ("App", 1, :interval(15), "Sign-in*, Db"),
+      ("Sign-in", 1, :interval(90), ""),
+      ("Db", 1, :interval(15), "Disk"),
+      ("Disk", 1, :interval(90), ""),
     ],
     60,
     60,

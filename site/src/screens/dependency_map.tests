@@ -49,8 +49,11 @@ test "an arrow runs from the edge of one box to the edge of the next" {
 test "an arrow that's running only has dots along it, and still shows that it's late or circular" {
   register = ward(
     [
-      ("App", 1, :unknown, "Slow* Quick* Db"), ("Slow", 90, :unknown, "Db"),
-      ("Quick", 1, :unknown, ""), ("Db", 1, :unknown, ""), ("A", 1, :unknown, "B*"),
+      ("App", 1, :unknown, "Slow*, Quick*, Db"),
+      ("Slow", 90, :unknown, "Db"),
+      ("Quick", 1, :unknown, ""),
+      ("Db", 1, :unknown, ""),
+      ("A", 1, :unknown, "B*"),
       ("B", 1, :unknown, "A"),
     ],
     60,

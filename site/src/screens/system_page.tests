@@ -66,8 +66,8 @@ test "a marked requirement still closes a circle, and data isn't followed round 
 test "a mark shows under Requires and Required by, and only on its own requirement" {
   register = ward(
     [
-      ("Top", 1, :unknown, "Hub* Disk*"), ("Side", 1, :unknown, "Hub"),
-      ("Hub", 1, :unknown, "Disk DNS*"), ("Disk", 1, :unknown, ""), ("DNS", 1, :unknown, ""),
+      ("Top", 1, :unknown, "Hub*, Disk*"), ("Side", 1, :unknown, "Hub"),
+      ("Hub", 1, :unknown, "Disk, DNS*"), ("Disk", 1, :unknown, ""), ("DNS", 1, :unknown, ""),
     ],
     60,
     none,

@@ -63,7 +63,7 @@ test "a system opens from the table, and Back returns to it" {
 }
 
 test "a requirement that's marked says so" {
-  expect rows(open_with(pharmacy("Sign-in* Db"), address: "/?screen=systems")) == [
+  expect rows(open_with(pharmacy("Sign-in*, Db"), address: "/?screen=systems")) == [
     "Db |  | 1 h | Estimated | 1 h | 15 min | ",
     "Dispensing | Sign-in (running only), Db | 30 min | Estimated | 5 h 30 min | 15 min | Kept",
     "Sign-in |  | 5 h | Estimated | 5 h | 24 h | ",

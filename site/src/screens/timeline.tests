@@ -1,10 +1,9 @@
 import test_tabs { BrowserTab, becomes_true, css, open_tab, role, wait }
-import ../hospital { hosted, ward }
+import ../hospital { PromiseRow, SystemRow, hospital_of, hosted, ward }
 import ../planner { open_with }
 import ../rules/minutes { Minutes, day }
-import ../rules/register { DepartmentId, Promise, PromiseId, Register }
+import ../rules/register { Register }
 import ../rules/sketch { Small }
-import ../rules/system { Backup, Name }
 
 with test_tabs
 
@@ -116,22 +115,9 @@ test "a promise with an unknown return is overdue while its known steps are stil
   }
 }
 
-// Records takes 30 min after Sign-in. Each row is a department, a system and when it's due.
-fn promised(sign_in: Minutes, rows: [(Name, Text, Minutes)]) -> Register {
-  var register =
-    ward([("Records", 30, :unknown, "Sign-in"), ("Sign-in", sign_in, :unknown, "")], 0, none)
-  register.remove_department(DepartmentId("ward"))
-  for at, (name, system, back_within) in rows {
-    department = DepartmentId(name)
-    register.put_department(department, name)
-    register.put_promise(PromiseId("{at}"), Promise {
-      department,
-      system: SystemId(system),
-      back_within,
-    })
-  }
-
-  register
+// Records takes 30 min after Sign-in.
+fn promised(sign_in: Minutes, promises: [PromiseRow]) -> Register {
+  hospital_of([("Records", 30, :unknown, "Sign-in"), ("Sign-in", sign_in, :unknown, "")], promises)
 }
 
 // The names in the open list, each of which has to be whole and inside the window.
@@ -144,7 +130,7 @@ fn readable_names(tab: BrowserTab, width: Int) -> List<Text> {
   tab.texts(css(".floating-panel li"))
 }
 
-const twelve: List<Name> = [
+const twelve: List<Text> = [
   "Emergency department", "Intensive care", "Pharmacy", "Radiology", "Laboratory",
   "Operating theatres", "Maternity", "Paediatrics", "Oncology", "Cardiology", "Outpatients",
   "Admissions",
@@ -152,9 +138,9 @@ const twelve: List<Name> = [
 
 test "twelve overdue departments are counted, and can be read by mouse, touch or keyboard" {
   set_time_limit(120s)
-  var rows = List<(Name, Text, Minutes)>()
-  for name in twelve { rows.push((name, "Records", 120)) }
-  rows.push(("Pharmacy", "Sign-in", 120))
+  var rows = List<PromiseRow>()
+  for name in twelve { rows.push((name, "Records", 120, none)) }
+  rows.push(("Pharmacy", "Sign-in", 120, none))
   tab = open_with(promised(300, rows), address: "/?screen=timeline")
   width = each(1280, 390)
   tab.resize(width, 800)
@@ -169,7 +155,7 @@ test "twelve overdue departments are counted, and can be read by mouse, touch or
       else => tab.press_in(count, "enter")
     }
 
-    expect readable_names(tab, width) == twelve.map(name => Text(name))
+    expect readable_names(tab, width) == twelve
     expect tab.bounding_box(slider) == place
     tab.press("escape")
     expect not tab.is_visible(css(".floating-panel"))
@@ -186,10 +172,10 @@ test "the count and the list have each overdue department once, on drawn promise
   set_time_limit(120s)
 
   // The times are in steps of 15 min. Sign-in is back at step 2, and Records at step 4.
-  var rows = List<(Name, Text, Minutes)>(), expected = List<Text>()
+  var rows = List<PromiseRow>(), expected = List<Text>()
   for at, (sign_in, records) in terms {
-    if sign_in is some(due) { rows.push((twelve[at], "Sign-in", due * 15)) }
-    if records is some(due) { rows.push((twelve[at], "Records", due * 15)) }
+    if sign_in is some(due) { rows.push((twelve[at], "Sign-in", due * 15, none)) }
+    if records is some(due) { rows.push((twelve[at], "Records", due * 15, none)) }
     if (sign_in else 9) <= now < 2 or (records else 9) <= now < 4 { expected.push(twelve[at]) }
   }
 
@@ -203,7 +189,8 @@ test "the count and the list have each overdue department once, on drawn promise
 
 test "the last of 150 overdue departments can be scrolled to, however long the names" {
   set_time_limit(120s)
-  rows = List.filled_by(150, at => (Name("{at}{"W".repeat(80)}"), Text("Records"), Minutes(0)))
+  var rows = List<PromiseRow>()
+  for at in 0..150 { rows.push(("{at}{"W".repeat(80)}", "Records", 0, none)) }
   tab = open_with(promised(300, rows), address: "/?screen=timeline")
   width = each(1280, 390)
   tab.resize(width, 800)
@@ -220,7 +207,7 @@ test "the slider stays put as it's dragged or played, at any width" {
   set_time_limit(120s)
 
   // The counts gain and lose digits, and the clock's reading gets as long as it can.
-  var rows: List<(Str, Minutes?, Backup, Str)> = [("Base", 200 * day, :unknown, "")]
+  var rows: List<SystemRow> = [("Base", 200 * day, :unknown, "")]
   names = List.filled_by(24, at => "S{at}")
   for at, name in names {
     rows.push((name, 100 * day, :unknown, if at < 12 { "Base" } else { "" }))
@@ -249,15 +236,13 @@ test "the slider stays put as it's dragged or played, at any width" {
 }
 
 test "an untimed system beneath all the rest doesn't shrink the scale" {
-  var register = ward(
+  register = hospital_of(
     [
       ("Dispensing", 30, :unknown, "Sign-in"), ("Sign-in", 300, :unknown, "Power"),
       ("Power", none, :unknown, ""),
     ],
-    120,
-    none,
+    [("Pharmacy", "Dispensing", 120, none)],
   )
-  register.put_department(DepartmentId("ward"), "Pharmacy")
   tab = open_with(register, address: "/?screen=timeline")
   expect situation(tab)[0] == "6 h in"
   for (now, names) in [("119", ""), ("120", "Pharmacy"), ("329", "Pharmacy"), ("330", "")] {
