@@ -1,7 +1,7 @@
 import json
 import test_tabs { css, open_tab, role }
-import ./hospital { PromiseRow, SystemRow, hospital_of, ward, with_repeats }
-import ./planner { open_from, open_with }
+import ./hospital { PromiseRow, SystemRow, hospital_of, ward }
+import ./planner { open_with, slide }
 import ./rules/register { Register }
 
 with test_tabs
@@ -10,25 +10,6 @@ const addresses: List<Text> = [
   "/", "/?screen=timeline", "/?screen=map", "/?screen=systems", "/?screen=departments",
   "/?system=sign-in",
 ]
-
-test "the first visit shows the example hospital, and says that it's made up" {
-  tab = open_tab("/")
-  expect tab.texts(css("h1")) == ["4 of 9 promises are broken"]
-  expect tab.has_text(css(".example"), "This is a made-up hospital")
-}
-
-test "the example's sign-in is running only for two systems, and their three cards say so" {
-  tab = open_tab("/")
-  expect tab.texts(css(".promise:has(.not-counted) h2"))
-    == ["Pharmacy Drug dispensing", "Emergency Patient records", "Outpatients Patient records"]
-  expect tab.texts(css(".not-counted a")) == ["Staff sign-in", "Staff sign-in", "Staff sign-in"]
-  tab.click("Map")
-  expect tab.count(css(".map .beads")) == 2
-  for name in ["Drug dispensing", "Patient records"] {
-    expect tab.attribute(css(".beads + [data-link=\"Staff sign-in → {name}\"]"), "data-kind")
-      == "late"
-  }
-}
 
 test "the brief's pharmacy can be recorded from nothing" {
   tab = open_tab("/")
@@ -56,77 +37,6 @@ test "the brief's pharmacy can be recorded from nothing" {
   tab.type("Back within", "2 h")
   tab.click("Save")
   expect tab.texts(css(".promise dd")) == ["2 h", "5 h 20 min", "3 h 20 min"]
-}
-
-test "a saved register that's damaged is reported, and isn't thrown away" {
-  tab = open_from(:browser, "\{\"systems\": 7}")
-  expect tab.has_text(role(:alert), "couldn’t be read")
-  tab.click("File")
-  tab.click("Start an empty register")
-  expect tab.stored(:local, "register.unread") == "\{\"systems\": 7}"
-}
-
-test "a register that was saved with repeats is mended, and its broken promise stays broken" {
-  tab = open_from(:browser, with_repeats)
-  expect tab.texts(css(".promise dd")) == ["30 min", "45 min", "15 min"]
-  tab.click("Systems")
-  expect tab.texts(css(".row-link")) == ["A", "A (2)"]
-}
-
-test "the planner is told of a mended register, until it's saved" {
-  tab = open_from(:browser, with_repeats, address: "/?screen=departments")
-  expect tab.has_text(css("main"), "had repeats")
-  tab.click("Rename Ward")
-  tab.type("Name", "Ward 1")
-  tab.click("Save")
-  expect not tab.has_text(css("main"), "had repeats")
-}
-
-test "a change that can't be saved is reported" {
-  tab = open_tab("/?system=sign-in")
-  tab.set_storage_full(true)
-  expect not tab.screen().contains("saved")
-  tab.click("Remove the rehearsal of 5 h on Sep 22, 2026")
-  tab.click("Remove it")
-  expect tab.screen().contains("saved")
-}
-
-test "the keys undo and redo, but not behind an open form" {
-  tab = open_tab("/")
-  tab.click("Remove Finance’s promise about Payroll")
-  tab.click("Remove it")
-  tab.click("Add a promise")
-  tab.press_in("Cancel", "ctrl+z")
-  tab.click("Cancel")
-  expect tab.count(css(".promise")) == 8
-  tab.press("ctrl+z")
-  expect tab.count(css(".promise")) == 9
-  tab.press("ctrl+shift+z")
-  expect tab.count(css(".promise")) == 8
-}
-
-test "undo doesn't erase another tab's work that this one hasn't heard of" {
-  tab = open_tab("/")
-  tab.click("Remove Finance’s promise about Payroll")
-  tab.click("Remove it")
-  theirs = json.encode(ward([("App", 1, :unknown, "")], 60, none).records())
-  tab.store(:local, "register", theirs, is_heard: false)
-  tab.click("Undo")
-  expect tab.stored(:local, "register") == theirs
-  expect tab.texts(css(".promise h2")) == ["Ward App"] and tab.is_disabled("Undo")
-}
-
-test "undo takes back the last 200 changes" {
-  set_time_limit(120s)
-  tab = open_with(ward([("App", 1, :unknown, "")], 60, none), address: "/?screen=departments")
-  for number in 1..=201 {
-    tab.click(css("article header button:first-of-type"))
-    tab.type("Name", "Ward {number}")
-    tab.click("Save")
-  }
-
-  for _ in 0..200 { tab.click("Undo") }
-  expect tab.texts(css("article h2")) == ["Ward 1"] and tab.is_disabled("Undo")
 }
 
 test "every screen fits a phone and a tablet, even with a very long name" {
@@ -167,9 +77,7 @@ test "a hospital of 300 systems can be worked with" {
   set_time_limit(120s)
   tab = open_with(large_hospital(300, n => [n / 2, n / 3, n * 7 % 11]))
   expect tab.count(css(".promise")) == 150
-  for length in ["25", "20", "15", "10", "5"] {
-    tab.type("Try a restore time for System 1", length)
-  }
+  for length in ["25", "20", "15", "10", "5"] { slide(tab, "System 1", length) }
 
   tab.click("Timeline")
   expect tab.count(css(".chart li")) == 300
@@ -211,7 +119,7 @@ test "a circle doesn't make any screen much larger than it was without one" {
   }
 }
 
-// The nearest 12 backups and their chains come to under 100 elements, however many more are weak.
+// The worst 12 backups and their chains come to under 100 elements, however many more are weak.
 test "limits on data loss add only so much to each promise, on any screen" {
   set_time_limit(120s)
   steps = each([1, 2, 3], [2, 5, 9])

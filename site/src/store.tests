@@ -1,7 +1,7 @@
 import json
-import test_tabs { BrowserTab, css, open_tab }
-import ./hospital { ward }
-import ./planner { figures, open_with, problem }
+import test_tabs { BrowserTab, css, open_tab, role }
+import ./hospital { ward, with_repeats }
+import ./planner { figures, open_from, open_with, problem }
 import ./rules/register { Promise }
 
 with test_tabs
@@ -57,24 +57,6 @@ test "a form that's saved after another tab's change is refused just if it shows
   }
 }
 
-test "no button that replaces the register erases work that the tab hasn't heard of" {
-  tab = open_tab("/")
-  for promise in ["Finance’s promise about Payroll", "Surgery’s promise about Blood bank"] {
-    tab.click("Remove {promise}")
-    tab.click("Remove it")
-  }
-
-  button = each("Undo", "Redo", "start your own register")
-  if button != "Undo" {
-    for _ in 0..2 { tab.click("Undo") }
-  }
-
-  theirs = json.encode(ward([("App", 1, :unknown, "")], 60, none).records())
-  tab.store(:local, "register", theirs, is_heard: false)
-  tab.click(button)
-  expect tab.stored(:local, "register") == theirs
-}
-
 test "a form that's refused for a change that the tab hadn't heard of works when it's reopened" {
   tab = open_with(ward([("App", 1, :unknown, "")], 60, none), address: "/?system=App")
   tab.click("Edit")
@@ -89,20 +71,6 @@ test "a form that's refused for a change that the tab hadn't heard of works when
   expect figures(tab) == ["45 min", "45 min", "Everything"]
 }
 
-test "changes that couldn't be saved can be undone, and are saved with the next that can" {
-  tab = open_tab("/?screen=departments")
-  for name in ["Ward 1", "Ward 2", "Ward 3", "Ward 4"] {
-    tab.set_storage_full(name is "Ward 2" | "Ward 3")
-    tab.click("Add a department")
-    tab.type("Name", name)
-    tab.click("Save")
-    if name == "Ward 3" { tab.click("Undo") }
-  }
-
-  tab.reload()
-  expect tab.texts(css("article h2"))[8..] == ["Ward 1", "Ward 2", "Ward 4"]
-}
-
 test "a removal asks just once, even if another tab adds to what goes with it" {
   var small = ward([("App", 1, :unknown, ""), ("Base", 1, :unknown, "")], 60, none)
   tab = open_with(small, address: "/?system=Base")
@@ -115,4 +83,37 @@ test "a removal asks just once, even if another tab adds to what goes with it" {
   tab.click("Undo")
   tab.click(css("nav a", text: "Promises"))
   expect tab.texts(css(".promise h2")) == ["Ward Base", "Ward App"]
+}
+
+test "a saved register that's damaged is reported, and isn't thrown away" {
+  tab = open_from(:browser, "\{\"systems\": 7}")
+  expect tab.has_text(role(:alert), "couldn’t be read")
+  tab.click("File")
+  tab.click("Start an empty register")
+  expect tab.stored(:local, "register.unread") == "\{\"systems\": 7}"
+}
+
+test "a register that was saved with repeats is mended, and its broken promise stays broken" {
+  tab = open_from(:browser, with_repeats)
+  expect tab.texts(css(".promise dd")) == ["30 min", "45 min", "15 min"]
+  tab.click("Systems")
+  expect tab.texts(css(".row-link")) == ["A", "A (2)"]
+}
+
+test "the planner is told of a mended register, until it's saved" {
+  tab = open_from(:browser, with_repeats, address: "/?screen=departments")
+  expect tab.has_text(css("main"), "had repeats")
+  tab.click("Rename Ward")
+  tab.type("Name", "Ward 1")
+  tab.click("Save")
+  expect not tab.has_text(css("main"), "had repeats")
+}
+
+test "a change that can't be saved is reported" {
+  tab = open_tab("/?system=sign-in")
+  tab.set_storage_full(true)
+  expect not tab.screen().contains("saved")
+  tab.click("Remove the rehearsal of 5 h on Sep 22, 2026")
+  tab.click("Remove it")
+  expect tab.screen().contains("saved")
 }

@@ -2,7 +2,7 @@
 import csv
 import test_tabs { BrowserTab, css, open_tab }
 import ./hospital { hosted }
-import ./planner { Source, choose, figures, open_copy, open_from, open_with, pick, sliders }
+import ./planner { Source, choose, figures, open_copy, open_from, open_with, pick, slide, sliders }
 
 with test_tabs
 
@@ -77,12 +77,12 @@ test "a late chain begins at the supplier on the card, in the CSV, on the map an
   tab.click("Promises")
   expect sliders(tab).sorted() == ["Records", "Viewer"]
 
-  tab.type("Try a restore time for Records", "180")
+  slide(tab, "Records", "180")
   expect tab.texts(css(".promise:first-child dd")) == ["4 h", "3 h 20 min", "40 min"]
   expect tab.texts(css("h1")) == ["Every promise is kept"]
 
   // However fast the supplier is, Records still waits for Network.
-  tab.type("Try a restore time for Records", "0")
+  slide(tab, "Records", "0")
   expect tab.texts(css(".promise dl > :nth-child(2) dd")) == ["50 min", "30 min"]
 }
 
@@ -93,7 +93,7 @@ test "a requirement that's slower than the supplier is blamed in the CSV, on the
   expect late_arrows(tab) == ["Network → Records", "Records → Viewer"]
   tab.click("Promises")
   expect sliders(tab) == ["Network", "Viewer", "Records"]
-  tab.type("Try a restore time for Network", "60")
+  slide(tab, "Network", "60")
   expect tab.texts(css(".promise dl > :nth-child(2) dd")) == ["4 h", "4 h 20 min"]
 }
 

@@ -2,7 +2,9 @@ import clock { FakeClock }
 import test_tabs { css, open_tab }
 import time
 import ../hospital { ward, with_repeats }
-import ../planner { Source, choose, drop_copy, figures, open_copy, open_from, open_with, problem }
+import ../planner {
+  Source, choose, drop_copy, figures, open_copy, open_from, open_with, problem, slide,
+}
 import ../rules/minutes { Minutes }
 import ../rules/system { Rehearsal, SystemId }
 
@@ -29,7 +31,7 @@ test "a file that can't be used changes nothing" {
 
 test "the spreadsheet has what's recorded, even during a what-if" {
   tab = open_tab("/")
-  tab.type("Try a restore time for Staff sign-in", "60")
+  slide(tab, "Staff sign-in", "60")
   choose(tab, "Export the promises as CSV")
   lines = tab.downloads()[0].text().lines().map(line => Text(line))
   expect lines.size == 10
@@ -60,7 +62,7 @@ test "a file with two systems of one name, and two promises that are alike, isn'
 
 test "a copy has what's recorded, even during a what-if" {
   tab = open_tab("/")
-  tab.type("Try a restore time for Staff sign-in", "60")
+  slide(tab, "Staff sign-in", "60")
   choose(tab, "Save a copy")
   expect tab.is_visible(css(".banner"))
   expect tab.downloads()[0].text() == register_file.write(example.hospital())

@@ -4,7 +4,7 @@ import test_tabs { BrowserTab, css, open_blank_tab, wait }
 import time
 import zone
 import ../hospital { ward }
-import ../planner { open_with, problem }
+import ../planner { open_with, problem, slide }
 import ../rules/register { Register }
 import ../rules/system { Name, Rehearsal, SystemId }
 
@@ -95,7 +95,7 @@ test "the warning follows another tab's change, and outlasts a what-if" {
   register.add_rehearsal(SystemId("App"), Rehearsal { date, took: 90 })
   tab.store(:local, "register", json.encode(register.records()))
   expect linked(tab) == ["App"]
-  tab.type("Try a restore time for App", "30")
+  slide(tab, "App", "30")
   expect linked(tab) == ["App"]
 }
 

@@ -95,3 +95,15 @@ test "removing a member of the example's circle unblocks Payroll, until that's u
   expect named(tab)
     == ["Password vault requires Backup console", "Backup console requires Password vault"]
 }
+
+test "gaps are listed even if no promise depends on them" {
+  tab = open_with(
+    ward([("App", 1, :keeps_no_data, ""), ("Loop", none, :unknown, "Loop")], 60, none)
+  )
+  expect tab.texts(css("h1")) == ["Every promise is kept"]
+  expect tab.texts(css(".gaps p")) == [
+    "A circle. Loop requires itself.",
+    "No restore time. Estimate or rehearse Loop.",
+    "No backup interval. Ask about Loop.",
+  ]
+}

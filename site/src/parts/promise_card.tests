@@ -1,6 +1,6 @@
 import test_tabs { BrowserTab, css, open_tab }
 import ../hospital { SystemRow, crowded_ward, hosted, ward }
-import ../planner { open_with, sliders }
+import ../planner { open_with, slide, sliders }
 import ../rules/minutes { Minutes }
 
 with test_tabs
@@ -109,7 +109,7 @@ test "three other late chains are shown, and it says so if there are more" {
   expect tab.texts(css(".also-late li"))
     == ["C → App trim 40 min", "E → App trim 30 min", "D → App trim 20 min"]
   expect tab.is_visible(more)
-  tab.type("Try a restore time for B", "40")
+  slide(tab, "B", "40")
   expect tab.count(css(".also-late li")) == 3 and not tab.is_visible(more)
 }
 

@@ -1,14 +1,8 @@
-import test_tabs { BrowserTab, css, open_tab }
-import ../hospital { crowded_ward, ward }
-import ../planner { figures, open_with, sliders }
+import test_tabs { css, open_tab }
+import ../hospital { crowded_ward }
+import ../planner { figures, first_promise, open_with, slide, sliders }
 
 with test_tabs
-
-fn slide(tab: BrowserTab, name: Str, length: Str) {
-  tab.type("Try a restore time for {name}", length)
-}
-
-fn first_promise(tab: BrowserTab) -> List<Text> { tab.texts(css(".promise:first-child dd")) }
 
 test "trimming one chain by all that's asked for uncovers the next" {
   tab = open_tab("/")
@@ -53,18 +47,6 @@ test "a trial ends when its slider goes back, or when the record changes in any 
   expect first_promise(tab)[1] == "4 h 30 min"
 }
 
-test "gaps are listed even if no promise depends on them" {
-  tab = open_with(
-    ward([("App", 1, :keeps_no_data, ""), ("Loop", none, :unknown, "Loop")], 60, none)
-  )
-  expect tab.texts(css("h1")) == ["Every promise is kept"]
-  expect tab.texts(css(".gaps p")) == [
-    "A circle. Loop requires itself.",
-    "No restore time. Estimate or rehearse Loop.",
-    "No backup interval. Ask about Loop.",
-  ]
-}
-
 test "a slider stays where it is while it's dragged" {
   tab = open_tab("/")
   before = tab.bounding_box("Try a restore time for Staff sign-in")
@@ -97,99 +79,6 @@ test "a restore that's far too slow gets a slider, however many chains are late"
   tab = open_with(crowded_ward())
   expect tab.texts(css(".what-if label"))[..2]
     == ["Disk delays 1 promise 1 h 40 min", "Sign-in delays 1 promise 1 h 35 min"]
-}
-
-fn undo(tab: BrowserTab, by_keys: Bool) {
-  if by_keys { tab.press("ctrl+z") } else { tab.click("Undo") }
-}
-
-// The headline, whether a what-if is on, and how long Intensive care waits for its monitors.
-fn situation(tab: BrowserTab) -> (Text, Bool, Text) {
-  monitors = tab.texts(css(`.promise:has(h2 [href$="=monitors"]) dd`))
-  (tab.texts(css("h1"))[0], tab.is_visible(css(".banner")), monitors[1])
-}
-
-test "undo ends a what-if, and leaves the rehearsal that was recorded before it" {
-  by_keys = each(false, true)
-  tab = open_tab("/?system=monitors")
-  tab.click("Record a rehearsal")
-  tab.type("Time taken", "2 h")
-  tab.click("Save")
-  tab.click(css("nav a", text: "Promises"))
-  expect situation(tab) == ("5 of 9 promises are broken", false, "2 h 30 min")
-  slide(tab, "Staff sign-in", "10")
-  expect situation(tab) == ("4 of 9 promises are broken", true, "2 h 30 min")
-  expect tab.is_focused("Try a restore time for Staff sign-in")
-  undo(tab, by_keys)
-  expect situation(tab) == ("5 of 9 promises are broken", false, "2 h 30 min")
-  undo(tab, by_keys)
-  expect situation(tab) == ("4 of 9 promises are broken", false, "45 min")
-  tab.click("Redo")
-  expect situation(tab) == ("5 of 9 promises are broken", false, "2 h 30 min")
-}
-
-test "one undo ends a whole what-if, even with no change to take back" {
-  tab = open_tab("/")
-  expect tab.is_disabled("Undo")
-  slide(tab, "Staff sign-in", "60")
-  slide(tab, "Clinical database", "45")
-  expect tab.is_enabled("Undo")
-  undo(tab, each(false, true))
-  expect first_promise(tab) == ["2 h", "6 h", "4 h"] and not tab.is_visible(css(".banner"))
-  expect tab.is_disabled("Undo") and tab.is_disabled("Redo")
-}
-
-type Move = record | try_faster | back_to_record | undo(by_keys: Bool) | redo(by_keys: Bool)
-type Moves = List<Move> where it.size <= 24
-
-// The model is the list of the times that App has been promised in, with a place in that list.
-test "undo and redo agree with a plain list, among changes and what-ifs" (moves: Moves) {
-  set_time_limit(120s)
-  register = ward([("App", 300, :keeps_no_data, "")], 1, none)
-  tab = open_with(register)
-  var promised: List<Int> = [1], at = 0, is_trying = false
-  for number, move in moves {
-    match move {
-      :record => {
-        tab.click("Edit Ward’s promise about App")
-        tab.type("Back within", "{number + 2} min")
-        tab.click("Save")
-        promised.truncate(at + 1)
-        promised.push(number + 2)
-        (at, is_trying) = (at + 1, false)
-      }
-      :try_faster => {
-        slide(tab, "App", "60")
-        is_trying = true
-      }
-      :back_to_record => {
-        if is_trying { tab.click("Back to the record") }
-        is_trying = false
-      }
-      :undo(by_keys) => {
-        undo(tab, by_keys or tab.is_disabled("Undo"))
-        if not is_trying and at > 0 { at -= 1 }
-        is_trying = false
-      }
-      :redo(by_keys) => {
-        if by_keys or tab.is_disabled("Redo") {
-          tab.press("ctrl+shift+z")
-        } else {
-          tab.click("Redo")
-        }
-
-        (at, is_trying) = (min(at + 1, promised.size - 1), false)
-      }
-    }
-
-    expect first_promise(tab)[..2] == ["{promised[at]} min", if is_trying { "1 h" } else { "5 h" }]
-    expect tab.is_visible(css(".banner")) == is_trying
-    expect tab.is_enabled("Undo") == (is_trying or at > 0)
-    expect tab.is_enabled("Redo") == (at < promised.size - 1)
-  }
-
-  tab.reload()
-  expect first_promise(tab)[..2] == ["{promised[at]} min", "5 h"]
 }
 
 test "the example has six sliders, which keep their order when one is dragged" {

@@ -1,6 +1,6 @@
 import test_tabs { BrowserTab, css, open_tab, wait }
 import ../hospital { hosted, pharmacy }
-import ../planner { open_with }
+import ../planner { open_with, slide }
 
 with test_tabs
 
@@ -43,7 +43,7 @@ test "a search finds a system by its name or a requirement's, and not by a figur
 
 test "the filter and the search find a what-if as Supposed" {
   tab = open_tab("/")
-  tab.type("Try a restore time for Staff sign-in", "60")
+  slide(tab, "Staff sign-in", "60")
   tab.click("Systems")
   expect search(tab, "supposed") == ["Staff sign-in"]
   expect search(tab, "").size == 16
