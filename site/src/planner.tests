@@ -3,6 +3,8 @@ import json
 import test_tabs { BrowserTab, css, open_blank_tab, role }
 import ./rules/register { Register }
 
+pub const supplier_box = "Restored by a supplier"
+
 pub fn open_with(register: Register, address: Str = "/") -> BrowserTab {
   open_from(:browser, json.encode(register.records()), address: address)
 }
@@ -37,6 +39,22 @@ pub fn drop_copy(tab: BrowserTab, contents: [u8]) {
   tab.drop_files(css(".drop-zone"), ["copy.json"])
 }
 
+pub fn add_system(tab: BrowserTab, name: Str, estimate: Str, fill_in: fn()) {
+  tab.visit("/?screen=systems")
+  tab.click("Add a system")
+  tab.type("Name", name)
+  tab.type("Estimated restore time", estimate)
+  fill_in()
+  tab.click("Save")
+}
+
+pub fn edit_system(tab: BrowserTab, system: Str, fill_in: fn()) {
+  tab.visit("/?system={system}")
+  tab.click("Edit")
+  fill_in()
+  tab.click("Save")
+}
+
 // In a system's form: adds a requirement.
 pub fn pick(tab: BrowserTab, name: Str) {
   tab.type("Requires", name)
@@ -50,6 +68,20 @@ pub fn slide(tab: BrowserTab, name: Str, length: Str) {
 
 // On a system's page: its own restore, its earliest return and the data that it could lose.
 pub fn figures(tab: BrowserTab) -> List<Text> { tab.texts(css("#figures dd:not(.detail)")) }
+
+// The earliest returns on these systems' pages. Their ids have spaces between.
+pub fn returns(tab: BrowserTab, systems: Str) -> List<Text> {
+  systems.words().list().map(system => {
+    tab.visit("/?system={system}")
+    copy figures(tab)[1]
+  })
+}
+
+// The rows of the Systems table that say "supplier".
+pub fn supplier_rows(tab: BrowserTab) -> List<Text> {
+  tab.visit("/?screen=systems")
+  tab.texts(css("tbody tr:has(.supplier) .row-link"))
+}
 
 // The figures on the first promise's card.
 pub fn first_promise(tab: BrowserTab) -> List<Text> { tab.texts(css(".promise:first-child dd")) }

@@ -1,7 +1,7 @@
 import json
 import test_tabs { BrowserTab, css, open_tab, role }
 import ./hospital { ward, with_repeats }
-import ./planner { figures, open_from, open_with, problem }
+import ./planner { Source, figures, open_from, open_with, problem, returns, supplier_rows }
 import ./rules/register { Promise }
 
 with test_tabs
@@ -116,4 +116,62 @@ test "a change that can't be saved is reported" {
   tab.click("Remove the rehearsal of 5 h on Sep 22, 2026")
   tab.click("Remove it")
   expect tab.screen().contains("saved")
+}
+
+const before_marks = `
+  {
+    "systems": {
+      "app": {
+        "name": "Dispensing", "requires": ["sign-in", "db"], "estimate": 30,
+        "backup": {"interval": 10}, "rehearsals": []
+      },
+      "sign-in": {
+        "name": "Sign-in", "requires": [], "estimate": 300,
+        "backup": {"interval": 1440}, "rehearsals": []
+      },
+      "db": {
+        "name": "Db", "requires": [], "estimate": 60, "backup": {"interval": 15}, "rehearsals": []
+      }
+    },
+    "departments": {"p": "Pharmacy"},
+    "promises": {"only": {"department": "p", "system": "app", "back_within": 360, "loss_limit": 60}}
+  }
+  `
+
+test "a register from before there were marks opens with none, and with no notice" {
+  tab = open_from(each(Source.all), before_marks)
+  expect tab.texts(css("h1")) == ["1 of 1 promise is broken"] and tab.count(css(".alert")) == 0
+  expect tab.texts(css(".loss dd")) == ["1 h", "24 h", "23 h"]
+  tab.click("Systems")
+  expect tab.texts(css("tbody tr:nth-child(2) > *"))[..2] == ["Dispensing", "Sign-in, Db"]
+}
+
+const before_suppliers = `
+  {
+    "systems": {
+      "Network": {
+        "name": "Network", "requires": [], "running_only": [], "estimate": 30,
+        "backup": "keeps_no_data", "rehearsals": []
+      },
+      "Records": {
+        "name": "Records", "requires": ["Network"], "running_only": [], "estimate": 240,
+        "backup": "keeps_no_data", "rehearsals": []
+      },
+      "Viewer": {
+        "name": "Viewer", "requires": ["Records"], "running_only": [], "estimate": 20,
+        "backup": "keeps_no_data", "rehearsals": []
+      }
+    },
+    "departments": {"e": "Emergency", "r": "Radiology"},
+    "promises": {
+      "p": {"department": "e", "system": "Records", "back_within": 240},
+      "q": {"department": "r", "system": "Viewer", "back_within": 240}
+    }
+  }
+  `
+
+test "a register from before there were suppliers opens with none, and with no notice" {
+  tab = open_from(each(Source.all), before_suppliers)
+  expect tab.texts(css("h1")) == ["2 of 2 promises are broken"] and tab.count(css(".alert")) == 0
+  expect supplier_rows(tab).is_empty() and returns(tab, "Records") == ["4 h 30 min"]
 }

@@ -7,6 +7,27 @@ import ../rules/register { DepartmentId }
 
 with test_tabs
 
+test "a requirement's exact name is listed first, so Enter picks it" {
+  register = ward(
+    [
+      ("App", 10, :keeps_no_data, ""), ("DNS", 300, :keeps_no_data, ""),
+      ("Backup DNS", 5, :keeps_no_data, ""),
+    ],
+    60,
+    none,
+  )
+  tab = open_with(register, address: "/?system=App")
+  tab.click("Edit")
+  tab.type("Requires", "DN")
+  expect offered(tab) == ["Backup DNS", "DNS"]
+  tab.type("Requires", each("DNS", "dns"))
+  expect offered(tab) == ["DNS", "Backup DNS"]
+  tab.press("enter")
+  tab.click("Save")
+  expect tab.texts(css(".promise header .badge")) == ["Broken"]
+  expect tab.texts(css(".promise dd")) == ["1 h", "5 h 10 min", "4 h 10 min"]
+}
+
 // With so few words, most names are part of another, or differ from one only by an accent.
 table Word | text: Str {
   dns      | "DNS"

@@ -1,6 +1,9 @@
 import test_tabs { BrowserTab, css, open_tab }
-import ../hospital { hosted, ward }
-import ../planner { figures, offered, open_with, pick, problem }
+import ../hospital { hosted }
+import ../planner {
+  add_system, choose, edit_system, figures, open_copy, open_with, pick, problem, returns,
+  supplier_box, supplier_rows,
+}
 
 with test_tabs
 
@@ -135,8 +138,6 @@ test "a form that was left open doesn't erase a requirement that another tab has
     == "Another tab has changed this since the form was opened. Cancel, and edit it again."
 }
 
-const supplier_box = "Restored by a supplier"
-
 fn shown_hint(tab: BrowserTab) -> List<Text> {
   tab.texts(css(`[aria-label="Estimated restore time"] + small`))
 }
@@ -179,23 +180,68 @@ test "a form that was left open doesn't tick a box that another tab has cleared"
   expect figures(second)[1] == "4 h 30 min"
 }
 
-test "a requirement's exact name is listed first, so Enter picks it" {
-  register = ward(
-    [
-      ("App", 10, :keeps_no_data, ""), ("DNS", 300, :keeps_no_data, ""),
-      ("Backup DNS", 5, :keeps_no_data, ""),
-    ],
-    60,
-    none,
-  )
-  tab = open_with(register, address: "/?system=App")
-  tab.click("Edit")
-  tab.type("Requires", "DN")
-  expect offered(tab) == ["Backup DNS", "DNS"]
-  tab.type("Requires", each("DNS", "dns"))
-  expect offered(tab) == ["DNS", "Backup DNS"]
-  tab.press("enter")
+test "a supplier with no time makes the returns unknown" {
+  tab = open_with(hosted(30))
+  edit_system(tab, "Records", () => tab.type("Estimated restore time", ""))
+  expect returns(tab, "Records Viewer") == ["Unknown", "Unknown"]
+  tab.click("Promises")
+  expect tab.texts(css(".promise header .badge")) == ["Can’t tell", "Can’t tell"]
+  expect tab.texts(css(".reason")) == List.filled(2, Text("No restore time is known for Records."))
+}
+
+test "a circle through a supplier's system is named, and gets no time" {
+  tab = open_with(hosted(30))
+  edit_system(tab, "Network", () => pick(tab, "Records"))
+  expect returns(tab, "Network Records Viewer") == ["Blocked", "Blocked", "Blocked"]
+  expect tab.texts(css("#figures .reason a")).sorted()
+    == ["Network", "Network", "Records", "Records"]
+}
+
+test "one supplier's time isn't added to another's" {
+  tab = open_with(hosted(30))
+  add_system(tab, "Link", "1 h", () => tab.click(supplier_box))
+  edit_system(tab, "Records", () => pick(tab, "Link"))
+  expect figures(tab)[1] == "4 h"
+  expect supplier_rows(tab) == ["Link", "Records"]
+  tab.click("Link")
+  expect figures(tab)[1] == "1 h"
+}
+
+test "data loss and Not counted are the same whether the box is ticked or clear" {
+  tab = open_with(hosted(30))
+  if each(true, false) { edit_system(tab, "Records", () => tab.click(supplier_box)) }
+  for (system, interval) in [("Network", "24 h"), ("Records", "15 min")] {
+    edit_system(tab, system, () => {
+      tab.type("Backup", "Backed up at an interval")
+      tab.type("Backup interval", interval)
+    })
+  }
+
+  tab.click("Edit Emergency’s promise about Records")
+  tab.type("Loses at most", "1 h")
   tab.click("Save")
-  expect tab.texts(css(".promise header .badge")) == ["Broken"]
-  expect tab.texts(css(".promise dd")) == ["1 h", "5 h 10 min", "4 h 10 min"]
+  expect figures(tab)[2] == "24 h" and tab.count(css(".not-counted li")) == 0
+  expect tab.texts(css(".weak-backups li")) == ["Network (backed up every 24 h) → Records"]
+
+  edit_system(tab, "Records", () => tab.click("Network, running only"))
+  expect figures(tab)[2] == "15 min" and tab.count(css(".weak-backups li")) == 0
+  expect tab.texts(css(".not-counted li")) == ["Network (backed up every 24 h)"]
+}
+
+test "the box survives a new name, the form of marks, a reload and a saved copy" {
+  tab = open_with(hosted(30))
+  edit_system(tab, "Records", () => tab.type("Name", "Charts"))
+  tab.visit("/?system=Network")
+  tab.click("Mark as running only…")
+  tab.click("Mark all")
+  tab.click("Save")
+  tab.reload()
+  choose(tab, "Save a copy")
+  colleague = open_tab("/", browser: "colleague")
+  open_copy(colleague, tab.downloads()[0].body)
+  for it in [tab, colleague] {
+    expect supplier_rows(it) == ["Charts"] and returns(it, "Records") == ["4 h"]
+    it.click("Edit")
+    expect it.is_checked(supplier_box) and it.is_checked("Network, running only")
+  }
 }

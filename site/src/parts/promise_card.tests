@@ -1,5 +1,5 @@
-import test_tabs { BrowserTab, css, open_tab }
-import ../hospital { SystemRow, crowded_ward, hosted, ward }
+import test_tabs { css, open_tab }
+import ../hospital { SystemRow, crowded_ward, ward }
 import ../planner { open_with, slide, sliders }
 import ../rules/minutes { Minutes }
 
@@ -187,37 +187,4 @@ test "a marked requirement can still be untimed, and is then named for both reas
     "Could lose 15 min of data. That’s within the 1 h promised.",
     "D (backed up every 24 h)",
   ]
-}
-
-// What the card of the promise about Viewer has, in `hosted`.
-fn on_viewer(tab: BrowserTab, selector: Str) -> List<Text> {
-  tab.texts(css(`.promise:has(h2 [href$="=Viewer"]) ` + selector))
-}
-
-test "a chain runs on through a supplier whose requirement is slower, and doesn't add the two" {
-  tab = open_with(hosted(300))
-  expect on_viewer(tab, "dd") == ["4 h", "5 h 20 min", "1 h 20 min"]
-  expect on_viewer(tab, ".chain-steps li") == [
-    "Network 5 h estimate",
-    "Records 4 h estimate supplier runs alongside, so isn’t added",
-    "Viewer 20 min estimate",
-  ]
-  expect on_viewer(tab, ".chain-bar .restore") == ["Network", ""]
-  expect on_viewer(tab, ".also-late li") == ["Records → Viewer trim 20 min"]
-}
-
-test "a requirement that would be too slow once the supplier was trimmed is listed too" {
-  tab = open_with(hosted(230))
-  expect on_viewer(tab, ".chain-steps li")
-    == ["Records 4 h estimate supplier", "Viewer 20 min estimate"]
-  expect on_viewer(tab, ".chain-bar .restore") == ["Records", ""]
-  expect on_viewer(tab, ".also-late li") == ["Network → Records → Viewer trim 10 min"]
-}
-
-test "a supplier's time doesn't hide an untimed requirement" {
-  tab = open_with(hosted(none))
-  expect tab.texts(css(".promise header .badge")) == ["Broken", "Can’t tell"]
-  expect on_viewer(tab, "dd") == ["4 h", "Unknown", "At least 20 min"]
-  expect tab.texts(css(".reason a")) == ["Network", "Network"]
-  expect on_viewer(tab, ".chain-steps a") == ["Records", "Viewer"]
 }

@@ -1,6 +1,6 @@
 import test_tabs { BrowserTab, css, open_blank_tab, open_tab }
 import ../hospital { hosted }
-import ../planner { figures, open_with, problem }
+import ../planner { edit_system, figures, open_with, problem, returns, supplier_box }
 
 with test_tabs
 
@@ -76,8 +76,20 @@ test "a rehearsal isn't saved if another tab has changed where to count it from"
   first.type("Time taken", "3 h")
   second = open_tab("/?system={system}")
   second.click("Edit")
-  second.click("Restored by a supplier")
+  second.click(supplier_box)
   for tab in [second, first] { tab.click("Save") }
   expect problem(first).starts_with("Another tab has changed this")
   expect first.value("Time taken") == "3 h" and second.count(css("#rehearsals li")) == 0
+}
+
+test "a rehearsal is counted from the disaster, and clearing the box doesn't alter it" {
+  tab = open_with(hosted(30), address: "/?system=Records")
+  tab.click("Record a rehearsal")
+  expect tab.has_text(css("dialog"), "Count from the disaster")
+  tab.type("Time taken", "5 h")
+  tab.click("Save")
+  expect returns(tab, "Records Viewer") == ["5 h", "5 h 20 min"]
+  edit_system(tab, "Records", () => tab.click(supplier_box))
+  expect tab.texts(css("#rehearsals li b")) == ["5 h"]
+  expect returns(tab, "Records Viewer") == ["5 h 30 min", "5 h 50 min"]
 }

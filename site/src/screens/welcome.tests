@@ -1,4 +1,5 @@
 import test_tabs { css, open_tab }
+import ../planner { supplier_rows }
 
 with test_tabs
 
@@ -19,6 +20,12 @@ test "the example's sign-in is running only for two systems, and their three car
     expect tab.attribute(css(".beads + [data-link=\"Staff sign-in → {name}\"]"), "data-kind")
       == "late"
   }
+}
+
+test "the made-up hospital has no supplier" {
+  tab = open_tab("/")
+  expect tab.texts(css("h1")) == ["4 of 9 promises are broken"]
+  expect supplier_rows(tab).is_empty() and tab.count(css(".row-link")) == 16
 }
 
 test "a newcomer can start an empty register and go back to the example, with no question asked" {
