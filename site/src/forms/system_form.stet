@@ -4,7 +4,7 @@ import text_search
 import widgets/combobox { Option }
 import ../rules/links
 import ../rules/register { Register, is_same_name }
-import ../rules/system { Backup, System, SystemId }
+import ../rules/system { Backup, Details, System, SystemId }
 import ../store
 import ./form { FormDialog, Problem, TimeField }
 import ./marks { MarkBoxes }
@@ -71,12 +71,16 @@ pub view SystemForm(editing: (SystemId, System)? = none, on.saved: SystemId, on.
       fail Problem { message: "Requires: Pick “{@search.trim()}” from the list, or clear it." }
     }
 
-    length = form.read_optional_time("Estimated restore time", @estimate)
-    backup = read_backup(@backup_kind, @interval)
-    form.save(
-      :system(@id, valid_name, @requires, length, backup, @running_only, @has_supplier),
-      seen,
-    )
+    details = Details {
+      name: valid_name,
+      requires: @requires,
+      running_only: @running_only,
+      has_supplier: @has_supplier,
+      estimate: form.read_optional_time("Estimated restore time", @estimate),
+      backup: read_backup(@backup_kind, @interval),
+    }
+
+    form.save(:system(@id, details), seen)
     on.saved(@id)
   }
 

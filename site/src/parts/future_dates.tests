@@ -6,7 +6,7 @@ import zone
 import ../hospital { ward }
 import ../planner { open_with, problem, slide }
 import ../rules/register { Register }
-import ../rules/system { Name, Rehearsal, SystemId }
+import ../rules/system { Name, Rehearsal, System, SystemId }
 
 with test_tabs
 
@@ -19,7 +19,7 @@ fn rehearsed(rows: [(Str, Str)]) -> Register {
   var register = Register()
   for (name, held_on) in rows {
     date = time.Date.parse(held_on) else panic("the test's dates are valid")
-    register.put_system(SystemId(name), name, [], none, :unknown)
+    register.put_system(SystemId(name), System { name: Name(name) }.details())
     register.add_rehearsal(SystemId(name), Rehearsal { date, took: 90 })
   }
 
@@ -58,7 +58,7 @@ test "every screen warns of just the rehearsals after tomorrow, whatever the dat
   var register = Register(), expected = List<Text>()
   for at, (first, second) in reverse held {
     name: Name = ["a", "B", "c", "D", "é", "F", "g"][at]
-    register.put_system(SystemId("{at}"), name, [], none, :unknown)
+    register.put_system(SystemId("{at}"), System { name }.details())
     for ahead in [first, second].filter_map(it => it) {
       date = time.Date.from_day_number(today + ahead)
       register.add_rehearsal(SystemId("{at}"), Rehearsal { date, took: 90 })

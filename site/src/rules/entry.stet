@@ -1,18 +1,9 @@
 // What a form saves. It adds to the register or edits it, and can't take anything out.
-import ./minutes { Minutes }
 import ./register { DepartmentId, Promise, PromiseId, Refusal, Register }
-import ./system { Backup, Name, Rehearsal, System, SystemId, once_each }
+import ./system { Details, Name, Rehearsal, System, SystemId, has_details }
 
 pub type Entry =
-  | system(
-    id: SystemId,
-    name: Name,
-    requires: List<SystemId>,
-    estimate: Minutes?,
-    backup: Backup,
-    running_only: List<SystemId>,
-    has_supplier: Bool,
-  )
+  | system(id: SystemId, details: Details)
   // Of the systems that require one, those for which it's running only.
   | marks(required: SystemId, marked: List<SystemId>)
   | rehearsal(of: SystemId, rehearsal: Rehearsal)
@@ -38,8 +29,7 @@ pub fn with_entry(register: Register, entry: Entry, seen: Register) -> Register 
 
   var changed = copy register
   match entry {
-    :system(id, name, requires, estimate, backup, running_only, has_supplier) =>
-      changed.put_system(id, name, requires, estimate, backup, running_only, has_supplier)
+    :system(id, details) => changed.put_system(id, details)
     :marks(required, marked) => changed.set_marks(required, marked)
     :rehearsal(id, rehearsal) => changed.add_rehearsal(id, rehearsal)
     :department(id, name) => changed.put_department(id, name)
@@ -57,7 +47,7 @@ pub fn with_entry(register: Register, entry: Entry, seen: Register) -> Register 
 // it would put the old values back.
 fn is_out_of_date(entry: Entry, seen: Register, now: Register) -> Bool {
   match entry {
-    :system(id, _, _, _, _, _, _) => unrehearsed(seen, id) != unrehearsed(now, id)
+    :system(id, _) => seen.systems.get(id)?.details() != now.systems.get(id)?.details()
     :marks(required, _) => requirers(seen, required) != requirers(now, required)
     // The box sets the moment from which the form says to count.
     :rehearsal(id, _) => seen.systems.get(id)?.has_supplier != now.systems.get(id)?.has_supplier
@@ -69,10 +59,6 @@ fn is_out_of_date(entry: Entry, seen: Register, now: Register) -> Bool {
         or (new_department is not none and is_renamed(promise.department, seen, now))
     }
   }
-}
-
-fn unrehearsed(register: Register, id: SystemId) -> System? {
-  System { ..(try register.systems.get(id)), rehearsals: [] }
 }
 
 // Each system that requires this one directly, and whether it has marked it.
@@ -93,13 +79,7 @@ fn is_renamed(id: DepartmentId, seen: Register, now: Register) -> Bool {
 
 spec fn is_stored(entry: Entry, register: Register) -> Bool {
   match entry {
-    :system(id, name, requires, estimate, backup, running_only, has_supplier) => {
-      has_details =
-        details(register, id) == some((name, once_each(requires), has_supplier, estimate, backup))
-      has_details and every required in requires {
-        mark(register, id, required) == running_only.has(required)
-      }
-    }
+    :system(id, details) => register.systems.get(id) is some(it) and has_details(it, details)
     :marks(required, marked) => every id, it in register.systems {
       if it.requires.has(required) { mark(register, id, required) == marked.has(id) }
     }
@@ -123,7 +103,7 @@ spec fn removes_nothing(before: Register, after: Register) -> Bool {
 // rehearsals, so they don't count.
 spec fn keeps_changes_since(seen: Register, before: Register, after: Register) -> Bool {
   systems_are_kept = every id: SystemId {
-    details(before, id) == details(seen, id) or details(after, id) == details(before, id)
+    bare(before, id) == bare(seen, id) or bare(after, id) == bare(before, id)
   }
 
   marks_are_kept = every id: SystemId {
@@ -146,12 +126,9 @@ spec fn keeps_changes_since(seen: Register, before: Register, after: Register) -
   systems_are_kept and marks_are_kept and departments_are_kept and promises_are_kept
 }
 
-spec fn details(
-  register: Register,
-  id: SystemId,
-) -> (Name, List<SystemId>, Bool, Minutes?, Backup)? {
-  it = try register.systems.get(id)
-  (it.name, it.requires, it.has_supplier, it.estimate, it.backup)
+// A system without its marks and its rehearsals.
+spec fn bare(register: Register, id: SystemId) -> System? {
+  System { ..(try register.systems.get(id)), running_only: [], rehearsals: [] }
 }
 
 // Whether a requirement is marked, or none if there's no such requirement.

@@ -1,8 +1,8 @@
 // A made-up hospital for the first visit. It has one of each thing that can go wrong.
 import time
 import ./minutes { Minutes, day, hour }
-import ./register { DepartmentId, Promise, PromiseId, Register }
-import ./system { Backup, Rehearsal, SystemId }
+import ./register { DepartmentId, Promise, PromiseId, Records, Register }
+import ./system { Backup, Name, Rehearsal, System, SystemId }
 
 // Each row is an id, a name, an estimate, a backup, and the ids of what the system requires.
 const systems: List<(Text, Text, Minutes?, Backup, Text)> = [
@@ -53,20 +53,25 @@ const promises: List<(Text, Text, Minutes, Minutes?)> = [
 ]
 
 pub fn hospital() -> Register {
-  build() catch refusal { panic("the example was refused: {refusal.advice}") }
+  build() catch _ {
+    panic("the example has no repeats, and refers to nothing that's missing")
+  }
 }
 
 fn build() -> Register {
-  var register = Register()
+  listed = Map.of(systems, ((id, name, estimate, backup, requires)) => {
+    it = System {
+      name: Name(name),
+      requires: requires.words().list().map(word => SystemId(word)),
+      running_only: marks.filter(mark => mark.0 == id).map(mark => SystemId(mark.1)),
+      estimate,
+      backup,
+    }
 
-  // A system can only require those that are there, so they're all added before they're linked.
-  for (id, name, _, _, _) in systems { register.put_system(SystemId(id), name, [], none, :unknown) }
-  for (id, name, estimate, backup, requires) in systems {
-    required = requires.words().list().map(word => SystemId(word))
-    marked = marks.filter(it => it.0 == id).map(it => SystemId(it.1))
-    register.put_system(SystemId(id), name, required, estimate, backup, marked)
-  }
+    (SystemId(id), it)
+  })
 
+  var register = Register.from_records(Records { systems: listed })
   for (id, held_on, took, note) in rehearsals {
     date = time.Date.parse(held_on) else panic("the example's dates are valid")
     register.add_rehearsal(SystemId(id), Rehearsal { date, took, note })

@@ -2,7 +2,7 @@
 import json { Json }
 import unicode
 import ./minutes { Minutes }
-import ./system { Backup, Name, Rehearsal, System, SystemId, once_each }
+import ./system { Details, Name, Rehearsal, System, SystemId, has_details, has_marks, once_each }
 
 pub type DepartmentId = distinct Text
 pub type PromiseId = distinct Text
@@ -38,13 +38,6 @@ spec fn are_tidy(systems: Systems) -> Bool {
   every _, it in systems {
     it.requires.all_distinct(required => required)
       and it.running_only == it.requires.filter(required => it.running_only.has(required))
-  }
-}
-
-// Whether a system's marks are just those of `wanted` that are on its requirements.
-pub spec fn has_marks(it: System, wanted: [SystemId]) -> Bool {
-  every id: SystemId {
-    it.running_only.has(id) == (wanted.has(id) and it.requires.has(id))
   }
 }
 
@@ -216,27 +209,17 @@ spec fn changes_only_system(before: Register, after: Register, id: SystemId) -> 
 
 // Adds a system, or changes one and keeps its rehearsals. A circular dependency is accepted, since
 // hospitals have them, and the page's job is to name them.
-pub fn Register.put_system(
-  edit self,
-  id: SystemId,
-  name: Name,
-  requires: List<SystemId>,
-  estimate: Minutes?,
-  backup: Backup,
-  running_only: List<SystemId> = [],
-  has_supplier: Bool = false,
-) {
+pub fn Register.put_system(edit self, id: SystemId, details: Details) {
   spec is_name_free = every other, it in old @systems {
-    other == id or not is_same_name(it.name, name)
+    other == id or not is_same_name(it.name, details.name)
   }
 
-  claim succeeds == (is_name_free and every required in requires { (old @systems).has(required) })
+  claim succeeds
+    == (is_name_free and every required in details.requires { (old @systems).has(required) })
   claim if fails { identical(self, old self) }
   claim if succeeds {
     @systems.get(id) is some(it)
-      and (it.name, it.requires, it.has_supplier, it.estimate, it.backup)
-        == (name, once_each(requires), has_supplier, estimate, backup)
-      and has_marks(it, running_only)
+      and has_details(it, details)
       and if (old @systems).get(id) is some(before) {
         it.rehearsals == before.rehearsals
       } else {
@@ -246,21 +229,20 @@ pub fn Register.put_system(
 
   claim changes_only_system(old self, self, id)
 
-  if @systems.any((other, it) => other != id and is_same_name(it.name, name)) {
+  if @systems.any((other, it) => other != id and is_same_name(it.name, details.name)) {
     fail Refusal.name_taken
   }
 
-  if not requires.all(required => @systems.has(required)) { fail Refusal.missing }
+  if not details.requires.all(required => @systems.has(required)) { fail Refusal.missing }
   rehearsals = @systems.get(id)?.rehearsals else []
-  listed = once_each(requires)
-  marked = marks_on(listed, running_only)
+  requires = once_each(details.requires)
   @systems[id] = System {
-    name,
-    requires: listed,
-    running_only: marked,
-    has_supplier,
-    estimate,
-    backup,
+    name: details.name,
+    requires,
+    running_only: marks_on(requires, details.running_only),
+    has_supplier: details.has_supplier,
+    estimate: details.estimate,
+    backup: details.backup,
     rehearsals,
   }
 }

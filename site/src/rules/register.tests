@@ -6,10 +6,19 @@ const pharmacy = DepartmentId("pharmacy")
 const promised = Promise { department: pharmacy, system: dispensing, back_within: 120 }
 const drill = Rehearsal { date: time.Date { year: 2026, month: 3, day: 9 }, took: 300 }
 
+fn named(name: Name) -> Details { System { name }.details() }
+
+const dispensing_details = Details {
+  ..named("Dispensing"),
+  requires: [sign_in],
+  estimate: 30,
+  backup: :interval(60),
+}
+
 fn small_hospital() -> Register {
   var register = Register()
-  register.put_system(sign_in, "Sign-in", [], 300, :unknown)
-  register.put_system(dispensing, "Dispensing", [sign_in], 30, :interval(60))
+  register.put_system(sign_in, Details { ..named("Sign-in"), estimate: 300 })
+  register.put_system(dispensing, dispensing_details)
   register.put_department(pharmacy, "Pharmacy")
   register.put_promise(PromiseId("first"), promised)
   register
@@ -17,7 +26,7 @@ fn small_hospital() -> Register {
 
 test "a name can't be used twice, however it's capitalized" {
   var register = small_hospital()
-  expect register.put_system(SystemId("x"), "SIGN-IN", [], 1, :unknown) fails Refusal.name_taken
+  expect register.put_system(SystemId("x"), named("SIGN-IN")) fails Refusal.name_taken
   expect register.put_department(DepartmentId("x"), "pharmacy") fails Refusal.name_taken
   register.put_department(pharmacy, "PHARMACY")
   expect register.departments.values() == ["PHARMACY"]
@@ -33,7 +42,7 @@ test "a department has one promise about a system" {
 test "changing a system keeps its rehearsals" {
   var register = small_hospital()
   register.add_rehearsal(sign_in, drill)
-  register.put_system(sign_in, "Single sign-on", [dispensing], 10, :unknown)
+  register.put_system(sign_in, Details { ..named("Single sign-on"), requires: [dispensing] })
   expect register.systems.get(sign_in)?.rehearsals == some([drill])
 }
 
@@ -75,12 +84,12 @@ test "a what-if overrides a rehearsal, and keeps what the system requires and it
 
 test "names are the same if they differ only in case, padding or how an accent was typed" {
   var register = Register()
-  register.put_system(sign_in, "Résumé", [], none, :unknown)
+  register.put_system(sign_in, named("Résumé"))
   for name in ["RÉSUMÉ", " résumé ", "Re\u{301}sume\u{301}"] {
-    expect register.put_system(dispensing, Name(name), [], none, :unknown) fails Refusal.name_taken
+    expect register.put_system(dispensing, named(Name(name))) fails Refusal.name_taken
   }
 
-  expect register.put_system(dispensing, "Resume", [], none, :unknown) succeeds
+  expect register.put_system(dispensing, named("Resume")) succeeds
 }
 
 fn marks_of(register: Register, id: SystemId) -> List<SystemId> {
@@ -90,9 +99,9 @@ fn marks_of(register: Register, id: SystemId) -> List<SystemId> {
 test "a mark stays with its requirement, and goes when that does" {
   var register = small_hospital()
   expect marks_of(register, dispensing).is_empty()
-  marked: List<SystemId> = [sign_in]
-  register.put_system(dispensing, "Dispensing", [sign_in], 30, :unknown, running_only: marked)
-  register.put_system(sign_in, "Single sign-on", [], 10, :unknown)
+  marked = Details { ..dispensing_details, running_only: [sign_in] }
+  register.put_system(dispensing, marked)
+  register.put_system(sign_in, named("Single sign-on"))
   register.add_rehearsal(dispensing, drill)
   tried = register.supposing(Map.of([dispensing], id => (id, Minutes(5))))
   expect marks_of(register, dispensing) == [sign_in] and marks_of(tried, dispensing) == [sign_in]
@@ -100,7 +109,7 @@ test "a mark stays with its requirement, and goes when that does" {
   if each(true, false) {
     register.remove_system(sign_in)
   } else {
-    register.put_system(dispensing, "Dispensing", [], 30, :unknown, running_only: marked)
+    register.put_system(dispensing, Details { ..marked, requires: [] })
   }
 
   expect marks_of(register, dispensing).is_empty()
@@ -111,7 +120,7 @@ test "a supplier is kept through other changes and a what-if, and alters no reco
   register.add_rehearsal(dispensing, drill)
   before = copy register.systems[dispensing]
   expect not before.has_supplier
-  register.put_system(dispensing, "Dispensing", [sign_in], 30, :interval(60), has_supplier: true)
+  register.put_system(dispensing, Details { ..dispensing_details, has_supplier: true })
   expect register.systems[dispensing] == System { ..before, has_supplier: true }
 
   register.add_rehearsal(dispensing, drill)

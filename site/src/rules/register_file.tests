@@ -2,7 +2,7 @@ import time
 import ./example
 import ./minutes { Minutes }
 import ./register { DepartmentId, Promise, PromiseId }
-import ./system { Backup, Name, Rehearsal, System, SystemId }
+import ./system { Backup, Details, Name, Rehearsal, System, SystemId }
 
 test "a register reads back from its file" {
   expect read(write(example.hospital())) == example.hospital()
@@ -19,8 +19,17 @@ test "any register reads back from its file, in the same order" (
   for at, (name, estimate, backup, rehearsals, marks, has_supplier) in systems {
     id = SystemId("{name}{9 - at}")
     requires = register.systems.keys()
-    marked = requires.filter(required => marks[requires.find(required) else 0])
-    register.put_system(id, Name(Text(id)), requires, estimate, backup, marked, has_supplier)
+    running_only = requires.filter(required => marks[requires.find(required) else 0])
+    details = Details {
+      name: Name(Text(id)),
+      requires,
+      running_only,
+      has_supplier,
+      estimate,
+      backup,
+    }
+
+    register.put_system(id, details)
     for rehearsal in rehearsals { register.add_rehearsal(id, rehearsal) }
     register.put_promise(PromiseId(Text(id)), Promise {
       department: DepartmentId(department),

@@ -29,12 +29,45 @@ pub data System {
   rehearsals: List<Rehearsal> = [],
 }
 
+// All of a system but its rehearsals, as its form sets it. No field has a default, so a caller
+// can't clear one by leaving it out.
+pub data Details {
+  name: Name,
+  requires: List<SystemId>,
+  running_only: List<SystemId>,
+  has_supplier: Bool,
+  estimate: Minutes?,
+  backup: Backup,
+}
+
 // What a system relies on another for. Every requirement is for running, and one that's unmarked is
 // for storage too.
 pub type Need = running | storage
 
 pub SystemId is Json
 pub System is Json
+
+pub fn System.details(self) -> Details {
+  System { name, requires, running_only, has_supplier, estimate, backup, rehearsals: _ } = self
+  Details { name, requires, running_only, has_supplier, estimate, backup }
+}
+
+// Whether a system has these details, but for their repeated requirements and stray marks.
+pub spec fn has_details(it: System, given: Details) -> Bool {
+  it.name == given.name
+    and it.requires == once_each(given.requires)
+    and has_marks(it, given.running_only)
+    and it.has_supplier == given.has_supplier
+    and it.estimate == given.estimate
+    and it.backup == given.backup
+}
+
+// Whether a system's marks are just those of `wanted` that are on its requirements.
+pub spec fn has_marks(it: System, wanted: [SystemId]) -> Bool {
+  every id: SystemId {
+    it.running_only.has(id) == (wanted.has(id) and it.requires.has(id))
+  }
+}
 
 // Each requirement once, in the place of its first mention.
 pub fn once_each(requires: [SystemId]) -> List<SystemId> {
