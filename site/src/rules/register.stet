@@ -1,8 +1,12 @@
-// The register: systems, departments, and what each department has been promised.
+// The register: systems, departments, and what each department has been promised. This file has
+// what's always true of it, and the changes that can be made to it.
 import json { Json }
 import unicode
 import ./minutes { Minutes }
 import ./system { Details, Name, Rehearsal, System, SystemId, has_details, has_marks, once_each }
+
+// These make registers too, which only this module may do.
+part records, what_if
 
 pub type DepartmentId = distinct Text
 pub type PromiseId = distinct Text
@@ -61,126 +65,6 @@ spec fn has_no_repeats(systems: Systems, departments: Departments, promises: Pro
   }
 
   systems_differ and departments_differ and promises_differ
-}
-
-// A register as it's kept in a file or in the browser, where it may have repeats.
-pub data Records {
-  systems: Systems = Map(),
-  departments: Departments = Map(),
-  promises: Promises = Map(),
-}
-  where systems.all((_, it) => it.requires.all(required => systems.has(required)))
-      and promises.all((_, it) => systems.has(it.system) and departments.has(it.department)),
-    "must not refer to a system or a department that isn’t there"
-
-pub DepartmentId is Json
-pub PromiseId is Json
-pub Records is Json
-
-pub fn Register.records(self) -> Records {
-  claim identical(result.systems, @systems)
-    and identical(result.departments, @departments)
-    and identical(result.promises, @promises)
-
-  Records { systems: @systems, departments: @departments, promises: @promises }
-}
-
-pub type Repeat = system(Name) | department(Name) | promise(Promise)
-
-// A requirement that's listed twice can only mean one thing, and a mark on no requirement means
-// nothing, so neither is a reason to refuse.
-pub fn Register.from_records(records: Records) -> Register {
-  claim if has_no_repeats(records.systems, records.departments, records.promises) { succeeds }
-  claim if succeeds {
-    is_tidied(records.systems, result.systems)
-      and identical(result.departments, records.departments)
-      and identical(result.promises, records.promises)
-  }
-
-  claim if succeeds and are_tidy(records.systems) { identical(result.records(), records) }
-
-  Records { systems, departments, promises } = records
-  if first_repeat(systems, it => unicode.name_key(it.name)) is some((_, id)) {
-    fail Repeat.system(systems[id].name)
-  }
-
-  if first_repeat(departments, name => unicode.name_key(name)) is some((_, id)) {
-    fail Repeat.department(departments[id])
-  }
-
-  if first_repeat(promises, it => (it.department, it.system)) is some((_, id)) {
-    fail Repeat.promise(promises[id])
-  }
-
-  Register { systems: tidied(systems), departments, promises }
-}
-
-// Whether these are the same systems in the same order, but for their repeated requirements and
-// stray marks.
-spec fn is_tidied(before: Systems, after: Systems) -> Bool {
-  after.keys() == before.keys() and every id, it in before {
-    after.get(id) is some(tidy)
-      and tidy == System { ..it, requires: once_each(it.requires), running_only: tidy.running_only }
-      and has_marks(tidy, it.running_only)
-  }
-}
-
-fn tidied(take systems: Systems) -> Systems {
-  claim is_tidied(systems, result)
-  claim are_tidy(result) and every id, it in result {
-    systems.get(id) is some(before)
-      and it.name == before.name
-      and every required in it.requires { before.requires.has(required) }
-  }
-
-  claim if are_tidy(systems) { identical(result, systems) }
-
-  var tidy = systems
-  for _, edit it in tidy {
-    it.requires = once_each(it.requires)
-    it.running_only = marks_on(it.requires, it.running_only)
-  }
-
-  tidy
-}
-
-fn marks_on(requires: [SystemId], wanted: [SystemId]) -> List<SystemId> {
-  claim every id: SystemId { result.has(id) == (wanted.has(id) and requires.has(id)) }
-  claim result == requires.filter(required => result.has(required))
-
-  requires.filter(required => wanted.has(required))
-}
-
-// The first two entries that have the same key. It takes one pass, since it runs at every change.
-fn first_repeat<Id: Key + Copy + Owned, V, K: Key + Copy + Owned>(
-  entries: Map<Id, V>,
-  key_of: pure fn(V) -> K,
-) -> (Id, Id)? {
-  claim if result is some((first, second)) {
-    first != second
-      and entries.has(first)
-      and entries.has(second)
-      and key_of(entries[first]) == key_of(entries[second])
-  } else {
-    every id, it in entries {
-      every other, rival in entries { id == other or key_of(it) != key_of(rival) }
-    }
-  }
-
-  var holders = Map<K, Id>()
-  for id, it in entries {
-    invariant every key, holder in holders {
-      not _rest.has(holder) and entries.get(holder) is some(held) and key_of(held) == key
-    }
-
-    invariant every done, held in entries { _rest.has(done) or holders.get(key_of(held)) == done }
-
-    key = key_of(it)
-    if holders.get(key) is some(earlier) { return (earlier, id) }
-    holders[key] = id
-  }
-
-  none
 }
 
 pub table Refusal   | advice: Str {
@@ -245,6 +129,13 @@ pub fn Register.put_system(edit self, id: SystemId, details: Details) {
     backup: details.backup,
     rehearsals,
   }
+}
+
+fn marks_on(requires: [SystemId], wanted: [SystemId]) -> List<SystemId> {
+  claim every id: SystemId { result.has(id) == (wanted.has(id) and requires.has(id)) }
+  claim result == requires.filter(required => result.has(required))
+
+  requires.filter(required => wanted.has(required))
 }
 
 // Of the systems that require this one, marks those that are in `marked`, and clears the rest.
@@ -433,39 +324,4 @@ pub fn Register.remove_promise(edit self, id: PromiseId) {
   claim not @promises.has(id) and changes_only_promise(old self, self, id)
 
   @promises.retain((other, _) => other != id)
-}
-
-// The register as it would be if these systems took these times to restore.
-pub fn Register.supposing(self, restore_times: Map<SystemId, Minutes>) -> Register {
-  claim every id: SystemId { result.systems.has(id) == @systems.has(id) }
-  claim every id, it in @systems { restore_times.has(id) or result.systems.get(id) == it }
-
-  // A system that's tried takes just that long, and keeps all but its estimate and rehearsals.
-  claim every id, it in @systems {
-    if restore_times.get(id) is some(length) {
-      result.systems.get(id) is some(tried)
-        and tried.restore_time() == length
-        and (tried.name, tried.requires, tried.running_only, tried.has_supplier, tried.backup)
-          == (it.name, it.requires, it.running_only, it.has_supplier, it.backup)
-    }
-  }
-
-  claim identical(result.departments, @departments) and identical(result.promises, @promises)
-
-  var supposed = self
-  for id, length in restore_times {
-    invariant every other, before in @systems {
-      supposed.systems.get(other)
-        == if restore_times.has(other) and not _rest.has(other) {
-          System { ..before, estimate: restore_times[other], rehearsals: [] }
-        } else {
-          before
-        }
-    }
-
-    edit it = supposed.systems.get(id) else continue
-    (it.estimate, it.rehearsals) = (length, [])
-  }
-
-  supposed
 }

@@ -67,21 +67,6 @@ test "a removal takes with it just what referred to it" {
   expect register.promises.is_empty() and register.systems.size == 2
 }
 
-test "a register reads back from JSON, unless it refers to something that isn't there" {
-  text = json.encode(small_hospital().records())
-  expect json.try_decode<Records>(text) == small_hospital().records()
-  expect json.try_decode<Records>(text.replace(`["sign-in"]`, `["gone"]`)) is none
-}
-
-test "a what-if overrides a rehearsal, and keeps what the system requires and its backup" {
-  var register = small_hospital()
-  register.add_rehearsal(dispensing, drill)
-  tried = register.supposing(Map.of([dispensing, SystemId("gone")], id => (id, Minutes(5))))
-  it = tried.systems[dispensing]
-  expect it.restore_time() == 5 and it.requires == [sign_in] and it.backup == :interval(60)
-  expect tried.systems.size == 2
-}
-
 test "names are the same if they differ only in case, padding or how an accent was typed" {
   var register = Register()
   register.put_system(sign_in, named("Résumé"))
