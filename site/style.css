@@ -3,7 +3,7 @@
 @palette { color: #0f6b78 }
 
 :root {
-  --trial: light-dark(#6a45c7, #b49cf5);
+  --what-if: light-dark(#6a45c7, #b49cf5);
   --radius: 0.5rem;
   --font-size: 15px;
   --font-heading: Charter, "Bitstream Charter", "Sitka Text", Cambria, Georgia, serif;
@@ -62,8 +62,8 @@ h2 .system-link { text-decoration: none; }
 .form-dialog { width: 30rem; }
 .field { display: grid; gap: 0.35rem; }
 .row > h2 { margin: 0; font-size: 1.2rem; }
-.restore[data-basis="supposed"] { --fill: var(--trial); }
-.supposed { color: var(--trial); }
+.restore[data-basis="what_if"] { --fill: var(--what-if); }
+.is-what-if { color: var(--what-if); }
 .badge.supplier { margin-inline: 0.15rem; padding-block: 0; font-size: 0.8rem; }
 
 .neighbors > button { margin-bottom: 0.6rem; }

@@ -13,9 +13,9 @@ import ./rules/verdict { Standing }
 
 var history = undo.History<Register>.new(max_steps: 200)
 
-// The restore times that are being tried in a what-if. Any change to the register ends it, so that
-// it can't hide a new rehearsal.
-pub var trial = Map<SystemId, Minutes>()
+// The what-if's restore times, if one is on. Any change to the register ends it, so that it
+// can't hide a new rehearsal.
+pub var what_if = Map<SystemId, Minutes>()
 
 live saved =
   storage.slot("register", example.hospital().records(), on.outside_change: take_outside_change())
@@ -25,13 +25,13 @@ pub live recorded = Outlook(@register)
 pub live recorded_findings = @recorded.findings()
 
 // These include the what-if. The findings keep their order, so that none jumps out of sight.
-pub live outlook = Outlook(@register.supposing(@trial))
+pub live outlook = Outlook(@register.with_what_if(@what_if))
 pub live findings = @recorded_findings.map(it => @outlook.finding(it.id, it.promise))
 
 pub live is_unreadable = @saved.is_unreadable
 pub live is_mended = stored.needs_mending(@saved.value)
 pub live is_example = @register == example.hospital()
-pub live can_undo = not @trial.is_empty() or @history.can_undo()
+pub live can_undo = not @what_if.is_empty() or @history.can_undo()
 pub live can_redo = @history.can_redo()
 
 pub live systems_by_name = {
@@ -77,12 +77,12 @@ fn change<E>(make_change: pure fn(edit Register) fails E) fails E {
   })
 
   if before != @register { @history.record(before) }
-  end_trial()
+  end_what_if()
 }
 
 // During a what-if it only ends that, since the slider going back would hide any other effect.
 pub fn undo_change() {
-  if not @trial.is_empty() { return end_trial() }
+  if not @what_if.is_empty() { return end_what_if() }
 
   catch_up()
   var shown = copy @register
@@ -93,7 +93,7 @@ pub fn redo_change() {
   catch_up()
   var shown = copy @register
   if @history.redo(edit shown) { @saved.set(shown.records()) }
-  end_trial()
+  end_what_if()
 }
 
 // A tab that was frozen may have missed another's change, which mustn't be overwritten unseen.
@@ -102,18 +102,18 @@ fn catch_up() { @saved.read_again() }
 // After another tab's change, an undo here would erase that tab's work.
 fn take_outside_change() {
   @history.clear()
-  end_trial()
+  end_what_if()
 }
 
-pub fn try_restore_time(id: SystemId, length: Minutes) {
+pub fn set_what_if(id: SystemId, length: Minutes) {
   if @register.systems.get(id)?.restore_time() == length {
-    _ = @trial.swap_remove(id)
+    _ = @what_if.swap_remove(id)
   } else {
-    @trial[id] = length
+    @what_if[id] = length
   }
 }
 
-pub fn end_trial() { @trial.clear() }
+pub fn end_what_if() { @what_if.clear() }
 
 // A view can outlast its row for a moment, so a name that has gone is blank.
 pub fn system_name(id: SystemId) -> Text { @register.systems.get(id)?.name else "" }
@@ -129,7 +129,7 @@ pub fn has_supplier(id: SystemId) -> Bool { @register.systems.get(id)?.has_suppl
 pub fn restore_time(id: SystemId) -> Minutes? { @outlook.register.systems.get(id)?.restore_time() }
 
 pub fn basis(id: SystemId) -> Basis {
-  if @trial.has(id) { :supposed } else { @register.systems.get(id)?.basis() else :untimed }
+  if @what_if.has(id) { :what_if } else { @register.systems.get(id)?.basis() else :untimed }
 }
 
 // How the worst of the promises about a system stands, if there are any.

@@ -124,7 +124,7 @@ test "undo and redo agree with a plain list, among changes and what-ifs" (moves:
   set_time_limit(120s)
   register = ward([("App", 300, :keeps_no_data, "")], 1, none)
   tab = open_with(register)
-  var promised: List<Int> = [1], at = 0, is_trying = false
+  var promised: List<Int> = [1], at = 0, is_what_if = false
   for number, move in moves {
     match move {
       :record => {
@@ -133,20 +133,20 @@ test "undo and redo agree with a plain list, among changes and what-ifs" (moves:
         tab.click("Save")
         promised.truncate(at + 1)
         promised.push(number + 2)
-        (at, is_trying) = (at + 1, false)
+        (at, is_what_if) = (at + 1, false)
       }
       :try_faster => {
         slide(tab, "App", "60")
-        is_trying = true
+        is_what_if = true
       }
       :back_to_record => {
-        if is_trying { tab.click("Back to the record") }
-        is_trying = false
+        if is_what_if { tab.click("Back to the record") }
+        is_what_if = false
       }
       :undo(by_keys) => {
         undo(tab, by_keys or tab.is_disabled("Undo"))
-        if not is_trying and at > 0 { at -= 1 }
-        is_trying = false
+        if not is_what_if and at > 0 { at -= 1 }
+        is_what_if = false
       }
       :redo(by_keys) => {
         if by_keys or tab.is_disabled("Redo") {
@@ -155,13 +155,13 @@ test "undo and redo agree with a plain list, among changes and what-ifs" (moves:
           tab.click("Redo")
         }
 
-        (at, is_trying) = (min(at + 1, promised.size - 1), false)
+        (at, is_what_if) = (min(at + 1, promised.size - 1), false)
       }
     }
 
-    expect first_promise(tab)[..2] == ["{promised[at]} min", if is_trying { "1 h" } else { "5 h" }]
-    expect tab.is_visible(css(".banner")) == is_trying
-    expect tab.is_enabled("Undo") == (is_trying or at > 0)
+    expect first_promise(tab)[..2] == ["{promised[at]} min", if is_what_if { "1 h" } else { "5 h" }]
+    expect tab.is_visible(css(".banner")) == is_what_if
+    expect tab.is_enabled("Undo") == (is_what_if or at > 0)
     expect tab.is_enabled("Redo") == (at < promised.size - 1)
   }
 

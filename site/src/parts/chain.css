@@ -29,4 +29,4 @@
 .chain-steps li { margin: 0; }
 .chain-steps li:not(:last-child)::after { content: "→" / ""; margin-inline-start: 0.5rem; color: var(--muted-foreground); }
 .chain-steps b { font-weight: 600; white-space: nowrap; }
-.chain-steps small:not(.supposed) { color: var(--muted-foreground); font-style: italic; }
+.chain-steps small:not(.is-what-if) { color: var(--muted-foreground); font-style: italic; }

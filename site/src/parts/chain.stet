@@ -55,7 +55,7 @@ pub view ChainSteps(chain: [SystemId]) {
         " "
         <b>{words.restore(store.restore_time(id))}</b>
         if store.basis(id) is :estimated { " " <small>"estimate"</small> }
-        if store.basis(id) is :supposed { " " <small class="supposed">"what-if"</small> }
+        if store.basis(id) is :what_if { " " <small class="is-what-if">"what-if"</small> }
         <SupplierBadge id={id}/>
         if adds_no_time(chain, id) { " " <small>"runs alongside, so isn’t added"</small> }
       </li>

@@ -53,6 +53,6 @@ pub view BasisBadge(basis: Basis) {
     :rehearsed => <span class="badge primary">"Rehearsed"</span>
     :estimated => <span class="badge">"Estimated"</span>
     :untimed => <span class="badge warning">"Untimed"</span>
-    :supposed => <span class="badge supposed">"What-if"</span>
+    :what_if => <span class="badge is-what-if">"What-if"</span>
   }
 }

@@ -7,7 +7,6 @@ label input { grid-column: 1 / -1; width: 100%; height: 1.4rem; min-height: 0; }
 label b { grid-column: 2; font-variant-numeric: tabular-nums; }
 .name { grid-column: 1; overflow-wrap: anywhere; }
 .name small { font-size: 0.78rem; color: var(--muted-foreground); font-weight: 400; white-space: nowrap; }
-.is-tried b { color: var(--trial); }
 
 .banner {
   display: flex;

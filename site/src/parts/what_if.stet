@@ -29,12 +29,12 @@ view Slider(suspect: Suspect, delays: Int) {
   live name = store.system_name(suspect.id)
   live length: Int = store.restore_time(suspect.id) else suspect.restore
 
-  <label class.is-tried={@length != suspect.restore}>
+  <label>
     <span class="name">
       {@name} " " <small>"delays {delays.with_noun("promise", "promises")}"</small>
     </span>
     " "
-    <b>{show(@length)}</b>
+    <b class.is-what-if={@length != suspect.restore}>{show(@length)}</b>
     <input
       type="range"
       aria-label="Try a restore time for {@name}"
@@ -43,24 +43,24 @@ view Slider(suspect: Suspect, delays: Int) {
       max={suspect.restore}
       step={if suspect.restore % 5 == 0 { 5 } else { 1 }}
       value={@length}
-      on.input={store.try_restore_time(suspect.id, Minutes(value))}
+      on.input={store.set_what_if(suspect.id, Minutes(value))}
     />
   </label>
 }
 
-// This shows on every screen, so that a trial is never taken for the record.
+// This shows on every screen, so that a what-if is never taken for the record.
 pub view WhatIfBanner() {
-  if not store.trial.is_empty() {
+  if not store.what_if.is_empty() {
     before = store.recorded_findings.count(it => it.standing is :broken)
     after = store.findings.count(it => it.standing is :broken)
     <div class="banner">
       <Icon name={icons.flask_conical}/>
       <span role="status">
         <b>"What-if, not recorded."</b>
-        " With {store.trial.size.with_noun("faster restore", "faster restores")}, broken promises "
+        " With {store.what_if.size.with_noun("faster restore", "faster restores")}, broken promises "
         if after == before { "stay at {before}." } else { "go from {before} to {after}." }
       </span>
-      <button class="small" on.click={store.end_trial()}>"Back to the record"</button>
+      <button class="small" on.click={store.end_what_if()}>"Back to the record"</button>
     </div>
   }
 }

@@ -17,7 +17,7 @@ test "trimming one chain by all that's asked for uncovers the next" {
   expect first_promise(tab) == ["2 h", "6 h", "4 h"] and not tab.is_visible(css(".banner"))
 }
 
-test "a trial is marked wherever it shows, and is never saved" {
+test "a what-if is marked wherever it shows, and is never saved" {
   tab = open_tab("/")
   slide(tab, "Staff sign-in", "60")
   tab.click("Systems")
@@ -29,7 +29,7 @@ test "a trial is marked wherever it shows, and is never saved" {
   expect figures(tab)[0] == "5 h"
 }
 
-test "a trial ends when its slider goes back, or when the record changes in any tab" {
+test "a what-if ends when its slider goes back, or when the record changes in any tab" {
   tab = open_tab("/")
   slide(tab, "Staff sign-in", "60")
   slide(tab, "Staff sign-in", "300")
@@ -54,7 +54,7 @@ test "a slider stays where it is while it's dragged" {
   expect tab.bounding_box("Try a restore time for Staff sign-in") == before
 }
 
-test "a change that's made during a trial doesn't save the trial with it" {
+test "a change that's made during a what-if doesn't save the what-if with it" {
   tab = open_tab("/")
   slide(tab, "Staff sign-in", "60")
   tab.click("Remove Finance’s promise about Payroll")
@@ -66,7 +66,7 @@ test "a change that's made during a trial doesn't save the trial with it" {
   expect first_promise(tab) == ["2 h", "6 h", "4 h"]
 }
 
-test "a trial is marked on every screen" {
+test "a what-if is marked on every screen" {
   tab = open_tab("/")
   slide(tab, "Staff sign-in", "60")
   for screen in ["Timeline", "Map", "Systems", "Departments", "Promises"] {

@@ -88,8 +88,8 @@ test "a mark stays with its requirement, and goes when that does" {
   register.put_system(dispensing, marked)
   register.put_system(sign_in, named("Single sign-on"))
   register.add_rehearsal(dispensing, drill)
-  tried = register.supposing(Map.of([dispensing], id => (id, Minutes(5))))
-  expect marks_of(register, dispensing) == [sign_in] and marks_of(tried, dispensing) == [sign_in]
+  what_if = register.with_what_if(Map.of([dispensing], id => (id, Minutes(5))))
+  expect marks_of(register, dispensing) == [sign_in] and marks_of(what_if, dispensing) == [sign_in]
 
   if each(true, false) {
     register.remove_system(sign_in)
@@ -111,6 +111,6 @@ test "a supplier is kept through other changes and a what-if, and alters no reco
   register.add_rehearsal(dispensing, drill)
   register.set_marks(sign_in, [dispensing])
   register.remove_system(sign_in)
-  tried = register.supposing(Map.of([dispensing], id => (id, Minutes(5))))
-  expect register.systems[dispensing].has_supplier and tried.systems[dispensing].has_supplier
+  what_if = register.with_what_if(Map.of([dispensing], id => (id, Minutes(5))))
+  expect register.systems[dispensing].has_supplier and what_if.systems[dispensing].has_supplier
 }

@@ -1,4 +1,5 @@
 // What's recorded about one system, and how long its own restore is taken to last.
+import fields
 import json { Json }
 import time
 import ./minutes { Minutes }
@@ -118,8 +119,11 @@ pub fn System.restore_time(self) -> Minutes? {
   @rehearsals[at].took
 }
 
-// Where a restore time comes from. Only a what-if gives `supposed`.
-pub type Basis = rehearsed | estimated | untimed | supposed
+// Where a restore time comes from. No recorded system has `what_if`.
+pub type Basis = rehearsed | estimated | untimed | what_if
+
+// The Systems table's filter and search show this word to the planner, so it isn't the code's.
+pub Basis is fields.Fields { what_if as "supposed" }
 
 pub fn System.basis(self) -> Basis {
   if not @rehearsals.is_empty() {

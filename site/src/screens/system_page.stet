@@ -109,7 +109,7 @@ view Figures(id: SystemId, it: System) {
         <dt>"Own restore"</dt>
         <dd>{words.restore(store.restore_time(id))}</dd>
         <dd class="detail">
-          if store.basis(id) is :supposed {
+          if store.basis(id) is :what_if {
             "a what-if; the record says {words.restore(it.restore_time())}"
           } else {
             "{words.basis(it)}"
