@@ -15,7 +15,7 @@ import ./screens/dependency_map { DependencyMap }
 import ./screens/system_page { SystemPage }
 import ./screens/systems { NewSystemForm, Systems }
 import ./screens/timeline { Timeline }
-import ./screens/welcome { ExampleNotice, Welcome }
+import ./screens/welcome { RegisterNotice, Welcome }
 import ./store
 
 // Nothing is removed from the register until the planner has said yes.
@@ -76,7 +76,7 @@ view Page(screen: Screen = :promises, system: Text? = none) at "/" {
     <main class="flow">
       <WhatIfBanner/>
       <FutureDatesWarning/>
-      <ExampleNotice is_first_screen={@current is :promises}/>
+      <RegisterNotice is_first_screen={@current is :promises}/>
       if store.register.systems.is_empty() and @current != :departments {
         <Welcome/>
       } else if system is some(id) {

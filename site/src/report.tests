@@ -2,8 +2,8 @@ import messages
 import ./hospital { ward }
 import ./rules/register { DepartmentId, Promise, PromiseId, Records, Register }
 import ./rules/sketch {
-  Boxes, Sketch, Small, every_chain, every_path, has_repeat, length_of, plain_and_ticked, sketched,
-  unmarked_paths,
+  Sketch, Small, Suppliers, every_chain, every_path, has_repeat, length_of, sketched,
+  unmarked_paths, with_and_without_suppliers,
 }
 
 with Intl = messages.English {}
@@ -62,9 +62,9 @@ test "every row names what a slow model blames" (
   is_tidy: Bool,
   due: Small,
   loss_limit: Small,
-  boxes: Boxes,
+  suppliers: Suppliers,
 ) {
-  systems = each(plain_and_ticked(sketched(sketches, is_tidy), boxes))
+  systems = each(with_and_without_suppliers(sketched(sketches, is_tidy), suppliers))
   (top, department) = (SystemId("5"), DepartmentId("ward"))
   var records = Records { systems }
   records.departments[department] = "Ward"

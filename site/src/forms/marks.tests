@@ -12,7 +12,7 @@ const refused = "Another tab has changed this since the form was opened. Cancel,
 fn box(name: Str) -> Text { "{name}, running only" }
 
 // The names whose boxes are ticked in the open form.
-fn ticked(tab: BrowserTab) -> List<Text> {
+fn marked_names(tab: BrowserTab) -> List<Text> {
   tab.texts(css(".marks label")).filter(name => tab.is_checked(box(name)))
 }
 
@@ -22,13 +22,13 @@ test "a system's form sets and clears a mark, and says what it means" {
   tab = open_with(pharmacy("Sign-in, Db"), address: "/?system=Dispensing")
   tab.click("Edit")
   expect tab.has_text(css(".marks"), "needs it to be up, but keeps no data there")
-  expect tab.texts(css(".marks label")) == ["Sign-in", "Db"] and ticked(tab).is_empty()
+  expect tab.texts(css(".marks label")) == ["Sign-in", "Db"] and marked_names(tab).is_empty()
   tab.click(box("Sign-in"))
   tab.click("Save")
   expect loss(tab) == "15 min"
 
   tab.click("Edit")
-  expect ticked(tab) == ["Sign-in"]
+  expect marked_names(tab) == ["Sign-in"]
   tab.click(box("Sign-in"))
   tab.click(box("Db"))
   tab.click("Save")
@@ -81,7 +81,7 @@ test "a requirement that's taken off and added again is unmarked" {
   }
 
   pick(tab, "Sign-in")
-  expect ticked(tab).is_empty()
+  expect marked_names(tab).is_empty()
   tab.click("Save")
   expect loss(tab) == "24 h"
 }
@@ -119,15 +119,15 @@ test "the list has what requires a system directly, alphabetically, and changes 
   expect not tab.is_visible(open_list)
   tab.visit("/?system=Base")
   tab.click(open_list)
-  expect tab.texts(css(".marks label")) == ["app", "Lab", "Rota"] and ticked(tab) == ["Rota"]
+  expect tab.texts(css(".marks label")) == ["app", "Lab", "Rota"] and marked_names(tab) == ["Rota"]
   tab.click("Mark all")
-  expect ticked(tab) == ["app", "Lab", "Rota"]
+  expect marked_names(tab) == ["app", "Lab", "Rota"]
   tab.click("Clear all")
   tab.click(box("Lab"))
-  expect ticked(tab) == ["Lab"] and tab.is_visible("1 of 3 marked")
+  expect marked_names(tab) == ["Lab"] and tab.is_visible("1 of 3 marked")
   tab.click("Cancel")
   tab.click(open_list)
-  expect ticked(tab) == ["Rota"]
+  expect marked_names(tab) == ["Rota"]
   tab.click("Save")
   expect tab.count(css("dialog")) == 0 and tab.is_disabled("Undo")
 }
@@ -218,9 +218,9 @@ test "both forms work by keyboard" {
   tab.press_in(open_list, "enter")
   expect tab.is_focused("Mark all")
   for key in ["tab", "enter"] { tab.press(key) }
-  expect ticked(tab).is_empty()
+  expect marked_names(tab).is_empty()
   for key in ["tab", "space"] { tab.press(key) }
-  expect ticked(tab) == ["Dispensing"]
+  expect marked_names(tab) == ["Dispensing"]
   for key in ["space", "tab", "tab", "enter"] { tab.press(key) }
   expect tab.is_focused(open_list)
   tab.visit("/?system=Dispensing")
@@ -268,7 +268,7 @@ test "120 applications are marked as one change, on a desk or a phone" {
   pick(tab, "Sign-in")
   tab.type("Backup", "Backed up at an interval")
   tab.type("Backup interval", "15 min")
-  expect ticked(tab).is_empty()
+  expect marked_names(tab).is_empty()
   tab.click("Save")
   expect tab.texts(css("h1")) == ["App 121"] and loss(tab) == "24 h"
 }

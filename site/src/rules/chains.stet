@@ -132,7 +132,7 @@ pub fn longer_than(
 
     last = chain[chain.size - 1]
     so_far = chain.sum(step => added_time(systems, step))
-    for required in direct_requirements(systems, slots, last) {
+    for required in without_shortcuts(systems, slots, last) {
       leads.push(Lead { chain: chain + [required], longest: so_far + slots[required].finish })
     }
 
@@ -148,11 +148,7 @@ pub fn longer_than(
 }
 
 // What a system requires, less whatever it also requires by way of something else.
-fn direct_requirements(
-  systems: Map<SystemId, System>,
-  slots: Slots,
-  id: SystemId,
-) -> List<SystemId> {
+fn without_shortcuts(systems: Map<SystemId, System>, slots: Slots, id: SystemId) -> List<SystemId> {
   claim every required in result { systems[id].requires.has(required) }
 
   var direct = Set.of(systems[id].requires)

@@ -1,8 +1,8 @@
 import ./minutes { Minutes }
 import ./schedule { schedule }
 import ./sketch {
-  Boxes, Sketch, Small, Systems, every_chain, layered, length_of, plain_and_ticked, sketched,
-  systems_of,
+  Sketch, Small, Suppliers, Systems, every_chain, layered, length_of, sketched, systems_of,
+  with_and_without_suppliers,
 }
 
 fn spelled(systems: Systems, chain: [SystemId]) -> Text {
@@ -56,10 +56,10 @@ fn skips_steps_of(chain: [SystemId], other: [SystemId]) -> Bool {
 
 test "the late chains are the long ones that don't just skip steps of another" (
   sketches: [Sketch; 6],
-  boxes: Boxes,
+  suppliers: Suppliers,
   limit: Small,
 ) {
-  for systems in plain_and_ticked(sketched(sketches, true), boxes) {
+  for systems in with_and_without_suppliers(sketched(sketches, true), suppliers) {
     slots = schedule(systems)
     for id, _ in systems {
       all = every_chain(systems, id)
@@ -76,10 +76,10 @@ test "if there are too many late chains, those that are found are the slowest" (
   estimates: [Small?; 10],
   limit: Small,
   most: Small,
-  boxes: Boxes,
+  suppliers: Suppliers,
 ) {
   top = SystemId("0")
-  for systems in plain_and_ticked(layered(estimates), boxes) {
+  for systems in with_and_without_suppliers(layered(estimates), suppliers) {
     lengths = every_chain(systems, top).map(chain => length_of(systems, chain))
     late = lengths.filter(it => it > limit * 2).sorted().reversed()
     found = longer_than(systems, schedule(systems), top, limit * 2, most)

@@ -1,8 +1,8 @@
 // Which dependencies run in a circle.
 import ./links { requirements, with_supports }
 import ./reliance {
-  is_circular, is_on_circle, on_circle_has_no_slot, relies_on, relies_on_all_beneath,
-  relies_on_itself, relies_on_next, requires_directly, waiting_is_blocked,
+  is_circular, is_on_circle, on_circle_has_no_slot, reaches_itself, reaches_next, relies_on,
+  relies_on_all_beneath, requires_directly, waiting_is_blocked,
 }
 import ./schedule { Slots, is_schedule }
 import ./system { System, SystemId }
@@ -133,7 +133,7 @@ fn circle_of(systems: Systems, id: SystemId, members: List<SystemId>) -> Circle?
     not is_on_circle(systems, id)
   }
 
-  proof relies_on_itself(systems, id, :running)
+  proof reaches_itself(systems, id, :anything)
   prove every one in members {
     every other in members { relies_on(systems, one, other) }
   } by {
@@ -145,7 +145,7 @@ fn circle_of(systems: Systems, id: SystemId, members: List<SystemId>) -> Circle?
       if is_circular(systems, member, required) { members.has(required) }
     }
   } by {
-    relies_on_next(systems, id, member, required, :running)
+    reaches_next(systems, id, member, required, :anything)
     relies_on_all_beneath(systems, required, member)
   }
 

@@ -7,7 +7,7 @@ import ./system { Need, System, SystemId }
 pub fn with_supports(
   systems: Map<SystemId, System>,
   id: SystemId,
-  need: Need = :running,
+  need: Need = :anything,
 ) -> Set<SystemId> {
   claim every other: SystemId { result.has(other) == reaches(systems, id, other, need) }
   claim result.has(id)
@@ -27,13 +27,13 @@ pub fn with_supports(
 pub fn requirements(
   systems: Map<SystemId, System>,
   id: SystemId,
-  need: Need = :running,
+  need: Need = :anything,
 ) -> List<SystemId> {
   claim every other: SystemId { result.has(other) == requires_for(systems, id, other, need) }
 
   it = systems.get(id) else return []
   match need {
-    :running => it.requires
+    :anything => it.requires
     :storage => it.requires.filter(required => not it.running_only.has(required))
   }
 }
@@ -54,7 +54,7 @@ pub fn path(
   systems: Map<SystemId, System>,
   from: SystemId,
   to: SystemId,
-  need: Need = :running,
+  need: Need = :anything,
 ) -> List<SystemId>? {
   claim if result is some(chain) { leads(systems, chain, from, to, need) }
 
@@ -115,7 +115,7 @@ pub fn path_to_nearest(
   goals: [SystemId],
 ) -> List<SystemId>? {
   claim if result is some(chain) {
-    any goal in goals { leads(systems, chain, from, goal, :running) }
+    any goal in goals { leads(systems, chain, from, goal, :anything) }
   }
 
   nearest = try with_supports(systems, from).keys().first_where(id => goals.has(id))

@@ -15,7 +15,7 @@ test "a path is the shortest way down that suits the need, if there's any" (sket
   systems = sketched(sketches, false)
   for from, _ in systems {
     for need in Need.all {
-      all = if need is :running {
+      all = if need is :anything {
         every_path(systems, [from])
       } else {
         unmarked_paths(systems, from)

@@ -1,5 +1,5 @@
 // Proofs that marking a requirement as running only changes nothing about time.
-import ./reliance { chain_shows_reliance, is_circular, reaches, relies_on }
+import ./reliance { chain_shows_reach, is_circular, reaches, relies_on }
 import ./schedule { Slots, earliest_return, is_schedule }
 import ./system { System, SystemId }
 

@@ -5,11 +5,11 @@ import ./figure { Figure }
 import ./links
 import ./loss { accounts_for, is_loss, is_weak, loses_at_most, meets }
 import ./minutes { Minutes }
+import ./register { Promise, PromiseId, Register }
 import ./reliance {
-  blocked_rests_on_circle, counts_for, known_if_all_timed, reaches, relies_on, relies_on_itself,
+  blocked_rests_on_circle, counts_for, known_if_all_timed, reaches, reaches_itself, relies_on,
   supports_come_first,
 }
-import ./register { Promise, PromiseId, Register }
 import ./schedule { Slots, earliest_return, is_chain, is_schedule, schedule }
 import ./system { Backup, Need, SystemId }
 import ./verdict { Standing, Verdict, is_verdict, judge, overall }
@@ -182,12 +182,12 @@ pub fn Outlook.untimed(self, id: SystemId) -> List<SystemId> {
   claim if @slots.get(id) is some(slot) { result.is_empty() == slot.is_known }
 
   proof if @slots.has(id) {
-    relies_on_itself(systems, id, :running)
+    reaches_itself(systems, id, :anything)
     supports_come_first(systems, @slots, id)
     known_if_all_timed(systems, @slots, id, id)
   }
 
-  found = @supports(id, :running).filter(it => @register.systems[it].restore_time() is none)
+  found = @supports(id, :anything).filter(it => @register.systems[it].restore_time() is none)
   prove if found.first() is some(first) {
     relies_on(systems, id, first) and systems[first].restore_time() is none
   }
@@ -244,7 +244,7 @@ pub fn Outlook.not_counted(self, id: SystemId, limit: Int) -> List<SystemId> {
   claim not result.has(id)
 
   counted = links.with_supports(@register.systems, id, :storage)
-  @supports(id, :running)
+  @supports(id, :anything)
     .filter(it => not counted.has(it) and is_weak(@register.systems[it].backup, limit))
 }
 

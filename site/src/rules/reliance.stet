@@ -18,7 +18,7 @@ pub spec fn leads(
     and chain[0] == from
     and chain[chain.size - 1] == to
     and is_chain(systems, chain)
-    and (need is :running or is_unmarked(systems, chain))
+    and (need is :anything or is_unmarked(systems, chain))
 }
 
 spec fn is_unmarked(systems: Systems, chain: [SystemId]) -> Bool {
@@ -39,7 +39,7 @@ pub spec fn reaches(systems: Systems, from: SystemId, to: SystemId, need: Need) 
 
 // Whether one system is the other, or requires it, however indirectly.
 pub spec fn relies_on(systems: Systems, from: SystemId, to: SystemId) -> Bool {
-  reaches(systems, from, to, :running)
+  reaches(systems, from, to, :anything)
 }
 
 // Whether the other's backup counts for a system: it's the system's own, or some chain down to it
@@ -53,10 +53,10 @@ pub spec fn requires_directly(systems: Systems, from: SystemId, to: SystemId) ->
 }
 
 pub spec fn requires_for(systems: Systems, from: SystemId, to: SystemId, need: Need) -> Bool {
-  requires_directly(systems, from, to) and (need is :running or not is_marked(systems, from, to))
+  requires_directly(systems, from, to) and (need is :anything or not is_marked(systems, from, to))
 }
 
-pub proof fn chain_shows_reliance(
+pub proof fn chain_shows_reach(
   systems: Systems,
   chain: Chain,
   from: SystemId,
@@ -67,13 +67,13 @@ pub proof fn chain_shows_reliance(
   claim reaches(systems, from, to, need)
 }
 
-pub proof fn relies_on_itself(systems: Systems, id: SystemId, need: Need) {
+pub proof fn reaches_itself(systems: Systems, id: SystemId, need: Need) {
   claim reaches(systems, id, id, need)
 
-  chain_shows_reliance(systems, Chain { ids: [id] }, id, id, need)
+  chain_shows_reach(systems, Chain { ids: [id] }, id, id, need)
 }
 
-pub proof fn relies_on_next(
+pub proof fn reaches_next(
   systems: Systems,
   from: SystemId,
   via: SystemId,
@@ -87,7 +87,7 @@ pub proof fn relies_on_next(
   prove every chain: Chain {
     if leads(systems, chain.ids, from, via, need) { reaches(systems, from, to, need) }
   } by {
-    chain_shows_reliance(systems, Chain { ids: chain.ids + [to] }, from, to, need)
+    chain_shows_reach(systems, Chain { ids: chain.ids + [to] }, from, to, need)
   }
 }
 
@@ -130,7 +130,7 @@ proof fn passes_along(
   need: Need,
 ) {
   require chain.size > 0 and is_chain(systems, chain) and holds(chain[0])
-  require need is :running or is_unmarked(systems, chain)
+  require need is :anything or is_unmarked(systems, chain)
   require every id, it in systems {
     if holds(id) {
       every required in it.requires {
@@ -155,10 +155,10 @@ pub proof fn relies_on_all_beneath(systems: Systems, top: SystemId, via: SystemI
       if relies_on(systems, top, id) { relies_on(systems, top, required) }
     }
   } by {
-    relies_on_next(systems, top, id, required, :running)
+    reaches_next(systems, top, id, required, :anything)
   }
 
-  passes_down(systems, via, other => relies_on(systems, top, other), :running)
+  passes_down(systems, via, other => relies_on(systems, top, other), :anything)
 }
 
 // A search from one system finds only what that reaches.
@@ -178,13 +178,13 @@ pub proof fn search_is_sound(
 
   if count == 0 { return }
   search_is_sound(systems, from, found, count - 1, need)
-  relies_on_itself(systems, from, need)
+  reaches_itself(systems, from, need)
   prove every earlier in 0..count - 1 {
     if requires_for(systems, found[earlier], found[count - 1], need) {
       reaches(systems, from, found[count - 1], need)
     }
   } by {
-    relies_on_next(systems, from, found[earlier], found[count - 1], need)
+    reaches_next(systems, from, found[earlier], found[count - 1], need)
   }
 }
 
@@ -196,7 +196,7 @@ pub proof fn supports_come_first(systems: Systems, slots: Slots, id: SystemId) {
   }
 
   spec top = slots[id]
-  passes_down(systems, id, other => other == id or comes_first(slots, other, top), :running)
+  passes_down(systems, id, other => other == id or comes_first(slots, other, top), :anything)
 }
 
 pub spec fn comes_first(slots: Slots, id: SystemId, above: Slot) -> Bool {
@@ -214,7 +214,7 @@ pub proof fn known_if_all_timed(systems: Systems, slots: Slots, top: SystemId, i
     or any other, it in systems { relies_on(systems, top, other) and it.restore_time() is none }
 
   if systems[id].requires.first_where(required => not slots[required].is_known) is some(unknown) {
-    relies_on_next(systems, top, id, unknown, :running)
+    reaches_next(systems, top, id, unknown, :anything)
     known_if_all_timed(systems, slots, top, unknown)
   }
 }
@@ -269,9 +269,9 @@ pub proof fn blocked_rests_on_circle(
     relies_on(systems, id, member) and is_on_circle(systems, member)
   }
 
-  relies_on_itself(systems, id, :running)
+  reaches_itself(systems, id, :anything)
   if systems[id].requires.first_where(required => not slots.has(required)) is some(blocked) {
-    relies_on_next(systems, id, id, blocked, :running)
+    reaches_next(systems, id, id, blocked, :anything)
     relies_on_all_beneath(systems, id, blocked)
     if not relies_on(systems, blocked, id) {
       blocked_rests_on_circle(systems, slots, blocked, left.filter(other => other != id))

@@ -1,7 +1,7 @@
 import ./minutes { Minutes }
 import ./sketch {
-  Boxes, Sketch, Systems, every_chain, every_path, has_repeat, length_of, plain_and_ticked,
-  sketched, systems_of,
+  Sketch, Suppliers, Systems, every_chain, every_path, has_repeat, length_of, sketched, systems_of,
+  with_and_without_suppliers,
 }
 
 fn returns(systems: Systems) -> List<Figure> {
@@ -51,9 +51,9 @@ test "a supplier's system still isn't back before what it requires" {
 test "each time is that of the longest chain down" (
   sketches: [Sketch; 6],
   is_tidy: Bool,
-  boxes: Boxes,
+  suppliers: Suppliers,
 ) {
-  for systems in plain_and_ticked(sketched(sketches, is_tidy), boxes) {
+  for systems in with_and_without_suppliers(sketched(sketches, is_tidy), suppliers) {
     expected = systems.keys().map(id => {
       paths = every_path(systems, [id])
       if paths.any(path => has_repeat(path)) { return Figure.endless }

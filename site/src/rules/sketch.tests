@@ -60,17 +60,17 @@ pub fn layered(estimates: [Small?; 10]) -> Systems {
 }
 
 // Which of a hospital's systems have a supplier.
-pub type Boxes = [Bool; 10]
+pub type Suppliers = [Bool; 10]
 
-pub fn ticked(systems: Systems, boxes: Boxes) -> Systems {
+pub fn with_suppliers(systems: Systems, suppliers: Suppliers) -> Systems {
   var supplied = copy systems
-  for at, id in systems.keys() { supplied[id].has_supplier = boxes[at] }
+  for at, id in systems.keys() { supplied[id].has_supplier = suppliers[at] }
   supplied
 }
 
-// Boxes that are drawn at random are seldom all clear, so each hospital is also tried as it is.
-pub fn plain_and_ticked(systems: Systems, boxes: Boxes) -> List<Systems> {
-  [copy systems, ticked(systems, boxes)]
+// A random choice of suppliers is seldom empty, so each hospital is also tried with none.
+pub fn with_and_without_suppliers(systems: Systems, suppliers: Suppliers) -> List<Systems> {
+  [copy systems, with_suppliers(systems, suppliers)]
 }
 
 // Every way down from a system, which stops at one that requires nothing or that it has met before.

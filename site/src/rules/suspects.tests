@@ -1,8 +1,8 @@
 import ./example
 import ./register { DepartmentId, PromiseId, Records, Register }
 import ./sketch {
-  Boxes, Sketch, Small, Systems, every_chain, every_path, has_repeat, layered, length_of,
-  plain_and_ticked, sketched, timed_steps,
+  Sketch, Small, Suppliers, Systems, every_chain, every_path, has_repeat, layered, length_of,
+  sketched, timed_steps, with_and_without_suppliers,
 }
 
 test "the example's suspects are ranked by what they could give back" {
@@ -27,10 +27,10 @@ test "a restore is blamed for every promise that it helps to make late, and no o
   sketches: [Sketch; 6],
   is_tidy: Bool,
   dues: [Small; 6],
-  boxes: Boxes,
+  suppliers: Suppliers,
 ) {
   hospitals = [layered(estimates), sketched(sketches, is_tidy)]
-  for systems in hospitals.flat_map(it => plain_and_ticked(it, boxes)) {
+  for systems in hospitals.flat_map(it => with_and_without_suppliers(it, suppliers)) {
     department = DepartmentId("ward")
     var records = Records { systems }
     records.departments[department] = "Ward"

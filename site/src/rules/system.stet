@@ -41,9 +41,9 @@ pub data Details {
   backup: Backup,
 }
 
-// What a system relies on another for. Every requirement is for running, and one that's unmarked is
-// for storage too.
-pub type Need = running | storage
+// Which requirements to follow. A system needs each one for something, and those that aren't marked
+// as running only for storage too.
+pub type Need = anything | storage
 
 pub SystemId is Json
 pub System is Json

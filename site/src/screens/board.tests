@@ -3,8 +3,8 @@ import ../planner { open_with }
 import ../rules/minutes { show }
 import ../rules/register { DepartmentId, Promise, PromiseId, Records, Register }
 import ../rules/sketch {
-  Boxes, Sketch, Small, Systems, every_chain, every_path, has_repeat, length_of, plain_and_ticked,
-  sketched, unmarked_paths,
+  Sketch, Small, Suppliers, Systems, every_chain, every_path, has_repeat, length_of, sketched,
+  unmarked_paths, with_and_without_suppliers,
 }
 import ../rules/system { SystemId }
 
@@ -84,10 +84,10 @@ test "the cards agree with a slow model, on generated hospitals" (
   sketches: [Sketch; 6],
   is_tidy: Bool,
   terms: [(Small, Small?); 6],
-  boxes: Boxes,
+  suppliers: Suppliers,
 ) {
   set_time_limit(120s)
-  systems = each(plain_and_ticked(sketched(sketches, is_tidy), boxes))
+  systems = each(with_and_without_suppliers(sketched(sketches, is_tidy), suppliers))
   department = DepartmentId("ward")
   var records = Records { systems }
   records.departments[department] = "Ward"

@@ -29,8 +29,9 @@ pub view Welcome() {
   </div>
 }
 
-// Says when the register isn't the one that the planner saved. For the example, once is enough.
-pub view ExampleNotice(is_first_screen: Bool) {
+// Says when the register isn't the one that the planner saved: that was unreadable or was mended,
+// or this is the example. For the example, the first screen is enough.
+pub view RegisterNotice(is_first_screen: Bool) {
   if store.is_unreadable {
     <p class="alert danger" role="alert">
       "The register that’s saved in this browser couldn’t be read, so this is the example. If you have a copy, open it from the File menu."
