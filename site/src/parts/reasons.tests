@@ -5,7 +5,7 @@ import test_tabs { BrowserTab, css, open_tab }
 import ../hospital { SystemRow, pharmacy, ward }
 import ../planner { choose, edit_system, figures, open_copy, open_with }
 import ../rules/register { Records, Register }
-import ../rules/system { Backup, System, SystemId }
+import ../rules/system { Backup, System, SystemId, Systems }
 
 with test_tabs
 
@@ -76,7 +76,7 @@ const backups: List<Backup> = [
 fn drawn_hospital(seed: u32) -> Register {
   var rng = random.new(seed)
   size = 1 + rng.below(30)
-  var systems = Map<SystemId, System>()
+  var systems = Systems()
   for at in 0..size {
     requires = List.filled_by(1 + rng.below(4), _ => SystemId("{rng.below(size)}"))
     systems[SystemId("{at}")] = System {
@@ -91,7 +91,7 @@ fn drawn_hospital(seed: u32) -> Register {
 }
 
 // By a slow model, the line for each weak backup of System 0, with the worst first.
-fn modeled_lines(systems: Map<SystemId, System>) -> List<Text> {
+fn modeled_lines(systems: Systems) -> List<Text> {
   // Each chain runs up to System 0, and they're found with the nearest first.
   var chains: List<List<SystemId>> = [[SystemId("0")]], done = 0
   while done < chains.size {

@@ -4,10 +4,10 @@
 import graph
 import ./links
 import ./schedule { Slots, is_chain, is_schedule }
-import ./system { System, SystemId }
+import ./system { SystemId, Systems }
 
 // How long a chain's restores take one after another, leaving out any that are unknown.
-pub fn length(systems: Map<SystemId, System>, chain: [SystemId]) -> Int {
+pub fn length(systems: Systems, chain: [SystemId]) -> Int {
   claim result == total(systems, chain)
 
   lowest = chain.last() else return 0
@@ -16,29 +16,25 @@ pub fn length(systems: Map<SystemId, System>, chain: [SystemId]) -> Int {
 }
 
 // What a system's restore adds to the time of a chain that passes through it.
-pub fn added_time(systems: Map<SystemId, System>, id: SystemId) -> Int {
+pub fn added_time(systems: Systems, id: SystemId) -> Int {
   it = systems.get(id) else return 0
   if it.has_supplier { 0 } else { it.restore_time() else 0 }
 }
 
 // The same sum for the proofs, where it can't overflow.
-pub spec fn total(systems: Map<SystemId, System>, chain: [SystemId]) -> Int {
+pub spec fn total(systems: Systems, chain: [SystemId]) -> Int {
   lowest = chain.last() else return 0
   (systems.get(lowest)?.restore_time() else 0) + in_turn(systems, chain[..chain.size - 1])
 }
 
-spec fn in_turn(systems: Map<SystemId, System>, steps: [SystemId]) -> Int {
+spec fn in_turn(systems: Systems, steps: [SystemId]) -> Int {
   steps.sum(id => {
     if systems.get(id) is some(it) and not it.has_supplier { it.restore_time() else 0 } else { 0 }
   })
 }
 
 // Whether this chain runs from a system all the way down to a restore that starts at the disaster.
-pub spec fn is_whole_chain(
-  systems: Map<SystemId, System>,
-  id: SystemId,
-  chain: [SystemId],
-) -> Bool {
+pub spec fn is_whole_chain(systems: Systems, id: SystemId, chain: [SystemId]) -> Bool {
   chain.first() == id
     and is_chain(systems, chain)
     and systems.get(chain[chain.size - 1]) is some(lowest)
@@ -46,7 +42,7 @@ pub spec fn is_whole_chain(
 }
 
 // No chain takes longer than the time that its first system is given.
-pub proof fn no_chain_is_longer(systems: Map<SystemId, System>, slots: Slots, chain: [SystemId]) {
+pub proof fn no_chain_is_longer(systems: Systems, slots: Slots, chain: [SystemId]) {
   require is_schedule(systems, slots) and is_chain(systems, chain)
   require chain.size > 0 and slots.has(chain[0])
   claim total(systems, chain) <= slots[chain[0]].finish
@@ -55,7 +51,7 @@ pub proof fn no_chain_is_longer(systems: Map<SystemId, System>, slots: Slots, ch
 }
 
 // The chain that sets a system's time. It accounts for every minute of that.
-pub fn slowest(systems: Map<SystemId, System>, slots: Slots, id: SystemId) -> List<SystemId> {
+pub fn slowest(systems: Systems, slots: Slots, id: SystemId) -> List<SystemId> {
   require slots.has(id)
   claim if is_schedule(systems, slots) {
     is_whole_chain(systems, id, result) and total(systems, result) == slots[id].finish
@@ -89,7 +85,7 @@ data Lead { chain: List<SystemId>, longest: Int, is_whole: Bool = false }
 // has to be trimmed, since the system waits for them all. A chain that only skips steps of another
 // is left out.
 pub fn longer_than(
-  systems: Map<SystemId, System>,
+  systems: Systems,
   slots: Slots,
   id: SystemId,
   limit: Int,
@@ -148,7 +144,7 @@ pub fn longer_than(
 }
 
 // What a system requires, less whatever it also requires by way of something else.
-fn without_shortcuts(systems: Map<SystemId, System>, slots: Slots, id: SystemId) -> List<SystemId> {
+fn without_shortcuts(systems: Systems, slots: Slots, id: SystemId) -> List<SystemId> {
   claim every required in result { systems[id].requires.has(required) }
 
   var direct = Set.of(systems[id].requires)

@@ -1,9 +1,10 @@
 import ./minutes { Minutes }
 import ./schedule { schedule }
 import ./sketch {
-  Sketch, Small, Suppliers, Systems, every_chain, layered, length_of, sketched, systems_of,
+  Sketch, Small, Suppliers, every_chain, layered, length_of, sketched, systems_of,
   with_and_without_suppliers,
 }
+import ./system { System, Systems }
 
 fn spelled(systems: Systems, chain: [SystemId]) -> Text {
   chain.map(id => systems[id].name).join(" ")

@@ -5,9 +5,7 @@ import ./reliance {
   relies_on_all_beneath, requires_directly, waiting_is_blocked,
 }
 import ./schedule { Slots, is_schedule }
-import ./system { System, SystemId }
-
-type Systems = Map<SystemId, System>
+import ./system { SystemId, Systems }
 
 // Systems that all wait for each other. Each of `members` lies on some circle among them, so with
 // several circles entwined, there may be no single one that visits them all.

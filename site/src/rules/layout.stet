@@ -1,7 +1,7 @@
 // Where each system goes on the map. It's to the right of all that it requires, except that the
 // members of a circle share a column.
 import graph
-import ./system { System, SystemId }
+import ./system { SystemId, Systems }
 
 pub const box_width = 176
 pub const box_height = 54
@@ -25,7 +25,7 @@ pub fn left_of(column: Int) -> Int { margin + column * (box_width + column_gap) 
 
 pub fn Layout.middle_of(self, id: SystemId) -> Int { @middles[Place { id, column: @columns[id] }] }
 
-pub fn lay_out(systems: Map<SystemId, System>) -> Layout {
+pub fn lay_out(systems: Systems) -> Layout {
   columns = columns_of(systems)
   count = (columns.values().max() else 0) + 1
   stacks = List.filled_by(count, column => places_in(systems, columns, column))
@@ -43,7 +43,7 @@ pub fn lay_out(systems: Map<SystemId, System>) -> Layout {
   Layout { columns, middles, width: left_of(count) - margin, height: tallest + 2 * margin }
 }
 
-fn columns_of(systems: Map<SystemId, System>) -> Map<SystemId, Int> {
+fn columns_of(systems: Systems) -> Map<SystemId, Int> {
   links = systems.keys().flat_map(id => systems[id].requires.map(required => (id, required)))
   var columns = Map<SystemId, Int>()
 
@@ -58,11 +58,7 @@ fn columns_of(systems: Map<SystemId, System>) -> Map<SystemId, Int> {
   columns
 }
 
-fn places_in(
-  systems: Map<SystemId, System>,
-  columns: Map<SystemId, Int>,
-  column: Int,
-) -> List<Place> {
+fn places_in(systems: Systems, columns: Map<SystemId, Int>, column: Int) -> List<Place> {
   var places = Set<Place>()
   for id, own_column in columns {
     if own_column == column { places.add(Place { id, column }) }
@@ -80,7 +76,7 @@ fn room_for(columns: Map<SystemId, Int>, place: Place) -> Int {
 
 // The average height of what leads into a place. In that order, few links cross.
 fn pull_on(
-  systems: Map<SystemId, System>,
+  systems: Systems,
   columns: Map<SystemId, Int>,
   middles: Map<Place, Int>,
   place: Place,

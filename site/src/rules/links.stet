@@ -1,14 +1,10 @@
 // What rests on what.
 import graph
 import ./reliance { leads, passes_down, reaches, requires_for, search_is_sound }
-import ./system { Need, System, SystemId }
+import ./system { Need, SystemId, Systems }
 
 // A system and all that it requires for a need, however indirectly, with the nearest first.
-pub fn with_supports(
-  systems: Map<SystemId, System>,
-  id: SystemId,
-  need: Need = :anything,
-) -> Set<SystemId> {
+pub fn with_supports(systems: Systems, id: SystemId, need: Need = :anything) -> Set<SystemId> {
   claim every other: SystemId { result.has(other) == reaches(systems, id, other, need) }
   claim result.has(id)
   claim every member in result {
@@ -24,11 +20,7 @@ pub fn with_supports(
   found
 }
 
-pub fn requirements(
-  systems: Map<SystemId, System>,
-  id: SystemId,
-  need: Need = :anything,
-) -> List<SystemId> {
+pub fn requirements(systems: Systems, id: SystemId, need: Need = :anything) -> List<SystemId> {
   claim every other: SystemId { result.has(other) == requires_for(systems, id, other, need) }
 
   it = systems.get(id) else return []
@@ -39,19 +31,19 @@ pub fn requirements(
 }
 
 // The systems that require this one directly.
-pub fn dependents(systems: Map<SystemId, System>, id: SystemId) -> List<SystemId> {
+pub fn dependents(systems: Systems, id: SystemId) -> List<SystemId> {
   systems.keys().filter(other => systems[other].requires.has(id))
 }
 
 // A system and all that wait for it, however indirectly.
-pub fn with_dependents(systems: Map<SystemId, System>, id: SystemId) -> Set<SystemId> {
+pub fn with_dependents(systems: Systems, id: SystemId) -> Set<SystemId> {
   graph.reachable([id], member => dependents(systems, member))
 }
 
 // A shortest chain from one system down to another, or none if the first doesn't rely on the
 // second for that need.
 pub fn path(
-  systems: Map<SystemId, System>,
+  systems: Systems,
   from: SystemId,
   to: SystemId,
   need: Need = :anything,
@@ -63,7 +55,7 @@ pub fn path(
 
 // The same for each of these systems that it relies on, in their order, but with just one search.
 pub fn paths(
-  systems: Map<SystemId, System>,
+  systems: Systems,
   from: SystemId,
   goals: [SystemId],
   need: Need,
@@ -77,7 +69,7 @@ pub fn paths(
 }
 
 // For each system beneath this one, the nearest of those that require it.
-fn steps_up(systems: Map<SystemId, System>, from: SystemId, need: Need) -> Map<SystemId, SystemId> {
+fn steps_up(systems: Systems, from: SystemId, need: Need) -> Map<SystemId, SystemId> {
   claim every id, nearest in result { requires_for(systems, nearest, id, need) }
 
   var above = Map<SystemId, SystemId>()
@@ -109,11 +101,7 @@ fn way_down(above: Map<SystemId, SystemId>, from: SystemId, to: SystemId) -> Lis
 }
 
 // A shortest chain from a system down to any of these, or none if it relies on none of them.
-pub fn path_to_nearest(
-  systems: Map<SystemId, System>,
-  from: SystemId,
-  goals: [SystemId],
-) -> List<SystemId>? {
+pub fn path_to_nearest(systems: Systems, from: SystemId, goals: [SystemId]) -> List<SystemId>? {
   claim if result is some(chain) {
     any goal in goals { leads(systems, chain, from, goal, :anything) }
   }

@@ -3,10 +3,10 @@
 import ./figure { Figure }
 import ./links
 import ./reliance { counts_for }
-import ./system { Backup, System, SystemId }
+import ./system { Backup, SystemId, Systems }
 
 // Whether this is how much a system could lose. No backup matters but those that count for it.
-pub spec fn is_loss(systems: Map<SystemId, System>, id: SystemId, loss: Figure) -> Bool {
+pub spec fn is_loss(systems: Systems, id: SystemId, loss: Figure) -> Bool {
   has_no_backup = any other, it in systems {
     counts_for(systems, id, other) and it.backup is :not_backed_up
   }
@@ -24,7 +24,7 @@ pub spec fn is_loss(systems: Map<SystemId, System>, id: SystemId, loss: Figure) 
   }
 }
 
-spec fn is_longest_interval(systems: Map<SystemId, System>, id: SystemId, longest: Int) -> Bool {
+spec fn is_longest_interval(systems: Systems, id: SystemId, longest: Int) -> Bool {
   none_is_longer = every other, it in systems {
     if counts_for(systems, id, other) and it.backup is :interval(length) { length <= longest }
   }
@@ -37,7 +37,7 @@ spec fn is_longest_interval(systems: Map<SystemId, System>, id: SystemId, longes
 }
 
 // Whether every backup that counts for a system is known to lose no more than this.
-pub spec fn loses_at_most(systems: Map<SystemId, System>, id: SystemId, limit: Int) -> Bool {
+pub spec fn loses_at_most(systems: Systems, id: SystemId, limit: Int) -> Bool {
   every other, it in systems {
     if counts_for(systems, id, other) { meets(it.backup, limit) }
   }
@@ -65,7 +65,7 @@ pub table rank(backup: Backup) -> (Int, Int) {
   :keeps_no_data    => (3, 0)
 }
 
-pub fn data_loss(systems: Map<SystemId, System>, id: SystemId) -> Figure {
+pub fn data_loss(systems: Systems, id: SystemId) -> Figure {
   claim is_loss(systems, id, result)
   claim if result is :exactly(loss) { loses_at_most(systems, id, loss) }
 

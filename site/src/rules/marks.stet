@@ -1,9 +1,7 @@
 // Proofs that marking a requirement as running only changes nothing about time.
 import ./reliance { chain_shows_reach, is_circular, reaches, relies_on }
 import ./schedule { Slots, earliest_return, is_schedule }
-import ./system { System, SystemId }
-
-type Systems = Map<SystemId, System>
+import ./system { System, SystemId, Systems }
 
 spec fn are_same_but_for_marks(one: Systems, other: Systems) -> Bool {
   every id: SystemId {

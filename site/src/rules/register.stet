@@ -3,7 +3,9 @@
 import json { Json }
 import unicode
 import ./minutes { Minutes }
-import ./system { Details, Name, Rehearsal, System, SystemId, has_details, has_marks, once_each }
+import ./system {
+  Details, Name, Rehearsal, System, SystemId, Systems, has_details, has_marks, once_each,
+}
 
 // These make registers too, which only this module may do.
 part records, what_if
@@ -19,7 +21,6 @@ pub data Promise {
   loss_limit: Minutes? = none,
 }
 
-type Systems = Map<SystemId, System>
 type Departments = Map<DepartmentId, Name>
 type Promises = Map<PromiseId, Promise>
 
@@ -185,7 +186,7 @@ pub fn Register.remove_system(edit self, id: SystemId) {
   claim identical(@departments, old @departments)
 
   @promises.retain((_, promise) => promise.system != id)
-  var kept = Map<SystemId, System>()
+  var kept = Systems()
   for other, it in @systems {
     invariant every seen, after in kept {
       seen != id and @systems.get(seen) is some(before) and after == without_requirement(before, id)

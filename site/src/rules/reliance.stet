@@ -1,9 +1,7 @@
 // What it means for one system to rely on another. This is only for the claims, and shares no code
 // with the searches that they check.
 import ./schedule { Slot, Slots, is_chain, is_schedule }
-import ./system { Need, System, SystemId }
-
-type Systems = Map<SystemId, System>
+import ./system { Need, SystemId, Systems }
 
 // Whether this is a chain of requirements from one system down to another. One for storage has no
 // marked requirement.

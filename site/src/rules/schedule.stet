@@ -1,7 +1,7 @@
 // When each system is back, counted from the disaster. A restore starts the moment that all it
 // requires is up, or at the disaster if a supplier does it, and any number run side by side.
 import ./figure { Figure }
-import ./system { System, SystemId }
+import ./system { System, SystemId, Systems }
 
 // The system's own restore runs from `start` until it's `restored`, and it's back at `finish`.
 // That's later only if a supplier is done before all that the system requires is back.
@@ -36,7 +36,7 @@ pub spec fn fits(it: System, slot: Slot, slots: Slots) -> Bool {
     and slot.is_known == (it.restore_time() is not none and is_all_known)
 }
 
-spec fn all_fit(systems: Map<SystemId, System>, slots: Slots) -> Bool {
+spec fn all_fit(systems: Systems, slots: Slots) -> Bool {
   every id, slot in slots { systems.get(id) is some(it) and fits(it, slot, slots) }
 }
 
@@ -45,11 +45,11 @@ spec fn is_held_up(it: System, slots: Slots) -> Bool {
 }
 
 // Whether every slot is right, and a system goes without one only if something it requires does.
-pub spec fn is_schedule(systems: Map<SystemId, System>, slots: Slots) -> Bool {
+pub spec fn is_schedule(systems: Systems, slots: Slots) -> Bool {
   all_fit(systems, slots) and every id, it in systems { slots.has(id) or is_held_up(it, slots) }
 }
 
-pub fn schedule(systems: Map<SystemId, System>) -> Slots {
+pub fn schedule(systems: Systems) -> Slots {
   claim is_schedule(systems, result)
   claim terminates
 
@@ -109,7 +109,7 @@ pub fn earliest_return(slots: Slots, id: SystemId) -> Figure {
 }
 
 // Whether each system in the list requires the one after it.
-pub spec fn is_chain(systems: Map<SystemId, System>, chain: [SystemId]) -> Bool {
+pub spec fn is_chain(systems: Systems, chain: [SystemId]) -> Bool {
   every at in 1..chain.size {
     systems.get(chain[at - 1]) is some(it) and it.requires.has(chain[at])
   }
@@ -117,7 +117,7 @@ pub spec fn is_chain(systems: Map<SystemId, System>, chain: [SystemId]) -> Bool 
 
 // A system is never ready before anything that it requires, however indirectly. If one of those has
 // no time, or an unknown one, it gets no time either.
-pub proof fn never_ready_too_soon(systems: Map<SystemId, System>, slots: Slots, chain: [SystemId]) {
+pub proof fn never_ready_too_soon(systems: Systems, slots: Slots, chain: [SystemId]) {
   require is_schedule(systems, slots) and chain.size >= 2 and is_chain(systems, chain)
 
   spec top = chain[0]
@@ -136,7 +136,7 @@ pub proof fn never_ready_too_soon(systems: Map<SystemId, System>, slots: Slots, 
 }
 
 // A system that requires itself, however indirectly, gets no time.
-pub proof fn circles_get_no_time(systems: Map<SystemId, System>, slots: Slots, chain: [SystemId]) {
+pub proof fn circles_get_no_time(systems: Systems, slots: Slots, chain: [SystemId]) {
   require is_schedule(systems, slots) and chain.size >= 2 and is_chain(systems, chain)
   require chain[0] == chain[chain.size - 1]
   claim earliest_return(slots, chain[0]) is :endless

@@ -1,8 +1,9 @@
 import ./minutes { Minutes }
 import ./sketch {
-  Sketch, Suppliers, Systems, every_chain, every_path, has_repeat, length_of, sketched, systems_of,
+  Sketch, Suppliers, every_chain, every_path, has_repeat, length_of, sketched, systems_of,
   with_and_without_suppliers,
 }
+import ./system { Systems }
 
 fn returns(systems: Systems) -> List<Figure> {
   slots = schedule(systems)

@@ -1,8 +1,6 @@
 // Small made-up hospitals for the tests of the rules, and a slow, plain model to compare them with.
 import ./minutes { Minutes }
-import ./system { Backup, System, SystemId }
-
-pub type Systems = Map<SystemId, System>
+import ./system { Backup, System, SystemId, Systems }
 
 // Each row is a system's name, its estimate and the names that it requires, with spaces between.
 pub fn systems_of(rows: [(Str, Minutes?, Str)]) -> Systems {

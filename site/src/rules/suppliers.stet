@@ -2,9 +2,7 @@
 import ./outlook { Outlook }
 import ./reliance { counts_for, reaches }
 import ./schedule { Slots, is_schedule }
-import ./system { Need, System, SystemId }
-
-type Systems = Map<SystemId, System>
+import ./system { Need, System, SystemId, Systems }
 
 // A supplier's time is never added on top of its requirements'. The system is back at whichever of
 // those is latest.

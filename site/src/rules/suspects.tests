@@ -1,9 +1,10 @@
 import ./example
 import ./register { DepartmentId, PromiseId, Records, Register }
 import ./sketch {
-  Sketch, Small, Suppliers, Systems, every_chain, every_path, has_repeat, layered, length_of,
-  sketched, timed_steps, with_and_without_suppliers,
+  Sketch, Small, Suppliers, every_chain, every_path, has_repeat, layered, length_of, sketched,
+  timed_steps, with_and_without_suppliers,
 }
+import ./system { Systems }
 
 test "the example's suspects are ranked by what they could give back" {
   found = suspects(Outlook(example.hospital()))

@@ -30,6 +30,8 @@ pub data System {
   rehearsals: List<Rehearsal> = [],
 }
 
+pub type Systems = Map<SystemId, System>
+
 // All of a system but its rehearsals, as its form sets it. No field has a default, so a caller
 // can't clear one by leaving it out.
 pub data Details {

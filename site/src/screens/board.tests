@@ -3,10 +3,10 @@ import ../planner { open_with }
 import ../rules/minutes { show }
 import ../rules/register { DepartmentId, Promise, PromiseId, Records, Register }
 import ../rules/sketch {
-  Sketch, Small, Suppliers, Systems, every_chain, every_path, has_repeat, length_of, sketched,
+  Sketch, Small, Suppliers, every_chain, every_path, has_repeat, length_of, sketched,
   unmarked_paths, with_and_without_suppliers,
 }
-import ../rules/system { SystemId }
+import ../rules/system { SystemId, Systems }
 
 with test_tabs
 
