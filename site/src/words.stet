@@ -86,6 +86,14 @@ pub fn margin(verdict: Verdict) -> (Text, Text) {
   }
 }
 
+pub fn trim(over: Figure) -> Text {
+  match over {
+    :exactly(length) => "trim {show(length)}"
+    :unknown(floor) => "trim at least {show(floor)}"
+    :endless => "no trim will do"
+  }
+}
+
 // The look's class for the color of a standing.
 pub table tone(standing: Standing) -> Literal {
   :broken    => "danger"

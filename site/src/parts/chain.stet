@@ -1,4 +1,5 @@
 // A chain of restores, drawn to scale against the time that was promised.
+import ../rules/chains
 import ../rules/minutes { show }
 import ../rules/system { SystemId }
 import ../store
@@ -10,11 +11,6 @@ pub fn percent(time: Int, span: Int) -> F64 {
   (F64(time) * 10_000.0 / F64(max(span, 1))).round() / 100.0
 }
 
-// Whether a step is a supplier's restore in a chain that gets its time from further down.
-fn adds_no_time(chain: [SystemId], id: SystemId) -> Bool {
-  store.has_supplier(id) and chain.last() != id
-}
-
 // The steps below the bar say all that it shows, so a screen reader skips it.
 pub view ChainBar(chain: [SystemId], due: Int?) {
   top = chain.first() else return
@@ -23,7 +19,7 @@ pub view ChainBar(chain: [SystemId], due: Int?) {
 
   <div class="chain-bar" class.has-due={due is not none} aria-hidden="true">
     for id in chain.reversed() key Text(id) {
-      if adds_no_time(chain, id) { continue }
+      if chains.adds_no_time(store.register.systems, chain, id) { continue }
       slot = store.outlook.slots.get(id) else continue
       width = percent(slot.finish - slot.start, span)
       <span
@@ -57,7 +53,9 @@ pub view ChainSteps(chain: [SystemId]) {
         if store.basis(id) is :estimated { " " <small>"estimate"</small> }
         if store.basis(id) is :what_if { " " <small class="is-what-if">"what-if"</small> }
         <SupplierBadge id={id}/>
-        if adds_no_time(chain, id) { " " <small>"runs alongside, so isn’t added"</small> }
+        if chains.adds_no_time(store.register.systems, chain, id) {
+          " " <small>"runs alongside, so isn’t added"</small>
+        }
       </li>
     }
   </ol>

@@ -2,7 +2,6 @@
 import icons { Icon }
 import widgets/dialog
 import ../forms/promise_form { PromiseForm }
-import ../rules/chains
 import ../rules/minutes { show }
 import ../rules/outlook { Finding }
 import ../rules/register { Promise, PromiseId }
@@ -83,12 +82,8 @@ view OtherLateChains(promise: Promise) {
     <div class="also-late">
       <p>"Too slow as well:"</p>
       <ul>
-        for at, chain in @late[..min(@late.size, most_other_chains)] key at {
-          over = chains.length(store.outlook.register.systems, chain) - promise.back_within
-          floor = if chain.any(id => store.restore_time(id) is none) { "at least " } else { "" }
-          <li>
-            <span><Trail ids={chain.reversed()}/></span> " " <b>"trim {floor}{show(over)}"</b>
-          </li>
+        for at, it in @late[..min(@late.size, most_other_chains)] key at {
+          <li><span><Trail ids={it.steps.reversed()}/></span> " " <b>{words.trim(it.over)}</b></li>
         }
       </ul>
       if @late.size > most_other_chains {

@@ -15,10 +15,17 @@ pub fn length(systems: Systems, chain: [SystemId]) -> Int {
   own + chain[..chain.size - 1].sum(id => added_time(systems, id))
 }
 
+// Whether a system's restore runs alongside those beneath it, and not after them.
+fn runs_alongside(systems: Systems, id: SystemId) -> Bool { systems.get(id)?.has_supplier == true }
+
 // What a system's restore adds to the time of a chain that passes through it.
 pub fn added_time(systems: Systems, id: SystemId) -> Int {
-  it = systems.get(id) else return 0
-  if it.has_supplier { 0 } else { it.restore_time() else 0 }
+  if runs_alongside(systems, id) { 0 } else { systems.get(id)?.restore_time() else 0 }
+}
+
+// Whether a chain passes through this step without adding its restore.
+pub fn adds_no_time(systems: Systems, chain: [SystemId], id: SystemId) -> Bool {
+  runs_alongside(systems, id) and chain.last() != id
 }
 
 // The same sum for the proofs, where it can't overflow.
@@ -67,9 +74,16 @@ pub fn slowest(systems: Systems, slots: Slots, id: SystemId) -> List<SystemId> {
       }
 
     last = chain[chain.size - 1]
-    if systems[last].has_supplier and slots[last].restored == slots[last].finish { return chain }
+    if is_set_by_supplier(systems, slots, last) { return chain }
     chain.push(last_ready(systems[last].requires, slots) else return chain)
   }
+}
+
+// Whether a system is back the moment that its supplier is done. Then nothing beneath it held it
+// up, not even a requirement that's back in the same minute, so its slowest chain goes no further
+// down.
+fn is_set_by_supplier(systems: Systems, slots: Slots, id: SystemId) -> Bool {
+  runs_alongside(systems, id) and slots[id].restored == slots[id].finish
 }
 
 // Of two that are ready together, the deeper may require the other, so it makes the fuller chain.

@@ -154,12 +154,22 @@ pub fn Outlook.slowest_chain(self, id: SystemId) -> List<SystemId> {
   if @slots.has(id) { chains.slowest(@register.systems, @slots, id) } else { [] }
 }
 
+// A chain that overruns a promise, and by how much. With an untimed step, that's only a floor.
+pub data LateChain { steps: List<SystemId>, over: Figure }
+
 // The next slowest chains, up to `most`, that would each break a promise by themselves.
-pub fn Outlook.other_late_chains(self, promise: Promise, most: Size) -> List<List<SystemId>> {
+pub fn Outlook.other_late_chains(self, promise: Promise, most: Size) -> List<LateChain> {
+  spec systems = @register.systems
   claim result.size <= most
-  claim every chain in result {
-    is_whole_chain(@register.systems, promise.system, chain)
-      and total(@register.systems, chain) > promise.back_within
+  claim every it in result {
+    is_whole_chain(systems, promise.system, it.steps)
+      and total(systems, it.steps) > promise.back_within
+  }
+
+  claim every it in result {
+    it.over.least() == total(systems, it.steps) - promise.back_within
+      and (it.over is :exactly(_))
+        == every id in it.steps { systems[id].restore_time() is not none }
   }
 
   if not @slots.has(promise.system) { return [] }
@@ -168,7 +178,13 @@ pub fn Outlook.other_late_chains(self, promise: Promise, most: Size) -> List<Lis
     chains.longer_than(@register.systems, @slots, promise.system, promise.back_within, most + 1)
   late.retain(chain => chain != slowest)
   late.truncate(most)
-  late
+  late.map(steps => LateChain { steps, over: @overrun(steps, promise.back_within) })
+}
+
+fn Outlook.overrun(self, chain: [SystemId], due: Minutes) -> Figure {
+  over = chains.length(@register.systems, chain) - due
+  is_timed = chain.all(id => @register.systems[id].restore_time() is not none)
+  if is_timed { :exactly(over) } else { :unknown(over) }
 }
 
 // Among a system and all that it requires, those whose restore time is unknown.

@@ -29,8 +29,10 @@ test "to trim sign-in alone wouldn't keep the pharmacy's promise" {
   promise = outlook.register.promises[PromiseId("pharmacy-dispensing")]
   expect names(outlook, outlook.slowest_chain(promise.system))
     == ["Drug dispensing", "Staff sign-in", "Core network", "Server room power"]
-  expect outlook.other_late_chains(promise, 9).map(chain => names(outlook, chain)[1..3].join(", "))
+  others = outlook.other_late_chains(promise, 9)
+  expect others.map(it => names(outlook, it.steps)[1..3].join(", "))
     == ["Clinical database, Storage array", "Clinical database, Core network"]
+  expect others.map(it => it.over) == [:exactly(30), :exactly(15)]
   expect outlook.other_late_chains(promise, 1).size == 1
 }
 
