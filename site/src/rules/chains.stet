@@ -91,9 +91,13 @@ fn last_ready(ids: [SystemId], slots: Slots) -> SystemId? {
   ids.max_by(id => (slots[id].finish, slots[id].depth))
 }
 
-// The top of a chain, and how long the slowest whole chain that begins with it takes. One that
-// `is_whole` goes no further down.
-data Lead { chain: List<SystemId>, longest: Int, is_whole: Bool = false }
+// A chain or the top of one, how long the slowest whole chain that begins with it takes, and the
+// round of the search in which it was met.
+data Lead { chain: List<SystemId>, longest: Int, round: Int }
+
+// The slower lead is taken first. Of two that tie it's the newer, so that one chain is followed to
+// its end before another is begun.
+fn Lead.rank(self) -> (Int, Int) { (@longest, @round) }
 
 // Finds the slowest `most` chains that take longer than `limit`, with the slowest first. Every one
 // has to be trimmed, since the system waits for them all. A chain that only skips steps of another
@@ -107,54 +111,50 @@ pub fn longer_than(
 ) -> List<List<SystemId>> {
   require slots.has(id)
   claim result.size <= most
-  claim if is_schedule(systems, slots) {
-    every chain in result {
-      is_whole_chain(systems, id, chain) and total(systems, chain) > limit
-    }
-  }
+  claim every chain in result { is_late_chain(systems, id, chain, limit) }
 
-  var found = List<List<SystemId>>()
-
-  // The slowest is last. Of those that tie it's the newest, so that one chain is followed to its
-  // end before another is begun.
-  var leads: List<Lead> = [Lead { chain: [id], longest: slots[id].finish }]
+  // Each list of leads has the highest in rank last.
+  var unfinished: List<Lead> = [Lead { chain: [id], longest: slots[id].finish, round: 0 }]
+  var whole = List<Lead>()
+  var found = List<List<SystemId>>(), round = 0
   while found.size < most {
-    invariant if is_schedule(systems, slots) {
-      every chain in found {
-        is_whole_chain(systems, id, chain) and total(systems, chain) > limit
-      }
-    }
+    invariant every it in unfinished { it.chain.first() == id and is_chain(systems, it.chain) }
+    invariant every it in whole { is_late_chain(systems, id, it.chain, limit) }
+    invariant every chain in found { is_late_chain(systems, id, chain, limit) }
 
-    invariant every lead in leads {
-      lead.chain.first() == id
-        and is_chain(systems, lead.chain)
-        and if lead.is_whole {
-          is_whole_chain(systems, id, lead.chain) and lead.longest == total(systems, lead.chain)
-        }
-    }
-
-    Lead { chain, longest, is_whole } = leads.pop() else break
-    if longest <= limit { break }
-    if is_whole {
-      found.push(chain)
+    // A whole chain waits until no unfinished one could turn out to come before it.
+    if whole.last() is some(best) and unfinished.all(it => it.rank() <= best.rank()) {
+      found.push(best.chain)
+      _ = whole.pop()
       continue
     }
 
+    chain = unfinished.pop()?.chain else break
     last = chain[chain.size - 1]
+    round += 1
+
     so_far = chain.sum(step => added_time(systems, step))
     for required in without_shortcuts(systems, slots, last) {
-      leads.push(Lead { chain: chain + [required], longest: so_far + slots[required].finish })
+      longest = so_far + slots[required].finish
+      add_if_late(edit unfinished, Lead { chain: chain + [required], longest, round }, limit)
     }
 
-    // A supplier's own chain may be quicker than one that runs on beneath it, so it takes its turn.
-    if systems[last].requires.is_empty() or systems[last].has_supplier {
-      leads.push(Lead { chain, longest: length(systems, chain), is_whole: true })
+    // A chain can both end at a supplier and run on beneath it.
+    if systems[last].requires.is_empty() or runs_alongside(systems, last) {
+      add_if_late(edit whole, Lead { chain, longest: length(systems, chain), round }, limit)
     }
-
-    leads.sort_by(lead => lead.longest)
   }
 
   found
+}
+
+fn add_if_late(edit leads: List<Lead>, take lead: Lead, limit: Int) {
+  if lead.longest <= limit { return }
+  leads.insert(leads.partition_point(it => it.rank() <= lead.rank()), lead)
+}
+
+spec fn is_late_chain(systems: Systems, id: SystemId, chain: [SystemId], limit: Int) -> Bool {
+  is_whole_chain(systems, id, chain) and total(systems, chain) > limit
 }
 
 // What a system requires, less whatever it also requires by way of something else.
