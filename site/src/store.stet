@@ -4,6 +4,7 @@ import storage
 import extra/undo
 import ./rules/entry { Entry, with_entry }
 import ./rules/example
+import ./rules/links { Link }
 import ./rules/minutes { Minutes }
 import ./rules/outlook { Outlook }
 import ./rules/register { DepartmentId, PromiseId, Register }
@@ -120,8 +121,8 @@ pub fn system_name(id: SystemId) -> Text { @register.systems.get(id)?.name else 
 
 pub fn department_name(id: DepartmentId) -> Text { @register.departments.get(id) else "" }
 
-pub fn is_running_only(id: SystemId, required: SystemId) -> Bool {
-  @register.systems.get(id)?.running_only.has(required) == true
+pub fn is_running_only(link: Link) -> Bool {
+  @register.systems.get(link.requirer)?.running_only.has(link.required) == true
 }
 
 pub fn has_supplier(id: SystemId) -> Bool { @register.systems.get(id)?.has_supplier == true }

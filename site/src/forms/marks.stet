@@ -1,5 +1,5 @@
 // Marking requirements as running only.
-import ../rules/links
+import ../rules/links { Link }
 import ../rules/register { Register }
 import ../rules/system { SystemId }
 import ../store
@@ -9,7 +9,7 @@ import ./form { FormDialog, Problem }
 // One form for all the systems that require this one directly.
 pub view MarksForm(required: SystemId, on.close) {
   var marked = links.dependents(store.register.systems, required)
-    .filter(id => store.is_running_only(id, required))
+    .filter(requirer => store.is_running_only(Link { requirer, required }))
   var problem: Text? = none
 
   live name = store.system_name(required)

@@ -1,7 +1,7 @@
 // Why a system's figures are what they are.
 import icons { Icon }
 import ../rules/circles { Circle }
-import ../rules/links
+import ../rules/links { Link }
 import ../rules/system { SystemId }
 import ../store
 import ../words
@@ -62,9 +62,9 @@ pub view CircleLinks(circle: Circle, prints_all: Bool = false) {
 
   for at, link in circle.links[..@shown] key at {
     {separator(circle, at)}
-    <SystemLink id={link.0}/>
+    <SystemLink id={link.requirer}/>
     " requires "
-    if link.0 == link.1 { "itself" } else { <SystemLink id={link.1}/> }
+    if link.requirer == link.required { "itself" } else { <SystemLink id={link.required}/> }
   }
   if @shown < circle.links.size {
     <span class="screen-only">"…"</span>
@@ -98,9 +98,9 @@ fn separator(circle: Circle, at: Int) -> Text {
 fn rest_of(circle: Circle, from: Int) -> Text {
   var rest = ""
   for at in from..circle.links.size {
-    (id, required) = circle.links[at]
-    name = if id == required { "itself" } else { store.system_name(required) }
-    rest += "{separator(circle, at)}{store.system_name(id)} requires {name}"
+    Link { requirer, required } = circle.links[at]
+    name = if requirer == required { "itself" } else { store.system_name(required) }
+    rest += "{separator(circle, at)}{store.system_name(requirer)} requires {name}"
   }
 
   "{rest}."

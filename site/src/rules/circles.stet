@@ -1,5 +1,5 @@
 // Which dependencies run in a circle.
-import ./links { requirements, with_supports }
+import ./links { Link, requirements, with_supports }
 import ./reliance {
   is_circular, is_on_circle, on_circle_has_no_slot, reaches_itself, reaches_next, relies_on,
   relies_on_all_beneath, requires_directly, waiting_is_blocked,
@@ -9,11 +9,7 @@ import ./system { SystemId, Systems }
 
 // Systems that all wait for each other. Each of `members` lies on some circle among them, so with
 // several circles entwined, there may be no single one that visits them all.
-pub data Circle {
-  members: List<SystemId>,
-  // Each pair is a member and another that it requires.
-  links: List<(SystemId, SystemId)>,
-}
+pub data Circle { members: List<SystemId>, links: List<Link> }
 
 // Whether its members really do wait for each other, and its links are just their circular
 // requirements.
@@ -23,12 +19,14 @@ pub spec fn is_circle(systems: Systems, it: Circle) -> Bool {
   }
 
   links_are_real = every link in it.links {
-    it.members.has(link.0) and it.members.has(link.1) and requires_directly(systems, link.0, link.1)
+    it.members.has(link.requirer)
+      and it.members.has(link.required)
+      and requires_directly(systems, link.requirer, link.required)
   }
 
   none_is_missed = every id in it.members {
     every required: SystemId {
-      if is_circular(systems, id, required) { it.links.has((id, required)) }
+      if is_circular(systems, id, required) { it.links.has(Link { requirer: id, required }) }
     }
   }
 
@@ -49,7 +47,7 @@ pub proof fn members_have_no_slot(systems: Systems, slots: Slots, it: Circle) {
   require is_schedule(systems, slots) and is_circle(systems, it)
   claim every member in it.members { not slots.has(member) }
 
-  (id, required) = it.links[0]
+  id = it.links[0].requirer
   on_circle_has_no_slot(systems, slots, id)
   prove every member in it.members { not slots.has(member) } by {
     waiting_is_blocked(systems, slots, member, id)
@@ -151,20 +149,22 @@ fn circle_of(systems: Systems, id: SystemId, members: List<SystemId>) -> Circle?
   if links.is_empty() { none } else { Circle { members, links } }
 }
 
-fn links_among(systems: Systems, members: [SystemId]) -> List<(SystemId, SystemId)> {
+fn links_among(systems: Systems, members: [SystemId]) -> List<Link> {
   claim every link in result {
-    members.has(link.0) and members.has(link.1) and requires_directly(systems, link.0, link.1)
+    members.has(link.requirer)
+      and members.has(link.required)
+      and requires_directly(systems, link.requirer, link.required)
   }
 
   claim every id in members {
     every required in members {
-      if requires_directly(systems, id, required) { result.has((id, required)) }
+      if requires_directly(systems, id, required) { result.has(Link { requirer: id, required }) }
     }
   }
 
   members.flat_map(id => {
     requirements(systems, id)
       .filter(required => members.has(required))
-      .map(required => (id, required))
+      .map(required => Link { requirer: id, required })
   })
 }

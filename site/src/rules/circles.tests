@@ -16,7 +16,7 @@ test "a link is in a circle just when it leads back to its start" (sketches: [Sk
   for id, it in systems {
     for required in it.requires {
       leads_back = every_path(systems, [required]).any(path => path.has(id))
-      expect found.any(circle => circle.links.has((id, required))) == leads_back
+      expect found.any(circle => circle.links.has(Link { requirer: id, required })) == leads_back
     }
   }
 }

@@ -1,6 +1,7 @@
 // Where each system goes on the map. It's to the right of all that it requires, except that the
 // members of a circle share a column.
 import graph
+import ./links { Link }
 import ./system { SystemId, Systems }
 
 pub const box_width = 176
@@ -44,11 +45,11 @@ pub fn lay_out(systems: Systems) -> Layout {
 }
 
 fn columns_of(systems: Systems) -> Map<SystemId, Int> {
-  links = systems.keys().flat_map(id => systems[id].requires.map(required => (id, required)))
+  edges = systems.keys().flat_map(id => systems[id].requires.map(required => (id, required)))
   var columns = Map<SystemId, Int>()
 
   // Each group comes after those that it requires, so only its own members have no column yet.
-  for group in graph.strongly_connected_components(systems.keys(), links) {
+  for group in graph.strongly_connected_components(systems.keys(), edges) {
     beneath =
       group.flat_map(id => systems[id].requires.filter_map(required => columns.get(required)))
     column = (beneath.max() else -1) + 1
@@ -92,7 +93,8 @@ fn pull_on(
 }
 
 // The SVG path of the arrow from a required system to one that requires it.
-pub fn Layout.arrow(self, from: SystemId, to: SystemId) -> Text {
+pub fn Layout.arrow(self, link: Link) -> Text {
+  (from, to) = (link.required, link.requirer)
   (first, last) = (@columns[from], @columns[to])
   var x = left_of(first) + box_width, y = @middle_of(from)
   if first == last { return arc(x, y, @middle_of(to)) }

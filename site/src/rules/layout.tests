@@ -1,4 +1,3 @@
-import ./links
 import ./sketch { Sketch, sketched, systems_of }
 
 test "a system is right of what it requires, unless they're in a circle" (
@@ -12,7 +11,7 @@ test "a system is right of what it requires, unless they're in a circle" (
       is_circular = links.with_supports(systems, required).has(id)
       expect layout.columns[required] <= layout.columns[id]
       expect (layout.columns[required] == layout.columns[id]) == is_circular
-      expect layout.arrow(required, id)
+      expect layout.arrow(Link { requirer: id, required })
         .starts_with("M{left_of(layout.columns[required]) + box_width} ")
     }
   }
@@ -36,6 +35,6 @@ test "every box is on the map, and no box or lane touches it" (
 
 test "a link that skips a column goes through a lane" {
   layout = lay_out(systems_of([("a", 1, ""), ("b", 1, "a"), ("c", 1, "a b")]))
-  expect layout.arrow(SystemId("a"), SystemId("c"))
+  expect layout.arrow(Link { requirer: SystemId("c"), required: SystemId("a") })
     == "M192 61 C224 61 224 97 256 97 H432 C464 97 464 61 496 61"
 }

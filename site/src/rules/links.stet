@@ -3,6 +3,9 @@ import graph
 import ./reliance { leads, passes_down, reaches, requires_for, search_is_sound }
 import ./system { Need, SystemId, Systems }
 
+// One system's requirement of another.
+pub data Link { requirer: SystemId, required: SystemId }
+
 // A system and all that it requires for a need, however indirectly, with the nearest first.
 pub fn with_supports(systems: Systems, id: SystemId, need: Need = :anything) -> Set<SystemId> {
   claim every other: SystemId { result.has(other) == reaches(systems, id, other, need) }

@@ -3,15 +3,13 @@ import extra/zoomable { Zoom, Zoomable }
 import ../parts/chain { percent }
 import ../parts/labels { StandingIcon }
 import ../rules/layout { Layout, box_height, box_width, lay_out, left_of }
-import ../rules/links
+import ../rules/links { Link }
 import ../rules/system { SystemId }
 import ../store
 import ../words
 
 const font_size = 14
 
-// A required system, and one that requires it.
-type Link = (SystemId, SystemId)
 type LinkKind = plain | late | circular
 
 // On a phone, the whole map would be too small to read.
@@ -50,18 +48,20 @@ pub view DependencyMap() {
 
 fn link_kinds() -> Map<Link, LinkKind> {
   var kinds = Map<Link, LinkKind>()
-  for id, it in store.register.systems {
-    for required in it.requires { kinds[(required, id)] = :plain }
+  for requirer, it in store.register.systems {
+    for required in it.requires { kinds[Link { requirer, required }] = :plain }
   }
 
   for circle in store.recorded.circles {
-    for (id, required) in circle.links { kinds[(required, id)] = :circular }
+    for link in circle.links { kinds[link] = :circular }
   }
 
   for finding in store.findings {
     if finding.on_return is not :broken(_) { continue }
     chain = store.outlook.slowest_chain(finding.promise.system)
-    for at in 1..chain.size { kinds[(chain[at], chain[at - 1])] = :late }
+    for at in 1..chain.size {
+      kinds[Link { requirer: chain[at - 1], required: chain[at] }] = :late
+    }
   }
 
   kinds
@@ -83,36 +83,17 @@ view Drawing() {
         preserveAspectRatio="none"
         aria-hidden="true"
       >
-        <marker
-          id="arrowhead"
-          viewBox="0 0 8 8"
-          refX="8"
-          refY="4"
-          markerWidth="9"
-          markerHeight="9"
-          markerUnits="userSpaceOnUse"
-          orient="auto"
-        >
-          <path d="M0 0 L8 4 L0 8 z"/>
-        </marker>
+        <Arrowhead/>
         // The links that matter most are drawn last, on top of the others.
         for link in @kinds.keys().sorted_by(it => Int(@kinds[it]))
-            key "{Text(link.0)} {Text(link.1)}" {
-          is_dimmed = @beneath?.has(link.1) == false and @above?.has(link.0) == false
-          if store.is_running_only(link.1, link.0) {
-            <path
-              class="beads"
-              class.dimmed={is_dimmed}
-              data-kind={@kinds[link].name}
-              d={@layout.arrow(link.0, link.1)}
-            />
-          }
-          <path
-            class="arrow"
-            class.dimmed={is_dimmed}
-            data-kind={@kinds[link].name}
-            data-link="{store.system_name(link.0)} → {store.system_name(link.1)}"
-            d={@layout.arrow(link.0, link.1)}
+            key "{Text(link.required)} {Text(link.requirer)}" {
+          <Arrow
+            link={link}
+            kind={@kinds[link]}
+            path={@layout.arrow(link)}
+            is_dimmed={
+              @beneath?.has(link.requirer) == false and @above?.has(link.required) == false
+            }
           />
         }
       </svg>
@@ -126,6 +107,35 @@ view Drawing() {
       }
     </div>
   </div>
+}
+
+view Arrowhead() {
+  <marker
+    id="arrowhead"
+    viewBox="0 0 8 8"
+    refX="8"
+    refY="4"
+    markerWidth="9"
+    markerHeight="9"
+    markerUnits="userSpaceOnUse"
+    orient="auto"
+  >
+    <path d="M0 0 L8 4 L0 8 z"/>
+  </marker>
+}
+
+// One that's running only has dots along it.
+view Arrow(link: Link, kind: LinkKind, path: Text, is_dimmed: Bool) {
+  if store.is_running_only(link) {
+    <path class="beads" class.dimmed={is_dimmed} data-kind={kind.name} d={path}/>
+  }
+  <path
+    class="arrow"
+    class.dimmed={is_dimmed}
+    data-kind={kind.name}
+    data-link="{store.system_name(link.required)} → {store.system_name(link.requirer)}"
+    d={path}
+  />
 }
 
 // It lies over the arrows, and is sized in shares of the map so that the two shrink together.

@@ -9,7 +9,7 @@ import ../parts/labels { SupplierBadge, SystemLink }
 import ../parts/promise_card { PromiseCards }
 import ../parts/reasons { ReturnReasons }
 import ../parts/rehearsals { Rehearsals }
-import ../rules/links
+import ../rules/links { Link }
 import ../rules/system { System, SystemId }
 import ../store
 import ../words
@@ -154,7 +154,7 @@ view RequiredBy(id: SystemId) {
   var is_marking = false
 
   live ids = links.dependents(store.register.systems, id)
-  live marked = @ids.filter(other => store.is_running_only(other, id))
+  live marked = @ids.filter(other => store.is_running_only(Link { requirer: other, required: id }))
 
   <Neighbors title="Required by" ids={@ids} marked={@marked} otherwise="No other system.">
     if not @ids.is_empty() {

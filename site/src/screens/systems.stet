@@ -5,6 +5,7 @@ import router
 import extra/data_table { column }
 import ../forms/system_form { SystemForm }
 import ../parts/labels { BasisBadge, StandingBadge, SupplierBadge }
+import ../rules/links { Link }
 import ../rules/system { Basis, SystemId }
 import ../rules/verdict { Standing }
 import ../store
@@ -32,14 +33,14 @@ fn row_of(id: SystemId, requires: [SystemId]) -> Row {
     basis: store.basis(id),
     ready: store.outlook.ready(id).known(),
     loss: store.outlook.loss(id).known(),
-    requires: requires.map(required => requirement(id, required)).join(", "),
+    requires: requires.map(required => requirement(Link { requirer: id, required })).join(", "),
     standing: store.standing_of(id),
   }
 }
 
-fn requirement(id: SystemId, required: SystemId) -> Text {
-  name = store.system_name(required)
-  if store.is_running_only(id, required) { "{name} (running only)" } else { name }
+fn requirement(link: Link) -> Text {
+  name = store.system_name(link.required)
+  if store.is_running_only(link) { "{name} (running only)" } else { name }
 }
 
 pub view Systems() {
