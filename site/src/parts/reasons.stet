@@ -116,13 +116,12 @@ pub view WeakBackups(id: SystemId, limit: Int) {
 
   <div class="weak-backups">
     <ul>
-      for way in @ways key Text(way[way.size - 1]) {
-        upward = way.reversed()
-        it = store.register.systems.get(upward[0]) else continue
+      for backup, way in @ways key Text(backup) {
+        it = store.register.systems.get(backup) else continue
         <li>
-          <SystemLink id={upward[0]}/>
+          <SystemLink id={backup}/>
           " ({words.backup(it.backup)})"
-          if way.size > 1 { " → " <Trail ids={upward[1..]}/> }
+          if way.size > 1 { " → " <Trail ids={way[..way.size - 1].reversed()}/> }
         </li>
       }
     </ul>

@@ -43,32 +43,29 @@ pub fn with_dependents(systems: Systems, id: SystemId) -> Set<SystemId> {
   graph.reachable([id], member => dependents(systems, member))
 }
 
-// A shortest chain from one system down to another, or none if the first doesn't rely on the
-// second for that need.
-pub fn path(
-  systems: Systems,
-  from: SystemId,
-  to: SystemId,
-  need: Need = :anything,
-) -> List<SystemId>? {
-  claim if result is some(chain) { leads(systems, chain, from, to, need) }
-
-  way_down(steps_up(systems, from, need), from, to)
-}
-
-// The same for each of these systems that it relies on, in their order, but with just one search.
+// For each of these goals that a system reaches, in their order, a shortest chain down to it.
 pub fn paths(
   systems: Systems,
   from: SystemId,
   goals: [SystemId],
   need: Need,
-) -> List<List<SystemId>> {
-  claim every chain in result {
-    any goal in goals { leads(systems, chain, from, goal, need) }
-  }
+) -> Map<SystemId, List<SystemId>> {
+  claim every goal, chain in result { goals.has(goal) and leads(systems, chain, from, goal, need) }
 
   above = steps_up(systems, from, need)
-  goals.filter_map(goal => way_down(above, from, goal))
+  var found = Map<SystemId, List<SystemId>>()
+  for goal in goals { found[goal] = way_down(above, from, goal) else continue }
+  found
+}
+
+// A shortest chain from a system down to any of these, or none if it relies on none of them.
+pub fn path_to_nearest(systems: Systems, from: SystemId, goals: [SystemId]) -> List<SystemId>? {
+  claim if result is some(chain) {
+    any goal in goals { leads(systems, chain, from, goal, :anything) }
+  }
+
+  nearest = try with_supports(systems, from).keys().first_where(id => goals.has(id))
+  paths(systems, from, [nearest], :anything).get(nearest)
 }
 
 // For each system beneath this one, the nearest of those that require it.
@@ -101,14 +98,4 @@ fn way_down(above: Map<SystemId, SystemId>, from: SystemId, to: SystemId) -> Lis
   }
 
   upward.reversed()
-}
-
-// A shortest chain from a system down to any of these, or none if it relies on none of them.
-pub fn path_to_nearest(systems: Systems, from: SystemId, goals: [SystemId]) -> List<SystemId>? {
-  claim if result is some(chain) {
-    any goal in goals { leads(systems, chain, from, goal, :anything) }
-  }
-
-  nearest = try with_supports(systems, from).keys().first_where(id => goals.has(id))
-  path(systems, from, nearest)
 }

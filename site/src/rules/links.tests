@@ -21,15 +21,14 @@ test "a path is the shortest way down that suits the need, if there's any" (sket
         unmarked_paths(systems, from)
       }
 
+      found = paths(systems, from, systems.keys(), need)
+      expect found.keys() == systems.keys().filter(to => found.has(to))
       for to, _ in systems {
         ways = all.filter_map(way => way.find(to).map(at => copy way[..=at]))
-        found = path(systems, from, to, need)
-        expect found?.size == ways.map(way => way.size).min()
-        if found is some(way) { expect ways.has(way) }
+        expect found.get(to)?.size == ways.map(way => way.size).min()
+        if found.get(to) is some(way) { expect ways.has(way) }
+        expect paths(systems, from, [to], need).get(to) == found.get(to)
       }
-
-      expect paths(systems, from, systems.keys(), need)
-        == systems.keys().filter_map(to => path(systems, from, to, need))
     }
   }
 }
