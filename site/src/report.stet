@@ -69,7 +69,7 @@ fn backups(outlook: Outlook, ids: [SystemId]) -> Text {
   ids
     .map(id => {
       it = outlook.register.systems[id]
-      "{it.name} ({words.backup(it.backup)})"
+      "{it.name}{words.backup_after_name(it.backup)}"
     })
     .join(", ")
 }

@@ -11,6 +11,7 @@ import ./rules/register { DepartmentId, PromiseId, Register }
 import ./rules/stored
 import ./rules/system { Basis, Rehearsal, SystemId }
 import ./rules/verdict { Standing }
+import ./words
 
 var history = undo.History<Register>.new(max_steps: 200)
 
@@ -35,11 +36,7 @@ pub live is_example = @register == example.hospital()
 pub live can_undo = not @what_if.is_empty() or @history.can_undo()
 pub live can_redo = @history.can_redo()
 
-pub live systems_by_name = {
-  var ids = @register.systems.keys()
-  locale.sort_by(edit ids, id => system_name(id))
-  ids
-}
+pub live systems_by_name = words.alphabetical(@register, @register.systems.keys())
 
 pub live departments_by_name = {
   var ids = @register.departments.keys()

@@ -69,6 +69,9 @@ pub fn backup(it: Backup) -> Text {
   }
 }
 
+// What follows a system's name in a list of backups, as in "Log (not backed up)".
+pub fn backup_after_name(it: Backup) -> Text { " ({backup(it)})" }
+
 pub fn alphabetical(register: Register, take ids: List<SystemId>) -> List<SystemId> {
   var sorted = ids
   locale.sort_by(edit sorted, id => register.systems[id].name)

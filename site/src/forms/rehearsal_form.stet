@@ -1,16 +1,11 @@
 // Records a timed rehearsal of one system.
-import locale
 import time
 import unicode
+import ../calendar { today }
 import ../rules/register { Register }
 import ../rules/system { Rehearsal, SystemId }
 import ../store
 import ./form { FormDialog, Problem, TimeField }
-
-pub fn today() -> time.Date {
-  now = Clock.now()
-  locale.local_date(now) else time.date(now)
-}
 
 pub view RehearsalForm(id: SystemId, on.close) {
   var date: time.Date? = today()

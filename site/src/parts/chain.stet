@@ -5,11 +5,7 @@ import ../rules/system { SystemId }
 import ../store
 import ../words
 import ./labels { SupplierBadge, SystemLink }
-
-// Where a time falls on a scale from 0 to `span`, in percent.
-pub fn percent(time: Int, span: Int) -> F64 {
-  (F64(time) * 10_000.0 / F64(max(span, 1))).round() / 100.0
-}
+import ./scale { percent }
 
 // The steps below the bar say all that it shows, so a screen reader skips it.
 pub view ChainBar(chain: [SystemId], due: Int?) {

@@ -5,7 +5,7 @@ import uploads
 import widgets/dialog
 import widgets/menus { Menu, MenuItem }
 import widgets/toasts
-import ../forms/rehearsal_form { today }
+import ../calendar { today }
 import ../report
 import ../rules/example
 import ../rules/register { Register }

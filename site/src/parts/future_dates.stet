@@ -1,31 +1,28 @@
 // The warning of rehearsals that are dated after tomorrow. One with a mistyped year overrides every
 // real one, but it may be the computer's date that's wrong, so the planner has to judge.
 import locale
-import ../forms/rehearsal_form
+import ../calendar
 import ../rules/dates
 import ../store
+import ../words
 import ./labels { SystemLinks }
 
 const most_links = 5
 
-pub var today = rehearsal_form.today()
+pub var today = calendar.today()
 
 // Nothing tells a page when the computer's date is set, so it keeps looking.
 task follow_the_date {
   restart on store.register
 
   loop {
-    @today = rehearsal_form.today()
+    @today = calendar.today()
     await sleep(1s)
   }
 }
 
 pub view FutureDatesWarning() {
-  live misdated = {
-    var ids = dates.misdated(store.register, @today)
-    locale.sort_by(edit ids, id => store.system_name(id))
-    ids
-  }
+  live misdated = words.alphabetical(store.register, dates.misdated(store.register, @today))
 
   if not @misdated.is_empty() {
     shown = min(@misdated.size, most_links)

@@ -117,10 +117,8 @@ pub view WeakBackups(id: SystemId, limit: Int) {
   <div class="weak-backups">
     <ul>
       for backup, way in @ways key Text(backup) {
-        it = store.register.systems.get(backup) else continue
         <li>
-          <SystemLink id={backup}/>
-          " ({words.backup(it.backup)})"
+          <NamedBackup id={backup}/>
           if way.size > 1 { " → " <Trail ids={way[..way.size - 1].reversed()}/> }
         </li>
       }
@@ -143,10 +141,16 @@ pub view NotCounted(id: SystemId, limit: Int) {
       <p>"Needed for running only, so these backups are left out:"</p>
       <ul>
         for other in @left_out key Text(other) {
-          it = store.register.systems.get(other) else continue
-          <li><SystemLink id={other}/> " ({words.backup(it.backup)})"</li>
+          <li><NamedBackup id={other}/></li>
         }
       </ul>
     </div>
   }
+}
+
+view NamedBackup(id: SystemId) {
+  it = store.register.systems.get(id) else return
+
+  <SystemLink id={id}/>
+  {words.backup_after_name(it.backup)}
 }

@@ -1,7 +1,7 @@
 // Every system and what it requires, as boxes and arrows.
 import extra/zoomable { Zoom, Zoomable }
-import ../parts/chain { percent }
 import ../parts/labels { StandingIcon }
+import ../parts/scale { percent }
 import ../rules/layout { Layout, box_height, box_width, lay_out, left_of }
 import ../rules/links { Link }
 import ../rules/system { SystemId }

@@ -1,8 +1,8 @@
 // The whole recovery on one scale, with a clock that can be dragged or played.
 import icons { Icon }
 import widgets/menus { Popover }
-import ../parts/chain { percent }
 import ../parts/labels { SystemLink }
+import ../parts/scale { percent }
 import ../rules/axis { Axis, axis_for }
 import ../rules/links
 import ../rules/minutes { show }
