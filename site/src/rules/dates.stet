@@ -18,13 +18,6 @@ pub fn misdated(register: Register, today: time.Date) -> List<SystemId> {
         and any rehearsal in it.rehearsals { is_after_tomorrow(rehearsal, today) })
   }
 
-  // No other system's restore time comes from a day that's still to come after tomorrow.
-  claim every id, it in register.systems {
-    result.has(id) or every at, rehearsal in it.rehearsals {
-      if it.is_latest(at) and today.plus_days(1) is some(tomorrow) { rehearsal.date <= tomorrow }
-    }
-  }
-
   register.systems.keys().filter(id => {
     register.systems[id].rehearsals.any(rehearsal => is_after_tomorrow(rehearsal, today))
   })

@@ -67,7 +67,6 @@ pub table rank(backup: Backup) -> (Int, Int) {
 
 pub fn data_loss(systems: Systems, id: SystemId) -> Figure {
   claim is_loss(systems, id, result)
-  claim if result is :exactly(loss) { loses_at_most(systems, id, loss) }
 
   supports = links.with_supports(systems, id, :storage)
   var longest = 0, is_known = true

@@ -1,5 +1,5 @@
 // Proofs that marking a requirement as running only changes nothing about time.
-import ./reliance { chain_shows_reach, is_circular, reaches, relies_on }
+import ./reliance { is_circular }
 import ./schedule { Slots, earliest_return, is_schedule }
 import ./system { System, SystemId, Systems }
 
