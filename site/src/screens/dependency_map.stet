@@ -72,7 +72,6 @@ view Drawing() {
 
   live systems = store.register.systems
   live layout = lay_out(@systems)
-  live kinds = link_kinds()
   live beneath = @pointed_at.map(id => links.with_supports(@systems, id))
   live above = @pointed_at.map(id => links.with_dependents(@systems, id))
 
@@ -84,18 +83,7 @@ view Drawing() {
         aria-hidden="true"
       >
         <Arrowhead/>
-        // The links that matter most are drawn last, on top of the others.
-        for link in @kinds.keys().sorted_by(it => Int(@kinds[it]))
-            key "{Text(link.required)} {Text(link.requirer)}" {
-          <Arrow
-            link={link}
-            kind={@kinds[link]}
-            path={@layout.arrow(link)}
-            is_dimmed={
-              @beneath?.has(link.requirer) == false and @above?.has(link.required) == false
-            }
-          />
-        }
+        <Arrows layout={@layout} beneath={@beneath} above={@above}/>
       </svg>
       for id, _ in @layout.columns key Text(id) {
         <SystemBox
@@ -124,18 +112,26 @@ view Arrowhead() {
   </marker>
 }
 
-// One that's running only has dots along it.
-view Arrow(link: Link, kind: LinkKind, path: Text, is_dimmed: Bool) {
-  if store.is_running_only(link) {
-    <path class="beads" class.dimmed={is_dimmed} data-kind={kind.name} d={path}/>
+// While a box is pointed at, `beneath` and `above` have the systems that are traced from it. A view
+// for each arrow would make a large map a fifth slower to open.
+view Arrows(layout: Layout, beneath: Set<SystemId>?, above: Set<SystemId>?) {
+  // The links that matter most are drawn last, on top of the others.
+  live in_order = link_kinds().map((link, kind) => (link, kind)).sorted_by(it => Int(it.1))
+
+  for (link, kind) in @in_order key "{Text(link.required)} {Text(link.requirer)}" {
+    path = layout.arrow(link)
+    is_dimmed = beneath?.has(link.requirer) == false and above?.has(link.required) == false
+    if store.is_running_only(link) {
+      <path class="beads" class.dimmed={is_dimmed} data-kind={kind.name} d={path}/>
+    }
+    <path
+      class="arrow"
+      class.dimmed={is_dimmed}
+      data-kind={kind.name}
+      data-link="{store.system_name(link.required)} → {store.system_name(link.requirer)}"
+      d={path}
+    />
   }
-  <path
-    class="arrow"
-    class.dimmed={is_dimmed}
-    data-kind={kind.name}
-    data-link="{store.system_name(link.required)} → {store.system_name(link.requirer)}"
-    d={path}
-  />
 }
 
 // It lies over the arrows, and is sized in shares of the map so that the two shrink together.
