@@ -11,6 +11,7 @@ const addresses: List<Text> = [
   "/?system=sign-in",
 ]
 
+// README.md gives these steps as its example.
 test "the brief's pharmacy can be recorded from nothing" {
   tab = open_tab("/")
   tab.click("start your own register")
@@ -37,6 +38,14 @@ test "the brief's pharmacy can be recorded from nothing" {
   tab.type("Back within", "2 h")
   tab.click("Save")
   expect tab.texts(css(".promise dd")) == ["2 h", "5 h 20 min", "3 h 20 min"]
+  expect tab.texts(css("h1")) == ["1 of 1 promise is broken"]
+  expect tab.texts(css(".chain-steps li"))
+    == ["Sign-in 5 h estimate", "Pharmacy software 20 min estimate"]
+
+  slide(tab, "Sign-in", "100")
+  expect tab.texts(css("h1")) == ["Every promise is kept"]
+  tab.click("Back to the record")
+  expect tab.texts(css("h1")) == ["1 of 1 promise is broken"]
 }
 
 test "every screen fits a phone and a tablet, even with a very long name" {
