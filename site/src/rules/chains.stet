@@ -161,19 +161,19 @@ spec fn is_late_chain(systems: Systems, id: SystemId, chain: [SystemId], limit: 
 fn without_shortcuts(systems: Systems, slots: Slots, id: SystemId) -> List<SystemId> {
   claim every required in result { systems[id].requires.has(required) }
 
-  var direct = Set.of(systems[id].requires)
+  var kept = Set.of(systems[id].requires)
   for required in systems[id].requires {
     // A system is deeper than all that it requires, so the search stops at the least depth that's
     // left.
-    least = direct.keys().map(it => slots[it].depth).min() else break
+    least = kept.keys().map(it => slots[it].depth).min() else break
     beneath = graph.reachable([required], it => {
       if slots[it].depth > least { links.requirements(systems, it) } else { [] }
     })
 
     for deeper in beneath {
-      if deeper != required { _ = direct.swap_remove(deeper) }
+      if deeper != required { _ = kept.swap_remove(deeper) }
     }
   }
 
-  direct.keys()
+  kept.keys()
 }
