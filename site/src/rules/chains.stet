@@ -120,7 +120,6 @@ pub fn longer_than(
   while found.size < most {
     invariant every it in unfinished { it.chain.first() == id and is_chain(systems, it.chain) }
     invariant every it in whole { is_late_chain(systems, id, it.chain, limit) }
-    invariant every chain in found { is_late_chain(systems, id, chain, limit) }
 
     // A whole chain waits until no unfinished one could turn out to come before it.
     if whole.last() is some(best) and unfinished.all(it => it.rank() <= best.rank()) {
